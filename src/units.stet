@@ -1,0 +1,14 @@
+// The quantities and names that the operator enters. Each range is part of its type, so it's
+// checked once, where it's read. The ranges are generous for a neighborhood.
+import unicode
+
+pub type Households = Int where 1 <= it <= 100_000
+pub type Flow = Int where 1 <= it <= 100_000  // In liters per minute.
+pub type FillMinutes = Int where 0 <= it <= 240
+
+pub type Name = Text where is_name(it)
+
+fn is_name(text: Str) -> Bool {
+  1 <= text.char_count() <= 32
+    and text.chars.all(c => unicode.is_letter(c) or c is '0'..='9' | '-' | '\'')
+}
