@@ -1,28 +1,52 @@
 // The waterworks, as the operator has described them.
 import unicode
 import ./rejection { Rejection }
-import ./units { FillMinutes, Flow, Households, Name }
+import ./units { FillMinutes, Flow, Households, Liters, Name, TapMinutes, ValveCount }
 
 pub const max_sectors = 200
 
 // A sector's position in `Network.sectors`. Sectors are never removed, so it stays valid.
 pub type SectorId = Size
 
+pub table Status | gets_share: Bool | gets_turns: Bool {
+  active         | true             | true
+  suspended      | true             | false  // Its pipe is broken, say, so what it's owed builds up.
+  retired        | false            | true  // It has left the scheme, but still gets what it was owed.
+}
+
 // While its valve is open, a sector draws `flow` from the tank. For the first `fill` minutes that
 // only fills the pipes.
-pub data Sector { name: Name, households: Households, flow: Flow, fill: FillMinutes }
+pub data Sector {
+  name: Name,
+  households: Households,
+  flow: Flow,
+  fill: FillMinutes,
+  status: Status = :active,
+}
 
-pub data Network { sectors: List<Sector> = [] }
+pub data Tank { capacity: Liters, reserve: Liters } where reserve <= capacity
+
+pub data Network {
+  tank: Tank = Tank { capacity: 0, reserve: 0 },
+  max_open: ValveCount = 1,        // How many sectors can be supplied at once.
+  longest_turn: TapMinutes = 240,  // This doesn't count filling the pipes.
+  sectors: List<Sector> = [],
+  clashes: Set<(SectorId, SectorId)> = Set(),  // The pairs that can't run together.
+}
 
 pub fn Network.find(self, name: Name) -> SectorId? {
   key = unicode.name_key(name)
   @sectors.find_where(sector => unicode.name_key(sector.name) == key)
 }
 
-// Adds a sector, or changes the one that has its name.
+pub fn Network.id_of(self, name: Name) -> SectorId {
+  @find(name) else fail Rejection(:missing, "there's no sector called {name}")
+}
+
+// Adds a sector, or changes the one that has its name, which keeps its status.
 pub fn Network.describe(edit self, take sector: Sector) {
   if @find(sector.name) is some(id) {
-    @sectors[id] = sector
+    @sectors[id] = Sector { ..sector, status: @sectors[id].status }
     return
   }
 
@@ -31,4 +55,18 @@ pub fn Network.describe(edit self, take sector: Sector) {
   }
 
   @sectors.push(sector)
+}
+
+// Whether two sectors are incompatible, in whichever order the operator named them.
+pub fn Network.clash(self, a: SectorId, b: SectorId) -> Bool {
+  @clashes.has((a, b)) or @clashes.has((b, a))
+}
+
+pub fn Network.set_clash(edit self, a: SectorId, b: SectorId, is_clash: Bool) {
+  claim if succeeds { @clash(a, b) == is_clash and @clash(b, a) == is_clash }
+
+  if a == b { fail Rejection(:bad, "name two different sectors") }
+  @clashes.swap_remove((a, b))
+  @clashes.swap_remove((b, a))
+  if is_clash { @clashes.add((a, b)) }
 }

@@ -1,13 +1,21 @@
 // Parses a line into a request.
 import unicode
-import ./network { Sector }
+import ./network { Sector, Status, Tank }
 import ./rejection { Rejection }
-import ./units { FillMinutes, Flow, Households, Name }
+import ./units { FillMinutes, Flow, Households, Liters, Name, TapMinutes, ValveCount }
 
 // HELP prints this table.
 pub table Verb | arguments: Str              | purpose: Str {
-  sector       | "name households flow fill" | "add or change a sector"
-  sectors      | ""                          | "show the sectors"
+  tank         | "capacity reserve"          | "set the tank's size and reserve, in liters"
+  valves       | "count"                     | "set how many sectors can run at once"
+  longest      | "minutes"                   | "set the longest turn, not counting pipe filling"
+  sector       | "name households flow fill" | "add or change a sector (L/min, minutes)"
+  clash        | "sector sector"             | "keep two sectors from running together"
+  unclash      | "sector sector"             | "let them run together again"
+  suspend      | "sector"                    | "stop its turns, and keep adding its share"
+  retire       | "sector"                    | "stop its share, and deliver what it's owed"
+  resume       | "sector"                    | "undo SUSPEND or RETIRE"
+  sectors      | ""                          | "show the tank and the sectors"
   help         | ""                          | "show this list"
   quit         | ""                          | "hang up"
 }
@@ -18,7 +26,13 @@ pub type Request = query(Query) | command(Command) | quit
 
 pub type Query = help | sectors
 
-pub type Command = | sector(Sector)
+pub type Command =
+  | tank(Tank)
+  | valves(ValveCount)
+  | longest(TapMinutes)
+  | sector(Sector)
+  | clash(a: Name, b: Name, is_clash: Bool)
+  | status(sector: Name, status: Status)
 
 pub fn parse(line: [u8]) -> Request {
   text = unicode.nfc(line.utf8() else fail Rejection(:unknown, "the console reads UTF-8"))
@@ -27,12 +41,16 @@ pub fn parse(line: [u8]) -> Request {
     else fail Rejection(:unknown, "HELP lists the commands")
 
   match (verb, words[1..]) {
-    (:sector, [name, households, flow, fill]) => :command(:sector(Sector {
-      name: parse_name(name),
-      households: Households.of(parse_number(households)) else fail bad("households: 1 to 100000"),
-      flow: Flow.of(parse_number(flow)) else fail bad("flow: 1 to 100000 liters a minute"),
-      fill: FillMinutes.of(parse_number(fill)) else fail bad("fill: 0 to 240 minutes"),
-    }))
+    (:tank, [capacity, reserve]) => :command(:tank(parse_tank(capacity, reserve)))
+    (:valves, [count]) => :command(:valves(parse_valve_count(count)))
+    (:longest, [minutes]) => :command(:longest(parse_tap_minutes(minutes)))
+    (:sector, [name, households, flow, fill]) =>
+      :command(:sector(parse_sector(name, households, flow, fill)))
+    (:clash, [a, b]) => :command(:clash(parse_name(a), parse_name(b), true))
+    (:unclash, [a, b]) => :command(:clash(parse_name(a), parse_name(b), false))
+    (:suspend, [name]) => :command(:status(parse_name(name), :suspended))
+    (:retire, [name]) => :command(:status(parse_name(name), :retired))
+    (:resume, [name]) => :command(:status(parse_name(name), :active))
     (:sectors, []) => :query(:sectors)
     (:help, []) => :query(:help)
     (:quit, []) => :quit
@@ -48,4 +66,33 @@ fn parse_number(word: Str) -> Int {
 
 fn parse_name(word: Str) -> Name {
   Name.of(word) else fail bad("a name has 1 to 32 letters, digits, hyphens or apostrophes")
+}
+
+fn parse_liters(word: Str) -> Liters {
+  Liters.of(parse_number(word)) else fail bad("that's over 1000000000 liters")
+}
+
+fn parse_valve_count(word: Str) -> ValveCount {
+  ValveCount.of(parse_number(word)) else fail bad("1 to 16 sectors can run at once")
+}
+
+fn parse_tap_minutes(word: Str) -> TapMinutes {
+  TapMinutes.of(parse_number(word)) else fail bad("the longest turn is 15 to 720 minutes")
+}
+
+fn parse_tank(capacity_word: Str, reserve_word: Str) -> Tank {
+  capacity = parse_liters(capacity_word)
+  reserve = parse_liters(reserve_word)
+  if reserve > capacity { fail bad("the reserve can't be more than the tank holds") }
+  Tank { capacity, reserve }
+}
+
+fn parse_sector(name: Str, households: Str, flow: Str, fill: Str) -> Sector {
+  Sector {
+    name: parse_name(name),
+    households: Households.of(parse_number(households))
+      else fail bad("a sector has 1 to 100000 households"),
+    flow: Flow.of(parse_number(flow)) else fail bad("a flow is 1 to 100000 liters a minute"),
+    fill: FillMinutes.of(parse_number(fill)) else fail bad("pipes fill in 0 to 240 minutes"),
+  }
 }

@@ -12,20 +12,36 @@ pub fn run(state: State, query: Query) -> Text {
 }
 
 fn help() -> Text {
-  var reply = Reply()
-  reply.add_table(Verb.all.map(verb => row([verb.usage(), verb.purpose])))
+  var rows = List<List<Text>>(), reply = Reply()
+  for verb in Verb.all { rows.push([verb.usage(), verb.purpose]) }
+
+  reply.add_table(rows)
   reply.ok()
 }
 
 fn sectors(state: State) -> Text {
-  var rows: List<List<Text>> = [["sector", "households", "L/min", "fill"]]
-  for sector in state.network.sectors {
-    rows.push([sector.name, "{sector.households}", "{sector.flow}", "{sector.fill}"])
+  network = state.network
+  var reply = Reply()
+  reply.add_line("Tank: {network.tank.capacity} L, with a reserve of {network.tank.reserve} L.")
+  reply.add_line("Turns: {network.max_open} at a time, up to {network.longest_turn} min of water.")
+
+  var rows: List<List<Text>> = [["sector", "households", "L/min", "fill", "status", "never with"]]
+  for id, sector in network.sectors {
+    var neighbors = List<Text>()
+    for other_id, other in network.sectors {
+      if network.clash(id, other_id) { neighbors.push(other.name) }
+    }
+
+    rows.push([
+      sector.name,
+      "{sector.households}",
+      "{sector.flow}",
+      "{sector.fill}",
+      sector.status.name,
+      neighbors.join(" "),
+    ])
   }
 
-  var reply = Reply()
   reply.add_table(rows, [:left, :right, :right, :right])
   reply.ok()
 }
-
-fn row(take cells: List<Text>) -> List<Text> { cells }

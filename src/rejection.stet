@@ -4,6 +4,7 @@ pub type Code =
   | unknown  // There's no such command.
   | usage    // The command has the wrong words after it.
   | bad      // A value is malformed or out of range.
+  | missing  // What the command names doesn't exist.
   | full     // A quota has been reached.
 
 // The code is for scripts, and the message is for the operator.

@@ -2,9 +2,12 @@
 // checked once, where it's read. The ranges are generous for a neighborhood.
 import unicode
 
+pub type Liters = Int where 0 <= it <= 1_000_000_000
 pub type Households = Int where 1 <= it <= 100_000
 pub type Flow = Int where 1 <= it <= 100_000  // In liters per minute.
 pub type FillMinutes = Int where 0 <= it <= 240
+pub type TapMinutes = Int where 15 <= it <= 720
+pub type ValveCount = Int where 1 <= it <= 16
 
 pub type Name = Text where is_name(it)
 
