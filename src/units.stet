@@ -4,7 +4,8 @@ import unicode
 
 pub type Liters = Int where 0 <= it <= 1_000_000_000
 pub type Households = Int where 1 <= it <= 100_000
-pub type Flow = Int where 1 <= it <= 100_000  // In liters per minute.
+pub type Flow = Int where 1 <= it <= 100_000    // In liters per minute.
+pub type Inflow = Int where 0 <= it <= 100_000  // In liters per minute.
 pub type FillMinutes = Int where 0 <= it <= 240
 pub type TapMinutes = Int where 15 <= it <= 720
 pub type ValveCount = Int where 1 <= it <= 16
