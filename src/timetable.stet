@@ -1,0 +1,108 @@
+// The turns booked so far, and where another would fit among them. It doesn't decide who's next.
+import ./calendar { last_minute, Minute, week_minutes }
+import ./network { Network, SectorId }
+import ./plan { Outlook, Turn }
+
+const start_step = 15  // Turns start on the quarter hour.
+
+// Every turn allows for filling empty pipes, so a sector's turns are kept this far apart.
+const rest_minutes = 60
+
+// The lists of numbers have an item for each minute.
+pub type Timetable {
+  network: Network,
+  outlook: Outlook,
+  pub readonly turns: List<Turn> = [],
+  open_counts: List<Int> = List.filled(last_minute, 0),
+  draws: List<Int> = List.filled(last_minute, 0),
+  levels: List<Int> = List.filled(last_minute + 1, 0),  // The level as the minute begins.
+  floors: List<Int> = List.filled(last_minute + 1, 0),  // How much of that the booked turns need.
+  barred: List<List<Bool>>,  // For each sector, the minutes in which it has to stay shut.
+}
+
+pub fn Timetable.new(network: Network, outlook: Outlook) -> Timetable {
+  barred = List.filled(network.sectors.size, List.filled(last_minute, false))
+  var timetable = Timetable { network, outlook, barred }
+  timetable.project_tank()
+  timetable
+}
+
+// Returns how long a sector's valve could stay open from `start`, up to `wanted` minutes, without
+// taking anything from a turn that's already booked.
+pub fn Timetable.room(self, sector: SectorId, start: Minute, wanted: Int) -> Size {
+  tank = @network.tank
+  flow = @network.sectors[sector].flow
+  barred = @barred[sector]
+
+  var level = @levels[start], length: Size = 0
+  for minute in start..min(start + wanted, week_minutes) {
+    if barred[minute] or @open_counts[minute] >= @network.max_open { break }
+    level = min(level + @outlook.inflow - @draws[minute] - flow, tank.capacity)
+    if level < max(tank.reserve, @floors[minute + 1]) { break }
+    length += 1
+  }
+
+  length
+}
+
+// Finds the longest turn that fits anywhere, up to `wanted` minutes, and the earliest time for it.
+// With `avoids_night`, a time that's wholly by day comes before any that isn't.
+pub fn Timetable.offer(self, sector: SectorId, wanted: Int, avoids_night: Bool) -> Turn? {
+  var best: Turn? = none, best_length = 0, best_is_welcome = false
+  for start in @outlook.now.round_up(start_step)..week_minutes by start_step {
+    length = @room(sector, start, wanted)
+    if length == 0 or length < best_length { continue }
+
+    is_welcome = not avoids_night or calendar.night_minutes(start, start + length) == 0
+    if length > best_length or (is_welcome and not best_is_welcome) {
+      best = Turn { sector, start, end: start + length }
+      best_length = length
+      best_is_welcome = is_welcome
+    }
+
+    if best_length == wanted and best_is_welcome { break }
+  }
+
+  best
+}
+
+// The part of the turn that's still to come has to fit, as `room` or `offer` found.
+pub fn Timetable.book(edit self, turn: Turn) {
+  from = max(turn.start, @outlook.now)
+  for minute in from..turn.end {
+    @open_counts[minute] += 1
+    @draws[minute] += @network.sectors[turn.sector].flow
+  }
+
+  for other in 0..@network.sectors.size {
+    if @network.clash(turn.sector, other) { @bar(other, from, turn.end) }
+  }
+
+  @bar(turn.sector, turn.start - rest_minutes, turn.end + rest_minutes)
+  @turns.push(turn)
+  @project_tank()
+}
+
+// Gives a sector its rest after a turn that has already ended.
+pub fn Timetable.rest(edit self, sector: SectorId, closed: Minute) {
+  @bar(sector, closed, closed + rest_minutes)
+}
+
+fn Timetable.bar(edit self, sector: SectorId, start: Int, end: Int) {
+  for minute in max(start, 0)..min(end, last_minute) { @barred[sector][minute] = true }
+}
+
+// Works out the levels from now on, and then the floors from the end back.
+fn Timetable.project_tank(edit self) {
+  tank = @network.tank
+  @levels[@outlook.now] = min(@outlook.level, tank.capacity)
+  for minute in @outlook.now..last_minute {
+    @levels[minute + 1] = min(@levels[minute] + @outlook.inflow - @draws[minute], tank.capacity)
+  }
+
+  for minute in reverse @outlook.now..last_minute {
+    later = @floors[minute + 1]
+    needed_after = if @open_counts[minute] > 0 { max(later, tank.reserve) } else { later }
+    @floors[minute] = max(needed_after + @draws[minute] - @outlook.inflow, 0)
+  }
+}

@@ -1,0 +1,72 @@
+import ./console { state_after }
+import ./units { Inflow, Liters }
+
+// The first two sectors clash.
+fn empty(level: Liters, inflow: Inflow, now: Minute = 0) -> Timetable {
+  state = state_after("""
+    TANK 3000 100
+    VALVES 2
+    SECTOR a 1 10 5
+    SECTOR b 1 10 5
+    SECTOR c 1 7 5
+    SECTOR d 1 25 5
+    CLASH a b
+    """)
+
+  Timetable(state.network, Outlook { now, level, inflow })
+}
+
+fn turn(sector: SectorId, start: Minute, end: Minute) -> Turn { Turn { sector, start, end } }
+
+test "a turn waits for its water, and is shortened only if the water never comes" {
+  expect empty(100, 1).offer(0, 60, false) == turn(0, 540, 600)
+  expect empty(500, 0).offer(0, 60, false) == turn(0, 0, 40)
+  expect empty(100, 0).offer(0, 60, false) is none
+}
+
+test "a turn waits for an incompatible sector, and for its own pipes to drain" {
+  var timetable = empty(3000, 50)
+  timetable.book(turn(0, 0, 50))
+  expect timetable.offer(0, 30, false) == turn(0, 120, 150)
+  expect timetable.offer(1, 30, false) == turn(1, 60, 90)
+  expect timetable.offer(2, 30, false) == turn(2, 0, 30)
+}
+
+test "an earlier turn can't take the water that a later one has booked" {
+  var timetable = empty(800, 0)
+  timetable.book(turn(0, 600, 660))
+  expect timetable.offer(1, 60, false) == turn(1, 0, 10)
+}
+
+test "a sector that's spared the night waits for morning, unless there's none left" {
+  expect empty(3000, 50, now: 930).offer(0, 60, false) == turn(0, 930, 990)
+  expect empty(3000, 50, now: 930).offer(0, 60, true) == turn(0, 1440, 1500)
+  expect empty(3000, 50, now: 9700).offer(0, 60, true) == turn(0, 9705, 9765)
+}
+
+type Small = Int where 0 <= it <= 3
+type Start = Int where 0 <= it <= 600
+type Length = Int where 1 <= it <= 300
+type Level = Int where 0 <= it <= 3000
+type Trickle = Int where 0 <= it <= 30
+
+// Each sector books once, so rests play no part.
+test "room is exactly what the safety check allows" (
+  level: Level,
+  inflow: Trickle,
+  first: Small,
+  wishes: [(Start, Length); 4],
+) {
+  var timetable = empty(level, inflow)
+  for at, (start, wanted) in wishes {
+    sector = (first + at) % 4
+    length = timetable.room(sector, start, wanted)
+    if length < wanted {
+      longer = timetable.turns + [turn(sector, start, start + length + 1)]
+      expect not plan.is_safe(timetable.network, timetable.outlook, longer)
+    }
+
+    timetable.book(turn(sector, start, start + length))
+    expect plan.is_safe(timetable.network, timetable.outlook, timetable.turns)
+  }
+}
