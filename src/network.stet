@@ -1,5 +1,6 @@
 // The waterworks, as the operator has described them.
 import unicode
+import ./calendar { Minute }
 import ./rejection { Rejection }
 import ./units { FillMinutes, Flow, Households, Liters, Name, TapMinutes, ValveCount }
 
@@ -22,6 +23,20 @@ pub data Sector {
   flow: Flow,
   fill: FillMinutes,
   status: Status = :active,
+}
+
+// The liters that reach the taps in one turn, in which `dry` of the households got nothing. It's
+// rounded down, so that a fraction of a liter stays owed.
+pub fn Sector.delivered(self, open_minutes: Minute, dry: Size = 0) -> Size {
+  require dry <= @households
+
+  // **Deliveries.** Filling the pipes delivers nothing, and nor does the dry households' part.
+  claim if open_minutes <= @fill or dry == @households { result == 0 }
+  claim if open_minutes > @fill {
+    0 <= @flow * (open_minutes - @fill) * (@households - dry) - result * @households < @households
+  }
+
+  @flow * max(open_minutes - @fill, 0) * (@households - dry) / @households
 }
 
 pub data Tank { capacity: Liters, reserve: Liters } where reserve <= capacity

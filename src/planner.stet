@@ -1,0 +1,93 @@
+// Decides who gets each turn. The neediest sector picks first, its turn is taken off what it's
+// owed, and then the neediest picks again, until nobody who's owed water can be served.
+import ./calendar { Minute }
+import ./network { Network, SectorId }
+import ./plan { Outlook, Turn }
+import ./timetable { Timetable }
+import ./units { Households }
+
+// A turn that's cut short has to give this many minutes of water to be worth a walk to the valve.
+const worthwhile_minutes = 15
+
+// Where a sector stands as planning begins.
+pub data Need {
+  sector: SectorId,
+  households: Households,
+  owed: Int,
+  night_minutes: Int = 0,  // How much of its recent turns was at night.
+  last_closed: Minute? = none,
+}
+
+// Returns the turns in the order of their starts.
+pub fn allot(network: Network, outlook: Outlook, needs: [Need]) -> List<Turn> {
+  var timetable = Timetable(network, outlook)
+  for need in needs {
+    if need.last_closed is some(closed) { timetable.rest(need.sector, closed) }
+  }
+
+  var waiting = needs.filter(need => is_waiting(network, need))
+  while neediest(waiting) is some(at) {
+    // Bookings only ever take room away, so a sector that doesn't fit now never will.
+    turn = choose_turn(network, timetable, waiting[at], waiting) else {
+      _ = waiting.remove(at)
+      continue
+    }
+
+    timetable.book(turn)
+    waiting[at].owed -= network.sectors[turn.sector].delivered(turn.end - turn.start)
+    waiting[at].night_minutes += calendar.night_minutes(turn.start, turn.end)
+    waiting.retain(need => is_waiting(network, need))
+  }
+
+  timetable.turns.sorted_by(turn => (turn.start, turn.sector))
+}
+
+fn is_waiting(network: Network, need: Need) -> Bool {
+  need.owed > 0 and network.sectors[need.sector].status.gets_turns
+}
+
+// Returns the position of the sector that picks next.
+fn neediest(waiting: [Need]) -> Size? {
+  // **Priority.** Somebody is chosen, and nobody else is owed more per household, however slightly.
+  claim (result is none) == waiting.is_empty()
+  claim if result is some(at) {
+    at < waiting.size and every other in waiting {
+      other.owed * waiting[at].households <= waiting[at].owed * other.households
+    }
+  }
+
+  if waiting.is_empty() { return none }
+  var best: Size = 0
+  for at, need in waiting {
+    invariant best < waiting.size and every other in waiting[..at] {
+      other.owed * waiting[best].households <= waiting[best].owed * other.households
+    }
+
+    if picks_before(need, waiting[best]) { best = at }
+  }
+
+  best
+}
+
+// Shortfalls are compared as exact fractions. In a tie, whoever has had more nights picks first.
+fn picks_before(a: Need, b: Need) -> Bool {
+  lead = i128(a.owed) * b.households - i128(b.owed) * a.households
+  lead > 0 or (lead == 0 and a.night_minutes > b.night_minutes)
+}
+
+// Returns none if the sector can't be served in what's left of the week.
+fn choose_turn(network: Network, timetable: Timetable, need: Need, waiting: [Need]) -> Turn? {
+  sector = network.sectors[need.sector]
+  wanted = tap_minutes(need.owed.ceil_div(sector.flow), network.longest_turn)
+  avoids_night = waiting.any(other => other.night_minutes < need.night_minutes)
+  turn = try timetable.offer(need.sector, sector.fill + wanted, avoids_night)
+
+  // A sector's only turn is taken however short it is, since it would otherwise get nothing.
+  has_turn = timetable.turns.any(booked => booked.sector == need.sector)
+  shortest = if has_turn { min(wanted, max(sector.fill, worthwhile_minutes)) } else { 1 }
+  if turn.end - turn.start >= sector.fill + shortest { turn } else { none }
+}
+
+// Splits the minutes of water that a sector needs into as few turns as will do, of about equal
+// length, and returns the first one's. So 250 minutes are two turns of 125, and not 240 and 10.
+fn tap_minutes(needed: Int, longest: Int) -> Int { needed.ceil_div(needed.ceil_div(longest)) }

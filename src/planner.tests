@@ -1,0 +1,248 @@
+import ./calendar { week_minutes }
+import ./console { state_after }
+import ./network { Sector, Tank }
+import ./units { Inflow, Liters }
+
+fn network_of(script: Str) -> Network { state_after("TANK 1000000 1000\n{script}").network }
+
+fn needs_of(network: Network, owed: [Int]) -> List<Need> {
+  List.filled_by(owed.size, sector => Need {
+    sector,
+    households: network.sectors[sector].households,
+    owed: owed[sector],
+  })
+}
+
+fn turns_for(network: Network, level: Liters, inflow: Inflow, owed: [Int]) -> List<Turn> {
+  allot(network, Outlook { now: 0, level, inflow }, needs_of(network, owed))
+}
+
+fn turn(sector: SectorId, start: Minute, end: Minute) -> Turn { Turn { sector, start, end } }
+
+test "the shortfall per household decides, and not the total" {
+  network = network_of("SECTOR big 100 100 10\nSECTOR small 10 100 5")
+  expect turns_for(network, 100_000, 0, [5_000, 600]) == [turn(1, 0, 11), turn(0, 15, 75)]
+}
+
+test "a difference of less than a liter per household still decides" {
+  network = network_of("SECTOR a 1000 100 0\nSECTOR b 999 100 0")
+  expect turns_for(network, 100_000, 0, [1_000, 1_000])[0].sector == 1
+}
+
+test "a sector with a small flow can't drink the water that a needier one is waiting for" {
+  network = network_of("VALVES 2\nSECTOR needy 1 100 0\nSECTOR sipper 1000 1 0")
+  turns = turns_for(network, 1_000, 1, [9_000, 100_000])
+  expect turns.filter(turn => turn.sector == 0).sum(turn => turn.end - turn.start) == 90
+}
+
+test "a sector that can't be served doesn't hold up the others" {
+  network =
+    network_of("SECTOR broken 1 10 0\nSUSPEND broken\nSECTOR far 1 100 60\nSECTOR near 9 10 5")
+  expect turns_for(network, 2_000, 0, [9_000, 9_000, 100]) == [turn(2, 0, 15)]
+}
+
+test "what a sector needs is split into even turns, each with its own pipe filling" {
+  network = network_of("SECTOR a 1 10 20")
+  expect turns_for(network, 100_000, 0, [2_500]) == [turn(0, 0, 145), turn(0, 210, 355)]
+}
+
+test "six equal sectors on one valve share the nights equally" {
+  var script = ""
+  for name in "abcdef".chars { script.add("SECTOR {name} 10 10 0\n") }
+
+  turns = turns_for(network_of(script), 500_000, 0, [6 * 2_400; 6])
+  expect turns.size == 36
+  for sector in 0..6 {
+    own = turns.filter(turn => turn.sector == sector)
+    expect own.sum(turn => calendar.night_minutes(turn.start, turn.end)) == 2 * 240
+  }
+}
+
+test "whoever had last week's nights is spared this week's" {
+  network = network_of("SECTOR a 10 10 0\nSECTOR b 10 10 0")
+  var needs = needs_of(network, [600, 500])
+  needs[0].night_minutes = 60
+  outlook = Outlook { now: 16 * 60, level: 9_000, inflow: 0 }
+  expect allot(network, outlook, needs) == [turn(1, 960, 1010), turn(0, 1440, 1500)]
+}
+
+// ## Generated hillsides
+
+type Few = Int where 1 <= it <= 3
+type Dozens = Int where 0 <= it <= 40
+data Plot { households: Few, flow: Few, fill: Dozens, owed: Dozens, nights: Few, is_broken: Bool }
+
+data Hillside {
+  plots: [Plot; 4],
+  clashes: [Bool; 6],
+  valves: Few,
+  reserve: Dozens,
+  room: Dozens,
+  level: Dozens,
+  inflow: Dozens,
+  hours_left: Dozens,
+}
+
+fn Hillside.network(self) -> Network {
+  var network = Network {
+    tank: Tank { capacity: (@reserve + @room) * 200, reserve: @reserve * 200 },
+    max_open: @valves,
+    longest_turn: 120,
+  }
+
+  for plot in @plots {
+    network.sectors.push(Sector {
+      name: "s",
+      households: plot.households,
+      flow: plot.flow * 13,
+      fill: plot.fill,
+      status: if plot.is_broken and plot.nights == 3 { :suspended } else { :active },
+    })
+  }
+
+  for at, pair in [(0, 1), (2, 0), (0, 3), (2, 1), (1, 3), (3, 2)] {
+    if @clashes[at] { network.clashes.add(pair) }
+  }
+
+  network
+}
+
+fn Hillside.outlook(self) -> Outlook {
+  Outlook { now: week_minutes - @hours_left * 61, level: @level * 400, inflow: @inflow }
+}
+
+fn Hillside.needs(self) -> List<Need> {
+  List.filled_by(4, sector => Need {
+    sector,
+    households: @plots[sector].households,
+    owed: @plots[sector].owed * 250 - 250,
+    night_minutes: @plots[sector].nights * 60,
+  })
+}
+
+// Each test runs on the hillside that was drawn, and on its opposite, which has a large tank and
+// much of the week left where the drawn one has little.
+fn Hillside.variants(self) -> List<Hillside> {
+  [self, Hillside { ..self, room: 40 - @room, level: 40 - @level, hours_left: 40 - @hours_left }]
+}
+
+test "every plan is safe, wastes no turn, and leaves out nobody who could be served" (
+  drawn: Hillside,
+) {
+  for hillside in drawn.variants() {
+    network = hillside.network()
+    outlook = hillside.outlook()
+    turns = allot(network, outlook, hillside.needs())
+    expect plan.is_safe(network, outlook, turns)
+
+    for need in hillside.needs() {
+      sector = network.sectors[need.sector]
+      own = turns.filter(turn => turn.sector == need.sector)
+      expect own.all(turn => turn.start >= outlook.now and turn.end - turn.start > sector.fill)
+      if need.owed <= 0 or sector.status is :suspended {
+        expect own.is_empty()
+      } else if own.is_empty() {
+        for start in outlook.now.round_up(15)..week_minutes - sector.fill by 15 {
+          least = turn(need.sector, start, start + sector.fill + 1)
+          expect not plan.is_safe(network, outlook, turns + [least])
+        }
+      } else {
+        liters = own.sum(turn => (turn.end - turn.start - sector.fill) * sector.flow)
+        expect liters < need.owed + sector.flow
+      }
+    }
+  }
+}
+
+test "the neediest sector's first turn is as good as if it had the hillside to itself" (
+  drawn: Hillside,
+) {
+  for hillside in drawn.variants() {
+    network = hillside.network()
+    needs = hillside.needs().map(need => Need { ..need, night_minutes: 0 })
+    top = needs.min_by(need => -F64(need.owed) / F64(need.households)) else panic("there are four")
+    alone = allot(network, hillside.outlook(), [top])
+    shared = allot(network, hillside.outlook(), needs)
+    expect alone.is_empty() or alone.any(turn => shared.has(turn))
+  }
+}
+
+// ## A slow model
+// It follows the README's words, looks at every sector for every turn, and tries each length and
+// time against the safety check. It shares nothing with the planner or the timetable.
+
+fn model_nights(turn: Turn) -> Int {
+  var count = 0
+  for minute in turn.start..turn.end {
+    hour = (6 + minute / 60) % 24
+    if hour >= 22 or hour < 6 { count += 1 }
+  }
+
+  count
+}
+
+fn model_fits(network: Network, outlook: Outlook, booked: List<Turn>, new: Turn) -> Bool {
+  is_rested = booked.all(other => {
+    other.sector != new.sector or new.start >= other.end + 60 or other.start >= new.end + 60
+  })
+
+  new.end <= week_minutes and is_rested and plan.is_safe(network, outlook, booked + [new])
+}
+
+// Returns all of the longest turns that a sector could have, in the order of their starts.
+fn model_choices(network: Network, outlook: Outlook, booked: List<Turn>, need: Need) -> List<Turn> {
+  sector = network.sectors[need.sector]
+  var pieces = 1, wanted = 1
+  while pieces * network.longest_turn * sector.flow < need.owed { pieces += 1 }
+  while pieces * wanted * sector.flow < need.owed { wanted += 1 }
+
+  has_turn = booked.any(other => other.sector == need.sector)
+  var water = if has_turn { min(wanted, max(sector.fill, 15)) } else { 1 }, found = List<Turn>()
+  for start in outlook.now..week_minutes {
+    if start % 15 != 0 { continue }
+    var candidate = turn(need.sector, start, start + sector.fill + water)
+    if not model_fits(network, outlook, booked, candidate) { continue }
+
+    while water < wanted {
+      longer = turn(need.sector, start, candidate.end + 1)
+      if not model_fits(network, outlook, booked, longer) { break }
+      candidate = longer
+      water += 1
+      found.clear()
+    }
+
+    found.push(candidate)
+  }
+
+  found
+}
+
+fn model_plan(network: Network, outlook: Outlook, first_needs: [Need]) -> List<Turn> {
+  var needs = first_needs.filter(need => network.sectors[need.sector].status is :active)
+  var booked = List<Turn>()
+  loop {
+    needs.retain(need => need.owed > 0)
+    needs.sort_by(need => (-need.owed * 6 / need.households, -need.night_minutes, need.sector))
+    at = needs.find_where(need => not model_choices(network, outlook, booked, need).is_empty())
+      else return booked.sorted_by(turn => (turn.start, turn.sector))
+
+    needs.remove_range(0, at)
+    choices = model_choices(network, outlook, booked, needs[0])
+    is_spared = needs.any(other => other.night_minutes < needs[0].night_minutes)
+    chosen = choices.first_where(turn => not is_spared or model_nights(turn) == 0) else choices[0]
+
+    sector = network.sectors[chosen.sector]
+    needs[0].owed -= (chosen.end - chosen.start - sector.fill) * sector.flow
+    needs[0].night_minutes += model_nights(chosen)
+    booked.push(chosen)
+  }
+}
+
+test "the planner agrees with the slow model" (drawn: Hillside) {
+  set_time_limit(120s)
+  for hillside in drawn.variants() {
+    network = hillside.network()
+    expect allot(network, hillside.outlook(), hillside.needs())
+      == model_plan(network, hillside.outlook(), hillside.needs())
+  }
+}
