@@ -2,7 +2,7 @@
 import unicode
 import ./calendar { Minute }
 import ./rejection { Rejection }
-import ./units { FillMinutes, Flow, Households, Liters, Name, TapMinutes, ValveCount }
+import ./units { FillMinutes, Flow, Households, Liters, Name, Share, TapMinutes, ValveCount }
 
 pub const max_sectors = 200
 
@@ -23,6 +23,11 @@ pub data Sector {
   flow: Flow,
   fill: FillMinutes,
   status: Status = :active,
+}
+
+// The liters that a week's share adds to what the sector is owed.
+pub fn Sector.grant(self, share: Share) -> Size {
+  if @status.gets_share { share * @households } else { 0 }
 }
 
 // The liters that reach the taps in one turn, in which `dry` of the households got nothing. It's

@@ -10,6 +10,12 @@ pub data Turn { sector: SectorId, start: Minute, end: Minute } where start <= en
 // What's known of the tank at the moment that a plan starts from. Earlier minutes are history.
 pub data Outlook { now: Minute, level: Liters, inflow: Inflow }
 
+// The liters that a sector's taps get if these turns go well.
+pub fn liters_for(network: Network, turns: [Turn], sector: SectorId) -> Int {
+  own = turns.filter(turn => turn.sector == sector)
+  own.sum(turn => network.sectors[sector].delivered(turn.end - turn.start))
+}
+
 // ## The rules
 
 spec fn is_open(turn: Turn, minute: Int) -> Bool { turn.start <= minute < turn.end }

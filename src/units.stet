@@ -10,6 +10,9 @@ pub type FillMinutes = Int where 0 <= it <= 240
 pub type TapMinutes = Int where 15 <= it <= 720
 pub type ValveCount = Int where 1 <= it <= 16
 
+pub const max_share = 1_000_000
+pub type Share = Int where 0 <= it <= max_share  // In liters per household, for one week.
+
 pub type Name = Text where is_name(it)
 
 fn is_name(text: Str) -> Bool {

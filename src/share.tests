@@ -1,0 +1,40 @@
+import ./console { state_after }
+import ./units { Inflow, Liters }
+
+fn share_of(script: Str, level: Liters, inflow: Inflow, owed: [Int] = [0, 0]) -> Share {
+  network = state_after("TANK 100000 1000\nSECTOR a 30 10 0\nSECTOR b 10 10 0\n{script}").network
+  needs = List.filled_by(2, sector => Need {
+    sector,
+    households: network.sectors[sector].households,
+    owed: owed[sector],
+  })
+
+  fair_share(network, Outlook { now: 0, level, inflow }, needs)
+}
+
+test "the water above the reserve is divided by households" {
+  expect share_of("", 5_000, 0) == 100
+  expect share_of("", 1_000, 0) == 0
+  expect share_of("", 0, 0) == 0
+}
+
+test "pipe filling and old shortfalls come out first" {
+  expect share_of("SECTOR b 10 10 40", 5_000, 0) == 90
+  expect share_of("", 5_000, 0, [0, 2_000]) == 50
+  expect share_of("", 5_000, 0, [0, 9_000]) == 0
+}
+
+test "water that no valve has time for isn't promised" {
+  // One valve at 10 L a minute passes 100,800 L in a week, which is 2,520 L a household.
+  expect 2_000 < share_of("", 100_000, 1_000) <= 2_520
+}
+
+test "a suspended sector's share is set aside, and its old shortfall starves nobody" {
+  expect share_of("SUSPEND b", 5_000, 0, [0, 1_000_000]) == 100
+  expect share_of("SUSPEND a\nSUSPEND b", 5_000, 0) == 0
+}
+
+test "a retired sector gets no share, but its old shortfall is still set aside" {
+  expect share_of("RETIRE b", 4_000, 0) == 100
+  expect share_of("RETIRE b", 4_000, 0, [0, 1_500]) == 50
+}
