@@ -1,9 +1,10 @@
 // The stored data, and the rules that every change to it has to follow.
 import server/saved_state
 import server/store
+import ./ledger { Ledger }
 import ./network { Network }
 
-pub type State { pub network: Network = Network {} }
+pub type State { pub network: Network = Network {}, pub ledger: Ledger = Ledger() }
 
 pub State is store.Tables
 
@@ -16,5 +17,7 @@ pub State is saved_state.Stored {
   fn rules(before: State, after: State, edit tx: saved_state.Tx) {
     sectors_are_kept = after.network.sectors.size >= before.network.sectors.size
     tx.guard_rule("a sector is never removed", sectors_are_kept)
+
+    ledger.guard_rules(before.ledger, after.ledger, edit tx)
   }
 }

@@ -13,7 +13,11 @@ pub type ValveCount = Int where 1 <= it <= 16
 pub const max_share = 1_000_000
 pub type Share = Int where 0 <= it <= max_share  // In liters per household, for one week.
 
+// A run is a turn as it really happened. They're numbered from 1, across all weeks.
+pub type RunNumber = Int
+
 pub type Name = Text where is_name(it)
+pub type Reason = Text where not it.is_blank() and not it.chars.any(c => c.is_unsafe_to_print())
 
 fn is_name(text: Str) -> Bool {
   1 <= text.char_count() <= 32
