@@ -1,5 +1,6 @@
 // Times within a week of turns. A week begins at 06:00 on its first day, so that it has seven whole
 // days and seven whole nights. Times are local, and Bolivia doesn't change its clocks.
+import time
 
 pub const day_minutes = 24 * 60
 pub const week_minutes = 7 * day_minutes
@@ -9,6 +10,30 @@ pub const last_minute = week_minutes + day_minutes
 
 // The number of minutes since the week began.
 pub type Minute = Int where 0 <= it <= last_minute
+
+pub type FirstDay = time.Date where 2000 <= it.year <= 2999
+
+const first_hour = 6
+const day_names: [Str; 7] = ["Mon", "Tue", "Wed", "Thu", "Fri", "Sat", "Sun"]
+
+// Writes a time as "Mon 2027-01-11 06:00".
+pub fn text(first_day: FirstDay, minute: Minute) -> Text {
+  day = first_day.plus_days((first_hour * 60 + minute) / day_minutes)
+    else panic("a week ends long before the year 9999")
+
+  "{day_names[day.weekday() - 1]} {day} {clock_text(minute)}"
+}
+
+pub fn span_text(first_day: FirstDay, start: Minute, end: Minute) -> Text {
+  "{text(first_day, start)}-{clock_text(end)}"
+}
+
+fn clock_text(minute: Minute) -> Text {
+  "{((first_hour + minute / 60) % 24).zero_pad(2)}:{(minute % 60).zero_pad(2)}"
+}
+
+expect span_text(time.Date { year: 2027, month: 12, day: 31 }, 18 * 60 + 5, 20 * 60)
+  == "Sat 2028-01-01 00:05-02:00"
 
 const daytime_minutes = 16 * 60  // Night is from 22:00 to 06:00.
 

@@ -1,13 +1,30 @@
 // The commands that write. Each one edits a copy of the State, which is discarded if the command is
 // rejected, so a command doesn't have to undo its earlier edits.
-import ./protocol { Command }
+import ./network { Network }
+import ./protocol { Command, Setting }
 import ./reply { Reply }
 import ./state { State }
+import ./week { Reading }
+import ./weeks
 
 // Returns the reply.
 pub fn run(edit state: State, command: Command) -> Text {
-  edit network = state.network
-  match command {
+  var reply = Reply()
+  summary = match command {
+    :set_up(setting) => {
+      set_up(edit state.network, setting)
+      weeks.revise(edit state, edit reply)
+      ""
+    }
+    :draft(first_day, level, inflow, share) =>
+      weeks.draft(edit state, edit reply, first_day, Reading { at: 0, level, inflow }, share)
+  }
+
+  reply.ok(summary)
+}
+
+fn set_up(edit network: Network, setting: Setting) {
+  match setting {
     :tank(tank) => network.tank = tank
     :valves(count) => network.max_open = count
     :longest(minutes) => network.longest_turn = minutes
@@ -15,6 +32,4 @@ pub fn run(edit state: State, command: Command) -> Text {
     :clash(a, b, is_clash) => network.set_clash(network.id_of(a), network.id_of(b), is_clash)
     :status(name, status) => network.sectors[network.id_of(name)].status = status
   }
-
-  Reply().ok()
 }

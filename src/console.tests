@@ -39,3 +39,15 @@ pub fn state_after(script: Str) -> State {
   enter(edit state, script)
   state
 }
+
+// Three sectors, of which two can run at once, unless they're alto and bajo.
+pub fn hillside() -> State {
+  state_after("""
+    TANK 60000 5000
+    VALVES 2
+    SECTOR alto 40 50 20
+    SECTOR bajo 20 60 5
+    SECTOR loma 10 25 10
+    CLASH alto bajo
+    """)
+}

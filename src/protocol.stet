@@ -1,8 +1,12 @@
 // Parses a line into a request.
+import time
 import unicode
+import ./calendar { FirstDay }
 import ./network { Sector, Status, Tank }
 import ./rejection { Rejection }
-import ./units { FillMinutes, Flow, Households, Liters, Name, TapMinutes, ValveCount }
+import ./units {
+  FillMinutes, Flow, Households, Inflow, Liters, Name, Share, TapMinutes, ValveCount,
+}
 
 // HELP prints this table.
 pub table Verb | arguments: Str              | purpose: Str {
@@ -16,6 +20,8 @@ pub table Verb | arguments: Str              | purpose: Str {
   retire       | "sector"                    | "stop its share, and deliver what it's owed"
   resume       | "sector"                    | "undo SUSPEND or RETIRE"
   sectors      | ""                          | "show the tank and the sectors"
+  draft        | "date level inflow [share]" | "draft the week that starts at 06:00 that day"
+  notice       | ""                          | "show the notice for the neighbors"
   help         | ""                          | "show this list"
   quit         | ""                          | "hang up"
 }
@@ -24,9 +30,13 @@ pub fn Verb.usage(self) -> Text { "{@name.upper_ascii()} {@arguments}".trim_end(
 
 pub type Request = query(Query) | command(Command) | quit
 
-pub type Query = help | sectors
+pub type Query = help | sectors | notice
 
 pub type Command =
+  | set_up(Setting)
+  | draft(first_day: FirstDay, level: Liters, inflow: Inflow, share: Share?)
+
+pub type Setting =
   | tank(Tank)
   | valves(ValveCount)
   | longest(TapMinutes)
@@ -41,21 +51,30 @@ pub fn parse(line: [u8]) -> Request {
     else fail Rejection(:unknown, "HELP lists the commands")
 
   match (verb, words[1..]) {
-    (:tank, [capacity, reserve]) => :command(:tank(parse_tank(capacity, reserve)))
-    (:valves, [count]) => :command(:valves(parse_valve_count(count)))
-    (:longest, [minutes]) => :command(:longest(parse_tap_minutes(minutes)))
+    (:tank, [capacity, reserve]) => set_up(:tank(parse_tank(capacity, reserve)))
+    (:valves, [count]) => set_up(:valves(parse_valve_count(count)))
+    (:longest, [minutes]) => set_up(:longest(parse_tap_minutes(minutes)))
     (:sector, [name, households, flow, fill]) =>
-      :command(:sector(parse_sector(name, households, flow, fill)))
-    (:clash, [a, b]) => :command(:clash(parse_name(a), parse_name(b), true))
-    (:unclash, [a, b]) => :command(:clash(parse_name(a), parse_name(b), false))
-    (:suspend, [name]) => :command(:status(parse_name(name), :suspended))
-    (:retire, [name]) => :command(:status(parse_name(name), :retired))
-    (:resume, [name]) => :command(:status(parse_name(name), :active))
+      set_up(:sector(parse_sector(name, households, flow, fill)))
+    (:clash, [a, b]) => set_up(:clash(parse_name(a), parse_name(b), true))
+    (:unclash, [a, b]) => set_up(:clash(parse_name(a), parse_name(b), false))
+    (:suspend, [name]) => set_up(:status(parse_name(name), :suspended))
+    (:retire, [name]) => set_up(:status(parse_name(name), :retired))
+    (:resume, [name]) => set_up(:status(parse_name(name), :active))
+    (:draft, [day, level, inflow]) => draft(day, level, inflow, none)
+    (:draft, [day, level, inflow, share]) => draft(day, level, inflow, parse_share(share))
+    (:notice, []) => :query(:notice)
     (:sectors, []) => :query(:sectors)
     (:help, []) => :query(:help)
     (:quit, []) => :quit
     else => fail Rejection(:usage, verb.usage())
   }
+}
+
+fn set_up(take setting: Setting) -> Request { :command(:set_up(setting)) }
+
+fn draft(day: Str, level: Str, inflow: Str, share: Share?) -> Request {
+  :command(:draft(parse_first_day(day), parse_liters(level), parse_inflow(inflow), share))
 }
 
 fn bad(message: Str) -> Rejection { Rejection(:bad, message) }
@@ -95,4 +114,20 @@ fn parse_sector(name: Str, households: Str, flow: Str, fill: Str) -> Sector {
     flow: Flow.of(parse_number(flow)) else fail bad("a flow is 1 to 100000 liters a minute"),
     fill: FillMinutes.of(parse_number(fill)) else fail bad("pipes fill in 0 to 240 minutes"),
   }
+}
+
+fn parse_inflow(word: Str) -> Inflow {
+  Inflow.of(parse_number(word)) else fail bad("the inflow is 0 to 100000 liters a minute")
+}
+
+fn parse_share(word: Str) -> Share {
+  Share.of(parse_number(word)) else fail bad("a share is 0 to 1000000 liters per household")
+}
+
+fn parse_date(word: Str) -> time.Date {
+  time.Date.parse(word) else fail bad("a date is written as 2027-01-11")
+}
+
+fn parse_first_day(word: Str) -> FirstDay {
+  FirstDay.of(parse_date(word)) else fail bad("a week starts in the years 2000 to 2999")
 }

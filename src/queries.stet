@@ -1,4 +1,5 @@
 // The commands that only read.
+import ./notice
 import ./protocol { Query, Verb }
 import ./reply { Reply }
 import ./state { State }
@@ -8,6 +9,7 @@ pub fn run(state: State, query: Query) -> Text {
   match query {
     :help => help()
     :sectors => sectors(state)
+    :notice => current_notice(state)
   }
 }
 
@@ -44,4 +46,18 @@ fn sectors(state: State) -> Text {
 
   reply.add_table(rows, [:left, :right, :right, :right])
   reply.ok()
+}
+
+fn current_notice(state: State) -> Text {
+  var reply = Reply()
+  match state.phase {
+    :between_weeks => {
+      notice.write_shortfalls(edit reply, state.network, state.owed())
+      reply.ok("between weeks")
+    }
+    :drafted(week) => {
+      notice.write(edit reply, state.network, week, week.grants.map(grant => grant.total()))
+      reply.ok("draft {state.last_draft}")
+    }
+  }
 }

@@ -3,8 +3,18 @@ import server/saved_state
 import server/store
 import ./ledger { Ledger }
 import ./network { Network }
+import ./plan
+import ./planner { Need }
+import ./week { Week }
 
-pub type State { pub network: Network = Network {}, pub ledger: Ledger = Ledger() }
+pub type Phase = between_weeks | drafted(Week)
+
+pub type State {
+  pub network: Network = Network {},
+  pub ledger: Ledger = Ledger(),
+  pub phase: Phase = :between_weeks,
+  pub last_draft: Int = 0,  // Drafts are numbered from 1.
+}
 
 pub State is store.Tables
 
@@ -19,5 +29,27 @@ pub State is saved_state.Stored {
     tx.guard_rule("a sector is never removed", sectors_are_kept)
 
     ledger.guard_rules(before.ledger, after.ledger, edit tx)
+
+    tx.guard_rule("the plan keeps the reserve, and keeps clashes apart", after.has_safe_plan())
   }
+}
+
+fn State.has_safe_plan(self) -> Bool {
+  match @phase {
+    :between_weeks => true
+    :drafted(week) => plan.is_safe(@network, week.outlook(), week.turns)
+  }
+}
+
+// What the ledger says that each sector is owed.
+pub fn State.owed(self) -> List<Int> {
+  List.filled_by(@network.sectors.size, sector => @ledger.owed(sector))
+}
+
+pub fn State.needs(self) -> List<Need> {
+  List.filled_by(@network.sectors.size, sector => Need {
+    sector,
+    households: @network.sectors[sector].households,
+    owed: @ledger.owed(sector),
+  })
 }

@@ -1,0 +1,55 @@
+// Writes out a week's turns for the neighbors.
+import ./calendar
+import ./network { Network }
+import ./plan { Turn }
+import ./reply { Reply }
+import ./week { Grant, Week }
+
+// `owed` has what each sector is owed now, including this week's share.
+pub fn write(edit reply: Reply, network: Network, week: Week, owed: [Int]) {
+  reply.add_line("Water turns for the week of {week.first_day}: {week.share} L per household.")
+
+  var rows: List<List<Text>> = [["sector", "carried in", "share", "owed", "planned", "left over"]]
+  for id, sector in network.sectors {
+    grant = week.grants.get(id) else Grant {}  // A sector that's added midweek has none.
+    planned = plan.liters_for(network, week.turns, id)
+    rows.push([
+      sector.name,
+      "{grant.carried}",
+      "{grant.added}",
+      "{owed[id]}",
+      "{planned}",
+      "{owed[id] - planned}",
+    ])
+  }
+
+  reply.add_table(rows, [:left, :right, :right, :right, :right, :right])
+  for id, sector in network.sectors {
+    turns = week.turns.filter(turn => turn.sector == id)
+    if turns.is_empty() and owed[id] <= 0 { continue }
+
+    reply.add_line("{sector.name}:")
+    for turn in turns { reply.add_line("  {describe(network, week, turn)}") }
+
+    if turns.is_empty() {
+      why = if sector.status.gets_turns { "no turn fits" } else { "suspended" }
+      reply.add_line("  {why}, so its {owed[id]} L carry forward")
+    }
+  }
+}
+
+pub fn write_shortfalls(edit reply: Reply, network: Network, owed: [Int]) {
+  reply.add_line("Liters carried into the next week:")
+
+  var rows = List<List<Text>>()
+  for id, sector in network.sectors { rows.push([sector.name, "{owed[id]}"]) }
+
+  reply.add_table(rows, [:left, :right])
+}
+
+pub fn describe(network: Network, week: Week, turn: Turn) -> Text {
+  span = calendar.span_text(week.first_day, turn.start, turn.end)
+  liters = network.sectors[turn.sector].delivered(turn.end - turn.start)
+  night = if calendar.night_minutes(turn.start, turn.end) > 0 { ", night" } else { "" }
+  "{span}, {liters} L{night}"
+}
