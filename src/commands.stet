@@ -18,6 +18,15 @@ pub fn run(edit state: State, command: Command) -> Text {
     }
     :draft(first_day, level, inflow, share) =>
       weeks.draft(edit state, edit reply, first_day, Reading { at: 0, level, inflow }, share)
+    :approve(number) => weeks.approve(edit state, number)
+    :finish(first_day) => weeks.finish(edit state, edit reply, first_day)
+    :reopen(first_day) => weeks.reopen(edit state, edit reply, first_day)
+    :cancel(name, liters, of, reason) => {
+      sector = state.network.id_of(name)
+      state.ledger.cancel(sector, liters, of, reason)
+      weeks.revise(edit state, edit reply)
+      "owed {state.ledger.owed(sector)} L"
+    }
   }
 
   reply.ok(summary)

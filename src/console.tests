@@ -51,3 +51,10 @@ pub fn hillside() -> State {
     CLASH alto bajo
     """)
 }
+
+// The plan is alto 06:00-09:00, loma 06:00-07:30 and bajo 09:00-10:12, all on Monday the 11th.
+pub fn approved_week() -> State {
+  var state = hillside()
+  enter(edit state, "DRAFT 2027-01-11 40000 0 200\nAPPROVE 1")
+  state
+}

@@ -5,36 +5,46 @@ import ./calendar { FirstDay }
 import ./network { Sector, Status, Tank }
 import ./rejection { Rejection }
 import ./units {
-  FillMinutes, Flow, Households, Inflow, Liters, Name, Share, TapMinutes, ValveCount,
+  FillMinutes, Flow, Households, Inflow, Liters, Name, Reason, Share, TapMinutes, ValveCount,
 }
 
 // HELP prints this table.
-pub table Verb | arguments: Str              | purpose: Str {
-  tank         | "capacity reserve"          | "set the tank's size and reserve, in liters"
-  valves       | "count"                     | "set how many sectors can run at once"
-  longest      | "minutes"                   | "set the longest turn, not counting pipe filling"
-  sector       | "name households flow fill" | "add or change a sector (L/min, minutes)"
-  clash        | "sector sector"             | "keep two sectors from running together"
-  unclash      | "sector sector"             | "let them run together again"
-  suspend      | "sector"                    | "stop its turns, and keep adding its share"
-  retire       | "sector"                    | "stop its share, and deliver what it's owed"
-  resume       | "sector"                    | "undo SUSPEND or RETIRE"
-  sectors      | ""                          | "show the tank and the sectors"
-  draft        | "date level inflow [share]" | "draft the week that starts at 06:00 that day"
-  notice       | ""                          | "show the notice for the neighbors"
-  help         | ""                          | "show this list"
-  quit         | ""                          | "hang up"
+pub table Verb | arguments: Str                 | purpose: Str {
+  tank         | "capacity reserve"             | "set the tank's size and reserve, in liters"
+  valves       | "count"                        | "set how many sectors can run at once"
+  longest      | "minutes"                      | "set the longest turn, not counting pipe filling"
+  sector       | "name households flow fill"    | "add or change a sector (L/min, minutes)"
+  clash        | "sector sector"                | "keep two sectors from running together"
+  unclash      | "sector sector"                | "let them run together again"
+  suspend      | "sector"                       | "stop its turns, and keep adding its share"
+  retire       | "sector"                       | "stop its share, and deliver what it's owed"
+  resume       | "sector"                       | "undo SUSPEND or RETIRE"
+  sectors      | ""                             | "show the tank and the sectors"
+  draft        | "date level inflow [share]"    | "draft the week that starts at 06:00 that day"
+  notice       | ""                             | "show the notice for the neighbors"
+  approve      | "draft"                        | "promise a draft's shares, and begin its week"
+  plan         | ""                             | "show the remaining turns in order"
+  finish       | "date"                         | "end the week, and carry what's owed forward"
+  reopen       | "date"                         | "go back to a finished week, to correct it"
+  ledger       | "sector [entry]"               | "show a sector's entries, up to that one"
+  cancel       | "sector liters OF owed reason" | "give up part of what a sector is owed"
+  help         | ""                             | "show this list"
+  quit         | ""                             | "hang up"
 }
 
 pub fn Verb.usage(self) -> Text { "{@name.upper_ascii()} {@arguments}".trim_end() }
 
 pub type Request = query(Query) | command(Command) | quit
 
-pub type Query = help | sectors | notice
+pub type Query = help | sectors | notice | plan | ledger(sector: Name, last: Int?)
 
 pub type Command =
   | set_up(Setting)
   | draft(first_day: FirstDay, level: Liters, inflow: Inflow, share: Share?)
+  | approve(draft: Int)
+  | finish(FirstDay)
+  | reopen(FirstDay)
+  | cancel(sector: Name, liters: Int, of: Int, reason: Reason)
 
 pub type Setting =
   | tank(Tank)
@@ -64,6 +74,15 @@ pub fn parse(line: [u8]) -> Request {
     (:draft, [day, level, inflow]) => draft(day, level, inflow, none)
     (:draft, [day, level, inflow, share]) => draft(day, level, inflow, parse_share(share))
     (:notice, []) => :query(:notice)
+    (:approve, [number]) => :command(:approve(parse_number(number)))
+    (:plan, []) => :query(:plan)
+    (:finish, [day]) => :command(:finish(parse_first_day(day)))
+    (:reopen, [day]) => :command(:reopen(parse_first_day(day)))
+    (:ledger, [name]) => :query(:ledger(parse_name(name), none))
+    (:ledger, [name, last]) => :query(:ledger(parse_name(name), parse_number(last)))
+    (:cancel, [name, liters, of, owed, _, ..]) if of.equals_no_case_ascii("of") => :command(
+      :cancel(parse_name(name), parse_number(liters), parse_number(owed), parse_reason(words[5..]))
+    )
     (:sectors, []) => :query(:sectors)
     (:help, []) => :query(:help)
     (:quit, []) => :quit
@@ -130,4 +149,8 @@ fn parse_date(word: Str) -> time.Date {
 
 fn parse_first_day(word: Str) -> FirstDay {
   FirstDay.of(parse_date(word)) else fail bad("a week starts in the years 2000 to 2999")
+}
+
+fn parse_reason(words: [Str]) -> Reason {
+  Reason.of(words.join(" ")) else fail bad("a reason can't have control characters")
 }

@@ -1,8 +1,13 @@
 // The commands that only read.
+import ./calendar
+import ./ledger { Cause }
 import ./notice
 import ./protocol { Query, Verb }
 import ./reply { Reply }
 import ./state { State }
+import ./units { Name }
+
+const entries_per_page = 100
 
 // Returns the reply.
 pub fn run(state: State, query: Query) -> Text {
@@ -10,6 +15,8 @@ pub fn run(state: State, query: Query) -> Text {
     :help => help()
     :sectors => sectors(state)
     :notice => current_notice(state)
+    :plan => remaining_turns(state)
+    :ledger(name, last) => entries(state, name, last)
   }
 }
 
@@ -59,5 +66,54 @@ fn current_notice(state: State) -> Text {
       notice.write(edit reply, state.network, week, week.grants.map(grant => grant.total()))
       reply.ok("draft {state.last_draft}")
     }
+    :running(week) => {
+      notice.write(edit reply, state.network, week, state.owed())
+      reply.ok("approved")
+    }
+  }
+}
+
+fn remaining_turns(state: State) -> Text {
+  week = if state.phase is :drafted(draft) { draft } else { state.running_week() }
+  outlook = week.outlook()
+  now = calendar.text(week.first_day, outlook.now)
+
+  var reply = Reply(), rows = List<List<Text>>()
+  reply.add_line(
+    "As of {now}: about {outlook.level} L in the tank, gaining {outlook.inflow} L/min."
+  )
+  for turn in week.turns {
+    rows.push([state.network.sectors[turn.sector].name, notice.describe(state.network, week, turn)])
+  }
+
+  reply.add_table(rows)
+  reply.ok(week.turns.size.with_noun("turn", "turns"))
+}
+
+fn entries(state: State, name: Name, last: Int?) -> Text {
+  sector = state.network.id_of(name)
+  newest_first = state.ledger.entries.all()
+    .under(sector)
+    .through((sector, last else Int.max_value()))
+    .reversed()
+    .limit(entries_per_page)
+    .to_list()
+
+  var reply = Reply(), rows: List<List<Text>> = [["entry", "change", "owed", "cause"]]
+  for ((_, number), entry) in newest_first.reversed() {
+    rows.push(["{number}", "{entry.change}", "{entry.owed_after}", explain(entry.cause)])
+  }
+
+  reply.add_table(rows, [:right, :right, :right])
+  reply.ok("owed {state.ledger.owed(sector)} L")
+}
+
+fn explain(cause: Cause) -> Text {
+  match cause {
+    :share(week) => "share for the week of {week}"
+    :delivery(run) => "turn {run}"
+    :dry_taps(run) => "dry taps in turn {run}"
+    :voided(run) => "turn {run} voided"
+    :canceled(reason) => "canceled: {reason}"
   }
 }

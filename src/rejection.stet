@@ -5,6 +5,7 @@ pub type Code =
   | usage    // The command has the wrong words after it.
   | bad      // A value is malformed or out of range.
   | missing  // What the command names doesn't exist.
+  | state    // The week or the valve isn't in a state for this command.
   | stale    // The command was written for a draft or a balance that has since changed.
   | full     // A quota has been reached.
 

@@ -1,18 +1,21 @@
 // The stored data, and the rules that every change to it has to follow.
+import time
 import server/saved_state
 import server/store
 import ./ledger { Ledger }
 import ./network { Network }
 import ./plan
 import ./planner { Need }
+import ./rejection { Rejection }
 import ./week { Week }
 
-pub type Phase = between_weeks | drafted(Week)
+pub type Phase = between_weeks | drafted(Week) | running(Week)
 
 pub type State {
   pub network: Network = Network {},
   pub ledger: Ledger = Ledger(),
   pub phase: Phase = :between_weeks,
+  pub finished: store.Table<time.Date, Week> = store.Table(),
   pub last_draft: Int = 0,  // Drafts are numbered from 1.
 }
 
@@ -37,8 +40,13 @@ pub State is saved_state.Stored {
 fn State.has_safe_plan(self) -> Bool {
   match @phase {
     :between_weeks => true
-    :drafted(week) => plan.is_safe(@network, week.outlook(), week.turns)
+    :drafted(week) | :running(week) => plan.is_safe(@network, week.outlook(), week.turns)
   }
+}
+
+pub fn State.running_week(self) -> Week {
+  :running(week) = @phase else fail Rejection(:state, "no approved week is running")
+  week
 }
 
 // What the ledger says that each sector is owed.

@@ -33,7 +33,9 @@ pub fn handle_connection(edit connection: listener.Connection) {
 
     is_stranger = false
     answer = match request {
-      :query(query) => queries.run(database.state(), query)
+      :query(query) => queries.run(database.state(), query) catch rejection {
+        reply.refusal(rejection)
+      }
       :command(command) => save(command) catch rejection { reply.refusal(rejection) }
       :quit => return connection.send("OK bye\n")
     }

@@ -1,8 +1,10 @@
 // Takes a week from one phase to the next. A function that returns text returns the words for the
 // reply's last line.
+import time
 import ./calendar { FirstDay }
 import ./notice
 import ./planner { Need }
+import ./rejection { Rejection }
 import ./reply { Reply }
 import ./share
 import ./state { State }
@@ -19,6 +21,8 @@ pub fn draft(
 ) -> Text {
   network = state.network
   network.check_level(reading.level)
+  check_no_week_running(state)
+  check_week_is_free(state, first_day)
 
   var week = Week { first_day, share: 0, grants: [], reading, turns: [] }
   carried = state.needs()
@@ -37,6 +41,63 @@ pub fn draft(
   "draft {state.last_draft}"
 }
 
+fn check_no_week_running(state: State) {
+  if state.phase is :running(week) {
+    fail Rejection(:state, "the week of {week.first_day} is running, so FINISH it first")
+  }
+}
+
+// No day gets two shares. Weeks needn't come in order, or one mistyped year would block them all.
+fn check_week_is_free(state: State, first_day: FirstDay) {
+  for other in state.finished.all().keys() {
+    if time.days_between(other, first_day).abs() < 7 {
+      fail Rejection(:state, "that overlaps the week of {other}")
+    }
+  }
+}
+
+pub fn approve(edit state: State, number: Int) -> Text {
+  check_no_week_running(state)
+  :drafted(week) = state.phase else fail Rejection(:stale, "there's no draft, so DRAFT the week")
+  if number != state.last_draft {
+    fail Rejection(:stale, "the draft is now number {state.last_draft}, which NOTICE shows")
+  }
+
+  for sector, grant in week.grants {
+    if grant.added > 0 {
+      state.ledger.post(sector, :share(week.first_day), grant.added)
+    }
+  }
+
+  summary = "week of {week.first_day}"
+  state.phase = :running(week)
+  summary
+}
+
+// The ledger is left as it is, so the water of any turn that didn't happen is still owed.
+pub fn finish(edit state: State, edit reply: Reply, first_day: FirstDay) -> Text {
+  week = state.running_week()
+  if first_day != week.first_day {
+    fail Rejection(:stale, "the week that's running is that of {week.first_day}")
+  }
+
+  state.finished.insert(first_day, Week { ..week, turns: [] })
+  state.phase = :between_weeks
+  notice.write_shortfalls(edit reply, state.network, state.owed())
+  "between weeks"
+}
+
+pub fn reopen(edit state: State, edit reply: Reply, first_day: FirstDay) -> Text {
+  check_no_week_running(state)
+  week = state.finished.get(first_day)
+    else fail Rejection(:missing, "no finished week starts on {first_day}")
+
+  state.finished.remove(first_day)
+  state.phase = :running(week)
+  revise(edit state, edit reply)
+  "week of {first_day}"
+}
+
 // Call this after changing anything that a plan depends on. A draft is dropped and not revised,
 // so that the committee never approves turns that it hasn't seen.
 pub fn revise(edit state: State, edit reply: Reply) {
@@ -45,6 +106,11 @@ pub fn revise(edit state: State, edit reply: Reply) {
     :drafted(_) => {
       reply.add_line("Draft {state.last_draft} is out of date, and has been dropped.")
       state.phase = :between_weeks
+    }
+    :running(week) => {
+      turns = planner.allot(state.network, week.outlook(), state.needs())
+      if turns != week.turns { reply.add_line("The remaining turns have been revised.") }
+      state.phase = :running(Week { ..week, turns })
     }
   }
 }

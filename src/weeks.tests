@@ -1,4 +1,4 @@
-import ./console { enter, hillside, send }
+import ./console { approved_week, enter, hillside, send }
 
 test "a draft allows for pipe filling and for clashes, and promises nothing yet" {
   var state = hillside()
@@ -50,4 +50,80 @@ test "a draft needs a real date, and a level that the tank can hold" {
   for line in ["DRAFT 2027-02-30 1 1", "DRAFT 9999-12-31 1 1", "DRAFT 2027-01-11 60001 1"] {
     expect send(edit state, line).starts_with("ERR bad")
   }
+}
+
+test "only the draft that was last shown can be approved, and only once" {
+  var state = hillside()
+  enter(edit state, "DRAFT 2027-01-11 40000 0 100\nDRAFT 2027-01-11 40000 0 200")
+  expect send(edit state, "APPROVE 1") == "ERR stale the draft is now number 2, which NOTICE shows"
+  expect send(edit state, "APPROVE 2") == "OK week of 2027-01-11"
+  expect send(edit state, "APPROVE 2").starts_with("ERR state")
+  expect state.owed() == [8000, 4000, 2000]
+  expect send(edit state, "PLAN") == """
+      As of Mon 2027-01-11 06:00: about 40000 L in the tank, gaining 0 L/min.
+      alto  Mon 2027-01-11 06:00-09:00, 8000 L
+      loma  Mon 2027-01-11 06:00-07:30, 2000 L
+      bajo  Mon 2027-01-11 09:00-10:12, 4020 L
+    OK 3 turns
+    """
+}
+
+test "a new clash or a higher reserve revises an approved plan" {
+  var state = approved_week()
+  expect send(edit state, "CLASH loma alto") == "  The remaining turns have been revised.\nOK"
+  expect send(edit state, "PLAN").contains("loma  Mon 2027-01-11 09:00-10:30")
+  enter(edit state, "TANK 60000 40000")
+  expect send(edit state, "PLAN").ends_with("OK 0 turns")
+}
+
+test "what isn't delivered or canceled is in the next week's notice" {
+  var state = approved_week()
+  expect send(edit state, "CANCEL alto 7999 OF 8000 sent by truck").ends_with("OK owed 1 L")
+  expect send(edit state, "FINISH 2027-01-11") == """
+      Liters carried into the next week:
+      alto     1
+      bajo  4000
+      loma  2000
+    OK between weeks
+    """
+
+  expect send(edit state, "DRAFT 2027-01-18 40000 0 10").contains("alto             1    400   401")
+  enter(edit state, "APPROVE 2")
+  expect send(edit state, "LEDGER alto") == """
+      entry  change  owed  cause
+          1    8000  8000  share for the week of 2027-01-11
+          2   -7999     1  canceled: sent by truck
+          3     400   401  share for the week of 2027-01-18
+    OK owed 401 L
+    """
+}
+
+test "no day gets two shares" {
+  var state = approved_week()
+  expect send(edit state, "DRAFT 2027-01-18 1 1").starts_with("ERR state")
+  expect send(edit state, "FINISH 2027-01-18").starts_with("ERR stale")
+  enter(edit state, "FINISH 2027-01-11")
+  for day in ["05", "11", "17"] {
+    expect send(edit state, "DRAFT 2027-01-{day} 1 1")
+      == "ERR state that overlaps the week of 2027-01-11"
+  }
+
+  enter(edit state, "DRAFT 2027-01-04 1 1")
+}
+
+test "a week that was finished by mistake can be reopened" {
+  var state = approved_week()
+  before = send(edit state, "NOTICE")
+  enter(edit state, "FINISH 2027-01-11\nDRAFT 2027-01-18 1 1\nREOPEN 2027-01-11")
+  expect send(edit state, "NOTICE") == before
+}
+
+test "a long ledger is read a page at a time" {
+  var state = approved_week()
+  enter(edit state, "FINISH 2027-01-11")
+  for count in 0..150 { enter(edit state, "CANCEL bajo 1 of {4000 - count} test") }
+
+  first_entry = send(edit state, "LEDGER bajo").lines()[1].words().first()
+  expect first_entry == "52"
+  expect send(edit state, "LEDGER bajo 51").lines().size == 53
 }
