@@ -49,7 +49,7 @@ pub fn write_shortfalls(edit reply: Reply, network: Network, owed: [Int]) {
 
 pub fn describe(network: Network, week: Week, turn: Turn) -> Text {
   span = calendar.span_text(week.first_day, turn.start, turn.end)
-  liters = network.sectors[turn.sector].delivered(turn.end - turn.start)
   night = if calendar.night_minutes(turn.start, turn.end) > 0 { ", night" } else { "" }
-  "{span}, {liters} L{night}"
+  under_way = if turn.is_under_way { ", open now" } else { "" }
+  "{span}, {turn.liters(network)} L{night}{under_way}"
 }

@@ -5,15 +5,25 @@ import ./network { Network, SectorId }
 import ./units { Inflow, Liters }
 
 // A sector's valve is open from `start` until `end`.
-pub data Turn { sector: SectorId, start: Minute, end: Minute } where start <= end
+pub data Turn {
+  sector: SectorId,
+  start: Minute,
+  end: Minute,
+  is_under_way: Bool = false,  // The valve has really been opened, at `start`.
+  dry: Size = 0,               // How many households have reported dry taps since then.
+} where start <= end
+
+// The liters that the turn will have delivered by its end.
+pub fn Turn.liters(self, network: Network) -> Size {
+  network.sectors[@sector].delivered(@end - @start, @dry)
+}
 
 // What's known of the tank at the moment that a plan starts from. Earlier minutes are history.
 pub data Outlook { now: Minute, level: Liters, inflow: Inflow }
 
 // The liters that a sector's taps get if these turns go well.
 pub fn liters_for(network: Network, turns: [Turn], sector: SectorId) -> Int {
-  own = turns.filter(turn => turn.sector == sector)
-  own.sum(turn => network.sectors[sector].delivered(turn.end - turn.start))
+  turns.filter(turn => turn.sector == sector).sum(turn => turn.liters(network))
 }
 
 // ## The rules

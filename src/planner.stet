@@ -16,16 +16,32 @@ pub data Need {
   owed: Int,
   night_minutes: Int = 0,  // How much of its recent turns was at night.
   last_closed: Minute? = none,
+  under_way: Turn? = none,  // If its valve is open, the turn that it was opened for.
 }
 
-// Returns the turns in the order of their starts.
+fn Need.count_in(edit self, network: Network, turn: Turn) {
+  @owed -= turn.liters(network)
+  @night_minutes += calendar.night_minutes(turn.start, turn.end)
+}
+
+// Returns the turns in the order of their starts. Valves that are open keep their place.
 pub fn allot(network: Network, outlook: Outlook, needs: [Need]) -> List<Turn> {
-  var timetable = Timetable(network, outlook)
+  var timetable = Timetable(network, outlook), waiting = copy needs
+  var open = needs.filter(need => need.under_way is not none)
+  while neediest(open) is some(at) {
+    need = open.remove(at)
+    turn = rest_of_turn(network, timetable, outlook.now, need)
+    timetable.book(turn)
+    for edit other in waiting {
+      if other.sector == need.sector { other.count_in(network, turn) }
+    }
+  }
+
   for need in needs {
     if need.last_closed is some(closed) { timetable.rest(need.sector, closed) }
   }
 
-  var waiting = needs.filter(need => is_waiting(network, need))
+  waiting.retain(need => is_waiting(network, need))
   while neediest(waiting) is some(at) {
     // Bookings only ever take room away, so a sector that doesn't fit now never will.
     turn = choose_turn(network, timetable, waiting[at], waiting) else {
@@ -34,8 +50,7 @@ pub fn allot(network: Network, outlook: Outlook, needs: [Need]) -> List<Turn> {
     }
 
     timetable.book(turn)
-    waiting[at].owed -= network.sectors[turn.sector].delivered(turn.end - turn.start)
-    waiting[at].night_minutes += calendar.night_minutes(turn.start, turn.end)
+    waiting[at].count_in(network, turn)
     waiting.retain(need => is_waiting(network, need))
   }
 
@@ -73,6 +88,19 @@ fn neediest(waiting: [Need]) -> Size? {
 fn picks_before(a: Need, b: Need) -> Bool {
   lead = i128(a.owed) * b.households - i128(b.owed) * a.households
   lead > 0 or (lead == 0 and a.night_minutes > b.night_minutes)
+}
+
+// An open valve stays open for as much of its turn as is still owed and still safe. If that's none
+// of it, the turn ends now.
+fn rest_of_turn(network: Network, timetable: Timetable, now: Minute, need: Need) -> Turn {
+  turn = need.under_way else panic("the sector's valve is open")
+  sector = network.sectors[need.sector]
+  if not is_waiting(network, need) { return Turn { ..turn, end: now } }
+
+  filled = turn.start + sector.fill
+  wanted_end = min(turn.end, filled + need.owed.ceil_div(sector.flow))
+  end = now + timetable.room(need.sector, now, wanted_end - now)
+  Turn { ..turn, end: if end > filled { end } else { now } }
 }
 
 // Returns none if the sector can't be served in what's left of the week.

@@ -66,6 +66,36 @@ test "whoever had last week's nights is spared this week's" {
   expect allot(network, outlook, needs) == [turn(1, 960, 1010), turn(0, 1440, 1500)]
 }
 
+// Both valves were opened at minute 0, for an hour, and it's now minute 10.
+fn ends_of_open_turns(script: Str, level: Liters, owed: [Int]) -> List<Int> {
+  network = network_of("VALVES 2\nSECTOR a 10 10 20\nSECTOR b 10 10 20\n{script}")
+  needs = needs_of(network, owed).map(need => Need {
+    ..need,
+    under_way: Turn { sector: need.sector, start: 0, end: 60, is_under_way: true },
+  })
+
+  outlook = Outlook { now: 10, level, inflow: 0 }
+  turns = allot(network, outlook, needs)
+  expect plan.is_safe(network, outlook, turns)
+  turns.filter(turn => turn.is_under_way).map(turn => Int(turn.end))
+}
+
+test "an open valve finishes its turn, unless it's no longer owed or allowed" {
+  expect ends_of_open_turns("", 9_000, [400, 900]) == [60, 60]
+  expect ends_of_open_turns("", 9_000, [100, 0]) == [30, 10]
+  expect ends_of_open_turns("SUSPEND a", 9_000, [400, 400]) == [10, 60]
+}
+
+test "if two open valves can't both go on, the needier one does" {
+  expect ends_of_open_turns("CLASH a b", 9_000, [400, 401]) == [10, 60]
+  expect ends_of_open_turns("VALVES 1", 9_000, [401, 400]) == [60, 10]
+  expect ends_of_open_turns("", 1_700, [400, 401]) == [30, 60]
+}
+
+test "an open valve is closed if the water left would only fill its pipes" {
+  expect ends_of_open_turns("", 1_600, [400, 401]) == [10, 60]
+}
+
 // ## Generated hillsides
 
 type Few = Int where 1 <= it <= 3
