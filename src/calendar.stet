@@ -16,6 +16,14 @@ pub type FirstDay = time.Date where 2000 <= it.year <= 2999
 const first_hour = 6
 const day_names: [Str; 7] = ["Mon", "Tue", "Wed", "Thu", "Fri", "Sat", "Sun"]
 
+pub data LocalTime { day: time.Date, hour: time.Hour, minute: time.MinuteOrSecond }
+
+// Returns none if the time is before the week, or more than a day after it.
+pub fn minute_of(first_day: FirstDay, when: LocalTime) -> Minute? {
+  days = time.days_between(first_day, when.day)
+  Minute.of(days * day_minutes + (when.hour - first_hour) * 60 + when.minute)
+}
+
 // Writes a time as "Mon 2027-01-11 06:00".
 pub fn text(first_day: FirstDay, minute: Minute) -> Text {
   day = first_day.plus_days((first_hour * 60 + minute) / day_minutes)

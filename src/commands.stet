@@ -2,8 +2,11 @@
 // rejected, so a command doesn't have to undo its earlier edits.
 import ./network { Network }
 import ./protocol { Command, Setting }
+import ./rejection { Rejection }
 import ./reply { Reply }
+import ./reports
 import ./state { State }
+import ./units { Name }
 import ./week { Reading }
 import ./weeks
 
@@ -12,13 +15,17 @@ pub fn run(edit state: State, command: Command) -> Text {
   var reply = Reply()
   summary = match command {
     :set_up(setting) => {
+      if setting is :sector(sector) { check_valve_is_closed(state, sector.name) }
+      before = state.network
       set_up(edit state.network, setting)
-      weeks.revise(edit state, edit reply)
+      if state.network != before { weeks.revise(edit state, edit reply) }
       ""
     }
     :draft(first_day, level, inflow, share) =>
       weeks.draft(edit state, edit reply, first_day, Reading { at: 0, level, inflow }, share)
     :approve(number) => weeks.approve(edit state, number)
+    :open(name, when) => reports.open(edit state, edit reply, state.network.id_of(name), when)
+    :close(name, when) => reports.close(edit state, edit reply, state.network.id_of(name), when)
     :finish(first_day) => weeks.finish(edit state, edit reply, first_day)
     :reopen(first_day) => weeks.reopen(edit state, edit reply, first_day)
     :cancel(name, liters, of, reason) => {
@@ -30,6 +37,13 @@ pub fn run(edit state: State, command: Command) -> Text {
   }
 
   reply.ok(summary)
+}
+
+// A plan and a run have to agree on an open valve's flow.
+fn check_valve_is_closed(state: State, name: Name) {
+  if state.phase is :running(week) and state.network.find(name) is some(id) and week.is_open(id) {
+    fail Rejection(:state, "CLOSE {name} before you change it")
+  }
 }
 
 fn set_up(edit network: Network, setting: Setting) {

@@ -1,7 +1,7 @@
 // Writes out a week's turns for the neighbors.
 import ./calendar
 import ./network { Network }
-import ./plan { Turn }
+import ./plan { Outlook, Turn }
 import ./reply { Reply }
 import ./week { Grant, Week }
 
@@ -45,6 +45,24 @@ pub fn write_shortfalls(edit reply: Reply, network: Network, owed: [Int]) {
   for id, sector in network.sectors { rows.push([sector.name, "{owed[id]}"]) }
 
   reply.add_table(rows, [:left, :right])
+}
+
+// Tells the operator what needs attention.
+pub fn write_advice(edit reply: Reply, network: Network, week: Week, outlook: Outlook) {
+  if outlook.level < network.tank.reserve {
+    reply.add_line("WARNING: the tank is below its reserve, at about {outlook.level} L.")
+  }
+
+  for turn in week.turns {
+    if not turn.is_under_way { continue }
+    when = if turn.end <= outlook.now {
+      "now"
+    } else {
+      "on {calendar.text(week.first_day, turn.end)}"
+    }
+
+    reply.add_line("Close {network.sectors[turn.sector].name} {when}.")
+  }
 }
 
 pub fn describe(network: Network, week: Week, turn: Turn) -> Text {

@@ -1,7 +1,7 @@
 // Parses a line into a request.
 import time
 import unicode
-import ./calendar { FirstDay }
+import ./calendar { FirstDay, LocalTime }
 import ./network { Sector, Status, Tank }
 import ./rejection { Rejection }
 import ./units {
@@ -24,6 +24,8 @@ pub table Verb | arguments: Str                 | purpose: Str {
   notice       | ""                             | "show the notice for the neighbors"
   approve      | "draft"                        | "promise a draft's shares, and begin its week"
   plan         | ""                             | "show the remaining turns in order"
+  open         | "sector date time"             | "report that a valve was opened"
+  close        | "sector date time"             | "report that it was closed"
   finish       | "date"                         | "end the week, and carry what's owed forward"
   reopen       | "date"                         | "go back to a finished week, to correct it"
   ledger       | "sector [entry]"               | "show a sector's entries, up to that one"
@@ -42,6 +44,8 @@ pub type Command =
   | set_up(Setting)
   | draft(first_day: FirstDay, level: Liters, inflow: Inflow, share: Share?)
   | approve(draft: Int)
+  | open(sector: Name, at: LocalTime)
+  | close(sector: Name, at: LocalTime)
   | finish(FirstDay)
   | reopen(FirstDay)
   | cancel(sector: Name, liters: Int, of: Int, reason: Reason)
@@ -76,6 +80,8 @@ pub fn parse(line: [u8]) -> Request {
     (:notice, []) => :query(:notice)
     (:approve, [number]) => :command(:approve(parse_number(number)))
     (:plan, []) => :query(:plan)
+    (:open, [name, day, clock]) => :command(:open(parse_name(name), parse_time(day, clock)))
+    (:close, [name, day, clock]) => :command(:close(parse_name(name), parse_time(day, clock)))
     (:finish, [day]) => :command(:finish(parse_first_day(day)))
     (:reopen, [day]) => :command(:reopen(parse_first_day(day)))
     (:ledger, [name]) => :query(:ledger(parse_name(name), none))
@@ -149,6 +155,14 @@ fn parse_date(word: Str) -> time.Date {
 
 fn parse_first_day(word: Str) -> FirstDay {
   FirstDay.of(parse_date(word)) else fail bad("a week starts in the years 2000 to 2999")
+}
+
+fn parse_time(day: Str, clock: Str) -> LocalTime {
+  if clock.size == 5 and time.TimeOfDay.parse(clock) is some(parsed) {
+    return LocalTime { day: parse_date(day), hour: parsed.hour, minute: parsed.minute }
+  }
+
+  fail bad("a time is written as 06:30")
 }
 
 fn parse_reason(words: [Str]) -> Reason {

@@ -75,7 +75,7 @@ fn current_notice(state: State) -> Text {
 
 fn remaining_turns(state: State) -> Text {
   week = if state.phase is :drafted(draft) { draft } else { state.running_week() }
-  outlook = week.outlook()
+  outlook = state.outlook(week)
   now = calendar.text(week.first_day, outlook.now)
 
   var reply = Reply(), rows = List<List<Text>>()

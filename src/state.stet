@@ -2,12 +2,20 @@
 import time
 import server/saved_state
 import server/store
-import ./ledger { Ledger }
+import ./ledger { Cause, Ledger }
 import ./network { Network }
-import ./plan
+import ./plan { Outlook, Turn }
 import ./planner { Need }
 import ./rejection { Rejection }
+import ./run { Run }
+import ./units { RunNumber }
 import ./week { Week }
+
+pub data RunIndexes { week: store.Index<time.Date> }
+
+pub RunIndexes is store.Indexes<RunNumber, Run> {
+  fn add_keys(edit self, _number: RunNumber, run: Run) { @week.add(run.week) }
+}
 
 pub type Phase = between_weeks | drafted(Week) | running(Week)
 
@@ -17,6 +25,8 @@ pub type State {
   pub phase: Phase = :between_weeks,
   pub finished: store.Table<time.Date, Week> = store.Table(),
   pub last_draft: Int = 0,  // Drafts are numbered from 1.
+  pub readonly runs: store.Table<RunNumber, Run, store.InMemory, RunIndexes> = store.Table(),
+  last_run: RunNumber = 0,
 }
 
 pub State is store.Tables
@@ -33,6 +43,19 @@ pub State is saved_state.Stored {
 
     ledger.guard_rules(before.ledger, after.ledger, edit tx)
 
+    deliveries_add_up = after.runs.totals_match(
+      before.runs,
+      run => run.sector,
+      run => run.delivered(),
+      after.ledger.accounts,
+      before.ledger.accounts,
+      account => account.delivered,
+    )
+    tx.guard_rule(
+      "only water that a recorded turn delivered counts as delivered",
+      deliveries_add_up,
+    )
+
     tx.guard_rule("the plan keeps the reserve, and keeps clashes apart", after.has_safe_plan())
   }
 }
@@ -40,7 +63,7 @@ pub State is saved_state.Stored {
 fn State.has_safe_plan(self) -> Bool {
   match @phase {
     :between_weeks => true
-    :drafted(week) | :running(week) => plan.is_safe(@network, week.outlook(), week.turns)
+    :drafted(week) | :running(week) => plan.is_safe(@network, @outlook(week), week.turns)
   }
 }
 
@@ -54,10 +77,57 @@ pub fn State.owed(self) -> List<Int> {
   List.filled_by(@network.sectors.size, sector => @ledger.owed(sector))
 }
 
-pub fn State.needs(self) -> List<Need> {
-  List.filled_by(@network.sectors.size, sector => Need {
+pub fn State.outlook(self, week: Week) -> Outlook {
+  week.outlook(@network.tank, @runs.all_with_key(it => it.week, week.first_day).values())
+}
+
+// Night hours are counted over this week and the one before it, so that a new sector isn't given
+// every night until it has caught up with the old ones.
+pub fn State.needs(self, first_day: time.Date) -> List<Need> {
+  var needs = List.filled_by(@network.sectors.size, sector => Need {
     sector,
     households: @network.sectors[sector].households,
     owed: @ledger.owed(sector),
   })
+
+  for earlier in @finished.all().before(first_day).reversed().limit(1).keys() {
+    for (_, run) in @runs_in(earlier) { needs[run.sector].night_minutes += run.night_minutes() }
+  }
+
+  for (_, run) in @runs_in(first_day) {
+    edit need = needs[run.sector]
+    need.night_minutes += run.night_minutes()
+    match run.valve {
+      :closed(at) => need.last_closed = max(at, need.last_closed else at)
+      :open(due) => need.under_way = Turn {
+        sector: run.sector,
+        start: run.opened,
+        end: due,
+        is_under_way: true,
+        dry: run.dry,
+      }
+    }
+  }
+
+  needs
+}
+
+// ## Runs
+
+pub fn State.runs_in(self, first_day: time.Date) -> List<(RunNumber, Run)> {
+  @runs.all_with_key(it => it.week, first_day).to_list()
+}
+
+pub fn State.add_run(edit self, take run: Run) -> RunNumber {
+  @last_run += 1
+  @runs.insert(@last_run, run)
+  @last_run
+}
+
+// Posts the difference that this makes to the ledger.
+pub fn State.replace_run(edit self, number: RunNumber, take run: Run, take cause: Cause) {
+  earlier = @runs.get(number) else panic("the caller has just read this run")
+  change = earlier.delivered() - run.delivered()
+  if change != 0 { @ledger.post(run.sector, cause, change) }
+  @runs.put(number, run)
 }

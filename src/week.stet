@@ -1,7 +1,11 @@
 // One week of turns.
 import ./calendar { FirstDay, Minute }
+import ./network { SectorId, Tank }
 import ./plan { Outlook, Turn }
+import ./run { Run }
 import ./units { Inflow, Liters, Share }
+
+const early_minutes = 60  // A valve that's opened earlier than this is out of turn.
 
 // What a sector was owed from earlier weeks, and what this week added.
 pub data Grant { carried: Int = 0, added: Int = 0 }
@@ -19,6 +23,52 @@ pub data Week {
   turns: List<Turn>,  // The plan, in the order of the turns' starts.
 }
 
-pub fn Week.outlook(self) -> Outlook {
-  Outlook { now: @reading.at, level: @reading.level, inflow: @reading.inflow }
+// The time is the latest that's been reported. The level is worked out from the last reading and
+// the reported runs, so a planned turn that wasn't reported hasn't drawn anything.
+pub fn Week.outlook(self, tank: Tank, runs: [Run]) -> Outlook {
+  var now = @reading.at
+  for run in runs { now = max(now, run.closed() else run.opened) }
+
+  var draws = List.filled(now, 0)
+  for run in runs {
+    for minute in run.opened..(run.closed() else now) { draws[minute] += run.as_opened.flow }
+  }
+
+  // Unlike a plan, real valves can run the tank dry.
+  var level = min(@reading.level, tank.capacity)
+  for minute in @reading.at..now {
+    level = (level + @reading.inflow - draws[minute]).clamp(0, tank.capacity)
+  }
+
+  Outlook { now, level, inflow: @reading.inflow }
+}
+
+// Returns the turn that a sector's valve would be opened for at this time, if it has one.
+pub fn Week.turn_due(self, sector: SectorId, now: Minute) -> Turn? {
+  @turns.first_where(turn => turn.sector == sector and turn.start <= now + early_minutes)
+}
+
+// Returns false, and leaves the plan alone, unless it has the valve opening at just that time.
+pub fn Week.tick_off_opening(edit self, sector: SectorId, at: Minute) -> Bool {
+  index = @turns.find_where(turn => turn.sector == sector and turn.start == at) else return false
+  @turns[index].is_under_way = true
+  true
+}
+
+// Returns false, and leaves the plan alone, unless it has the valve closing at just that time.
+pub fn Week.tick_off_closing(edit self, sector: SectorId, at: Minute) -> Bool {
+  index = @turns.find_where(turn => turn.sector == sector and turn.is_under_way and turn.end == at)
+    else return false
+
+  _ = @turns.remove(index)
+  true
+}
+
+// Whether a valve should have been opened or closed before now, and wasn't.
+pub fn Week.is_behind(self, now: Minute) -> Bool {
+  @turns.any(turn => now > if turn.is_under_way { turn.end } else { turn.start })
+}
+
+pub fn Week.is_open(self, sector: SectorId) -> Bool {
+  @turns.any(turn => turn.sector == sector and turn.is_under_way)
 }

@@ -25,15 +25,16 @@ pub fn draft(
   check_week_is_free(state, first_day)
 
   var week = Week { first_day, share: 0, grants: [], reading, turns: [] }
-  carried = state.needs()
-  week.share = chosen_share else share.fair_share(network, week.outlook(), carried)
+  outlook = state.outlook(week)
+  carried = state.needs(first_day)
+  week.share = chosen_share else share.fair_share(network, outlook, carried)
   week.grants = carried.map(need => Grant {
     carried: need.owed,
     added: network.sectors[need.sector].grant(week.share),
   })
 
   needs = carried.map(need => Need { ..need, owed: week.grants[need.sector].total() })
-  week.turns = planner.allot(network, week.outlook(), needs)
+  week.turns = planner.allot(network, outlook, needs)
 
   notice.write(edit reply, network, week, needs.map(need => need.owed))
   state.phase = :drafted(week)
@@ -81,6 +82,10 @@ pub fn finish(edit state: State, edit reply: Reply, first_day: FirstDay) -> Text
     fail Rejection(:stale, "the week that's running is that of {week.first_day}")
   }
 
+  if week.turns.first_where(turn => turn.is_under_way) is some(turn) {
+    fail Rejection(:state, "CLOSE {state.network.sectors[turn.sector].name} first")
+  }
+
   state.finished.insert(first_day, Week { ..week, turns: [] })
   state.phase = :between_weeks
   notice.write_shortfalls(edit reply, state.network, state.owed())
@@ -107,10 +112,20 @@ pub fn revise(edit state: State, edit reply: Reply) {
       reply.add_line("Draft {state.last_draft} is out of date, and has been dropped.")
       state.phase = :between_weeks
     }
-    :running(week) => {
-      turns = planner.allot(state.network, week.outlook(), state.needs())
-      if turns != week.turns { reply.add_line("The remaining turns have been revised.") }
-      state.phase = :running(Week { ..week, turns })
-    }
+    :running(week) => carry_on(edit state, edit reply, copy week, was_planned: false)
   }
+}
+
+// Saves the running week. Neighbors have read the notice, so while everything goes as planned its
+// turns stay exactly as they are. Otherwise they're planned afresh.
+pub fn carry_on(edit state: State, edit reply: Reply, take week: Week, was_planned: Bool) {
+  outlook = state.outlook(week)
+  if not was_planned or week.is_behind(outlook.now) {
+    turns = planner.allot(state.network, outlook, state.needs(week.first_day))
+    if turns != week.turns { reply.add_line("The remaining turns have been revised.") }
+    week.turns = turns
+  }
+
+  notice.write_advice(edit reply, state.network, week, outlook)
+  state.phase = :running(week)
 }

@@ -1,0 +1,93 @@
+// Records what happened on the hillside. A report is a fact, so one that breaks the plan is still
+// accepted, and the remaining turns give way. Each function returns the words for the reply's last
+// line.
+import ./calendar { LocalTime, Minute, week_minutes }
+import ./network { SectorId }
+import ./rejection { Rejection }
+import ./reply { Reply }
+import ./run { Run }
+import ./state { State }
+import ./week { Week }
+import ./weeks
+
+const max_runs_per_week = 20_000
+
+pub fn open(edit state: State, edit reply: Reply, sector: SectorId, when: LocalTime) -> Text {
+  var week = state.running_week()
+  at = minute_in(week, when)
+  if at >= week_minutes {
+    fail Rejection(:bad, "that's in the next week, so FINISH this one first")
+  }
+
+  runs = state.runs_in(week.first_day)
+  if runs.size >= max_runs_per_week {
+    fail Rejection(:full, "a week can have at most {max_runs_per_week} turns")
+  }
+
+  for (number, run) in runs {
+    if run.sector != sector { continue }
+    closed = run.closed() else fail Rejection(:state, "its valve is already open, in turn {number}")
+    if run.opened <= at < closed { fail Rejection(:state, "that's during its turn {number}") }
+  }
+
+  warn_of_clashes(edit reply, state, sector, at, runs)
+  planned = week.turn_due(sector, max(at, state.outlook(week).now))
+  if planned is none { reply.add_line("WARNING: it isn't this sector's turn.") }
+  length = planned.map(turn => turn.end - turn.start) else 0
+
+  number = state.add_run(Run {
+    week: week.first_day,
+    sector,
+    as_opened: state.network.sectors[sector],
+    opened: at,
+    valve: :open(min(at + length, week_minutes)),
+  })
+
+  was_planned = week.tick_off_opening(sector, at)
+  weeks.carry_on(edit state, edit reply, week, was_planned)
+  "turn {number}"
+}
+
+fn warn_of_clashes(
+  edit reply: Reply,
+  state: State,
+  sector: SectorId,
+  at: Minute,
+  runs: [(Int, Run)],
+) {
+  for (_, run) in runs {
+    was_open = run.opened <= at and not (run.closed() is some(closed) and closed <= at)
+    if was_open and state.network.clash(sector, run.sector) {
+      reply.add_line("WARNING: it can't run together with {run.as_opened.name}, which was open.")
+    }
+  }
+}
+
+pub fn close(edit state: State, edit reply: Reply, sector: SectorId, when: LocalTime) -> Text {
+  var week = state.running_week()
+  at = minute_in(week, when)
+  own = state.runs_in(week.first_day).filter(((_, run)) => run.sector == sector)
+  (number, run) = own.first_where(((_, each)) => each.valve is :open(_))
+    else fail Rejection(:state, "its valve isn't open")
+
+  if at <= run.opened {
+    fail Rejection(:bad, "its valve was opened on {calendar.text(week.first_day, run.opened)}")
+  }
+
+  for (other_number, other) in own {
+    if run.opened < other.opened < at {
+      fail Rejection(:state, "that runs into its turn {other_number}")
+    }
+  }
+
+  closed = Run { ..run, valve: :closed(at) }
+  state.replace_run(number, closed, :delivery(number))
+  was_planned = week.tick_off_closing(sector, at)
+  weeks.carry_on(edit state, edit reply, week, was_planned)
+  "turn {number} delivered {closed.delivered()} L, owed {state.ledger.owed(sector)} L"
+}
+
+fn minute_in(week: Week, when: LocalTime) -> Minute {
+  calendar.minute_of(week.first_day, when)
+    else fail Rejection(:bad, "that isn't in the week from {calendar.text(week.first_day, 0)}")
+}

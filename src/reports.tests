@@ -1,0 +1,90 @@
+import ./console { approved_week, enter, send }
+
+test "turns that go as planned leave the others alone, and clear the debt" {
+  var state = approved_week()
+  expect send(edit state, "OPEN alto 2027-01-11 06:00")
+    == "  Close alto on Mon 2027-01-11 09:00.\nOK turn 1"
+
+  for line in [
+    "OPEN loma 2027-01-11 06:00",
+    "CLOSE loma 2027-01-11 07:30",
+    "CLOSE alto 2027-01-11 09:00",
+    "OPEN bajo 2027-01-11 09:00",
+    "CLOSE bajo 2027-01-11 10:12",
+  ] {
+    expect not send(edit state, line).contains("revised")
+  }
+
+  expect state.owed() == [0, -20, 0]
+  expect send(edit state, "PLAN")
+    == "  As of Mon 2027-01-11 10:12: about 24430 L in the tank, gaining 0 L/min.\nOK 0 turns"
+}
+
+test "a late valve keeps its whole turn, and an incompatible sector waits for it" {
+  var state = approved_week()
+  enter(edit state, "OPEN alto 2027-01-11 06:40")
+  expect send(edit state, "PLAN") == """
+      As of Mon 2027-01-11 06:40: about 40000 L in the tank, gaining 0 L/min.
+      alto  Mon 2027-01-11 06:40-09:40, 8000 L, open now
+      loma  Mon 2027-01-11 06:45-08:15, 2000 L
+      bajo  Mon 2027-01-11 09:45-10:57, 4020 L
+    OK 3 turns
+    """
+}
+
+test "a turn that's cut short is made up, and filling the pipes counts for nothing" {
+  var state = approved_week()
+  enter(edit state, "OPEN alto 2027-01-11 06:00")
+  expect send(edit state, "CLOSE alto 2027-01-11 06:21").ends_with("delivered 50 L, owed 7950 L")
+  expect send(edit state, "PLAN").contains("alto  Mon 2027-01-11 07:45-10:44, 7950 L")
+}
+
+test "a valve that's opened out of turn is recorded, and has to be closed" {
+  var state = approved_week()
+  enter(edit state, "OPEN alto 2027-01-11 06:00\nOPEN loma 2027-01-11 06:00")
+  expect send(edit state, "OPEN bajo 2027-01-11 06:30") == """
+      WARNING: it can't run together with alto, which was open.
+      WARNING: it isn't this sector's turn.
+      The remaining turns have been revised.
+      Close alto on Mon 2027-01-11 09:00.
+      Close loma on Mon 2027-01-11 07:30.
+      Close bajo now.
+    OK turn 3
+    """
+}
+
+test "a valve that's left open puts its sector ahead, and may leave nothing for the others" {
+  var state = approved_week()
+  enter(edit state, "OPEN alto 2027-01-11 06:00")
+  reply = send(edit state, "CLOSE alto 2027-01-11 18:00")
+  expect reply.contains("WARNING: the tank is below its reserve, at about 4000 L.")
+  expect state.owed() == [-27_000, 4000, 2000]
+  expect send(edit state, "PLAN").ends_with("OK 0 turns")
+}
+
+test "reports may come in any order, but no minute is counted twice" {
+  var state = approved_week()
+  enter(edit state, "OPEN loma 2027-01-12 10:00\nCLOSE loma 2027-01-12 10:30")
+  expect send(edit state, "CLOSE loma 2027-01-12 10:30") == "ERR state its valve isn't open"
+  expect send(edit state, "OPEN loma 2027-01-12 10:00") == "ERR state that's during its turn 1"
+
+  enter(edit state, "OPEN loma 2027-01-12 09:30")
+  expect send(edit state, "OPEN loma 2027-01-12 09:30")
+    .starts_with("ERR state its valve is already")
+  expect send(edit state, "CLOSE loma 2027-01-12 09:30").starts_with("ERR bad")
+  expect send(edit state, "CLOSE loma 2027-01-12 10:01") == "ERR state that runs into its turn 1"
+  expect send(edit state, "CLOSE loma 2027-01-12 10:00").ends_with("owed 1000 L")
+}
+
+test "a valve is opened within the week, and closed before the week is finished" {
+  var state = approved_week()
+  for when in ["2027-01-11 05:59", "2027-01-18 06:00", "9999-12-31 23:59", "2027-01-11 24:00"] {
+    expect send(edit state, "OPEN loma {when}").starts_with("ERR bad")
+  }
+
+  enter(edit state, "OPEN loma 2027-01-18 05:59")
+  expect send(edit state, "FINISH 2027-01-11") == "ERR state CLOSE loma first"
+  expect send(edit state, "SECTOR loma 1 1 1") == "ERR state CLOSE loma before you change it"
+  enter(edit state, "CLOSE loma 2027-01-18 06:19\nFINISH 2027-01-11")
+  expect state.owed() == [8000, 4000, 1750]
+}

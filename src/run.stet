@@ -1,0 +1,28 @@
+// A run is a turn as it really happened. The console calls both of them turns.
+import time
+import ./calendar { Minute }
+import ./network { Sector, SectorId }
+
+pub type Valve = open(due: Minute) | closed(at: Minute)
+
+pub data Run {
+  week: time.Date,
+  sector: SectorId,
+  as_opened: Sector,  // Later changes to the sector don't change what this run delivered.
+  opened: Minute,
+  valve: Valve,
+  dry: Size = 0,  // How many households reported that they got nothing.
+} where dry <= as_opened.households
+
+pub fn Run.closed(self) -> Minute? {
+  if @valve is :closed(at) { at } else { none }
+}
+
+// A run counts as delivered only once its valve has closed.
+pub fn Run.delivered(self) -> Size {
+  closed = @closed() else return 0
+  @as_opened.delivered(closed - @opened, @dry)
+}
+
+// Like its liters, a run's night hours count once it has closed.
+pub fn Run.night_minutes(self) -> Int { calendar.night_minutes(@opened, @closed() else @opened) }
