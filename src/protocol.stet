@@ -5,7 +5,8 @@ import ./calendar { FirstDay, LocalTime }
 import ./network { Sector, Status, Tank }
 import ./rejection { Rejection }
 import ./units {
-  FillMinutes, Flow, Households, Inflow, Liters, Name, Reason, Share, TapMinutes, ValveCount,
+  FillMinutes, Flow, Households, Inflow, Liters, Name, Reason, RunNumber, Share, TapMinutes,
+  ValveCount,
 }
 
 // HELP prints this table.
@@ -26,6 +27,9 @@ pub table Verb | arguments: Str                 | purpose: Str {
   plan         | ""                             | "show the remaining turns in order"
   open         | "sector date time"             | "report that a valve was opened"
   close        | "sector date time"             | "report that it was closed"
+  dry          | "turn households"              | "report how many got no water in a turn"
+  void         | "turn"                         | "strike out a turn that was reported wrongly"
+  turns        | "[date]"                       | "show a week's reported turns"
   finish       | "date"                         | "end the week, and carry what's owed forward"
   reopen       | "date"                         | "go back to a finished week, to correct it"
   ledger       | "sector [entry]"               | "show a sector's entries, up to that one"
@@ -38,7 +42,13 @@ pub fn Verb.usage(self) -> Text { "{@name.upper_ascii()} {@arguments}".trim_end(
 
 pub type Request = query(Query) | command(Command) | quit
 
-pub type Query = help | sectors | notice | plan | ledger(sector: Name, last: Int?)
+pub type Query =
+  | help
+  | sectors
+  | notice
+  | plan
+  | turns(week: FirstDay?)
+  | ledger(sector: Name, last: Int?)
 
 pub type Command =
   | set_up(Setting)
@@ -46,6 +56,8 @@ pub type Command =
   | approve(draft: Int)
   | open(sector: Name, at: LocalTime)
   | close(sector: Name, at: LocalTime)
+  | dry(run: RunNumber, households: Int)
+  | void(run: RunNumber)
   | finish(FirstDay)
   | reopen(FirstDay)
   | cancel(sector: Name, liters: Int, of: Int, reason: Reason)
@@ -82,6 +94,10 @@ pub fn parse(line: [u8]) -> Request {
     (:plan, []) => :query(:plan)
     (:open, [name, day, clock]) => :command(:open(parse_name(name), parse_time(day, clock)))
     (:close, [name, day, clock]) => :command(:close(parse_name(name), parse_time(day, clock)))
+    (:dry, [run, households]) => :command(:dry(parse_number(run), parse_number(households)))
+    (:void, [run]) => :command(:void(parse_number(run)))
+    (:turns, []) => :query(:turns(none))
+    (:turns, [day]) => :query(:turns(parse_first_day(day)))
     (:finish, [day]) => :command(:finish(parse_first_day(day)))
     (:reopen, [day]) => :command(:reopen(parse_first_day(day)))
     (:ledger, [name]) => :query(:ledger(parse_name(name), none))

@@ -1,5 +1,5 @@
 // The commands that only read.
-import ./calendar
+import ./calendar { FirstDay }
 import ./ledger { Cause }
 import ./notice
 import ./protocol { Query, Verb }
@@ -16,6 +16,7 @@ pub fn run(state: State, query: Query) -> Text {
     :sectors => sectors(state)
     :notice => current_notice(state)
     :plan => remaining_turns(state)
+    :turns(week) => reported_turns(state, week else state.running_week().first_day)
     :ledger(name, last) => entries(state, name, last)
   }
 }
@@ -88,6 +89,22 @@ fn remaining_turns(state: State) -> Text {
 
   reply.add_table(rows)
   reply.ok(week.turns.size.with_noun("turn", "turns"))
+}
+
+fn reported_turns(state: State, first_day: FirstDay) -> Text {
+  runs = state.runs_in(first_day)
+  var reply = Reply(), rows: List<List<Text>> = [["turn", "sector", "liters", "dry", "valve"]]
+  for (number, run) in runs {
+    times = match run.valve {
+      :open(_) => "{calendar.text(first_day, run.opened)}, open now"
+      :closed(at) => calendar.span_text(first_day, run.opened, at)
+    }
+
+    rows.push(["{number}", run.as_opened.name, "{run.delivered()}", "{run.dry}", times])
+  }
+
+  reply.add_table(rows, [:right, :left, :right, :right])
+  reply.ok(runs.size.with_noun("turn", "turns"))
 }
 
 fn entries(state: State, name: Name, last: Int?) -> Text {

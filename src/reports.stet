@@ -7,6 +7,7 @@ import ./rejection { Rejection }
 import ./reply { Reply }
 import ./run { Run }
 import ./state { State }
+import ./units { RunNumber }
 import ./week { Week }
 import ./weeks
 
@@ -53,7 +54,7 @@ fn warn_of_clashes(
   state: State,
   sector: SectorId,
   at: Minute,
-  runs: [(Int, Run)],
+  runs: [(RunNumber, Run)],
 ) {
   for (_, run) in runs {
     was_open = run.opened <= at and not (run.closed() is some(closed) and closed <= at)
@@ -85,6 +86,32 @@ pub fn close(edit state: State, edit reply: Reply, sector: SectorId, when: Local
   was_planned = week.tick_off_closing(sector, at)
   weeks.carry_on(edit state, edit reply, week, was_planned)
   "turn {number} delivered {closed.delivered()} L, owed {state.ledger.owed(sector)} L"
+}
+
+// The count replaces any earlier one, so a report can be corrected, or safely sent again. It may
+// come weeks late.
+pub fn dry_taps(edit state: State, edit reply: Reply, number: RunNumber, households: Int) -> Text {
+  run = state.run(number)
+  if not (0 <= households <= run.as_opened.households) {
+    fail Rejection(:bad, "the sector had {run.as_opened.households} households in that turn")
+  }
+
+  if households != run.dry {
+    state.replace_run(number, Run { ..run, dry: households }, :dry_taps(number))
+    weeks.revise(edit state, edit reply)
+  }
+
+  balance_text(state, run.sector)
+}
+
+pub fn void(edit state: State, edit reply: Reply, number: RunNumber) -> Text {
+  run = state.remove_run(number)
+  weeks.revise(edit state, edit reply)
+  balance_text(state, run.sector)
+}
+
+fn balance_text(state: State, sector: SectorId) -> Text {
+  "{state.network.sectors[sector].name} owed {state.ledger.owed(sector)} L"
 }
 
 fn minute_in(week: Week, when: LocalTime) -> Minute {

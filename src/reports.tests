@@ -1,4 +1,7 @@
+import time
 import ./console { approved_week, enter, send }
+
+const alto_turn = "OPEN alto 2027-01-11 06:00\nCLOSE alto 2027-01-11 09:00"
 
 test "turns that go as planned leave the others alone, and clear the debt" {
   var state = approved_week()
@@ -87,4 +90,74 @@ test "a valve is opened within the week, and closed before the week is finished"
   expect send(edit state, "SECTOR loma 1 1 1") == "ERR state CLOSE loma before you change it"
   enter(edit state, "CLOSE loma 2027-01-18 06:19\nFINISH 2027-01-11")
   expect state.owed() == [8000, 4000, 1750]
+}
+
+test "dry taps are owed again, once, and the count can be corrected" {
+  var state = approved_week()
+  enter(edit state, alto_turn)
+  expect send(edit state, "DRY 1 10").ends_with("OK alto owed 2000 L")
+  expect send(edit state, "DRY 1 10") == "OK alto owed 2000 L"
+  expect send(edit state, "PLAN").contains("alto  Mon 2027-01-11 10:15-11:15, 2000 L")
+
+  expect send(edit state, "DRY 1 40").ends_with("OK alto owed 8000 L")
+  expect send(edit state, "DRY 1 0").ends_with("OK alto owed 0 L")
+  expect send(edit state, "DRY 1 41") == "ERR bad the sector had 40 households in that turn"
+  expect send(edit state, "DRY 2 1") == "ERR missing there's no turn 2"
+}
+
+test "dry taps can be reported while the valve is open, and a part of a liter stays owed" {
+  var state = approved_week()
+  enter(edit state, "OPEN loma 2027-01-11 06:00\nDRY 1 3")
+  expect send(edit state, "PLAN").contains("06:00-07:30, 1400 L, open now")
+
+  // Seven tenths of 25 L is 17.5 L.
+  expect send(edit state, "CLOSE loma 2027-01-11 06:11").ends_with("delivered 17 L, owed 1983 L")
+}
+
+test "a sector whose turn failed comes first in the next week, however late that's reported" {
+  var state = approved_week()
+  enter(edit state, alto_turn)
+  enter(edit state, """
+    OPEN bajo 2027-01-11 09:00
+    CLOSE bajo 2027-01-11 10:12
+    CANCEL loma 2000 OF 2000 it has a well
+    VALVES 1
+    FINISH 2027-01-11
+    SECTOR bajo 25 30 5
+    DRAFT 2027-01-18 40000 0 100
+    DRY 2 5
+    """)
+
+  expect send(edit state, "APPROVE 2").starts_with("ERR stale")
+  reply = send(edit state, "DRAFT 2027-01-18 40000 0 100")
+  expect reply.contains("bajo           985   2500  3485")
+  expect reply.contains("bajo:\n    Mon 2027-01-18 06:00")
+}
+
+test "voiding a turn with a mistyped date gives back its water and the days in between" {
+  var state = approved_week()
+  before = send(edit state, "NOTICE")
+  enter(edit state, "OPEN alto 2027-01-11 06:00\nCLOSE alto 2027-01-17 09:00")
+  expect send(edit state, "VOID 1").ends_with("OK alto owed 8000 L")
+  expect send(edit state, "VOID 1").starts_with("ERR missing")
+  expect send(edit state, "NOTICE") == before
+
+  enter(edit state, "{alto_turn}\nDRY 2 1\nOPEN bajo 2027-01-11 09:00")
+  expect send(edit state, "TURNS") == """
+      turn  sector  liters  dry  valve
+         2  alto      7800    1  Mon 2027-01-11 06:00-09:00
+         3  bajo         0    0  Mon 2027-01-11 09:00, open now
+    OK 2 turns
+    """
+}
+
+test "night hours that really happened are remembered for one more week" {
+  var state = approved_week()
+  enter(edit state, "OPEN loma 2027-01-11 21:30\nCLOSE loma 2027-01-11 23:00\nFINISH 2027-01-11")
+  for (day, minutes) in [(18, 60), (25, 0)] {
+    first_day = time.Date { year: 2027, month: 1, day }
+    expect state.needs(first_day).map(need => need.night_minutes) == [0, 0, minutes]
+    enter(edit state, "DRAFT {first_day} 9000 0")
+    enter(edit state, "APPROVE {state.last_draft}\nFINISH {first_day}")
+  }
 }

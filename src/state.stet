@@ -118,6 +118,10 @@ pub fn State.runs_in(self, first_day: time.Date) -> List<(RunNumber, Run)> {
   @runs.all_with_key(it => it.week, first_day).to_list()
 }
 
+pub fn State.run(self, number: RunNumber) -> Run {
+  @runs.get(number) else fail Rejection(:missing, "there's no turn {number}")
+}
+
 pub fn State.add_run(edit self, take run: Run) -> RunNumber {
   @last_run += 1
   @runs.insert(@last_run, run)
@@ -126,8 +130,15 @@ pub fn State.add_run(edit self, take run: Run) -> RunNumber {
 
 // Posts the difference that this makes to the ledger.
 pub fn State.replace_run(edit self, number: RunNumber, take run: Run, take cause: Cause) {
-  earlier = @runs.get(number) else panic("the caller has just read this run")
-  change = earlier.delivered() - run.delivered()
+  change = @run(number).delivered() - run.delivered()
   if change != 0 { @ledger.post(run.sector, cause, change) }
   @runs.put(number, run)
+}
+
+// Whatever the run was thought to have delivered is owed again. Its number is never reused.
+pub fn State.remove_run(edit self, number: RunNumber) -> Run {
+  run = @run(number)
+  if run.delivered() > 0 { @ledger.post(run.sector, :voided(number), run.delivered()) }
+  @runs.remove(number)
+  run
 }
