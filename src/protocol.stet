@@ -28,6 +28,8 @@ pub table Verb | arguments: Str                 | purpose: Str {
   open         | "sector date time"             | "report that a valve was opened"
   close        | "sector date time"             | "report that it was closed"
   dry          | "turn households"              | "report how many got no water in a turn"
+  reading      | "level inflow date time"       | "report the gauge and the expected inflow"
+  now          | "date time"                    | "move on, and replan turns that were missed"
   void         | "turn"                         | "strike out a turn that was reported wrongly"
   turns        | "[date]"                       | "show a week's reported turns"
   finish       | "date"                         | "end the week, and carry what's owed forward"
@@ -57,6 +59,8 @@ pub type Command =
   | open(sector: Name, at: LocalTime)
   | close(sector: Name, at: LocalTime)
   | dry(run: RunNumber, households: Int)
+  | reading(level: Liters, inflow: Inflow, at: LocalTime)
+  | now(LocalTime)
   | void(run: RunNumber)
   | finish(FirstDay)
   | reopen(FirstDay)
@@ -95,6 +99,9 @@ pub fn parse(line: [u8]) -> Request {
     (:open, [name, day, clock]) => :command(:open(parse_name(name), parse_time(day, clock)))
     (:close, [name, day, clock]) => :command(:close(parse_name(name), parse_time(day, clock)))
     (:dry, [run, households]) => :command(:dry(parse_number(run), parse_number(households)))
+    (:reading, [level, inflow, day, clock]) =>
+      :command(:reading(parse_liters(level), parse_inflow(inflow), parse_time(day, clock)))
+    (:now, [day, clock]) => :command(:now(parse_time(day, clock)))
     (:void, [run]) => :command(:void(parse_number(run)))
     (:turns, []) => :query(:turns(none))
     (:turns, [day]) => :query(:turns(parse_first_day(day)))

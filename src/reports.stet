@@ -7,8 +7,8 @@ import ./rejection { Rejection }
 import ./reply { Reply }
 import ./run { Run }
 import ./state { State }
-import ./units { RunNumber }
-import ./week { Week }
+import ./units { Inflow, Liters, RunNumber }
+import ./week { Reading, Week }
 import ./weeks
 
 const max_runs_per_week = 20_000
@@ -108,6 +108,35 @@ pub fn void(edit state: State, edit reply: Reply, number: RunNumber) -> Text {
   run = state.remove_run(number)
   weeks.revise(edit state, edit reply)
   balance_text(state, run.sector)
+}
+
+// This replaces the last reading even if its time is earlier, so that a mistake can be corrected.
+pub fn reading(
+  edit state: State,
+  edit reply: Reply,
+  level: Liters,
+  inflow: Inflow,
+  when: LocalTime,
+) -> Text {
+  var week = state.running_week()
+  state.network.check_level(level)
+  week.reading = Reading { at: minute_in(week, when), level, inflow }
+  weeks.carry_on(edit state, edit reply, week, was_planned: false)
+  clock_text(state)
+}
+
+pub fn move_clock(edit state: State, edit reply: Reply, when: LocalTime) -> Text {
+  var week = state.running_week()
+  before = state.outlook(week).now
+  week.clock = minute_in(week, when)
+  is_forward = state.outlook(week).now >= before
+  weeks.carry_on(edit state, edit reply, week, was_planned: is_forward)
+  clock_text(state)
+}
+
+fn clock_text(state: State) -> Text {
+  week = state.running_week()
+  "as of {calendar.text(week.first_day, state.outlook(week).now)}"
 }
 
 fn balance_text(state: State, sector: SectorId) -> Text {

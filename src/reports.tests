@@ -161,3 +161,37 @@ test "night hours that really happened are remembered for one more week" {
     enter(edit state, "APPROVE {state.last_draft}\nFINISH {first_day}")
   }
 }
+
+test "a low reading cuts an open valve's turn short at the reserve" {
+  var state = approved_week()
+  enter(edit state, "OPEN alto 2027-01-11 06:00")
+  expect send(edit state, "READING 6049 0 2027-01-11 07:00") == """
+      The remaining turns have been revised.
+      Close alto on Mon 2027-01-11 07:20.
+    OK as of Mon 2027-01-11 07:00
+    """
+
+  expect send(edit state, "READING 4000 0 2027-01-11 07:00").contains("Close alto now.")
+  expect send(edit state, "READING 40000 0 2027-01-11 06:59").contains("Mon 2027-01-11 09:00.")
+  expect send(edit state, "READING 60001 0 2027-01-11 07:00").starts_with("ERR bad")
+}
+
+test "the level counts inflow, overflow and only what was drawn since the reading" {
+  var state = approved_week()
+  enter(edit state, "READING 30000 10 2027-01-11 08:00\n{alto_turn}")
+  expect send(edit state, "PLAN").contains("about 27600 L")
+  enter(edit state, "OPEN bajo 2027-01-17 09:00\nCLOSE bajo 2027-01-17 09:10")
+  expect send(edit state, "PLAN").contains("about 59500 L")
+}
+
+test "a turn that was missed is planned again, and the clock can be put back" {
+  var state = approved_week()
+  before = send(edit state, "PLAN")
+  enter(edit state, "NOW 2027-01-13 10:01")
+  expect send(edit state, "PLAN").contains("alto  Wed 2027-01-13 10:15-13:15, 8000 L")
+  enter(edit state, "NOW 2027-01-11 06:00")
+  expect send(edit state, "PLAN") == before
+
+  enter(edit state, alto_turn)
+  expect send(edit state, "NOW 2027-01-11 06:00") == "OK as of Mon 2027-01-11 09:00"
+}

@@ -20,13 +20,14 @@ pub data Week {
   share: Share,
   grants: List<Grant>,  // One for each sector that existed when the week was drafted.
   reading: Reading,
+  clock: Minute = 0,  // The time that the operator last gave with NOW.
   turns: List<Turn>,  // The plan, in the order of the turns' starts.
 }
 
 // The time is the latest that's been reported. The level is worked out from the last reading and
 // the reported runs, so a planned turn that wasn't reported hasn't drawn anything.
 pub fn Week.outlook(self, tank: Tank, runs: [Run]) -> Outlook {
-  var now = @reading.at
+  var now = max(@reading.at, @clock)
   for run in runs { now = max(now, run.closed() else run.opened) }
 
   var draws = List.filled(now, 0)
