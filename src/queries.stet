@@ -88,6 +88,7 @@ fn remaining_turns(state: State) -> Text {
   }
 
   reply.add_table(rows)
+  notice.write_advice(edit reply, state.network, week, outlook)
   reply.ok(week.turns.size.with_noun("turn", "turns"))
 }
 

@@ -31,6 +31,7 @@ test "a late valve keeps its whole turn, and an incompatible sector waits for it
       alto  Mon 2027-01-11 06:40-09:40, 8000 L, open now
       loma  Mon 2027-01-11 06:45-08:15, 2000 L
       bajo  Mon 2027-01-11 09:45-10:57, 4020 L
+      Close alto on Mon 2027-01-11 09:40.
     OK 3 turns
     """
 }
@@ -194,4 +195,11 @@ test "a turn that was missed is planned again, and the clock can be put back" {
 
   enter(edit state, alto_turn)
   expect send(edit state, "NOW 2027-01-11 06:00") == "OK as of Mon 2027-01-11 09:00"
+}
+
+test "the plan says to close an overdue valve, before an incompatible one opens" {
+  var state = approved_week()
+  enter(edit state, "OPEN alto 2027-01-11 06:00\nNOW 2027-01-11 09:10")
+  reply = send(edit state, "PLAN")
+  expect reply.contains("bajo  Mon 2027-01-11 09:15-10:27") and reply.contains("Close alto now.")
 }
