@@ -1,4 +1,5 @@
 // These tests run the real main on a simulated network, disk and clock.
+import tasks
 import server/scenarios { power_loss, set_disk_fault, start, write_bytes }
 
 with scenarios
@@ -47,5 +48,80 @@ test "a write that can't be saved isn't confirmed or shown" {
 
     set_disk_fault(:ok)
     expect send("operator", "SECTOR alto 40 50 10") == "OK"
+  })
+}
+
+// Alto is owed 8,000 L, and its valve has been opened for the turn that delivers them.
+fn begin_week() {
+  script = """
+    TANK 60000 5000
+    SECTOR alto 40 50 20
+    DRAFT 2027-01-11 40000 0 200
+    APPROVE 1
+    OPEN alto 2027-01-11 06:00
+    """
+
+  for line in script.lines() { expect not send("operator", line).contains("ERR") }
+}
+
+fn last_line(reply: Str) -> Text { reply.lines().last() else "" }
+
+test "when two operators send the same thing at once, it counts once" {
+  (request, owed) =
+    each(("CLOSE alto 2027-01-11 07:00", 6000), ("CANCEL alto 500 OF 8000 by truck", 7500))
+
+  with_server(() => {
+    begin_week()
+    replies = simulate(only: [], () => tasks.map_index(2, i => send("operator-{i}", request)))
+    expect replies.count(reply => reply.starts_with("ERR")) == 1
+    expect last_line(send("reader", "LEDGER alto")) == "OK owed {owed} L"
+  })
+}
+
+test "when one operator approves a draft as another replaces it, nothing unseen is approved" {
+  with_server(() => {
+    for line in ["TANK 60000 5000", "SECTOR alto 40 50 20", "DRAFT 2027-01-11 40000 0 200"] {
+      expect not send("operator", line).contains("ERR")
+    }
+
+    (approval, draft) = simulate(
+      only: [],
+      () => tasks.all(
+        () => send("ana", "APPROVE 1"),
+        () => send("beto", "DRAFT 2027-01-11 40000 0 10"),
+      ),
+    )
+
+    expect approval.starts_with("ERR") != draft.starts_with("ERR")
+    owed = if approval.starts_with("OK") { 8000 } else { 0 }
+    expect last_line(send("reader", "LEDGER alto")) == "OK owed {owed} L"
+  })
+}
+
+// This runs many times, each with a different fault inside `simulate`: a crash, a power loss, a
+// full disk or a failed sync.
+test "whatever fails, a report is saved whole or not at all, and a confirmed one is kept" {
+  with_server(() => {
+    begin_week()
+    reply = simulate(() => send("operator", "CLOSE alto 2027-01-11 07:00"))
+
+    owed = last_line(send("reader", "LEDGER alto"))
+    plan = send("reader", "PLAN")
+    was_saved = owed == "OK owed 6000 L" and plan.contains("08:00-10:20, 6000 L")
+    was_dropped = owed == "OK owed 8000 L" and plan.contains("06:00-09:00, 8000 L, open now")
+    expect was_saved or (was_dropped and not reply.contains("OK"))
+  })
+}
+
+test "a shortfall survives a power failure, and is in the next week's notice" {
+  with_server(() => {
+    begin_week()
+    for line in ["CLOSE alto 2027-01-11 09:00", "DRY 1 3", "FINISH 2027-01-11"] {
+      expect last_line(send("operator", line)).starts_with("OK")
+    }
+
+    power_loss()
+    start([])
+    expect send("after", "DRAFT 2027-01-18 40000 0 200").contains("alto           600   8000  8600")
   })
 }

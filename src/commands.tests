@@ -1,0 +1,250 @@
+// Generated sessions, checked against a plain account of the hillside that this file keeps for
+// itself. It reads the plan from what PLAN prints, and calls none of the program's arithmetic.
+import time
+import ./console { enter, send, state_after }
+
+table Place | households: Int | flow: Int | fill: Int {
+  alto      | 7               | 50        | 20
+  bajo      | 3               | 60        | 5
+  loma      | 11              | 25        | 0
+}
+
+const capacity = 30_000
+const reserve = 4_000
+const first_monday = time.Date { year: 2027, month: 1, day: 11 }
+
+type Few = Int where 0 <= it <= 12
+type Minutes = Int where 1 <= it <= 400
+
+type Step =
+  | as_planned  // Whatever the plan says comes next is done on time.
+  | open(Place, after: Minutes)
+  | close(Place, after: Minutes)
+  | dry(turn: Few, households: Few)
+  | void(turn: Few)
+  | reading(level: Few, inflow: Few)
+  | wait(Minutes)
+  | cancel(Place, liters: Minutes)
+  | suspend(Place)
+  | resume(Place)
+  | next_week(level: Few, inflow: Few)
+
+// Times are minutes since 06:00 on the first Monday.
+data Span { place: Place, start: Int, end: Int, is_open: Bool, dry: Int = 0, is_void: Bool = false }
+
+data Hillside {
+  state: State,
+  spans: List<Span> = [],           // The reported turns, by their numbers.
+  promised: List<Int> = [0, 0, 0],  // Shares, less cancellations.
+  week_start: Int = 0,
+  clock: Int = 0,
+  read_at: Int = 0,
+  level: Int = 0,
+  inflow: Int = 0,
+}
+
+fn date_of(minute: Int) -> time.Date {
+  first_monday.plus_days((minute + 360) / 1440) else panic("a session lasts a few weeks")
+}
+
+fn typed(minute: Int) -> Text {
+  "{date_of(minute)} {((minute / 60 + 6) % 24).zero_pad(2)}:{(minute % 60).zero_pad(2)}"
+}
+
+fn minute_from(day: Str, clock: Str) -> Int {
+  date = time.Date.parse(day) else panic("not a date")
+  of_day = time.TimeOfDay.parse(clock) else panic("not a time")
+  time.days_between(first_monday, date) * 1440 + (of_day.hour - 6) * 60 + of_day.minute
+}
+
+// Sends a line twice, as an operator does when a reply is lost. Returns whether it was accepted.
+fn Hillside.tell(edit self, line: Str) -> Bool {
+  reply = send(edit @state, line)
+  books = @state.ledger.entries.all().values()
+  _ = send(edit @state, line)
+  expect @state.ledger.entries.all().values() == books
+  not reply.starts_with("ERR")
+}
+
+fn Hillside.this_week(self) -> List<Span> {
+  @spans.filter(span => not span.is_void and span.start >= @week_start)
+}
+
+fn Hillside.now(self) -> Int {
+  max(max(@clock, @read_at), @this_week().map(span => span.end).max() else 0)
+}
+
+fn Hillside.owed(self, place: Place) -> Int {
+  counted = @spans.filter(span => span.place == place and not span.is_void and not span.is_open)
+  @promised[Int(place)] - counted.sum(span => {
+    liters = max(span.end - span.start - place.fill, 0) * place.flow
+    liters - (liters * span.dry).ceil_div(place.households)
+  })
+}
+
+fn Hillside.planned(edit self) -> List<Span> {
+  var turns = List<Span>()
+  for line in send(edit @state, "PLAN").lines() {
+    [name, _, day, clocks, ..] = line.words().list() else continue
+    place = Place.from_name(name) else continue
+    start = minute_from(day, clocks[..5])
+    is_open = line.ends_with("open now")
+
+    // Only the end's time of day is printed, and it's less than a day after the start or now.
+    from = if is_open { @now() } else { start }
+    end = from + (minute_from(day, clocks[6..11]) - from).floor_mod(1440)
+    turns.push(Span { place, start, end, is_open })
+  }
+
+  turns
+}
+
+fn Hillside.open(edit self, place: Place, at: Int) {
+  is_shut = not @this_week().any(span => span.place == place and span.is_open)
+  expect @tell("OPEN {place.name} {typed(at)}") == (is_shut and at < @week_start + 7 * 1440)
+  if is_shut and at < @week_start + 7 * 1440 {
+    @spans.push(Span { place, start: at, end: at, is_open: true })
+  }
+}
+
+fn Hillside.close(edit self, place: Place, at: Int) {
+  if not @tell("CLOSE {place.name} {typed(at)}") { return }
+  for edit span in @spans {
+    if span.place == place and span.is_open and not span.is_void {
+      span = Span { ..span, end: at, is_open: false }
+    }
+  }
+}
+
+fn Hillside.begin_week(edit self, start: Int, level: Int, inflow: Int) {
+  draft = send(edit @state, "DRAFT {date_of(start)} {level} {inflow}")
+  share = (draft.words().get(7) else "").to_int() else panic("the notice gives the share")
+  expect @tell("APPROVE {@state.last_draft}")
+  for place in Place.all { @promised[Int(place)] += share * place.households }
+
+  @week_start = start
+  @clock = start
+  @note_reading(start, level, inflow)
+}
+
+fn Hillside.note_reading(edit self, at: Int, level: Int, inflow: Int) {
+  @read_at = at
+  @level = level
+  @inflow = inflow
+}
+
+// Returns false if the plan has nothing left to do.
+fn Hillside.follow_plan(edit self) -> Bool {
+  next = @planned().min_by(turn => if turn.is_open { (turn.end, 0) } else { (turn.start, 1) })
+    else return false
+
+  if next.is_open {
+    @close(next.place, max(next.end, next.start + 1))
+  } else {
+    @open(next.place, next.start)
+  }
+
+  true
+}
+
+fn Hillside.take_step(edit self, step: Step) {
+  now = @now()
+  match step {
+    :as_planned => _ = @follow_plan()
+    :open(place, after) => @open(place, now + after - 1)
+    :close(place, after) => @close(place, now + after)
+    :dry(turn, households) => {
+      index = turn % max(@spans.size, 1)
+      if @tell("DRY {index + 1} {households}") { @spans[index].dry = households }
+    }
+    :void(turn) => if @tell("VOID {turn}") { @spans[turn - 1].is_void = true }
+    :reading(level, inflow) => {
+      expect @tell("READING {level * 2_500} {inflow} {typed(now)}")
+      @note_reading(now, level * 2_500, inflow)
+    }
+    :wait(minutes) => if @tell("NOW {typed(now + minutes * 5)}") { @clock = now + minutes * 5 }
+    :cancel(place, liters) => {
+      owed = @owed(place)
+      expect @tell("CANCEL {place.name} {liters} OF {owed} by vote") == (liters <= owed)
+      if liters <= owed { @promised[Int(place)] -= liters }
+    }
+    :suspend(place) => expect @tell("SUSPEND {place.name}")
+    :resume(place) => expect @tell("RESUME {place.name}")
+    :next_week(level, inflow) => if @tell("FINISH {date_of(@week_start)}") {
+      @begin_week(@week_start + 7 * 1440, level * 2_500, inflow)
+    }
+  }
+}
+
+// Lives through the reported turns and then the printed plan, a minute at a time.
+fn Hillside.check(edit self) {
+  expect @state.owed() == Place.all.map(place => @owed(place))
+
+  now = @now()
+  reported = @this_week()
+  var level = @level
+  for minute in @read_at..now {
+    open = reported.filter(span => span.start <= minute and (span.is_open or minute < span.end))
+    level = (level + @inflow - open.sum(span => span.place.flow)).clamp(0, capacity)
+  }
+
+  planned = @planned()
+  expect planned.count(turn => turn.is_open) == reported.count(span => span.is_open)
+  expect planned.all(turn => turn.is_open or turn.start >= now)
+  for minute in now..(planned.map(turn => turn.end).max() else now) {
+    open = planned.filter(turn => turn.start <= minute < turn.end).map(turn => turn.place)
+    level = min(level + @inflow - open.sum(place => place.flow), capacity)
+    expect open.is_empty() or level >= reserve
+    expect open.size <= 2 and not (open.has(:alto) and open.has(:bajo))
+  }
+}
+
+fn begin(level: Few, inflow: Few) -> Hillside {
+  var state = state_after("TANK {capacity} {reserve}\nVALVES 2")
+  for place in Place.all {
+    enter(edit state, "SECTOR {place.name} {place.households} {place.flow} {place.fill}")
+  }
+
+  enter(edit state, "CLASH alto bajo")
+  var hillside = Hillside { state }
+  hillside.begin_week(0, capacity - level * 2_500, inflow)
+  hillside
+}
+
+test "whatever is reported, the printed plan is safe and not a liter is lost" (
+  level: Few,
+  inflow: Few,
+  steps: [Step; 16],
+) {
+  set_time_limit(120s)
+  var hillside = begin(level, inflow)
+  hillside.check()
+  for step in steps {
+    hillside.take_step(step)
+    hillside.check()
+  }
+}
+
+test "a week that goes as planned keeps to its notice, and pays nearly all of the share" {
+  var hillside = begin(each(0, 9), each(1, 12))
+  notice = hillside.planned()
+  while hillside.follow_plan() {}
+
+  expect hillside.spans == notice
+  for place in Place.all {
+    expect hillside.owed(place) * 20 < hillside.promised[Int(place)]
+  }
+}
+
+test "no line that begins with a command can crash the console" (
+  verb: protocol.Verb,
+  words: List<Few>,
+  junk: Text,
+) {
+  samples = ["alto", "1", "0", "2027-01-11", "06:00", "OF", "9223372036854775807", "1000000000"]
+  var state = console.approved_week(), line = verb.name + " "
+  for word in words.first_items(5) { line.add("{samples.get(word) else junk[..]} ") }
+
+  last = send(edit state, line).lines().last() else ""
+  expect last.starts_with("OK") or last.starts_with("ERR")
+}
