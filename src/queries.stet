@@ -89,7 +89,7 @@ fn remaining_turns(state: State) -> Text {
 
   reply.add_table(rows)
   notice.write_advice(edit reply, state.network, week, outlook)
-  reply.ok(week.turns.size.with_noun("turn", "turns"))
+  reply.ok(turn_count(week.turns.size))
 }
 
 fn reported_turns(state: State, first_day: FirstDay) -> Text {
@@ -105,7 +105,7 @@ fn reported_turns(state: State, first_day: FirstDay) -> Text {
   }
 
   reply.add_table(rows, [:right, :left, :right, :right])
-  reply.ok(runs.size.with_noun("turn", "turns"))
+  reply.ok(turn_count(runs.size))
 }
 
 fn entries(state: State, name: Name, last: Int?) -> Text {
@@ -134,4 +134,9 @@ fn explain(cause: Cause) -> Text {
     :voided(run) => "turn {run} voided"
     :canceled(reason) => "canceled: {reason}"
   }
+}
+
+// Like every number in a reply, it has no commas, so that a script can read it.
+fn turn_count(count: Size) -> Text {
+  if count == 1 { "1 turn" } else { "{count} turns" }
 }

@@ -1,0 +1,85 @@
+#!/usr/bin/env python3
+"""Runs the built server: a kill, a web page's request, and the largest weeks that it allows."""
+import os
+import socket
+import subprocess
+import time
+
+PORT = int(os.environ["PORT"])
+
+
+def start():
+    server = subprocess.Popen(
+        [os.environ["PROGRAM"], "--port", str(PORT), "--data", "data"], stdout=subprocess.PIPE
+    )
+    assert server.stdout.readline().startswith(b"listening on")
+    return server, socket.create_connection(("127.0.0.1", PORT), 60).makefile("rw", encoding="utf8")
+
+
+def send(line):
+    """Expects the request to be accepted, and returns the reply's lines."""
+    console.write(line + "\n")
+    console.flush()
+    reply = [console.readline()]
+    while reply[-1].startswith(" "):
+        reply.append(console.readline())
+    assert reply[-1].startswith("OK"), (line, reply[-1])
+    return reply
+
+
+def timed(line):
+    began = time.monotonic()
+    reply = send(line)
+    print(f"{time.monotonic() - began:.2f} s for {line}")
+    return reply
+
+
+def largest_week(day, longest, level, inflow, least_turns):
+    send(f"LONGEST {longest}")
+    draft = timed(f"DRAFT {day} {level} {inflow}")[-1].split()[-1]
+    timed(f"APPROVE {draft}")
+    assert int(timed("PLAN")[-1].split()[1]) >= least_turns
+    turn = timed(f"OPEN s0 {day} 06:01")[-1].split()[-1]
+    timed(f"CLOSE s0 {day} 06:30")
+    timed(f"DRY {turn} 1")
+    timed("NOTICE")
+    timed(f"FINISH {day}")
+
+
+server, console = start()
+try:
+    send("TANK 1000000000 1000")
+    send("VALVES 16")
+    for number in range(200):
+        send(f"SECTOR s{number} {100_000 - number} {5_000 + number} 0")
+    for number in range(200):
+        send(f"CLASH s{number} s{(number + 1) % 200}")
+
+    largest_week("2027-01-11", 15, 1_000_000_000, 100_000, 10_000)
+    largest_week("2027-01-18", 720, 1_000_000_000, 100_000, 200)
+
+    # The week's inflow is 40 million liters, and the longest turn takes 3.6 million.
+    send("TANK 1000000 1000")
+    largest_week("2027-01-25", 720, 0, 4_000, 11)
+
+    # What was confirmed survives a kill.
+    before = send("NOTICE")
+    server.kill()
+    server.wait()
+    server, console = start()
+    assert send("NOTICE") == before
+
+    # A web page can post to a local port, but its body isn't run as commands.
+    with socket.create_connection(("127.0.0.1", PORT), 60) as browser:
+        browser.sendall(b"POST / HTTP/1.1\r\nHost: a\r\n\r\nVALVES 1\n")
+        try:
+            while browser.recv(4096):
+                pass
+        except ConnectionResetError:
+            pass
+    assert "16 at a time" in send("SECTORS")[1]
+
+    server.terminate()
+    assert server.wait(20) == 0
+finally:
+    server.kill()
