@@ -21,8 +21,10 @@ pub fn run(edit state: State, command: Command) -> Text {
       if state.network != before { weeks.revise(edit state, edit reply) }
       ""
     }
-    :draft(first_day, level, inflow, share) =>
-      weeks.draft(edit state, edit reply, first_day, Reading { at: 0, level, inflow }, share)
+    :draft(first_day, level, inflow, share) => {
+      reading = Reading(state.network.tank, 0, level, inflow)
+      weeks.draft(edit state, edit reply, first_day, reading, share)
+    }
     :approve(number) => weeks.approve(edit state, number)
     :open(name, when) => reports.open(edit state, edit reply, state.network.id_of(name), when)
     :close(name, when) => reports.close(edit state, edit reply, state.network.id_of(name), when)

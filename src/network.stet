@@ -54,12 +54,6 @@ pub data Network {
   clashes: Set<(SectorId, SectorId)> = Set(),  // The pairs that can't run together.
 }
 
-pub fn Network.check_level(self, level: Liters) {
-  if level > @tank.capacity {
-    fail Rejection(:bad, "the tank holds only {@tank.capacity} L, which TANK can change")
-  }
-}
-
 pub fn Network.find(self, name: Name) -> SectorId? {
   key = unicode.name_key(name)
   @sectors.find_where(sector => unicode.name_key(sector.name) == key)

@@ -119,8 +119,7 @@ pub fn reading(
   when: LocalTime,
 ) -> Text {
   var week = state.running_week()
-  state.network.check_level(level)
-  week.reading = Reading { at: minute_in(week, when), level, inflow }
+  week.reading = Reading(state.network.tank, minute_in(week, when), level, inflow)
   weeks.carry_on(edit state, edit reply, week, was_planned: false)
   clock_text(state)
 }

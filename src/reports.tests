@@ -203,3 +203,11 @@ test "the plan says to close an overdue valve, before an incompatible one opens"
   reply = send(edit state, "PLAN")
   expect reply.contains("bajo  Mon 2027-01-11 09:15-10:27") and reply.contains("Close alto now.")
 }
+
+test "a bigger tank doesn't bring back the water that overflowed the old one" {
+  var state = approved_week()
+  enter(edit state, "READING 60000 10 2027-01-11 06:00\nNOW 2027-01-12 06:00\nTANK 90000 5000")
+  expect send(edit state, "PLAN").contains("about 60000 L")
+  enter(edit state, "READING 60000 10 2027-01-12 06:00\nNOW 2027-01-13 06:00")
+  expect send(edit state, "PLAN").contains("about 74400 L")
+}

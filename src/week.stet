@@ -2,6 +2,7 @@
 import ./calendar { FirstDay, Minute }
 import ./network { SectorId, Tank }
 import ./plan { Outlook, Turn }
+import ./rejection { Rejection }
 import ./run { Run }
 import ./units { Inflow, Liters, Share }
 
@@ -13,7 +14,15 @@ pub data Grant { carried: Int = 0, added: Int = 0 }
 pub fn Grant.total(self) -> Int { @carried + @added }
 
 // The level on the tank's gauge, and the inflow that was expected from then on.
-pub data Reading { at: Minute, level: Liters, inflow: Inflow }
+pub data Reading { at: Minute, level: Liters, inflow: Inflow, capacity: Liters }
+
+pub fn Reading.new(tank: Tank, at: Minute, level: Liters, inflow: Inflow) -> Reading {
+  if level > tank.capacity {
+    fail Rejection(:bad, "the tank holds only {tank.capacity} L, which TANK can change")
+  }
+
+  Reading { at, level, inflow, capacity: tank.capacity }
+}
 
 pub data Week {
   first_day: FirstDay,
@@ -35,10 +44,12 @@ pub fn Week.outlook(self, tank: Tank, runs: [Run]) -> Outlook {
     for minute in run.opened..(run.closed() else now) { draws[minute] += run.as_opened.flow }
   }
 
-  // Unlike a plan, real valves can run the tank dry.
-  var level = min(@reading.level, tank.capacity)
+  // If the tank has changed size since the reading, nobody has said when, so assume the worst.
+  capacity = min(@reading.capacity, tank.capacity)
+  var level = min(@reading.level, capacity)
   for minute in @reading.at..now {
-    level = (level + @reading.inflow - draws[minute]).clamp(0, tank.capacity)
+    // Unlike a plan, real valves can run the tank dry.
+    level = (level + @reading.inflow - draws[minute]).clamp(0, capacity)
   }
 
   Outlook { now, level, inflow: @reading.inflow }

@@ -20,7 +20,6 @@ pub fn draft(
   chosen_share: Share?,
 ) -> Text {
   network = state.network
-  network.check_level(reading.level)
   check_no_week_running(state)
   check_week_is_free(state, first_day)
 
