@@ -20,3 +20,29 @@
    cancels it. Filling the pipes doesn't count, and nor does a turn at a dry tap.
 5. We aren't given night hours while a waiting sector has had fewer, unless the days have no room.
 6. What the console has confirmed is never lost, and sending it again doesn't count it twice.
+
+## Other rules
+- The server never reads the clock. "Now" is the latest time in the week's reports, and a turn that
+  hasn't been reported hasn't happened: it has drawn no water, and is planned again once it's past.
+- While reports match the plan to the minute, the remaining turns stay as they are. Any other
+  report, or a change to the settings or to a debt, plans them afresh.
+- A report that breaks the plan is still recorded. The tank's estimate takes it in, and its liters
+  count even if the estimate says that the tank was empty. `DRY` and `READING` correct that.
+- A valve that opens late, or up to an hour early, keeps its turn's length. Any earlier, and the
+  operator is told to close it.
+- An open valve finishes its turn before anyone else picks, unless that's unsafe or no longer owed.
+  If two can't both go on, the needier one does. The plan assumes that "Close … now" is obeyed.
+- A sector's last turn is rounded up to a whole minute, so it may end a few liters ahead.
+- If old shortfalls need all of a week's water, the drafted share is 0, unless the operator names one.
+- A sector that's added midweek gets its first share in the next week. A change in its households
+  doesn't change what it's owed. It can't be changed while its valve is open, or ever be removed.
+- A draft is dropped when anything that it depends on changes.
+- Weeks can't overlap, but may have gaps, which earn no share. A week can't be finished while a valve
+  is open, and the next can't be drafted until it is. A valve may close up to a day after the week.
+- If the tank is made bigger midweek, its estimated level stays within the old size until a `READING`.
+- The last `READING` or `NOW` that was entered replaces the one before, whatever its time.
+- Names ignore case, but not accents.
+- An unknown word closes a connection only if it hasn't yet sent a valid request. An hour of silence
+  closes it too.
+- The quotas are 200 sectors, 16 open valves and 20,000 reported turns a week. The ranges of the
+  numbers are in src/units.stet.

@@ -1,5 +1,136 @@
 # Neighborhood Water Turns
-A TCP console that divides a scarce tank of water into valve turns.
+A TCP console that divides a scarce tank of water into valve turns. It drafts a week, takes reports
+of what really happened, revises the remaining turns, and carries each shortfall into the next
+week's notice.
 
     stet build
     tmp/main --port 7000 --data data
+
+Connect from the same machine, as with `nc 127.0.0.1 7000`. The records are kept in the data folder.
+
+## A week
+Describe the hillside once. Alto has 40 households and draws 50 L a minute, and its pipes take 20
+minutes to fill.
+
+    > TANK 60000 5000
+    OK
+    > VALVES 2
+    OK
+    > SECTOR Alto 40 50 20
+    OK
+    > SECTOR Peñas 20 60 5
+    OK
+    > CLASH Alto Peñas
+    OK
+
+Draft a week from the tank's level and its inflow in liters a minute, and approve it.
+
+    > DRAFT 2027-01-11 25000 1
+      Water turns for the week of 2027-01-11: 462 L per household.
+      sector  carried in  share   owed  planned  left over
+      Alto             0  18480  18480    18500        -20
+      Peñas            0   9240   9240     9240          0
+      Alto:
+        Mon 2027-01-11 06:00-09:25, 9250 L
+        Mon 2027-01-18 02:00-05:25, 9250 L, night
+      Peñas:
+        Mon 2027-01-11 09:30-12:09, 9240 L
+    OK draft 1
+    > APPROVE 1
+    OK week of 2027-01-11
+
+Report what happens, and finish the week. The plan runs from the latest time that has been reported,
+so use `NOW` if it has been quiet for a while.
+
+    > OPEN Alto 2027-01-11 06:10
+      The remaining turns have been revised.
+      Close Alto on Mon 2027-01-11 09:35.
+    OK turn 1
+    > CLOSE Alto 2027-01-11 09:00
+      The remaining turns have been revised.
+    OK turn 1 delivered 7500 L, owed 10980 L
+    > DRY 1 10
+      The remaining turns have been revised.
+    OK Alto owed 12855 L
+    > PLAN
+      As of Mon 2027-01-11 09:00: about 16680 L in the tank, gaining 1 L/min.
+      Peñas  Mon 2027-01-11 09:00-11:39, 9240 L
+      Alto   Thu 2027-01-14 23:15-01:44, 6450 L, night
+      Alto   Mon 2027-01-18 04:00-05:31, 3550 L, night
+    OK 3 turns
+    > FINISH 2027-01-11
+      Liters carried into the next week:
+      Alto   12855
+      Peñas   9240
+    OK between weeks
+
+## Commands
+A request is one line, in either case. A reply is any number of indented lines, and then one that
+begins with `OK`, or with `ERR` and a code (src/rejection.stet). A refused request changes nothing.
+After `ERR down` or no reply, send the request again: nothing is counted twice.
+
+| Command | What it does |
+|-|-|
+| `TANK capacity reserve` | Sets the tank's size and reserve, in liters. |
+| `VALVES count` | Sets how many sectors can run at once. It starts at 1. |
+| `LONGEST minutes` | Sets the longest turn, not counting pipe filling. It starts at 240. |
+| `SECTOR name households flow fill` | Adds or changes a sector. |
+| `CLASH a b`, `UNCLASH a b` | Says that two sectors can't, or can, run together. |
+| `SUSPEND sector` | Stops its turns, as for a broken pipe. Its shares build up. |
+| `RETIRE sector` | Stops its shares. It still gets what it's owed. |
+| `RESUME sector` | Undoes either. |
+| `DRAFT date level inflow [share]` | Drafts the week from 06:00 that day. A share is in liters per household. |
+| `APPROVE draft` | Adds the draft's shares to what's owed, and begins its week. |
+| `OPEN sector date time`, `CLOSE …` | Reports a valve's actual times. `OPEN` gives the turn its number. |
+| `DRY turn households` | Reports how many got nothing in a turn, even weeks later. |
+| `READING level inflow date time` | Reports the gauge, and the inflow expected from then on. |
+| `NOW date time` | Moves time on, so that missed turns are planned again. |
+| `VOID turn` | Strikes out a turn that was reported wrongly. |
+| `FINISH date`, `REOPEN date` | Ends the week that began that day, or goes back to it. |
+| `CANCEL sector liters OF owed reason` | Gives up some water. `owed` has to be what the sector is owed now. |
+| `NOTICE`, `PLAN` | Show the turns to come, by sector or by time. |
+| `SECTORS`, `TURNS [date]` | Show the settings, or a week's reported turns. |
+| `LEDGER sector [entry]` | Shows a sector's last 100 entries, up to that one. |
+| `HELP`, `QUIT` | List the commands, or hang up. |
+
+## How turns are chosen
+1. The sector that's owed the most per household picks. In a tie, it's the one with more night
+   hours, and then the one that was entered first.
+2. What it's owed is split into as few even turns as `LONGEST` allows, and it asks for one, plus the
+   time to fill its pipes.
+3. It gets as much of that as fits anywhere in the week without disturbing the turns already picked,
+   at the earliest quarter hour, and at least an hour from its other turns.
+4. If a sector that's still waiting has had fewer night hours (22:00 to 06:00, this week and last),
+   it gets the earliest such time that's wholly by day, if there is one.
+5. A turn that had to be cut short must give 15 minutes of water, and at least as many as it spends
+   filling, unless it's the sector's only turn. A sector that gets no turn stops waiting.
+6. The turn comes off what the sector is owed, and the neediest picks again.
+
+## What's proved, checked and tested
+**Proved**
+- A plan that passes the safety check never draws the tank below its reserve, never has too many
+  valves open, and never has incompatible sectors open together. That's from the plan's estimate of
+  the tank's level, and making that estimate is only tested.
+- Of the sectors that are waiting, the one chosen to pick has the greatest shortfall per household,
+  compared exactly. Who is waiting, and which turn it then gets, are only tested.
+- A turn delivers its flow for the minutes after its pipes fill, less the dry households' part,
+  rounded down to the liter.
+- A ledger entry moves one sector's balance by exactly its amount, and no other's. A cancellation
+  succeeds exactly when it names the current balance, and at least a liter but no more than that.
+
+**Checked on every change,** which isn't saved if a check fails
+- The plan passes the safety check. That the planner's plans always do is only tested.
+- What a sector is owed is the sum of its ledger entries, which are never changed or removed. No
+  share is taken back, and what counts as delivered is the sum of the reported turns.
+
+**Only tested:** the rest. The planner, with its night rotation, is compared with a slow model.
+Generated sessions are compared with separate accounts of the tank and the debts. Simulations try
+crashes, disk faults and operators who race. The largest week, of 10,752 turns, is drafted in under
+two seconds.
+
+## The code
+- **main, talk, protocol, reply:** the listener, and the lines that come and go.
+- **commands, weeks, reports:** the requests that write. **queries, notice:** those that read.
+- **planner, timetable, share:** who picks, where a turn fits, and how much to promise.
+- **plan:** the safety check. **ledger:** what's owed. **state:** what's saved, and its rules.
+- **network, week, run, calendar, units:** the values that these work on.
