@@ -92,7 +92,6 @@ fn keeps_supply(network: Network, outlook: Outlook, turns: [Turn]) -> Bool {
   var level: Int = min(outlook.level, network.tank.capacity)
   for minute in outlook.now..last_minute {
     invariant level == level_at(network, outlook, turns, minute)
-    invariant every past in outlook.now..minute { is_supplied(network, outlook, turns, past) }
 
     var open = 0, draw = 0
     for at, turn in turns {

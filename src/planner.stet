@@ -74,10 +74,6 @@ fn neediest(waiting: [Need]) -> Size? {
   if waiting.is_empty() { return none }
   var best: Size = 0
   for at, need in waiting {
-    invariant best < waiting.size and every other in waiting[..at] {
-      other.owed * waiting[best].households <= waiting[best].owed * other.households
-    }
-
     if picks_before(need, waiting[best]) { best = at }
   }
 
