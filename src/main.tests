@@ -105,10 +105,12 @@ test "whatever fails, a report is saved whole or not at all, and a confirmed one
     begin_week()
     reply = simulate(() => send("operator", "CLOSE alto 2027-01-11 07:00"))
 
-    owed = last_line(send("reader", "LEDGER alto"))
-    plan = send("reader", "PLAN")
-    was_saved = owed == "OK owed 6000 L" and plan.contains("08:00-10:20, 6000 L")
-    was_dropped = owed == "OK owed 8000 L" and plan.contains("06:00-09:00, 8000 L, open now")
+    // An unconfirmed write may still be on its way to the disk, so read both facts in one reply.
+    notice = send("reader", "NOTICE")
+    was_saved =
+      notice.contains("0   8000  6000     6000") and notice.contains("08:00-10:20, 6000 L")
+    was_dropped = notice.contains("0   8000  8000     8000")
+      and notice.contains("06:00-09:00, 8000 L, open now")
     expect was_saved or (was_dropped and not reply.contains("OK"))
   })
 }
