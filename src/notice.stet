@@ -53,6 +53,10 @@ pub fn write_advice(edit reply: Reply, network: Network, week: Week, outlook: Ou
     reply.add_line("WARNING: the tank is below its reserve, at about {outlook.level} L.")
   }
 
+  if outlook.capacity < network.tank.capacity {
+    reply.add_line("Until a READING, the plan counts on a tank of only {outlook.capacity} L.")
+  }
+
   for turn in week.turns {
     if not turn.is_under_way { continue }
     when = if turn.end <= outlook.now {

@@ -19,7 +19,12 @@ pub fn Turn.liters(self, network: Network) -> Size {
 }
 
 // What's known of the tank at the moment that a plan starts from. Earlier minutes are history.
-pub data Outlook { now: Minute, level: Liters, inflow: Inflow }
+pub data Outlook {
+  now: Minute,
+  level: Liters,
+  inflow: Inflow,
+  capacity: Liters,  // What the tank can be counted on to hold, which may be less than its size.
+}
 
 // The liters that a sector's taps get if these turns go well.
 pub fn liters_for(network: Network, turns: [Turn], sector: SectorId) -> Int {
@@ -43,9 +48,9 @@ spec fn flow_of(network: Network, turn: Turn) -> Int {
 spec fn level_at(network: Network, outlook: Outlook, turns: [Turn], minute: Int) -> Int {
   decreases minute - outlook.now
 
-  if minute <= outlook.now { return min(outlook.level, network.tank.capacity) }
+  if minute <= outlook.now { return min(outlook.level, outlook.capacity) }
   before = level_at(network, outlook, turns, minute - 1)
-  min(before + outlook.inflow - drawn(network, turns, minute - 1), network.tank.capacity)
+  min(before + outlook.inflow - drawn(network, turns, minute - 1), outlook.capacity)
 }
 
 spec fn open_count(turns: [Turn], minute: Int) -> Int { turns.count(turn => is_open(turn, minute)) }
@@ -89,7 +94,7 @@ fn keeps_supply(network: Network, outlook: Outlook, turns: [Turn]) -> Bool {
   claim result
     == every minute in outlook.now..last_minute { is_supplied(network, outlook, turns, minute) }
 
-  var level: Int = min(outlook.level, network.tank.capacity)
+  var level: Int = min(outlook.level, outlook.capacity)
   for minute in outlook.now..last_minute {
     invariant level == level_at(network, outlook, turns, minute)
 
@@ -104,7 +109,7 @@ fn keeps_supply(network: Network, outlook: Outlook, turns: [Turn]) -> Bool {
       }
     }
 
-    level = min(level + outlook.inflow - draw, network.tank.capacity)
+    level = min(level + outlook.inflow - draw, outlook.capacity)
     if open > network.max_open or (open > 0 and level < network.tank.reserve) { return false }
   }
 

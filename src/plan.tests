@@ -16,7 +16,7 @@ fn hillside() -> Network {
 fn turn(sector: SectorId, start: Minute, end: Minute) -> Turn { Turn { sector, start, end } }
 
 fn allows(level: Liters, inflow: Inflow, turns: [Turn], now: Minute = 0) -> Bool {
-  is_safe(hillside(), Outlook { now, level, inflow }, turns)
+  is_safe(hillside(), Outlook { now, level, inflow, capacity: 1000 }, turns)
 }
 
 test "the tank may be drawn down to its reserve, and not a liter further" {

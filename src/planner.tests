@@ -3,7 +3,9 @@ import ./console { state_after }
 import ./network { Sector, Tank }
 import ./units { Inflow, Liters }
 
-fn network_of(script: Str) -> Network { state_after("TANK 1000000 1000\n{script}").network }
+const capacity = 1_000_000
+
+fn network_of(script: Str) -> Network { state_after("TANK {capacity} 1000\n{script}").network }
 
 fn needs_of(network: Network, owed: [Int]) -> List<Need> {
   List.filled_by(owed.size, sector => Need {
@@ -14,7 +16,7 @@ fn needs_of(network: Network, owed: [Int]) -> List<Need> {
 }
 
 fn turns_for(network: Network, level: Liters, inflow: Inflow, owed: [Int]) -> List<Turn> {
-  allot(network, Outlook { now: 0, level, inflow }, needs_of(network, owed))
+  allot(network, Outlook { now: 0, level, inflow, capacity }, needs_of(network, owed))
 }
 
 fn turn(sector: SectorId, start: Minute, end: Minute) -> Turn { Turn { sector, start, end } }
@@ -62,7 +64,7 @@ test "whoever had last week's nights is spared this week's" {
   network = network_of("SECTOR a 10 10 0\nSECTOR b 10 10 0")
   var needs = needs_of(network, [600, 500])
   needs[0].night_minutes = 60
-  outlook = Outlook { now: 16 * 60, level: 9_000, inflow: 0 }
+  outlook = Outlook { now: 16 * 60, level: 9_000, inflow: 0, capacity }
   expect allot(network, outlook, needs) == [turn(1, 960, 1010), turn(0, 1440, 1500)]
 }
 
@@ -74,7 +76,7 @@ fn ends_of_open_turns(script: Str, level: Liters, owed: [Int]) -> List<Int> {
     under_way: Turn { sector: need.sector, start: 0, end: 60, is_under_way: true },
   })
 
-  outlook = Outlook { now: 10, level, inflow: 0 }
+  outlook = Outlook { now: 10, level, inflow: 0, capacity }
   turns = allot(network, outlook, needs)
   expect plan.is_safe(network, outlook, turns)
   turns.filter(turn => turn.is_under_way).map(turn => Int(turn.end))
@@ -138,7 +140,12 @@ fn Hillside.network(self) -> Network {
 }
 
 fn Hillside.outlook(self) -> Outlook {
-  Outlook { now: week_minutes - @hours_left * 61, level: @level * 400, inflow: @inflow }
+  Outlook {
+    now: week_minutes - @hours_left * 61,
+    level: @level * 400,
+    inflow: @inflow,
+    capacity: @network().tank.capacity,
+  }
 }
 
 fn Hillside.needs(self) -> List<Need> {

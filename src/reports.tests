@@ -1,5 +1,5 @@
 import time
-import ./console { approved_week, enter, send }
+import ./console { approved_week, enter, send, state_after }
 
 const alto_turn = "OPEN alto 2027-01-11 06:00\nCLOSE alto 2027-01-11 09:00"
 
@@ -210,4 +210,45 @@ test "a bigger tank doesn't bring back the water that overflowed the old one" {
   expect send(edit state, "PLAN").contains("about 60000 L")
   enter(edit state, "READING 60000 10 2027-01-12 06:00\nNOW 2027-01-13 06:00")
   expect send(edit state, "PLAN").contains("about 74400 L")
+}
+
+// Alto is owed 12,000 L, which is more than the old tank holds.
+fn with_bigger_tank() -> State {
+  state_after("""
+    TANK 8000 1000
+    SECTOR Alto 40 50 0
+    DRAFT 2027-01-11 1000 2 300
+    APPROVE 1
+    TANK 20000 1000
+    """)
+}
+
+test "the turns that are planned after the tank is made bigger can be kept to" {
+  var state = with_bigger_tank()
+  expect send(edit state, "PLAN") == """
+      As of Mon 2027-01-11 06:00: about 1000 L in the tank, gaining 2 L/min.
+      Alto  Wed 2027-01-13 16:00-18:25, 7250 L
+      Alto  Fri 2027-01-15 08:30-10:05, 4750 L
+      Until a READING, the plan counts on a tank of only 8000 L.
+    OK 2 turns
+    """
+
+  for line in [
+    "OPEN Alto 2027-01-13 16:00",
+    "CLOSE Alto 2027-01-13 18:25",
+    "OPEN Alto 2027-01-15 08:30",
+    "CLOSE Alto 2027-01-15 10:05",
+  ] {
+    expect not send(edit state, line).contains("revised")
+  }
+
+  expect state.owed() == [0]
+}
+
+test "a turn that needs the bigger tank is recorded, and runs whole only after a reading" {
+  (reading, end) = each(("", "08:25"), ("READING 1000 2 2027-01-11 06:00", "10:00"))
+  var state = with_bigger_tank()
+  enter(edit state, reading)
+  expect send(edit state, "OPEN Alto 2027-01-15 06:00")
+    .ends_with("Close Alto on Fri 2027-01-15 {end}.\nOK turn 1")
 }

@@ -9,7 +9,7 @@ fn share_of(script: Str, level: Liters, inflow: Inflow, owed: [Int] = [0, 0]) ->
     owed: owed[sector],
   })
 
-  fair_share(network, Outlook { now: 0, level, inflow }, needs)
+  fair_share(network, Outlook { now: 0, level, inflow, capacity: 100_000 }, needs)
 }
 
 test "the water above the reserve is divided by households" {

@@ -30,15 +30,15 @@ pub fn Timetable.new(network: Network, outlook: Outlook) -> Timetable {
 // Returns how long a sector's valve could stay open from `start`, up to `wanted` minutes, without
 // taking anything from a turn that's already booked.
 pub fn Timetable.room(self, sector: SectorId, start: Minute, wanted: Int) -> Size {
-  tank = @network.tank
+  reserve = @network.tank.reserve
   flow = @network.sectors[sector].flow
   barred = @barred[sector]
 
   var level = @levels[start], length: Size = 0
   for minute in start..min(start + wanted, week_minutes) {
     if barred[minute] or @open_counts[minute] >= @network.max_open { break }
-    level = min(level + @outlook.inflow - @draws[minute] - flow, tank.capacity)
-    if level < max(tank.reserve, @floors[minute + 1]) { break }
+    level = min(level + @outlook.inflow - @draws[minute] - flow, @outlook.capacity)
+    if level < max(reserve, @floors[minute + 1]) { break }
     length += 1
   }
 
@@ -94,15 +94,15 @@ fn Timetable.bar(edit self, sector: SectorId, start: Int, end: Int) {
 
 // Works out the levels from now on, and then the floors from the end back.
 fn Timetable.project_tank(edit self) {
-  tank = @network.tank
-  @levels[@outlook.now] = min(@outlook.level, tank.capacity)
+  reserve = @network.tank.reserve
+  @levels[@outlook.now] = min(@outlook.level, @outlook.capacity)
   for minute in @outlook.now..last_minute {
-    @levels[minute + 1] = min(@levels[minute] + @outlook.inflow - @draws[minute], tank.capacity)
+    @levels[minute + 1] = min(@levels[minute] + @outlook.inflow - @draws[minute], @outlook.capacity)
   }
 
   for minute in reverse @outlook.now..last_minute {
     later = @floors[minute + 1]
-    needed_after = if @open_counts[minute] > 0 { max(later, tank.reserve) } else { later }
+    needed_after = if @open_counts[minute] > 0 { max(later, reserve) } else { later }
     @floors[minute] = max(needed_after + @draws[minute] - @outlook.inflow, 0)
   }
 }

@@ -13,7 +13,7 @@ fn empty(level: Liters, inflow: Inflow, now: Minute = 0) -> Timetable {
     CLASH a b
     """)
 
-  Timetable(state.network, Outlook { now, level, inflow })
+  Timetable(state.network, Outlook { now, level, inflow, capacity: 3000 })
 }
 
 fn turn(sector: SectorId, start: Minute, end: Minute) -> Turn { Turn { sector, start, end } }

@@ -45,6 +45,7 @@ pub fn Week.outlook(self, tank: Tank, runs: [Run]) -> Outlook {
   }
 
   // If the tank has changed size since the reading, nobody has said when, so assume the worst.
+  // The plan has to do the same, or it would count on water that later estimates leave out.
   capacity = min(@reading.capacity, tank.capacity)
   var level = min(@reading.level, capacity)
   for minute in @reading.at..now {
@@ -52,7 +53,7 @@ pub fn Week.outlook(self, tank: Tank, runs: [Run]) -> Outlook {
     level = (level + @reading.inflow - draws[minute]).clamp(0, capacity)
   }
 
-  Outlook { now, level, inflow: @reading.inflow }
+  Outlook { now, level, inflow: @reading.inflow, capacity }
 }
 
 // Returns the turn that a sector's valve would be opened for at this time, if it has one.
