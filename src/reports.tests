@@ -1,5 +1,6 @@
 import time
 import ./console { approved_week, enter, send, state_after }
+import ./plan
 
 const alto_turn = "OPEN alto 2027-01-11 06:00\nCLOSE alto 2027-01-11 09:00"
 
@@ -251,4 +252,14 @@ test "a turn that needs the bigger tank is recorded, and runs whole only after a
   enter(edit state, reading)
   expect send(edit state, "OPEN Alto 2027-01-15 06:00")
     .ends_with("Close Alto on Fri 2027-01-15 {end}.\nOK turn 1")
+}
+
+test "a report that matches an unsafe plan is recorded, and the plan gives way" {
+  // This is the plan that an earlier version saved, which counted on the bigger tank.
+  var state = with_bigger_tank()
+  turns: List<plan.Turn> = [plan.Turn { sector: 0, start: 4 * 1440, end: 4 * 1440 + 240 }]
+  state.phase = :running(Week { ..state.running_week(), turns })
+
+  expect send(edit state, each("OPEN Alto 2027-01-15 06:00", "NOW 2027-01-12 06:00"))
+    .starts_with("  The remaining turns have been revised.")
 }

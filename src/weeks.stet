@@ -10,6 +10,7 @@ import ./share
 import ./state { State }
 import ./units { Share }
 import ./week { Grant, Reading, Week }
+import ./plan
 
 // A draft changes nothing in the ledger, and replaces any earlier draft.
 pub fn draft(
@@ -116,10 +117,15 @@ pub fn revise(edit state: State, edit reply: Reply) {
 }
 
 // Saves the running week. Neighbors have read the notice, so while everything goes as planned its
-// turns stay exactly as they are. Otherwise they're planned afresh.
+// turns stay exactly as they are. Otherwise they're planned afresh. So are turns that have become
+// unsafe, as an earlier version's can, since the store would refuse the report along with them.
 pub fn carry_on(edit state: State, edit reply: Reply, take week: Week, was_planned: Bool) {
   outlook = state.outlook(week)
-  if not was_planned or week.is_behind(outlook.now) {
+  can_keep = was_planned
+    and not week.is_behind(outlook.now)
+    and plan.is_safe(state.network, outlook, week.turns)
+
+  if not can_keep {
     turns = planner.allot(state.network, outlook, state.needs(week.first_day))
     if turns != week.turns { reply.add_line("The remaining turns have been revised.") }
     week.turns = turns

@@ -39,6 +39,7 @@ def largest_week(day, longest, level, inflow, least_turns):
     draft = timed(f"DRAFT {day} {level} {inflow}")[-1].split()[-1]
     timed(f"APPROVE {draft}")
     assert int(timed("PLAN")[-1].split()[1]) >= least_turns
+    assert "revised" not in timed(f"NOW {day} 06:00")[0]
     turn = timed(f"OPEN s0 {day} 06:01")[-1].split()[-1]
     timed(f"CLOSE s0 {day} 06:30")
     timed(f"DRY {turn} 1")
