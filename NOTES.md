@@ -42,7 +42,7 @@
 - Weeks can't overlap, but may have gaps, which earn no share. A week can't be finished while a valve
   is open, and the next can't be drafted until it is. A valve may close up to a day after the week.
 - If the tank is made bigger midweek, its estimated level and the plan both stay within the old size
-  until a `READING`, and the replies say so.
+  until a `READING`, and the replies say so. That includes putting back a size that was mistyped.
 - The last `READING` or `NOW` that was entered replaces the one before, whatever its time.
 - Names ignore case, but not accents.
 - An unknown word closes a connection only if it hasn't yet sent a valid request. An hour of silence

@@ -213,6 +213,14 @@ test "a bigger tank doesn't bring back the water that overflowed the old one" {
   expect send(edit state, "PLAN").contains("about 74400 L")
 }
 
+test "a tank that's made smaller and then bigger again doesn't get its water back" {
+  var state = approved_week()
+  enter(edit state, "TANK 7000 5000\nNOW 2027-01-12 06:00\nTANK 60000 5000")
+  expect send(edit state, "PLAN").contains("about 7000 L")
+  enter(edit state, "READING 40000 0 2027-01-12 06:00")
+  expect send(edit state, "PLAN").contains("about 40000 L")
+}
+
 // Alto is owed 12,000 L, which is more than the old tank holds.
 fn with_bigger_tank() -> State {
   state_after("""

@@ -14,7 +14,12 @@ pub data Grant { carried: Int = 0, added: Int = 0 }
 pub fn Grant.total(self) -> Int { @carried + @added }
 
 // The level on the tank's gauge, and the inflow that was expected from then on.
-pub data Reading { at: Minute, level: Liters, inflow: Inflow, capacity: Liters }
+pub data Reading {
+  at: Minute,
+  level: Liters,
+  inflow: Inflow,
+  capacity: Liters,  // The smallest that the tank has been since this was entered.
+}
 
 pub fn Reading.new(tank: Tank, at: Minute, level: Liters, inflow: Inflow) -> Reading {
   if level > tank.capacity {

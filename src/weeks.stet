@@ -121,6 +121,10 @@ pub fn revise(edit state: State, edit reply: Reply) {
 // unsafe, as an earlier version's can, since the store would refuse the report along with them.
 pub fn carry_on(edit state: State, edit reply: Reply, take week: Week, was_planned: Bool) {
   outlook = state.outlook(week)
+
+  // What overflowed a smaller tank stays lost if the tank is made bigger again.
+  week.reading.capacity = outlook.capacity
+
   can_keep = was_planned
     and not week.is_behind(outlook.now)
     and plan.is_safe(state.network, outlook, week.turns)
