@@ -2,6 +2,9 @@
 // itself. It reads the plan from what PLAN prints, and calls none of the program's arithmetic.
 import time
 import ./console { enter, send, state_after }
+import ./ledger { Entry }
+import ./run { Run }
+import ./state { Phase }
 
 table Place | households: Int | flow: Int | fill: Int {
   alto      | 7               | 50        | 20
@@ -11,6 +14,7 @@ table Place | households: Int | flow: Int | fill: Int {
 
 const capacity = 30_000
 const reserve = 4_000
+const week_length = 7 * 1440
 const first_monday = time.Date { year: 2027, month: 1, day: 11 }
 
 type Few = Int where 0 <= it <= 12
@@ -57,13 +61,31 @@ fn minute_from(day: Str, clock: Str) -> Int {
   time.days_between(first_monday, date) * 1440 + (of_day.hour - 6) * 60 + of_day.minute
 }
 
-// Sends a line twice, as an operator does when a reply is lost. Returns whether it was accepted.
-fn Hillside.tell(edit self, line: Str) -> Bool {
-  reply = send(edit @state, line)
-  books = @state.ledger.entries.all().values()
+// Expects a line to be accepted exactly if it's valid, and returns whether it is. Then sends it
+// again, as an operator does when a reply is lost, and expects that to change nothing.
+fn Hillside.tell(edit self, line: Str, is_valid: Bool = true) -> Bool {
+  expect send(edit @state, line).starts_with("ERR") == not is_valid
+  once = @records()
   _ = send(edit @state, line)
-  expect @state.ledger.entries.all().values() == books
-  not reply.starts_with("ERR")
+  expect @records() == once
+  is_valid
+}
+
+fn Hillside.records(self) -> (Phase, List<Entry>, List<Run>) {
+  (@state.phase, @state.ledger.entries.all().values(), @state.runs.all().values())
+}
+
+// A report may be dated up to a day after its week.
+fn Hillside.can_report(self, at: Int) -> Bool { 0 <= at - @week_start <= week_length + 1440 }
+
+// Returns none if the turn was never reported, or has been struck out.
+fn Hillside.turn(self, number: Int) -> Span? {
+  span = try @spans.get(number - 1)
+  if span.is_void { none } else { span }
+}
+
+fn Hillside.open_turn(self, place: Place) -> Size? {
+  @spans.find_where(span => span.place == place and span.is_open and not span.is_void)
 }
 
 fn Hillside.this_week(self) -> List<Span> {
@@ -100,26 +122,28 @@ fn Hillside.planned(edit self) -> List<Span> {
 }
 
 fn Hillside.open(edit self, place: Place, at: Int) {
-  is_shut = not @this_week().any(span => span.place == place and span.is_open)
-  expect @tell("OPEN {place.name} {typed(at)}") == (is_shut and at < @week_start + 7 * 1440)
-  if is_shut and at < @week_start + 7 * 1440 {
+  is_valid = @open_turn(place) is none and at < @week_start + week_length
+  if @tell("OPEN {place.name} {typed(at)}", is_valid) {
     @spans.push(Span { place, start: at, end: at, is_open: true })
   }
 }
 
 fn Hillside.close(edit self, place: Place, at: Int) {
-  if not @tell("CLOSE {place.name} {typed(at)}") { return }
-  for edit span in @spans {
-    if span.place == place and span.is_open and not span.is_void {
-      span = Span { ..span, end: at, is_open: false }
-    }
+  line = "CLOSE {place.name} {typed(at)}"
+  index = @open_turn(place) else {
+    _ = @tell(line, is_valid: false)
+    return
+  }
+
+  if @tell(line, @can_report(at)) {
+    @spans[index] = Span { ..@spans[index], end: at, is_open: false }
   }
 }
 
 fn Hillside.begin_week(edit self, start: Int, level: Int, inflow: Int) {
   draft = send(edit @state, "DRAFT {date_of(start)} {level} {inflow}")
   share = (draft.words().get(7) else "").to_int() else panic("the notice gives the share")
-  expect @tell("APPROVE {@state.last_draft}")
+  _ = @tell("APPROVE {@state.last_draft}")
   for place in Place.all { @promised[Int(place)] += share * place.households }
 
   @week_start = start
@@ -154,24 +178,34 @@ fn Hillside.take_step(edit self, step: Step) {
     :open(place, after) => @open(place, now + after - 1)
     :close(place, after) => @close(place, now + after)
     :dry(turn, households) => {
-      index = turn % max(@spans.size, 1)
-      if @tell("DRY {index + 1} {households}") { @spans[index].dry = households }
+      number = turn % (@spans.size + 1) + 1
+      is_valid = @turn(number) is some(span) and households <= span.place.households
+      if @tell("DRY {number} {households}", is_valid) { @spans[number - 1].dry = households }
     }
-    :void(turn) => if @tell("VOID {turn}") { @spans[turn - 1].is_void = true }
+    :void(turn) => {
+      number = turn % (@spans.size + 1) + 1
+      if @tell("VOID {number}", @turn(number) is not none) { @spans[number - 1].is_void = true }
+    }
     :reading(level, inflow) => {
-      expect @tell("READING {level * 2_500} {inflow} {typed(now)}")
+      _ = @tell("READING {level * 2_500} {inflow} {typed(now)}")
       @note_reading(now, level * 2_500, inflow)
     }
-    :wait(minutes) => if @tell("NOW {typed(now + minutes * 5)}") { @clock = now + minutes * 5 }
+    :wait(minutes) => {
+      at = now + minutes * 5
+      if @tell("NOW {typed(at)}", @can_report(at)) { @clock = at }
+    }
     :cancel(place, liters) => {
       owed = @owed(place)
-      expect @tell("CANCEL {place.name} {liters} OF {owed} by vote") == (liters <= owed)
-      if liters <= owed { @promised[Int(place)] -= liters }
+      if @tell("CANCEL {place.name} {liters} OF {owed} by vote", liters <= owed) {
+        @promised[Int(place)] -= liters
+      }
     }
-    :suspend(place) => expect @tell("SUSPEND {place.name}")
-    :resume(place) => expect @tell("RESUME {place.name}")
-    :next_week(level, inflow) => if @tell("FINISH {date_of(@week_start)}") {
-      @begin_week(@week_start + 7 * 1440, level * 2_500, inflow)
+    :suspend(place) => _ = @tell("SUSPEND {place.name}")
+    :resume(place) => _ = @tell("RESUME {place.name}")
+    :next_week(level, inflow) => {
+      if @tell("FINISH {date_of(@week_start)}", not @this_week().any(span => span.is_open)) {
+        @begin_week(@week_start + week_length, level * 2_500, inflow)
+      }
     }
   }
 }
