@@ -1,27 +1,23 @@
 // Generated sessions, checked against a plain account of the hillside that this file keeps for
 // itself. It reads the plan from what PLAN prints, and calls none of the program's arithmetic.
 import time
-import ./console { enter, send, state_after }
+import ./console { send, state_after }
 import ./ledger { Entry }
+import ./network { Status }
 import ./run { Run }
 import ./state { Phase }
 
-table Place | households: Int | flow: Int | fill: Int {
-  alto      | 7               | 50        | 20
-  bajo      | 3               | 60        | 5
-  loma      | 11              | 25        | 0
-}
-
-const capacity = 30_000
-const reserve = 4_000
 const week_length = 7 * 1440
 const first_monday = time.Date { year: 2027, month: 1, day: 11 }
+
+// A session begins with all but the last.
+type Place = alto | bajo | loma | cima
 
 type Few = Int where 0 <= it <= 12
 type Minutes = Int where 1 <= it <= 400
 
 type Step =
-  | as_planned  // Whatever the plan says comes next is done on time.
+  | as_planned(times: Few)  // Whatever the plan says comes next is done on time.
   | open(Place, after: Minutes)
   | close(Place, after: Minutes)
   | dry(turn: Few, households: Few)
@@ -29,23 +25,52 @@ type Step =
   | reading(level: Few, inflow: Few)
   | wait(Minutes)
   | cancel(Place, liters: Minutes)
-  | suspend(Place)
-  | resume(Place)
+  | tank(size: Few, reserve: Few)
+  | set(Change)
   | next_week(level: Few, inflow: Few)
 
+type Change =
+  | valves(Few)
+  | longest(Minutes)
+  | sector(Place, households: Few, flow: Few, fill: Few)
+  | clash(Place, Place, is_clash: Bool)
+  | suspend(Place)
+  | retire(Place)
+  | resume(Place)
+
+data Pipes { households: Int, flow: Int, fill: Int, status: Status = :active }
+
 // Times are minutes since 06:00 on the first Monday.
-data Span { place: Place, start: Int, end: Int, is_open: Bool, dry: Int = 0, is_void: Bool = false }
+data Span {
+  place: Place,
+  pipes: Pipes,  // As they were when the valve was opened.
+  start: Int,
+  end: Int,
+  is_open: Bool,
+  dry: Int = 0,
+  is_void: Bool = false,
+}
+
+data Gauge { at: Int, level: Int, inflow: Int, smallest_tank: Int }
 
 data Hillside {
   state: State,
-  spans: List<Span> = [],           // The reported turns, by their numbers.
-  promised: List<Int> = [0, 0, 0],  // Shares, less cancellations.
+  capacity: Int = 30_000,
+  reserve: Int = 4_000,
+  valves: Int = 2,
+  longest: Int = 240,
+  pipes: List<Pipes> = [],  // By Place.
+  clashes: Set<(Place, Place)> = Set(),
+  spans: List<Span> = [],              // The reported turns, by their numbers.
+  promised: List<Int> = [0, 0, 0, 0],  // Shares, less cancellations.
   week_start: Int = 0,
   clock: Int = 0,
-  read_at: Int = 0,
-  level: Int = 0,
-  inflow: Int = 0,
+  gauge: Gauge = Gauge { at: 0, level: 0, inflow: 0, smallest_tank: 0 },
 }
+
+fn Hillside.places(self) -> List<Place> { copy Place.all[..@pipes.size] }
+
+fn Hillside.has(self, place: Place) -> Bool { Int(place) < @pipes.size }
 
 fn date_of(minute: Int) -> time.Date {
   first_monday.plus_days((minute + 360) / 1440) else panic("a session lasts a few weeks")
@@ -93,14 +118,14 @@ fn Hillside.this_week(self) -> List<Span> {
 }
 
 fn Hillside.now(self) -> Int {
-  max(max(@clock, @read_at), @this_week().map(span => span.end).max() else 0)
+  max(max(@clock, @gauge.at), @this_week().map(span => span.end).max() else 0)
 }
 
 fn Hillside.owed(self, place: Place) -> Int {
   counted = @spans.filter(span => span.place == place and not span.is_void and not span.is_open)
   @promised[Int(place)] - counted.sum(span => {
-    liters = max(span.end - span.start - place.fill, 0) * place.flow
-    liters - (liters * span.dry).ceil_div(place.households)
+    liters = max(span.end - span.start - span.pipes.fill, 0) * span.pipes.flow
+    liters - (liters * span.dry).ceil_div(span.pipes.households)
   })
 }
 
@@ -115,16 +140,16 @@ fn Hillside.planned(edit self) -> List<Span> {
     // Only the end's time of day is printed, and it's less than a day after the start or now.
     from = if is_open { @now() } else { start }
     end = from + (minute_from(day, clocks[6..11]) - from).floor_mod(1440)
-    turns.push(Span { place, start, end, is_open })
+    turns.push(Span { place, pipes: @pipes[Int(place)], start, end, is_open })
   }
 
   turns
 }
 
 fn Hillside.open(edit self, place: Place, at: Int) {
-  is_valid = @open_turn(place) is none and at < @week_start + week_length
+  is_valid = @has(place) and @open_turn(place) is none and at < @week_start + week_length
   if @tell("OPEN {place.name} {typed(at)}", is_valid) {
-    @spans.push(Span { place, start: at, end: at, is_open: true })
+    @spans.push(Span { place, pipes: @pipes[Int(place)], start: at, end: at, is_open: true })
   }
 }
 
@@ -140,21 +165,54 @@ fn Hillside.close(edit self, place: Place, at: Int) {
   }
 }
 
-fn Hillside.begin_week(edit self, start: Int, level: Int, inflow: Int) {
-  draft = send(edit @state, "DRAFT {date_of(start)} {level} {inflow}")
-  share = (draft.words().get(7) else "").to_int() else panic("the notice gives the share")
-  _ = @tell("APPROVE {@state.last_draft}")
-  for place in Place.all { @promised[Int(place)] += share * place.households }
-
+fn Hillside.begin_week(edit self, start: Int, level: Few, inflow: Few) {
   @week_start = start
   @clock = start
-  @note_reading(start, level, inflow)
+  @gauge = @gauge_of(start, level, inflow)
+
+  draft = send(edit @state, "DRAFT {date_of(start)} {@gauge.level} {inflow}")
+  share = (draft.words().get(7) else "").to_int() else panic("the notice gives the share")
+  _ = @tell("APPROVE {@state.last_draft}")
+  for at, pipes in @pipes {
+    if pipes.status is not :retired { @promised[at] += share * pipes.households }
+  }
 }
 
-fn Hillside.note_reading(edit self, at: Int, level: Int, inflow: Int) {
-  @read_at = at
-  @level = level
-  @inflow = inflow
+fn Hillside.gauge_of(self, at: Int, twelfths: Few, inflow: Few) -> Gauge {
+  Gauge { at, level: @capacity * twelfths / 12, inflow, smallest_tank: @capacity }
+}
+
+fn Hillside.describe(edit self, place: Place, pipes: Pipes) {
+  line = "SECTOR {place.name} {pipes.households} {pipes.flow} {pipes.fill}"
+  if not @tell(line, @open_turn(place) is none) { return }
+  if @has(place) {
+    @pipes[Int(place)] = Pipes { ..pipes, status: @pipes[Int(place)].status }
+  } else {
+    @pipes.push(pipes)
+  }
+}
+
+fn Hillside.set_status(edit self, verb: Str, place: Place, status: Status) {
+  if @tell("{verb} {place.name}", @has(place)) { @pipes[Int(place)].status = status }
+}
+
+fn Hillside.set(edit self, change: Change) {
+  match change {
+    :valves(count) => if @tell("VALVES {count % 4}", count % 4 > 0) { @valves = count % 4 }
+    :longest(minutes) => if @tell("LONGEST {minutes + 59}") { @longest = minutes + 59 }
+    :sector(place, households, flow, fill) =>
+      @describe(place, Pipes { households: households + 1, flow: flow * 7 + 20, fill: fill * 3 })
+    :clash(a, b, is_clash) => {
+      verb = if is_clash { "CLASH" } else { "UNCLASH" }
+      if @tell("{verb} {a.name} {b.name}", a != b and @has(a) and @has(b)) {
+        @clashes.retain(pair => pair != (a, b) and pair != (b, a))
+        if is_clash { @clashes.extend([(a, b), (b, a)]) }
+      }
+    }
+    :suspend(place) => @set_status("SUSPEND", place, :suspended)
+    :retire(place) => @set_status("RETIRE", place, :retired)
+    :resume(place) => @set_status("RESUME", place, :active)
+  }
 }
 
 // Returns false if the plan has nothing left to do.
@@ -174,12 +232,15 @@ fn Hillside.follow_plan(edit self) -> Bool {
 fn Hillside.take_step(edit self, step: Step) {
   now = @now()
   match step {
-    :as_planned => _ = @follow_plan()
+    :as_planned(times) => for _ in 0..=times % 4 {
+      @check()
+      _ = @follow_plan()
+    }
     :open(place, after) => @open(place, now + after - 1)
     :close(place, after) => @close(place, now + after)
     :dry(turn, households) => {
       number = turn % (@spans.size + 1) + 1
-      is_valid = @turn(number) is some(span) and households <= span.place.households
+      is_valid = @turn(number) is some(span) and households <= span.pipes.households
       if @tell("DRY {number} {households}", is_valid) { @spans[number - 1].dry = households }
     }
     :void(turn) => {
@@ -187,8 +248,8 @@ fn Hillside.take_step(edit self, step: Step) {
       if @tell("VOID {number}", @turn(number) is not none) { @spans[number - 1].is_void = true }
     }
     :reading(level, inflow) => {
-      _ = @tell("READING {level * 2_500} {inflow} {typed(now)}")
-      @note_reading(now, level * 2_500, inflow)
+      @gauge = @gauge_of(now, level, inflow)
+      _ = @tell("READING {@gauge.level} {inflow} {typed(now)}")
     }
     :wait(minutes) => {
       at = now + minutes * 5
@@ -200,48 +261,63 @@ fn Hillside.take_step(edit self, step: Step) {
         @promised[Int(place)] -= liters
       }
     }
-    :suspend(place) => _ = @tell("SUSPEND {place.name}")
-    :resume(place) => _ = @tell("RESUME {place.name}")
+    :tank(size, reserve) => {
+      @capacity = 6_000 + size * 4_000
+      @reserve = reserve * 500
+      @gauge.smallest_tank = min(@gauge.smallest_tank, @capacity)
+      _ = @tell("TANK {@capacity} {@reserve}")
+    }
+    :set(change) => @set(change)
     :next_week(level, inflow) => {
       if @tell("FINISH {date_of(@week_start)}", not @this_week().any(span => span.is_open)) {
-        @begin_week(@week_start + week_length, level * 2_500, inflow)
+        @begin_week(@week_start + week_length, level, inflow)
       }
     }
   }
 }
 
-// Lives through the reported turns and then the printed plan, a minute at a time.
-fn Hillside.check(edit self) {
-  expect @state.owed() == Place.all.map(place => @owed(place))
-
-  now = @now()
+// Lives through the reported turns since the last reading, a minute at a time.
+fn Hillside.level(self) -> Int {
   reported = @this_week()
-  var level = @level
-  for minute in @read_at..now {
+  var level = min(@gauge.level, @gauge.smallest_tank)
+  for minute in @gauge.at..@now() {
     open = reported.filter(span => span.start <= minute and (span.is_open or minute < span.end))
-    level = (level + @inflow - open.sum(span => span.place.flow)).clamp(0, capacity)
+    level += @gauge.inflow - open.sum(span => span.pipes.flow)
+    level = level.clamp(0, @gauge.smallest_tank)
   }
 
+  level
+}
+
+// Checks the debts and the level, and then lives through the printed plan.
+fn Hillside.check(edit self) {
+  expect @state.owed() == @places().map(place => @owed(place))
+
+  now = @now()
+  var level = @level()
+  expect send(edit @state, "PLAN").contains("{typed(now)}: about {level} L")
+
   planned = @planned()
-  expect planned.count(turn => turn.is_open) == reported.count(span => span.is_open)
+  expect planned.count(turn => turn.is_open) == @this_week().count(span => span.is_open)
   expect planned.all(turn => turn.is_open or turn.start >= now)
   for minute in now..(planned.map(turn => turn.end).max() else now) {
-    open = planned.filter(turn => turn.start <= minute < turn.end).map(turn => turn.place)
-    level = min(level + @inflow - open.sum(place => place.flow), capacity)
-    expect open.is_empty() or level >= reserve
-    expect open.size <= 2 and not (open.has(:alto) and open.has(:bajo))
+    open = planned.filter(turn => turn.start <= minute < turn.end)
+    level += @gauge.inflow - open.sum(turn => turn.pipes.flow)
+    level = min(level, @gauge.smallest_tank)
+    expect open.is_empty() or level >= @reserve
+    expect open.size <= @valves
+    expect open.all(a => a.pipes.status is not :suspended)
+    expect open.all(a => open.all(b => not @clashes.has((a.place, b.place))))
   }
 }
 
 fn begin(level: Few, inflow: Few) -> Hillside {
-  var state = state_after("TANK {capacity} {reserve}\nVALVES 2")
-  for place in Place.all {
-    enter(edit state, "SECTOR {place.name} {place.households} {place.flow} {place.fill}")
-  }
-
-  enter(edit state, "CLASH alto bajo")
-  var hillside = Hillside { state }
-  hillside.begin_week(0, capacity - level * 2_500, inflow)
+  var hillside = Hillside { state: state_after("TANK 30000 4000\nVALVES 2") }
+  hillside.describe(:alto, Pipes { households: 7, flow: 50, fill: 20 })
+  hillside.describe(:bajo, Pipes { households: 3, flow: 60, fill: 5 })
+  hillside.describe(:loma, Pipes { households: 11, flow: 25, fill: 0 })
+  hillside.set(:clash(:alto, :bajo, true))
+  hillside.begin_week(0, 12 - level, inflow)
   hillside
 }
 
@@ -265,7 +341,7 @@ test "a week that goes as planned keeps to its notice, and pays nearly all of th
   while hillside.follow_plan() {}
 
   expect hillside.spans == notice
-  for place in Place.all {
+  for place in hillside.places() {
     expect hillside.owed(place) * 20 < hillside.promised[Int(place)]
   }
 }
