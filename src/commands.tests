@@ -18,16 +18,21 @@ type Minutes = Int where 1 <= it <= 400
 
 type Step =
   | as_planned(times: Few)  // Whatever the plan says comes next is done on time.
-  | open(Place, after: Minutes)
-  | close(Place, after: Minutes)
+  | open(Place, When)
+  | close(Place, When)
+  | whole_turn(Place, When, length: Minutes)
   | dry(turn: Few, households: Few)
   | void(turn: Few)
-  | reading(level: Few, inflow: Few)
-  | wait(Minutes)
+  | reading(level: Few, inflow: Few, When)
+  | now(When)
   | cancel(Place, liters: Minutes)
   | tank(size: Few, reserve: Few)
   | set(Change)
-  | next_week(level: Few, inflow: Few)
+  | next_week(level: Few, inflow: Few, meanwhile: Change)
+  | reopen(week: Few, meanwhile: Change)
+
+// The time on a report, which may be earlier than that on the one before.
+type When = soon(Minutes) | much_later(Minutes) | earlier(Minutes) | around_weeks_end(Minutes)
 
 type Change =
   | valves(Few)
@@ -44,6 +49,7 @@ data Pipes { households: Int, flow: Int, fill: Int, status: Status = :active }
 data Span {
   place: Place,
   pipes: Pipes,  // As they were when the valve was opened.
+  week: Int,     // When the week that it was reported in began.
   start: Int,
   end: Int,
   is_open: Bool,
@@ -52,6 +58,8 @@ data Span {
 }
 
 data Gauge { at: Int, level: Int, inflow: Int, smallest_tank: Int }
+
+data WeekNotes { start: Int, clock: Int, gauge: Gauge }
 
 data Hillside {
   state: State,
@@ -63,9 +71,12 @@ data Hillside {
   clashes: Set<(Place, Place)> = Set(),
   spans: List<Span> = [],              // The reported turns, by their numbers.
   promised: List<Int> = [0, 0, 0, 0],  // Shares, less cancellations.
-  week_start: Int = 0,
-  clock: Int = 0,
-  gauge: Gauge = Gauge { at: 0, level: 0, inflow: 0, smallest_tank: 0 },
+  week: WeekNotes = WeekNotes {
+    start: 0,
+    clock: 0,
+    gauge: Gauge { at: 0, level: 0, inflow: 0, smallest_tank: 0 },
+  },
+  finished: List<WeekNotes> = [],
 }
 
 fn Hillside.places(self) -> List<Place> { copy Place.all[..@pipes.size] }
@@ -73,11 +84,12 @@ fn Hillside.places(self) -> List<Place> { copy Place.all[..@pipes.size] }
 fn Hillside.has(self, place: Place) -> Bool { Int(place) < @pipes.size }
 
 fn date_of(minute: Int) -> time.Date {
-  first_monday.plus_days((minute + 360) / 1440) else panic("a session lasts a few weeks")
+  first_monday.plus_days((minute + 360).floor_div(1440)) else panic("a session lasts a few weeks")
 }
 
 fn typed(minute: Int) -> Text {
-  "{date_of(minute)} {((minute / 60 + 6) % 24).zero_pad(2)}:{(minute % 60).zero_pad(2)}"
+  of_day = (minute + 360).floor_mod(1440)
+  "{date_of(minute)} {(of_day / 60).zero_pad(2)}:{(of_day % 60).zero_pad(2)}"
 }
 
 fn minute_from(day: Str, clock: Str) -> Int {
@@ -101,7 +113,7 @@ fn Hillside.records(self) -> (Phase, List<Entry>, List<Run>) {
 }
 
 // A report may be dated up to a day after its week.
-fn Hillside.can_report(self, at: Int) -> Bool { 0 <= at - @week_start <= week_length + 1440 }
+fn Hillside.can_report(self, at: Int) -> Bool { 0 <= at - @week.start <= week_length + 1440 }
 
 // Returns none if the turn was never reported, or has been struck out.
 fn Hillside.turn(self, number: Int) -> Span? {
@@ -114,11 +126,11 @@ fn Hillside.open_turn(self, place: Place) -> Size? {
 }
 
 fn Hillside.this_week(self) -> List<Span> {
-  @spans.filter(span => not span.is_void and span.start >= @week_start)
+  @spans.filter(span => not span.is_void and span.week == @week.start)
 }
 
 fn Hillside.now(self) -> Int {
-  max(max(@clock, @gauge.at), @this_week().map(span => span.end).max() else 0)
+  max(max(@week.clock, @week.gauge.at), @this_week().map(span => span.end).max() else 0)
 }
 
 fn Hillside.owed(self, place: Place) -> Int {
@@ -140,16 +152,34 @@ fn Hillside.planned(edit self) -> List<Span> {
     // Only the end's time of day is printed, and it's less than a day after the start or now.
     from = if is_open { @now() } else { start }
     end = from + (minute_from(day, clocks[6..11]) - from).floor_mod(1440)
-    turns.push(Span { place, pipes: @pipes[Int(place)], start, end, is_open })
+    turns.push(Span { place, pipes: @pipes[Int(place)], week: @week.start, start, end, is_open })
   }
 
   turns
 }
 
+// Whether any of these minutes has already been counted for the sector.
+fn Hillside.has_counted(self, place: Place, start: Int, end: Int) -> Bool {
+  @this_week().any(span => {
+    span.place == place and not span.is_open and span.start < end and start < span.end
+  })
+}
+
 fn Hillside.open(edit self, place: Place, at: Int) {
-  is_valid = @has(place) and @open_turn(place) is none and at < @week_start + week_length
+  is_valid = @has(place)
+    and @open_turn(place) is none
+    and 0 <= at - @week.start < week_length
+    and not @has_counted(place, at, at + 1)
+
   if @tell("OPEN {place.name} {typed(at)}", is_valid) {
-    @spans.push(Span { place, pipes: @pipes[Int(place)], start: at, end: at, is_open: true })
+    @spans.push(Span {
+      place,
+      pipes: @pipes[Int(place)],
+      week: @week.start,
+      start: at,
+      end: at,
+      is_open: true,
+    })
   }
 }
 
@@ -160,22 +190,41 @@ fn Hillside.close(edit self, place: Place, at: Int) {
     return
   }
 
-  if @tell(line, @can_report(at)) {
+  start = @spans[index].start
+  if @tell(line, @can_report(at) and at > start and not @has_counted(place, start, at)) {
     @spans[index] = Span { ..@spans[index], end: at, is_open: false }
   }
 }
 
 fn Hillside.begin_week(edit self, start: Int, level: Few, inflow: Few) {
-  @week_start = start
-  @clock = start
-  @gauge = @gauge_of(start, level, inflow)
+  @week = WeekNotes { start, clock: start, gauge: @gauge_of(start, level, inflow) }
 
-  draft = send(edit @state, "DRAFT {date_of(start)} {@gauge.level} {inflow}")
+  draft = send(edit @state, "DRAFT {date_of(start)} {@week.gauge.level} {inflow}")
   share = (draft.words().get(7) else "").to_int() else panic("the notice gives the share")
   _ = @tell("APPROVE {@state.last_draft}")
   for at, pipes in @pipes {
     if pipes.status is not :retired { @promised[at] += share * pipes.households }
   }
+}
+
+// Closes any open valves, since the week can't be finished until they are.
+fn Hillside.finish_week(edit self, meanwhile: Change) -> Bool {
+  line = "FINISH {date_of(@week.start)}"
+  for span in @this_week().filter(span => span.is_open) {
+    _ = @tell(line, is_valid: false)
+    @close(span.place, max(@now(), span.start + 1))
+  }
+
+  if not @tell(line, not @this_week().any(span => span.is_open)) { return false }
+  @finished.push(@week)
+  @set(meanwhile)
+  true
+}
+
+fn Hillside.reopen(edit self, index: Size) {
+  @week = @finished.remove(index)
+  @week.gauge.smallest_tank = min(@week.gauge.smallest_tank, @capacity)
+  _ = @tell("REOPEN {date_of(@week.start)}")
 }
 
 fn Hillside.gauge_of(self, at: Int, twelfths: Few, inflow: Few) -> Gauge {
@@ -229,15 +278,29 @@ fn Hillside.follow_plan(edit self) -> Bool {
   true
 }
 
+fn Hillside.time_of(self, when: When) -> Int {
+  match when {
+    :soon(minutes) => @now() + minutes - 1
+    :much_later(minutes) => @now() + minutes * 7
+    :earlier(minutes) => @now() - minutes
+    :around_weeks_end(minutes) => @week.start + week_length + minutes - 200
+  }
+}
+
 fn Hillside.take_step(edit self, step: Step) {
-  now = @now()
   match step {
     :as_planned(times) => for _ in 0..=times % 4 {
       @check()
       _ = @follow_plan()
     }
-    :open(place, after) => @open(place, now + after - 1)
-    :close(place, after) => @close(place, now + after)
+    :open(place, when) => @open(place, @time_of(when))
+    :close(place, when) => @close(place, @time_of(when))
+    :whole_turn(place, when, length) => {
+      start = @time_of(when)
+      @open(place, start)
+      @check()
+      @close(place, start + length)
+    }
     :dry(turn, households) => {
       number = turn % (@spans.size + 1) + 1
       is_valid = @turn(number) is some(span) and households <= span.pipes.households
@@ -247,13 +310,15 @@ fn Hillside.take_step(edit self, step: Step) {
       number = turn % (@spans.size + 1) + 1
       if @tell("VOID {number}", @turn(number) is not none) { @spans[number - 1].is_void = true }
     }
-    :reading(level, inflow) => {
-      @gauge = @gauge_of(now, level, inflow)
-      _ = @tell("READING {@gauge.level} {inflow} {typed(now)}")
+    :reading(level, inflow, when) => {
+      gauge = @gauge_of(@time_of(when), level, inflow)
+      if @tell("READING {gauge.level} {inflow} {typed(gauge.at)}", @can_report(gauge.at)) {
+        @week.gauge = gauge
+      }
     }
-    :wait(minutes) => {
-      at = now + minutes * 5
-      if @tell("NOW {typed(at)}", @can_report(at)) { @clock = at }
+    :now(when) => {
+      at = @time_of(when)
+      if @tell("NOW {typed(at)}", @can_report(at)) { @week.clock = at }
     }
     :cancel(place, liters) => {
       owed = @owed(place)
@@ -264,26 +329,26 @@ fn Hillside.take_step(edit self, step: Step) {
     :tank(size, reserve) => {
       @capacity = 6_000 + size * 4_000
       @reserve = reserve * 500
-      @gauge.smallest_tank = min(@gauge.smallest_tank, @capacity)
+      @week.gauge.smallest_tank = min(@week.gauge.smallest_tank, @capacity)
       _ = @tell("TANK {@capacity} {@reserve}")
     }
     :set(change) => @set(change)
-    :next_week(level, inflow) => {
-      if @tell("FINISH {date_of(@week_start)}", not @this_week().any(span => span.is_open)) {
-        @begin_week(@week_start + week_length, level, inflow)
-      }
+    :next_week(level, inflow, meanwhile) => if @finish_week(meanwhile) {
+      latest = @finished.map(week => week.start).max() else panic("one has just been finished")
+      @begin_week(latest + week_length, level, inflow)
     }
+    :reopen(week, meanwhile) => if @finish_week(meanwhile) { @reopen(week % @finished.size) }
   }
 }
 
 // Lives through the reported turns since the last reading, a minute at a time.
 fn Hillside.level(self) -> Int {
   reported = @this_week()
-  var level = min(@gauge.level, @gauge.smallest_tank)
-  for minute in @gauge.at..@now() {
+  var level = min(@week.gauge.level, @week.gauge.smallest_tank)
+  for minute in @week.gauge.at..@now() {
     open = reported.filter(span => span.start <= minute and (span.is_open or minute < span.end))
-    level += @gauge.inflow - open.sum(span => span.pipes.flow)
-    level = level.clamp(0, @gauge.smallest_tank)
+    level += @week.gauge.inflow - open.sum(span => span.pipes.flow)
+    level = level.clamp(0, @week.gauge.smallest_tank)
   }
 
   level
@@ -302,8 +367,8 @@ fn Hillside.check(edit self) {
   expect planned.all(turn => turn.is_open or turn.start >= now)
   for minute in now..(planned.map(turn => turn.end).max() else now) {
     open = planned.filter(turn => turn.start <= minute < turn.end)
-    level += @gauge.inflow - open.sum(turn => turn.pipes.flow)
-    level = min(level, @gauge.smallest_tank)
+    level += @week.gauge.inflow - open.sum(turn => turn.pipes.flow)
+    level = min(level, @week.gauge.smallest_tank)
     expect open.is_empty() or level >= @reserve
     expect open.size <= @valves
     expect open.all(a => a.pipes.status is not :suspended)
@@ -324,7 +389,7 @@ fn begin(level: Few, inflow: Few) -> Hillside {
 test "whatever is reported, the printed plan is safe and not a liter is lost" (
   level: Few,
   inflow: Few,
-  steps: [Step; 16],
+  steps: [Step; 24],
 ) {
   set_time_limit(120s)
   var hillside = begin(level, inflow)
