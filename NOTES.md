@@ -22,7 +22,7 @@
 6. What the console has confirmed is never lost, and sending it again doesn't count it twice.
 
 ## Other rules
-- The server never reads the clock. "Now" is the latest time in the week's reports, and a turn that
+- The server never reads the clock. "Now" is the latest time reported for the week, and a turn that
   hasn't been reported hasn't happened: it has drawn no water, and is planned again once it's past.
 - While reports match the plan to the minute, the remaining turns stay as they are. Any other
   report, or a change to the settings or to a debt, plans them afresh.
@@ -41,6 +41,9 @@
 - A draft is dropped when anything that it depends on changes.
 - Weeks can't overlap, but may have gaps, which earn no share. A week can't be finished while a valve
   is open, and the next can't be drafted until it is. A valve may close up to a day after the week.
+- A draft's level is the one at 06:00. If last week's valve was closed after that, what it drew since
+  comes off the level, and the plan begins when it closed. A sector's turns can't overlap, even in
+  different weeks.
 - If the tank is made bigger midweek, its estimated level and the plan both stay within the old size
   until a `READING`, and the replies say so. That includes putting back a size that was mistyped.
 - The last `READING` or `NOW` that was entered replaces the one before, whatever its time.

@@ -24,6 +24,11 @@ pub fn minute_of(first_day: FirstDay, when: LocalTime) -> Minute? {
   Minute.of(days * day_minutes + (when.hour - first_hour) * 60 + when.minute)
 }
 
+// Returns the first day of the week that's so many weeks later, or earlier if that's negative.
+pub fn plus_weeks(first_day: FirstDay, weeks: i8) -> time.Date {
+  first_day.plus_days(7 * Int(weeks)) else panic("a week is far from the years 0 and 9999")
+}
+
 // Writes a time as "Mon 2027-01-11 06:00".
 pub fn text(first_day: FirstDay, minute: Minute) -> Text {
   day = first_day.plus_days((first_hour * 60 + minute) / day_minutes)

@@ -129,8 +129,14 @@ fn Hillside.this_week(self) -> List<Span> {
   @spans.filter(span => not span.is_void and span.week == @week.start)
 }
 
+// This includes last week's turns that were closed after this week began.
+fn Hillside.turns_since_week_began(self) -> List<Span> {
+  @spans.filter(span => not span.is_void and span.week <= @week.start <= span.end)
+}
+
 fn Hillside.now(self) -> Int {
-  max(max(@week.clock, @week.gauge.at), @this_week().map(span => span.end).max() else 0)
+  last_report = @turns_since_week_began().map(span => span.end).max() else 0
+  max(max(@week.clock, @week.gauge.at), last_report)
 }
 
 fn Hillside.owed(self, place: Place) -> Int {
@@ -160,9 +166,8 @@ fn Hillside.planned(edit self) -> List<Span> {
 
 // Whether any of these minutes has already been counted for the sector.
 fn Hillside.has_counted(self, place: Place, start: Int, end: Int) -> Bool {
-  @this_week().any(span => {
-    span.place == place and not span.is_open and span.start < end and start < span.end
-  })
+  counted = @spans.filter(span => span.place == place and not span.is_void and not span.is_open)
+  counted.any(span => span.start < end and start < span.end)
 }
 
 fn Hillside.open(edit self, place: Place, at: Int) {
@@ -343,7 +348,7 @@ fn Hillside.take_step(edit self, step: Step) {
 
 // Lives through the reported turns since the last reading, a minute at a time.
 fn Hillside.level(self) -> Int {
-  reported = @this_week()
+  reported = @turns_since_week_began()
   var level = min(@week.gauge.level, @week.gauge.smallest_tank)
   for minute in @week.gauge.at..@now() {
     open = reported.filter(span => span.start <= minute and (span.is_open or minute < span.end))

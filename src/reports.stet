@@ -20,11 +20,11 @@ pub fn open(edit state: State, edit reply: Reply, sector: SectorId, when: LocalT
     fail Rejection(:bad, "that's in the next week, so FINISH this one first")
   }
 
-  runs = state.runs_in(week.first_day)
-  if runs.size >= max_runs_per_week {
+  if state.runs.count_by(it => it.week, week.first_day) >= max_runs_per_week {
     fail Rejection(:full, "a week can have at most {max_runs_per_week} turns")
   }
 
+  runs = state.runs_during(week.first_day)
   for (number, run) in runs {
     if run.sector != sector { continue }
     closed = run.closed() else fail Rejection(:state, "its valve is already open, in turn {number}")
@@ -77,6 +77,13 @@ pub fn close(edit state: State, edit reply: Reply, sector: SectorId, when: Local
 
   for (other_number, other) in own {
     if run.opened < other.opened < at {
+      fail Rejection(:state, "that runs into its turn {other_number}")
+    }
+  }
+
+  // A week that was reopened may already have one after it.
+  for (other_number, other) in state.runs_in(calendar.plus_weeks(week.first_day, 1)) {
+    if other.sector == sector and week_minutes + other.opened < at {
       fail Rejection(:state, "that runs into its turn {other_number}")
     }
   }

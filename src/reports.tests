@@ -271,3 +271,37 @@ test "a report that matches an unsafe plan is recorded, and the plan gives way" 
   expect send(edit state, each("OPEN Alto 2027-01-15 06:00", "NOW 2027-01-12 06:00"))
     .starts_with("  The remaining turns have been revised.")
 }
+
+// Loma's valve is closed an hour into the next week, in which it draws 1,500 L.
+const late_turn = "OPEN loma 2027-01-18 05:00\nCLOSE loma 2027-01-18 07:00"
+
+test "a valve that was left open into the next week draws on that week's tank" {
+  var state = approved_week()
+  enter(edit state, "{late_turn}\nFINISH 2027-01-11\nDRAFT 2027-01-18 9000 0 0\nAPPROVE 2")
+  expect send(edit state, "PLAN") == """
+      As of Mon 2027-01-18 07:00: about 7500 L in the tank, gaining 0 L/min.
+      alto  Mon 2027-01-18 07:00-07:50, 1500 L
+    OK 1 turn
+    """
+
+  enter(edit state, "VOID 1")
+  expect send(edit state, "PLAN").contains("06:00: about 9000 L")
+}
+
+test "no minute is counted in two weeks, whichever is reported first" {
+  var state = approved_week()
+  enter(edit state, "{late_turn}\nFINISH 2027-01-11\nDRAFT 2027-01-18 9000 0 0\nAPPROVE 2")
+  expect send(edit state, "OPEN loma 2027-01-18 06:59") == "ERR state that's during its turn 1"
+
+  enter(edit state, """
+    OPEN loma 2027-01-18 07:00
+    CLOSE loma 2027-01-18 08:00
+    FINISH 2027-01-18
+    REOPEN 2027-01-11
+    VOID 1
+    OPEN loma 2027-01-18 05:00
+    """)
+
+  expect send(edit state, "CLOSE loma 2027-01-18 07:01") == "ERR state that runs into its turn 2"
+  enter(edit state, "CLOSE loma 2027-01-18 07:00")
+}

@@ -1,6 +1,6 @@
 // A run is a turn as it really happened. The console calls both of them turns.
 import time
-import ./calendar { Minute }
+import ./calendar { Minute, week_minutes }
 import ./network { Sector, SectorId }
 
 pub type Valve = open(due: Minute) | closed(at: Minute)
@@ -26,3 +26,10 @@ pub fn Run.delivered(self) -> Size {
 
 // Like its liters, a run's night hours count once it has closed.
 pub fn Run.night_minutes(self) -> Int { calendar.night_minutes(@opened, @closed() else @opened) }
+
+// The part of the run that came after its week ended, in the next week's minutes.
+pub fn Run.overrun(self) -> Run? {
+  closed = try @closed()
+  if closed <= week_minutes { return none }
+  Run { ..self, opened: 0, valve: :closed(closed - week_minutes) }
+}

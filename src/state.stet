@@ -2,6 +2,7 @@
 import time
 import server/saved_state
 import server/store
+import ./calendar { FirstDay }
 import ./ledger { Cause, Ledger }
 import ./network { Network }
 import ./plan { Outlook, Turn }
@@ -78,7 +79,7 @@ pub fn State.owed(self) -> List<Int> {
 }
 
 pub fn State.outlook(self, week: Week) -> Outlook {
-  week.outlook(@network.tank, @runs.all_with_key(it => it.week, week.first_day).values())
+  week.outlook(@network.tank, @runs_during(week.first_day).map(((_, run)) => run))
 }
 
 // Night hours are counted over this week and the one before it, so that a new sector isn't given
@@ -116,6 +117,16 @@ pub fn State.needs(self, first_day: time.Date) -> List<Need> {
 
 pub fn State.runs_in(self, first_day: time.Date) -> List<(RunNumber, Run)> {
   @runs.all_with_key(it => it.week, first_day).to_list()
+}
+
+// Everything that was open during a week: its own runs, and any that the week before closed late.
+pub fn State.runs_during(self, first_day: FirstDay) -> List<(RunNumber, Run)> {
+  var runs = @runs_in(first_day)
+  for (number, run) in @runs_in(calendar.plus_weeks(first_day, -1)) {
+    if run.overrun() is some(overrun) { runs.push((number, overrun)) }
+  }
+
+  runs
 }
 
 pub fn State.run(self, number: RunNumber) -> Run {
