@@ -34,6 +34,7 @@
   If two can't both go on, the needier one does. The plan assumes that "Close … now" is obeyed.
 - A sector that has had no more nights than any other waiting one takes the earliest time, even if
   that's at night and the next morning is free.
+- After a gap, the last week before it still counts as "last week" for night hours.
 - A sector's last turn is rounded up to a whole minute, so it may end a few liters ahead.
 - If old shortfalls need all of a week's water, the drafted share is 0, unless the operator names one.
 - A sector that's added midweek gets its first share in the next week. A change in its households

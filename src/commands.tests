@@ -1,11 +1,16 @@
 // Generated sessions, checked against a plain account of the hillside that this file keeps for
-// itself. It reads the plan from what PLAN prints, and calls none of the program's arithmetic.
+// itself. It reads the plan from what PLAN prints, and calls none of the program's arithmetic,
+// except in `fresh_plan` and `begin_week`, which hand that account to the planner.
 import time
 import ./console { send, state_after }
 import ./ledger { Entry }
-import ./network { Status }
+import ./calendar { Minute }
+import ./network { Sector, Status, Tank }
+import ./plan { Outlook, Turn }
+import ./planner { Need }
 import ./run { Run }
 import ./state { Phase }
+import ./share
 
 const week_length = 7 * 1440
 const first_monday = time.Date { year: 2027, month: 1, day: 11 }
@@ -28,7 +33,7 @@ type Step =
   | cancel(Place, liters: Minutes)
   | tank(size: Few, reserve: Few)
   | set(Change)
-  | next_week(level: Few, inflow: Few, meanwhile: Change)
+  | next_week(level: Few, inflow: Few, has_gap: Bool, meanwhile: Change)
   | reopen(week: Few, meanwhile: Change)
 
 // The time on a report, which may be earlier than that on the one before.
@@ -53,6 +58,7 @@ data Span {
   start: Int,
   end: Int,
   is_open: Bool,
+  length: Int = 0,  // For a reported turn, how long the one that it was opened for is.
   dry: Int = 0,
   is_void: Bool = false,
 }
@@ -77,7 +83,10 @@ data Hillside {
     gauge: Gauge { at: 0, level: 0, inflow: 0, smallest_tank: 0 },
   },
   finished: List<WeekNotes> = [],
+  turns: List<Span> = [],  // What PLAN should print.
 }
+
+// ## The account
 
 fn Hillside.places(self) -> List<Place> { copy Place.all[..@pipes.size] }
 
@@ -141,10 +150,28 @@ fn Hillside.now(self) -> Int {
 
 fn Hillside.owed(self, place: Place) -> Int {
   counted = @spans.filter(span => span.place == place and not span.is_void and not span.is_open)
-  @promised[Int(place)] - counted.sum(span => {
-    liters = max(span.end - span.start - span.pipes.fill, 0) * span.pipes.flow
-    liters - (liters * span.dry).ceil_div(span.pipes.households)
-  })
+  @promised[Int(place)] - counted.sum(span => span.liters())
+}
+
+fn Span.liters(self) -> Int {
+  liters = max(@end - @start - @pipes.fill, 0) * @pipes.flow
+  liters - (liters * @dry).ceil_div(@pipes.households)
+}
+
+fn Span.night_minutes(self) -> Int {
+  var count = 0
+  for minute in @start..@end {
+    if not (6 <= (6 + minute / 60) % 24 < 22) { count += 1 }
+  }
+
+  count
+}
+
+// A sector's night minutes, in this week and in the last one before it.
+fn Hillside.nights(self, place: Place) -> Int {
+  last_week = @finished.map(week => week.start).filter(start => start < @week.start).max()
+  recent = @spans.filter(span => span.week == @week.start or span.week == last_week)
+  recent.filter(span => span.place == place and not span.is_void).sum(span => span.night_minutes())
 }
 
 fn Hillside.planned(edit self) -> List<Span> {
@@ -158,11 +185,83 @@ fn Hillside.planned(edit self) -> List<Span> {
     // Only the end's time of day is printed, and it's less than a day after the start or now.
     from = if is_open { @now() } else { start }
     end = from + (minute_from(day, clocks[6..11]) - from).floor_mod(1440)
-    turns.push(Span { place, pipes: @pipes[Int(place)], week: @week.start, start, end, is_open })
+    turns.push(Span { ..@span(place, start, end), is_open })
   }
 
   turns
 }
+
+fn Hillside.span(self, place: Place, start: Int, end: Int) -> Span {
+  Span { place, pipes: @pipes[Int(place)], week: @week.start, start, end, is_open: false }
+}
+
+// ## What the planner should be given
+// planner.tests checks what it does with that.
+
+fn Hillside.network(self) -> Network {
+  Network {
+    tank: Tank { capacity: @capacity, reserve: @reserve },
+    max_open: @valves,
+    longest_turn: @longest,
+    sectors: @pipes.map(pipes => Sector {
+      name: "s",
+      households: pipes.households,
+      flow: pipes.flow,
+      fill: pipes.fill,
+      status: pipes.status,
+    }),
+    clashes: Set.of(@clashes.map(((a, b)) => (Size(Int(a)), Size(Int(b))))),
+  }
+}
+
+fn Hillside.outlook(self) -> Outlook {
+  Outlook {
+    now: @now() - @week.start,
+    level: @level(),
+    inflow: @week.gauge.inflow,
+    capacity: @week.gauge.smallest_tank,
+  }
+}
+
+fn Hillside.need(self, place: Place) -> Need {
+  var need = Need {
+    sector: Int(place),
+    households: @pipes[Int(place)].households,
+    owed: @owed(place),
+    night_minutes: @nights(place),
+  }
+
+  own = @this_week().filter(span => span.place == place)
+  if own.filter(span => not span.is_open).map(span => span.end).max() is some(closed) {
+    need.last_closed = Minute(closed - @week.start)
+  }
+
+  if own.first_where(span => span.is_open) is some(span) {
+    start = span.start - @week.start
+    end = min(start + span.length, week_length)
+    need.under_way = Turn { sector: Int(place), start, end, is_under_way: true, dry: span.dry }
+  }
+
+  need
+}
+
+fn Hillside.needs(self) -> List<Need> { @places().map(place => @need(place)) }
+
+fn Hillside.fresh_plan(self) -> List<Span> {
+  planner.allot(@network(), @outlook(), @needs()).map(turn => Span {
+    ..@span(Place.all[turn.sector], @week.start + turn.start, @week.start + turn.end),
+    is_open: turn.is_under_way,
+  })
+}
+
+fn Hillside.revise(edit self) { @turns = @fresh_plan() }
+
+fn Hillside.revise_if_overdue(edit self) {
+  now = @now()
+  if @turns.any(turn => turn.end < now or (turn.start < now and not turn.is_open)) { @revise() }
+}
+
+// ## The operator
 
 // Whether any of these minutes has already been counted for the sector.
 fn Hillside.has_counted(self, place: Place, start: Int, end: Int) -> Bool {
@@ -176,16 +275,15 @@ fn Hillside.open(edit self, place: Place, at: Int) {
     and 0 <= at - @week.start < week_length
     and not @has_counted(place, at, at + 1)
 
-  if @tell("OPEN {place.name} {typed(at)}", is_valid) {
-    @spans.push(Span {
-      place,
-      pipes: @pipes[Int(place)],
-      week: @week.start,
-      start: at,
-      end: at,
-      is_open: true,
-    })
-  }
+  if not @tell("OPEN {place.name} {typed(at)}", is_valid) { return }
+  due = @turns.first_where(turn => turn.place == place and turn.start <= max(at, @now()) + 60)
+  length = due.map(turn => turn.end - turn.start) else 0
+  @spans.push(Span { ..@span(place, at, at), is_open: true, length })
+
+  index = @turns.find_where(turn => turn.place == place and turn.start == at) else return @revise()
+
+  @turns[index].is_open = true
+  @revise_if_overdue()
 }
 
 fn Hillside.close(edit self, place: Place, at: Int) {
@@ -196,20 +294,29 @@ fn Hillside.close(edit self, place: Place, at: Int) {
   }
 
   start = @spans[index].start
-  if @tell(line, @can_report(at) and at > start and not @has_counted(place, start, at)) {
-    @spans[index] = Span { ..@spans[index], end: at, is_open: false }
-  }
+  is_valid = @can_report(at) and at > start and not @has_counted(place, start, at)
+  if not @tell(line, is_valid) { return }
+  @spans[index] = Span { ..@spans[index], end: at, is_open: false }
+
+  planned = @turns.find_where(turn => turn.place == place and turn.is_open and turn.end == at)
+    else return @revise()
+
+  _ = @turns.remove(planned)
+  @revise_if_overdue()
 }
 
 fn Hillside.begin_week(edit self, start: Int, level: Few, inflow: Few) {
   @week = WeekNotes { start, clock: start, gauge: @gauge_of(start, level, inflow) }
 
   draft = send(edit @state, "DRAFT {date_of(start)} {@week.gauge.level} {inflow}")
-  share = (draft.words().get(7) else "").to_int() else panic("the notice gives the share")
+  ration = share.fair_share(@network(), @outlook(), @needs())
+  expect draft.contains(": {ration} L per household")
   _ = @tell("APPROVE {@state.last_draft}")
   for at, pipes in @pipes {
-    if pipes.status is not :retired { @promised[at] += share * pipes.households }
+    if pipes.status is not :retired { @promised[at] += ration * pipes.households }
   }
+
+  @revise()
 }
 
 // Closes any open valves, since the week can't be finished until they are.
@@ -230,6 +337,7 @@ fn Hillside.reopen(edit self, index: Size) {
   @week = @finished.remove(index)
   @week.gauge.smallest_tank = min(@week.gauge.smallest_tank, @capacity)
   _ = @tell("REOPEN {date_of(@week.start)}")
+  @revise()
 }
 
 fn Hillside.gauge_of(self, at: Int, twelfths: Few, inflow: Few) -> Gauge {
@@ -293,6 +401,7 @@ fn Hillside.time_of(self, when: When) -> Int {
 }
 
 fn Hillside.take_step(edit self, step: Step) {
+  settings = @network()
   match step {
     :as_planned(times) => for _ in 0..=times % 4 {
       @check()
@@ -309,26 +418,36 @@ fn Hillside.take_step(edit self, step: Step) {
     :dry(turn, households) => {
       number = turn % (@spans.size + 1) + 1
       is_valid = @turn(number) is some(span) and households <= span.pipes.households
-      if @tell("DRY {number} {households}", is_valid) { @spans[number - 1].dry = households }
+      if @tell("DRY {number} {households}", is_valid) and @spans[number - 1].dry != households {
+        @spans[number - 1].dry = households
+        @revise()
+      }
     }
     :void(turn) => {
       number = turn % (@spans.size + 1) + 1
-      if @tell("VOID {number}", @turn(number) is not none) { @spans[number - 1].is_void = true }
+      if @tell("VOID {number}", @turn(number) is not none) {
+        @spans[number - 1].is_void = true
+        @revise()
+      }
     }
     :reading(level, inflow, when) => {
       gauge = @gauge_of(@time_of(when), level, inflow)
       if @tell("READING {gauge.level} {inflow} {typed(gauge.at)}", @can_report(gauge.at)) {
         @week.gauge = gauge
+        @revise()
       }
     }
     :now(when) => {
       at = @time_of(when)
+      before = @now()
       if @tell("NOW {typed(at)}", @can_report(at)) { @week.clock = at }
+      if @now() < before { @revise() } else { @revise_if_overdue() }
     }
     :cancel(place, liters) => {
       owed = @owed(place)
       if @tell("CANCEL {place.name} {liters} OF {owed} by vote", liters <= owed) {
         @promised[Int(place)] -= liters
+        @revise()
       }
     }
     :tank(size, reserve) => {
@@ -338,13 +457,17 @@ fn Hillside.take_step(edit self, step: Step) {
       _ = @tell("TANK {@capacity} {@reserve}")
     }
     :set(change) => @set(change)
-    :next_week(level, inflow, meanwhile) => if @finish_week(meanwhile) {
+    :next_week(level, inflow, has_gap, meanwhile) => if @finish_week(meanwhile) {
       latest = @finished.map(week => week.start).max() else panic("one has just been finished")
-      @begin_week(latest + week_length, level, inflow)
+      @begin_week(latest + week_length + (if has_gap { 10 * 1440 } else { 0 }), level, inflow)
     }
     :reopen(week, meanwhile) => if @finish_week(meanwhile) { @reopen(week % @finished.size) }
   }
+
+  if @network() != settings { @revise() }
 }
+
+// ## The checks
 
 // Lives through the reported turns since the last reading, a minute at a time.
 fn Hillside.level(self) -> Int {
@@ -368,6 +491,7 @@ fn Hillside.check(edit self) {
   expect send(edit @state, "PLAN").contains("{typed(now)}: about {level} L")
 
   planned = @planned()
+  expect planned == @turns
   expect planned.count(turn => turn.is_open) == @this_week().count(span => span.is_open)
   expect planned.all(turn => turn.is_open or turn.start >= now)
   for minute in now..(planned.map(turn => turn.end).max() else now) {
@@ -391,7 +515,7 @@ fn begin(level: Few, inflow: Few) -> Hillside {
   hillside
 }
 
-test "whatever is reported, the printed plan is safe and not a liter is lost" (
+test "whatever is reported, the printed plan is safe and fair, and not a liter is lost" (
   level: Few,
   inflow: Few,
   steps: [Step; 24],
@@ -410,7 +534,7 @@ test "a week that goes as planned keeps to its notice, and pays nearly all of th
   notice = hillside.planned()
   while hillside.follow_plan() {}
 
-  expect hillside.spans == notice
+  expect hillside.spans.map(span => Span { ..span, length: 0 }) == notice
   for place in hillside.places() {
     expect hillside.owed(place) * 20 < hillside.promised[Int(place)]
   }
