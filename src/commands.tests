@@ -482,26 +482,92 @@ fn Hillside.level(self) -> Int {
   level
 }
 
-// Checks the debts and the level, and then lives through the printed plan.
 fn Hillside.check(edit self) {
   expect @state.owed() == @places().map(place => @owed(place))
 
   now = @now()
-  var level = @level()
+  level = @level()
   expect send(edit @state, "PLAN").contains("{typed(now)}: about {level} L")
 
   planned = @planned()
   expect planned == @turns
   expect planned.count(turn => turn.is_open) == @this_week().count(span => span.is_open)
   expect planned.all(turn => turn.is_open or turn.start >= now)
-  for minute in now..(planned.map(turn => turn.end).max() else now) {
-    open = planned.filter(turn => turn.start <= minute < turn.end)
+  expect planned.all(turn => turn.pipes.status is not :suspended or turn.end <= now)
+  expect @is_safe(planned, level)
+}
+
+// Lives through some planned turns, from the tank's level now.
+fn Hillside.is_safe(self, turns: [Span], level_now: Int) -> Bool {
+  var level = level_now
+  for minute in @now()..(turns.map(turn => turn.end).max() else 0) {
+    open = turns.filter(turn => turn.start <= minute < turn.end)
     level += @week.gauge.inflow - open.sum(turn => turn.pipes.flow)
     level = min(level, @week.gauge.smallest_tank)
-    expect open.is_empty() or level >= @reserve
-    expect open.size <= @valves
-    expect open.all(a => a.pipes.status is not :suspended)
-    expect open.all(a => open.all(b => not @clashes.has((a.place, b.place))))
+    if open.size > @valves or (not open.is_empty() and level < @reserve) { return false }
+    if open.any(a => open.any(b => @clashes.has((a.place, b.place)))) { return false }
+  }
+
+  true
+}
+
+// Whether a turn of this length could begin on some hour, beside the others.
+fn Hillside.has_room(self, others: List<Span>, place: Place, length: Int, by_day: Bool) -> Bool {
+  level = @level()
+  own = (others + @this_week()).filter(turn => turn.place == place)
+  for start in @now().round_up(60)..=@week.start + week_length - length by 60 {
+    turn = @span(place, start, start + length)
+    if by_day and turn.night_minutes() > 0 { continue }
+    if own.any(other => turn.start < other.end + 60 and other.start < turn.end + 60) { continue }
+    if @is_safe(others + [turn], level) { return true }
+  }
+
+  false
+}
+
+// The sectors that could use a turn, and whose valves aren't open already.
+fn Hillside.waiting(self) -> List<Place> {
+  @places().filter(place => {
+    is_suspended = @pipes[Int(place)].status is :suspended
+    @owed(place) > 0 and not is_suspended and @open_turn(place) is none
+  })
+}
+
+// Whether a sector is owed less per household than another would be, if that were owed `liters`.
+fn Hillside.needs_less(self, place: Place, other: Place, liters: Int) -> Bool {
+  @owed(place) * @pipes[Int(other)].households < liters * @pipes[Int(place)].households
+}
+
+// Rule 3, from a neighbor's side: if we're left short, it isn't because of a less needy sector's
+// turns.
+fn Hillside.check_priority(self, planned: [Span]) {
+  for place in @waiting() {
+    own = planned.filter(turn => turn.place == place)
+    short = @owed(place) - own.sum(turn => turn.liters())
+    if short <= 0 { continue }
+
+    fill = @pipes[Int(place)].fill
+    worthwhile = fill + if own.is_empty() { 1 } else { max(fill, 15) }
+    others = planned.filter(turn => turn.is_open or not @needs_less(turn.place, place, short))
+    expect not @has_room(others, place, worthwhile, by_day: false)
+  }
+}
+
+// Rule 5, from a neighbor's side: if somebody who's had fewer nights is waiting behind us, none of
+// our night turns could be by day.
+fn Hillside.check_nights(self, planned: [Span]) {
+  for place in @waiting() {
+    own = planned.filter(turn => turn.place == place)
+    smallest = own.map(turn => turn.liters()).min() else continue
+    owed_at_last_pick = @owed(place) - own.sum(turn => turn.liters()) + smallest
+    is_spared = @waiting().any(other => {
+      @nights(other) < @nights(place) and @needs_less(other, place, owed_at_last_pick)
+    })
+
+    for night in own.filter(turn => is_spared and turn.night_minutes() > 0) {
+      others = planned.filter(turn => turn != night)
+      expect not @has_room(others, place, night.end - night.start, by_day: true)
+    }
   }
 }
 
@@ -527,6 +593,25 @@ test "whatever is reported, the printed plan is safe and fair, and not a liter i
     hillside.take_step(step)
     hillside.check()
   }
+}
+
+// This doesn't ask the planner what's right. The last reading has the turns planned afresh.
+test "whatever is reported, the neediest aren't left short, and those who had nights are spared" (
+  level: Few,
+  inflow: Few,
+  first_night: Place,
+  steps: [Step; 8],
+) {
+  set_time_limit(120s)
+  var hillside = begin(level, inflow)
+  hillside.open(first_night, 16 * 60)
+  hillside.close(first_night, 16 * 60 + 10)
+  for step in steps { hillside.take_step(step) }
+
+  hillside.take_step(:reading(level, inflow, :soon(1)))
+  planned = hillside.planned()
+  hillside.check_priority(planned)
+  hillside.check_nights(planned)
 }
 
 test "a week that goes as planned keeps to its notice, and pays nearly all of the share" {
