@@ -104,6 +104,9 @@ type Few = Int where 1 <= it <= 3
 type Dozens = Int where 0 <= it <= 40
 data Plot { households: Few, flow: Few, fill: Dozens, owed: Dozens, nights: Few, is_broken: Bool }
 
+// What has been reported of a sector's valve. Times are in minutes.
+type Report = nothing | closed(ago: Dozens) | open(ago: Dozens, length: Dozens, dry: Few)
+
 data Hillside {
   plots: [Plot; 4],
   clashes: [Bool; 6],
@@ -154,6 +157,24 @@ fn Hillside.needs(self) -> List<Need> {
     households: @plots[sector].households,
     owed: @plots[sector].owed * 250 - 250,
     night_minutes: @plots[sector].nights * 60,
+  })
+}
+
+fn Hillside.needs_after(self, reports: [Report]) -> List<Need> {
+  now = @outlook().now
+  @needs().map(need => match reports[need.sector] {
+    :nothing => need
+    :closed(ago) => Need { ..need, last_closed: Minute(now - 2 * ago) }
+    :open(ago, length, dry) => Need {
+      ..need,
+      under_way: Turn {
+        sector: need.sector,
+        start: now - ago,
+        end: min(now - ago + 4 * length, week_minutes),
+        is_under_way: true,
+        dry: min(dry - 1, need.households),
+      },
+    }
   })
 }
 
@@ -236,7 +257,7 @@ fn model_choices(network: Network, outlook: Outlook, booked: List<Turn>, need: N
   has_turn = booked.any(other => other.sector == need.sector)
   var water = if has_turn { min(wanted, max(sector.fill, 15)) } else { 1 }, found = List<Turn>()
   for start in outlook.now..week_minutes {
-    if start % 15 != 0 { continue }
+    if start % 15 != 0 or (need.last_closed is some(closed) and start < closed + 60) { continue }
     var candidate = turn(need.sector, start, start + sector.fill + water)
     if not model_fits(network, outlook, booked, candidate) { continue }
 
@@ -254,12 +275,44 @@ fn model_choices(network: Network, outlook: Outlook, booked: List<Turn>, need: N
   found
 }
 
+// An open valve goes on a minute at a time, while that's in its turn, owed and safe.
+fn model_open_turn(network: Network, outlook: Outlook, booked: List<Turn>, need: Need) -> Turn {
+  sector = network.sectors[need.sector]
+  whole = need.under_way else panic("its valve is open")
+  var kept = Turn { ..whole, end: outlook.now }
+  while sector.status is :active and need.owed > 0 and kept.end < whole.end {
+    if (kept.end - kept.start - sector.fill) * sector.flow >= need.owed { break }
+    if not plan.is_safe(network, outlook, booked + [Turn { ..kept, end: kept.end + 1 }]) { break }
+    kept.end += 1
+  }
+
+  if kept.end - kept.start > sector.fill { kept } else { Turn { ..kept, end: outlook.now } }
+}
+
+fn model_count_in(edit need: Need, network: Network, turn: Turn) {
+  sector = network.sectors[turn.sector]
+  liters = max(turn.end - turn.start - sector.fill, 0) * sector.flow
+  need.owed -= liters - (liters * turn.dry).ceil_div(sector.households)
+  need.night_minutes += model_nights(turn)
+}
+
+fn model_sort(edit needs: List<Need>) {
+  needs.sort_by(need => (-need.owed * 6 / need.households, -need.night_minutes, need.sector))
+}
+
 fn model_plan(network: Network, outlook: Outlook, first_needs: [Need]) -> List<Turn> {
-  var needs = first_needs.filter(need => network.sectors[need.sector].status is :active)
-  var booked = List<Turn>()
+  var needs = copy first_needs, booked = List<Turn>()
+  model_sort(edit needs)
+  for edit need in needs {
+    if need.under_way is none { continue }
+    kept = model_open_turn(network, outlook, booked, need)
+    model_count_in(edit need, network, kept)
+    booked.push(kept)
+  }
+
   loop {
-    needs.retain(need => need.owed > 0)
-    needs.sort_by(need => (-need.owed * 6 / need.households, -need.night_minutes, need.sector))
+    needs.retain(need => need.owed > 0 and network.sectors[need.sector].status is :active)
+    model_sort(edit needs)
     at = needs.find_where(need => not model_choices(network, outlook, booked, need).is_empty())
       else return booked.sorted_by(turn => (turn.start, turn.sector))
 
@@ -267,10 +320,7 @@ fn model_plan(network: Network, outlook: Outlook, first_needs: [Need]) -> List<T
     choices = model_choices(network, outlook, booked, needs[0])
     is_spared = needs.any(other => other.night_minutes < needs[0].night_minutes)
     chosen = choices.first_where(turn => not is_spared or model_nights(turn) == 0) else choices[0]
-
-    sector = network.sectors[chosen.sector]
-    needs[0].owed -= (chosen.end - chosen.start - sector.fill) * sector.flow
-    needs[0].night_minutes += model_nights(chosen)
+    model_count_in(edit needs[0], network, chosen)
     booked.push(chosen)
   }
 }
@@ -281,5 +331,19 @@ test "the planner agrees with the slow model" (drawn: Hillside) {
     network = hillside.network()
     expect allot(network, hillside.outlook(), hillside.needs())
       == model_plan(network, hillside.outlook(), hillside.needs())
+  }
+}
+
+test "the planner agrees with the slow model when valves are open or resting" (
+  drawn: Hillside,
+  reports: [Report; 4],
+) {
+  set_time_limit(120s)
+  for hillside in drawn.variants() {
+    network = hillside.network()
+    needs = hillside.needs_after(reports)
+    turns = allot(network, hillside.outlook(), needs)
+    expect plan.is_safe(network, hillside.outlook(), turns)
+    expect turns == model_plan(network, hillside.outlook(), needs)
   }
 }

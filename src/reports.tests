@@ -81,6 +81,13 @@ test "reports may come in any order, but no minute is counted twice" {
   expect send(edit state, "CLOSE loma 2027-01-12 10:00").ends_with("owed 1000 L")
 }
 
+test "a sector rests after its latest turn, and not after the last one to be reported" {
+  var state = approved_week()
+  enter(edit state, "OPEN alto 2027-01-11 08:00\nCLOSE alto 2027-01-11 08:30")
+  enter(edit state, "OPEN alto 2027-01-11 06:00\nCLOSE alto 2027-01-11 06:30")
+  expect send(edit state, "PLAN").contains("alto  Mon 2027-01-11 09:45")
+}
+
 test "a valve is opened within the week, and closed before the week is finished" {
   var state = approved_week()
   for when in ["2027-01-11 05:59", "2027-01-18 06:00", "9999-12-31 23:59", "2027-01-11 24:00"] {
