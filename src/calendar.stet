@@ -26,6 +26,8 @@ pub fn minute_of(first_day: FirstDay, when: LocalTime) -> Minute? {
 
 // Returns the first day of the week that's so many weeks later, or earlier if that's negative.
 pub fn plus_weeks(first_day: FirstDay, weeks: i8) -> time.Date {
+  claim time.days_between(first_day, result) == 7 * weeks
+
   first_day.plus_days(7 * Int(weeks)) else panic("a week is far from the years 0 and 9999")
 }
 

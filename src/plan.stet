@@ -36,7 +36,7 @@ pub fn liters_for(network: Network, turns: [Turn], sector: SectorId) -> Int {
 spec fn is_open(turn: Turn, minute: Int) -> Bool { turn.start <= minute < turn.end }
 
 // The liters that leave the tank in a minute, including those that only fill pipes.
-spec fn drawn(network: Network, turns: [Turn], minute: Int) -> Int {
+pub spec fn drawn(network: Network, turns: [Turn], minute: Int) -> Int {
   turns.sum(turn => if is_open(turn, minute) { flow_of(network, turn) } else { 0 })
 }
 
@@ -45,7 +45,7 @@ spec fn flow_of(network: Network, turn: Turn) -> Int {
 }
 
 // The level as a minute begins. What the tank can't hold overflows, and is lost.
-spec fn level_at(network: Network, outlook: Outlook, turns: [Turn], minute: Int) -> Int {
+pub spec fn level_at(network: Network, outlook: Outlook, turns: [Turn], minute: Int) -> Int {
   decreases minute - outlook.now
 
   if minute <= outlook.now { return min(outlook.level, outlook.capacity) }
@@ -53,7 +53,9 @@ spec fn level_at(network: Network, outlook: Outlook, turns: [Turn], minute: Int)
   min(before + outlook.inflow - drawn(network, turns, minute - 1), outlook.capacity)
 }
 
-spec fn open_count(turns: [Turn], minute: Int) -> Int { turns.count(turn => is_open(turn, minute)) }
+pub spec fn open_count(turns: [Turn], minute: Int) -> Int {
+  turns.count(turn => is_open(turn, minute))
+}
 
 // A tank may be found below its reserve, and then nothing may be drawn until it has recovered.
 spec fn is_supplied(network: Network, outlook: Outlook, turns: [Turn], minute: Int) -> Bool {

@@ -29,6 +29,15 @@ pub fn Run.night_minutes(self) -> Int { calendar.night_minutes(@opened, @closed(
 
 // The part of the run that came after its week ended, in the next week's minutes.
 pub fn Run.overrun(self) -> Run? {
+  claim (result is not none) == (@valve is :closed(at) and at > week_minutes)
+  claim if result is some(overrun) and @valve is :closed(at) {
+    overrun.sector == @sector
+      and overrun.as_opened == @as_opened
+      and overrun.opened == 0
+      and overrun.valve is :closed(shifted)
+      and shifted == at - week_minutes
+  }
+
   closed = try @closed()
   if closed <= week_minutes { return none }
   Run { ..self, opened: 0, valve: :closed(closed - week_minutes) }

@@ -79,6 +79,10 @@ pub fn State.owed(self) -> List<Int> {
 }
 
 pub fn State.outlook(self, week: Week) -> Outlook {
+  // This repeats the code, so that what's proved of `Week.outlook` and `runs_during` goes on
+  // applying to the estimate that plans are checked against.
+  claim result == week.outlook(@network.tank, @runs_during(week.first_day).map(((_, run)) => run))
+
   week.outlook(@network.tank, @runs_during(week.first_day).map(((_, run)) => run))
 }
 
@@ -116,11 +120,42 @@ pub fn State.needs(self, first_day: time.Date) -> List<Need> {
 // ## Runs
 
 pub fn State.runs_in(self, first_day: time.Date) -> List<(RunNumber, Run)> {
+  // It has each of the week's saved runs once, and nothing else.
+  claim every (number, run) in result { @runs.row(number) == run and run.week == first_day }
+  claim every number: RunNumber {
+    if @runs.row(number) is some(run) and run.week == first_day { result.has((number, run)) }
+  }
+
+  claim every i in 0..result.size, j in 0..i { result[j].0 < result[i].0 }
+
   @runs.all_with_key(it => it.week, first_day).to_list()
 }
 
 // Everything that was open during a week: its own runs, and any that the week before closed late.
 pub fn State.runs_during(self, first_day: FirstDay) -> List<(RunNumber, Run)> {
+  // No run that drew on this week's tank is left out.
+  claim every number: RunNumber {
+    if @runs.row(number) is some(run) and run.week == first_day { result.has((number, run)) }
+  }
+
+  claim every number: RunNumber {
+    if @runs.row(number) is some(run)
+        and run.week == calendar.plus_weeks(first_day, -1)
+        and run.overrun() is some(overrun) {
+      result.has((number, overrun))
+    }
+  }
+
+  // And none is made up.
+  claim every (number, run) in result {
+    @runs.row(number) is some(saved)
+      and if saved.week == first_day {
+        saved == run
+      } else {
+        saved.week == calendar.plus_weeks(first_day, -1) and saved.overrun() == run
+      }
+  }
+
   var runs = @runs_in(first_day)
   for (number, run) in @runs_in(calendar.plus_weeks(first_day, -1)) {
     if run.overrun() is some(overrun) { runs.push((number, overrun)) }

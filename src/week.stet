@@ -1,6 +1,6 @@
 // One week of turns.
-import ./calendar { FirstDay, Minute }
-import ./network { SectorId, Tank }
+import ./calendar { FirstDay, last_minute, Minute }
+import ./network { Network, SectorId, Tank }
 import ./plan { Outlook, Turn }
 import ./rejection { Rejection }
 import ./run { Run }
@@ -38,15 +38,62 @@ pub data Week {
   turns: List<Turn>,  // The plan, in the order of the turns' starts.
 }
 
+spec fn last_report(run: Run) -> Int {
+  if run.valve is :closed(at) { at } else { run.opened }
+}
+
+spec fn was_open(run: Run, minute: Int) -> Bool {
+  run.opened <= minute and not (run.valve is :closed(at) and at <= minute)
+}
+
+// The liters that the reported valves took from the tank in a minute.
+pub spec fn drawn(runs: [Run], minute: Int) -> Int {
+  runs.sum(run => if was_open(run, minute) { run.as_opened.flow } else { 0 })
+}
+
+// The level as a minute begins, in a tank that overflows at `capacity` and can run dry.
+pub spec fn level_at(reading: Reading, capacity: Int, runs: [Run], minute: Int) -> Int {
+  decreases minute - reading.at
+
+  if minute <= reading.at { return min(reading.level, capacity) }
+  before = level_at(reading, capacity, runs, minute - 1)
+  min(max(before + reading.inflow - drawn(runs, minute - 1), 0), capacity)
+}
+
 // The time is the latest that's been reported. The level is worked out from the last reading and
 // the reported runs, so a planned turn that wasn't reported hasn't drawn anything.
 pub fn Week.outlook(self, tank: Tank, runs: [Run]) -> Outlook {
+  // **The time.** No report is later, and one of them gave it.
+  claim result.now >= @reading.at and result.now >= @clock
+  claim every run in runs { result.now >= last_report(run) }
+  claim result.now == @reading.at
+    or result.now == @clock
+    or any run in runs { result.now == last_report(run) }
+
+  // **The estimate.** It's the reading, plus the inflow since, less each minute of each open valve
+  // and whatever overflowed.
+  claim result.capacity == min(@reading.capacity, tank.capacity)
+  claim result.inflow == @reading.inflow
+  claim result.level == level_at(@reading, result.capacity, runs, result.now)
+
   var now = max(@reading.at, @clock)
   for run in runs { now = max(now, run.closed() else run.opened) }
 
   var draws = List.filled(now, 0)
-  for run in runs {
-    for minute in run.opened..(run.closed() else now) { draws[minute] += run.as_opened.flow }
+  for done, run in runs {
+    invariant draws.size == now
+    invariant every minute in 0..now { draws[minute] == drawn(runs[..done], minute) }
+
+    for minute in run.opened..(run.closed() else now) {
+      invariant draws.size == now
+      invariant every other in 0..now {
+        draws[other]
+          == drawn(runs[..done], other)
+            + if run.opened <= other < minute { run.as_opened.flow } else { 0 }
+      }
+
+      draws[minute] += run.as_opened.flow
+    }
   }
 
   // If the tank has changed size since the reading, nobody has said when, so assume the worst.
@@ -54,11 +101,53 @@ pub fn Week.outlook(self, tank: Tank, runs: [Run]) -> Outlook {
   capacity = min(@reading.capacity, tank.capacity)
   var level = min(@reading.level, capacity)
   for minute in @reading.at..now {
+    invariant level == level_at(@reading, capacity, runs, minute)
+
     // Unlike a plan, real valves can run the tank dry.
     level = (level + @reading.inflow - draws[minute]).clamp(0, capacity)
   }
 
   Outlook { now, level, inflow: @reading.inflow, capacity }
+}
+
+// **The real tank.** `real` has its level as each minute begins. Suppose that the gauge wasn't read
+// too high, that no less flows in than was expected, that the tank holds at least the smaller of
+// its two sizes, and that no more is drawn than the reports and then the plan say. Then a plan that
+// passes the check never takes it below the reserve.
+pub proof fn real_tank_keeps_reserve(
+  week: Week,
+  network: Network,
+  runs: [Run],
+  outlook: Outlook,
+  turns: [Turn],
+  real: [Size],
+) {
+  spec reading = week.reading
+  spec capacity = min(reading.capacity, network.tank.capacity)
+
+  require outlook == week.outlook(network.tank, runs), plan.is_safe(network, outlook, turns)
+  require real.size > last_minute, real[reading.at] >= min(reading.level, capacity)
+  require every minute in reading.at..outlook.now {
+    real[minute + 1] >= min(real[minute] + reading.inflow - drawn(runs, minute), capacity)
+  }
+
+  require every minute in outlook.now..last_minute {
+    real[minute + 1]
+      >= min(real[minute] + reading.inflow - plan.drawn(network, turns, minute), capacity)
+  }
+
+  claim real[outlook.now] >= outlook.level
+  claim every turn in turns, minute in max(turn.start, outlook.now)..turn.end {
+    real[minute + 1] >= network.tank.reserve
+  }
+
+  prove every minute in reading.at..=outlook.now {
+    real[minute] >= level_at(reading, capacity, runs, minute)
+  }
+
+  prove every minute in outlook.now..=last_minute {
+    real[minute] >= plan.level_at(network, outlook, turns, minute)
+  }
 }
 
 // Returns the turn that a sector's valve would be opened for at this time, if it has one.
