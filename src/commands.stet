@@ -1,5 +1,6 @@
 // The commands that write. Each one edits a copy of the State, which is discarded if the command is
 // rejected, so a command doesn't have to undo its earlier edits.
+import ./debts
 import ./network { Network }
 import ./protocol { Command, Setting }
 import ./rejection { Rejection }
@@ -12,6 +13,9 @@ import ./weeks
 
 // Returns the reply.
 pub fn run(edit state: State, command: Command) -> Text {
+  // **Debts.** The store discards the edits of a command that fails.
+  claim if succeeds { debts.move_as_told(old state, state, command) }
+
   var reply = Reply()
   summary = match command {
     :set_up(setting) => {

@@ -36,7 +36,7 @@ pub fn Ledger.account(self, sector: SectorId) -> Account { @accounts.get(sector)
 
 pub fn Ledger.owed(self, sector: SectorId) -> Int { @account(sector).owed() }
 
-spec fn balance(ledger: Ledger, sector: SectorId) -> Int {
+pub spec fn balance(ledger: Ledger, sector: SectorId) -> Int {
   account = ledger.accounts.row(sector) else return 0
   account.promised - account.delivered - account.canceled
 }

@@ -9,6 +9,11 @@ import server/listener
 import server/saved_state
 import ./state { database }
 import ./talk
+import ./ledger
+import ./commands
+
+// Every change to a debt is made by the one function that's proved to make the right ones.
+claim never uses ledger.Ledger.post except [commands.run]
 
 data Options is cli.Cli {
   port: net.Port,   // where to listen, on this machine

@@ -2,6 +2,7 @@
 // accepted, and the remaining turns give way. Each function returns the words for the reply's last
 // line.
 import ./calendar { LocalTime, Minute, week_minutes }
+import ./debts
 import ./network { SectorId }
 import ./rejection { Rejection }
 import ./reply { Reply }
@@ -65,6 +66,10 @@ fn warn_of_clashes(
 }
 
 pub fn close(edit state: State, edit reply: Reply, sector: SectorId, when: LocalTime) -> Text {
+  claim if succeeds {
+    any number: RunNumber { debts.closes(old state, state, sector, when, number) }
+  }
+
   var week = state.running_week()
   at = minute_in(week, when)
   own = state.runs_in(week.first_day).filter(((_, run)) => run.sector == sector)
@@ -92,6 +97,7 @@ pub fn close(edit state: State, edit reply: Reply, sector: SectorId, when: Local
   state.replace_run(number, closed, :delivery(number))
   was_planned = week.tick_off_closing(sector, at)
   weeks.carry_on(edit state, edit reply, week, was_planned)
+  prove debts.closes(old state, state, sector, when, number)
   "turn {number} delivered {closed.delivered()} L, owed {state.ledger.owed(sector)} L"
 }
 

@@ -20,6 +20,12 @@ pub fn Run.closed(self) -> Minute? {
 
 // A run counts as delivered only once its valve has closed.
 pub fn Run.delivered(self) -> Size {
+  claim if @valve is :closed(at) {
+    result == @as_opened.delivered(at - @opened, @dry)
+  } else {
+    result == 0
+  }
+
   closed = @closed() else return 0
   @as_opened.delivered(closed - @opened, @dry)
 }

@@ -89,6 +89,14 @@ pub fn State.outlook(self, week: Week) -> Outlook {
 // Night hours are counted over this week and the one before it, so that a new sector isn't given
 // every night until it has caught up with the old ones.
 pub fn State.needs(self, first_day: time.Date) -> List<Need> {
+  // The planner is told of every sector, with its households and exactly what it's owed.
+  claim result.size == @network.sectors.size
+  claim every id, need in result {
+    need.sector == id
+      and need.households == @network.sectors[id].households
+      and need.owed == ledger.balance(@ledger, id)
+  }
+
   var needs = List.filled_by(@network.sectors.size, sector => Need {
     sector,
     households: @network.sectors[sector].households,

@@ -2,6 +2,9 @@
 // reply's last line.
 import time
 import ./calendar { FirstDay }
+import ./debts
+import ./ledger { balance }
+import ./network { SectorId }
 import ./notice
 import ./planner { Need }
 import ./rejection { Rejection }
@@ -20,6 +23,19 @@ pub fn draft(
   reading: Reading,
   chosen_share: Share?,
 ) -> Text {
+  // **The notice.** It carries in each sector's whole debt, and adds one share for each household,
+  // unless the sector has retired.
+  claim if succeeds {
+    state.phase is :drafted(drafted)
+      and (chosen_share is none or drafted.share == chosen_share)
+      and drafted.grants.size == state.network.sectors.size
+      and every id, sector in state.network.sectors {
+        drafted.grants[id].carried == balance(state.ledger, id)
+          and drafted.grants[id].added
+            == if sector.status is :retired { 0 } else { drafted.share * sector.households }
+      }
+  }
+
   network = state.network
   check_no_week_running(state)
   check_week_is_free(state, first_day)
@@ -58,6 +74,8 @@ fn check_week_is_free(state: State, first_day: FirstDay) {
 }
 
 pub fn approve(edit state: State, number: Int) -> Text {
+  claim if succeeds { debts.adds_shares(old state, state) }
+
   check_no_week_running(state)
   :drafted(week) = state.phase else fail Rejection(:stale, "there's no draft, so DRAFT the week")
   if number != state.last_draft {
@@ -65,6 +83,12 @@ pub fn approve(edit state: State, number: Int) -> Text {
   }
 
   for sector, grant in week.grants {
+    invariant every other: SectorId {
+      balance(state.ledger, other)
+        == balance((old state).ledger, other)
+          + if other < sector { max(week.grants[other].added, 0) } else { 0 }
+    }
+
     if grant.added > 0 {
       state.ledger.post(sector, :share(week.first_day), grant.added)
     }
