@@ -104,6 +104,9 @@ pub fn close(edit state: State, edit reply: Reply, sector: SectorId, when: Local
 // The count replaces any earlier one, so a report can be corrected, or safely sent again. It may
 // come weeks late.
 pub fn dry_taps(edit state: State, edit reply: Reply, number: RunNumber, households: Int) -> Text {
+  claim succeeds
+    == ((old state).runs.row(number) is some(run) and 0 <= households <= run.as_opened.households)
+
   run = state.run(number)
   if not (0 <= households <= run.as_opened.households) {
     fail Rejection(:bad, "the sector had {run.as_opened.households} households in that turn")
@@ -118,6 +121,8 @@ pub fn dry_taps(edit state: State, edit reply: Reply, number: RunNumber, househo
 }
 
 pub fn void(edit state: State, edit reply: Reply, number: RunNumber) -> Text {
+  claim succeeds == ((old state).runs.row(number) is not none)
+
   run = state.remove_run(number)
   weeks.revise(edit state, edit reply)
   balance_text(state, run.sector)
@@ -131,6 +136,18 @@ pub fn reading(
   inflow: Inflow,
   when: LocalTime,
 ) -> Text {
+  claim succeeds
+    == (is_in_running_week(old state, when) and level <= (old state).network.tank.capacity)
+
+  // The estimate starts again from just what was reported.
+  claim if succeeds {
+    state.phase is :running(week)
+      and calendar.minute_of(week.first_day, when) == week.reading.at
+      and week.reading.level == level
+      and week.reading.inflow == inflow
+      and week.reading.capacity == state.network.tank.capacity
+  }
+
   var week = state.running_week()
   week.reading = Reading(state.network.tank, minute_in(week, when), level, inflow)
   weeks.carry_on(edit state, edit reply, week, was_planned: false)
@@ -138,12 +155,18 @@ pub fn reading(
 }
 
 pub fn move_clock(edit state: State, edit reply: Reply, when: LocalTime) -> Text {
+  claim succeeds == is_in_running_week(old state, when)
+
   var week = state.running_week()
   before = state.outlook(week).now
   week.clock = minute_in(week, when)
   is_forward = state.outlook(week).now >= before
   weeks.carry_on(edit state, edit reply, week, was_planned: is_forward)
   clock_text(state)
+}
+
+spec fn is_in_running_week(state: State, when: LocalTime) -> Bool {
+  state.phase is :running(week) and calendar.minute_of(week.first_day, when) is not none
 }
 
 fn clock_text(state: State) -> Text {

@@ -101,6 +101,11 @@ pub fn approve(edit state: State, number: Int) -> Text {
 
 // The ledger is left as it is, so the water of any turn that didn't happen is still owed.
 pub fn finish(edit state: State, edit reply: Reply, first_day: FirstDay) -> Text {
+  claim succeeds
+    == ((old state).phase is :running(week)
+      and week.first_day == first_day
+      and not week.turns.any(turn => turn.is_under_way))
+
   week = state.running_week()
   if first_day != week.first_day {
     fail Rejection(:stale, "the week that's running is that of {week.first_day}")
