@@ -101,6 +101,11 @@ fn rest_of_turn(network: Network, timetable: Timetable, now: Minute, need: Need)
 
 // Returns none if the sector can't be served in what's left of the week.
 fn choose_turn(network: Network, timetable: Timetable, need: Need, waiting: [Need]) -> Turn? {
+  // **Priority.** No sector chooses while one that's owed more per household is waiting.
+  proved require every other in waiting {
+    other.owed * need.households <= need.owed * other.households
+  }
+
   sector = network.sectors[need.sector]
   wanted = tap_minutes(need.owed.ceil_div(sector.flow), network.longest_turn)
   avoids_night = waiting.any(other => other.night_minutes < need.night_minutes)
