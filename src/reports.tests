@@ -312,3 +312,15 @@ test "no minute is counted in two weeks, whichever is reported first" {
   expect send(edit state, "CLOSE loma 2027-01-18 07:01") == "ERR state that runs into its turn 2"
   enter(edit state, "CLOSE loma 2027-01-18 07:00")
 }
+
+test "a week's quota of turns doesn't count those of the week before" {
+  var state = approved_week()
+  enter(edit state, late_turn)
+  run = Run { ..state.run(1), opened: 0, valve: :closed(1) }
+  for _ in 2..max_runs_per_week { _ = state.add_run(run) }
+
+  enter(edit state, "OPEN alto 2027-01-11 06:00\nCLOSE alto 2027-01-11 07:00")
+  expect send(edit state, "OPEN bajo 2027-01-11 07:00").starts_with("ERR full")
+  enter(edit state, "FINISH 2027-01-11\nDRAFT 2027-01-18 9000 0\nAPPROVE 2")
+  enter(edit state, "OPEN bajo 2027-01-18 07:00")
+}
