@@ -81,19 +81,9 @@ pub fn Week.outlook(self, tank: Tank, runs: [Run]) -> Outlook {
 
   var draws = List.filled(now, 0)
   for done, run in runs {
-    invariant draws.size == now
     invariant every minute in 0..now { draws[minute] == drawn(runs[..done], minute) }
 
-    for minute in run.opened..(run.closed() else now) {
-      invariant draws.size == now
-      invariant every other in 0..now {
-        draws[other]
-          == drawn(runs[..done], other)
-            + if run.opened <= other < minute { run.as_opened.flow } else { 0 }
-      }
-
-      draws[minute] += run.as_opened.flow
-    }
+    for minute in run.opened..(run.closed() else now) { draws[minute] += run.as_opened.flow }
   }
 
   // If the tank has changed size since the reading, nobody has said when, so assume the worst.

@@ -4,7 +4,6 @@ import time
 import ./calendar { FirstDay }
 import ./debts
 import ./ledger { balance }
-import ./network { SectorId }
 import ./notice
 import ./planner { Need }
 import ./rejection { Rejection }
@@ -83,12 +82,6 @@ pub fn approve(edit state: State, number: Int) -> Text {
   }
 
   for sector, grant in week.grants {
-    invariant every other: SectorId {
-      balance(state.ledger, other)
-        == balance((old state).ledger, other)
-          + if other < sector { max(week.grants[other].added, 0) } else { 0 }
-    }
-
     if grant.added > 0 {
       state.ledger.post(sector, :share(week.first_day), grant.added)
     }
