@@ -9,6 +9,9 @@
 - **Is a shortfall a household's or a sector's?** A sector's, since one valve serves all of its
   households. If 10 of 40 had dry taps, the sector is owed a quarter of that turn again.
 - **What if a sector gets more than it was owed?** It's ahead, and that comes off its next share.
+- **When is a request a repeat?** Requests have no ids, so a repeat is known by the records. If a
+  turn has been voided, or a debt is back at the figure that a `CANCEL` named, the same line counts
+  as a new request.
 - **Who is the operator?** Anyone who can reach the port. There's no sign-in, so the server listens
   only on its own machine.
 

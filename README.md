@@ -67,7 +67,8 @@ so use `NOW` if it has been quiet for a while.
 ## Commands
 A request is one line, in either case. A reply is any number of indented lines, and then one that
 begins with `OK`, or with `ERR` and a code (src/rejection.stet). A refused request changes nothing.
-After `ERR down` or no reply, send the request again: nothing is counted twice.
+After `ERR down` or no reply, send the request again: nothing is counted twice, unless somebody
+has undone it in between (NOTES.md).
 
 | Command | What it does |
 |-|-|
@@ -108,29 +109,49 @@ After `ERR down` or no reply, send the request again: nothing is counted twice.
 
 ## What's proved, checked and tested
 **Proved**
-- A plan that passes the safety check never draws the tank below its reserve, never has too many
-  valves open, and never has incompatible sectors open together. That's from the plan's estimate of
-  the tank's level, and making that estimate is only tested.
-- Of the sectors that are waiting, the one chosen to pick has the greatest shortfall per household,
-  compared exactly. Who is waiting, and which turn it then gets, are only tested.
-- A turn delivers its flow for the minutes after its pipes fill, less the dry households' part,
-  rounded down to the liter.
-- A ledger entry moves one sector's balance by exactly its amount, and no other's. A cancellation
-  succeeds exactly when it names the current balance, and at least a liter but no more than that.
+- **The reserve and the valves.** A plan that passes the safety check never has too many valves open,
+  or incompatible sectors open together. Nor does it draw the real tank below its reserve, as long
+  as the reading, the inflow and the reported turns are true, and the plan is followed.
+- **The tank's estimate** is the last reading, plus the inflow, less overflow and every minute of
+  every saved turn since, including one that ran on from the week before. A `READING` is saved as
+  it's given. Saving a draft's level, an opened valve and a change in the tank's size is only tested.
+- **Debts.** Only `APPROVE`, `CLOSE`, `DRY`, `VOID` and `CANCEL` change a debt. `APPROVE` adds the
+  draft's shares. The others change one sector's debt, by exactly the turn's liters, the difference
+  that the dry taps make, or the liters canceled. A draft carries in each whole debt, and gives one
+  share to each household that hasn't retired. The size of a share that isn't named is only tested.
+- **Deliveries.** A turn delivers its flow for the minutes after its pipes fill, less the dry
+  households' part, rounded down to the liter.
+- **Priority.** No sector picks while one that's owed more per household is waiting, compared
+  exactly. The needs that planning starts from have the ledger's debts and the sectors' households.
+  Adding a draft's shares to those, who is waiting, and which turn a sector gets are only tested.
+- **Refusals.** `DRY`, `VOID`, `READING`, `NOW` and `FINISH` are rejected exactly when they're invalid.
+  A cancellation succeeds exactly when it names the current balance, and at least a liter but no
+  more than that. That the checks below then let them be saved is only tested.
+
+The proofs are about calls that return, and take the store's word for its tables. They stop at the
+console: reading a line, finding the sector and the minute that it names, and printing the reply
+are only tested.
 
 **Checked on every change,** which isn't saved if a check fails
 - The plan passes the safety check. That the planner's plans always do is only tested.
 - What a sector is owed is the sum of its ledger entries, which are never changed or removed. No
   share is taken back, and what counts as delivered is the sum of the reported turns.
 
-**Only tested:** the rest. The planner, with its night rotation, is compared with a slow model.
-Generated sessions are compared with separate accounts of the tank and the debts. Simulations try
-crashes, disk faults and operators who race. The largest week, of 10,752 turns, is drafted in under
-two seconds.
+**Only tested:** the rest, including all of the night rotation.
+- The planner is compared with a slow model, also when valves are open or resting.
+- Generated sessions change settings midweek, report out of order and reopen weeks. They keep their
+  own account of the tank, the debts and the nights. Each request has to be accepted exactly when
+  it's valid, and change nothing if it's sent again at once. The printed plan has to be safe, and be
+  either the one that was kept or what the planner makes of that account.
+- Other sessions look in the printed plan for a sector that's left short by a less needy one, or
+  given a night that it should have been spared.
+- Simulations try crashes, disk faults and operators who race.
+- The largest week, of 10,752 turns, is drafted in under two seconds.
 
 ## The code
 - **main, talk, protocol, reply:** the listener, and the lines that come and go.
 - **commands, weeks, reports:** the requests that write. **queries, notice:** those that read.
 - **planner, timetable, share:** who picks, where a turn fits, and how much to promise.
-- **plan:** the safety check. **ledger:** what's owed. **state:** what's saved, and its rules.
+- **plan:** the safety check. **ledger:** what's owed. **debts:** what each command does to that.
+- **state:** what's saved, and its rules.
 - **network, week, run, calendar, units:** the values that these work on.
