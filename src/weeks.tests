@@ -1,4 +1,5 @@
-import ./console { approved_week, enter, hillside, send }
+import ./calendar
+import ./console { approved_week, enter, hillside, send, state_after }
 
 test "a draft allows for pipe filling and for clashes, and promises nothing yet" {
   var state = hillside()
@@ -126,4 +127,35 @@ test "a long ledger is read a page at a time" {
   first_entry = send(edit state, "LEDGER bajo").lines()[1].words().first()
   expect first_entry == "52"
   expect send(edit state, "LEDGER bajo 51").lines().size == 53
+}
+
+// Approves a week, reports each turn on time, and finishes it. Only one valve may be open at once.
+fn live_through(edit state: State, day: Str, terms: Str) -> List<plan.Turn> {
+  enter(edit state, "DRAFT {day} {terms}")
+  enter(edit state, "APPROVE {state.last_draft}")
+  week = state.running_week()
+  for turn in week.turns {
+    name = state.network.sectors[turn.sector].name
+    enter(edit state, "OPEN {name} {calendar.text(week.first_day, turn.start)[4..]}")
+    enter(edit state, "CLOSE {name} {calendar.text(week.first_day, turn.end)[4..]}")
+  }
+
+  enter(edit state, "FINISH {day}")
+  week.turns
+}
+
+test "the sector that always picks last doesn't get the night every week" {
+  // Four turns fill Monday. Rounding leaves e a few liters ahead, so it never ties with the others.
+  var state = state_after("TANK 100000 5000")
+  for name in "abcd".chars { enter(edit state, "SECTOR {name} 40 50 20") }
+
+  enter(edit state, "SECTOR e 41 50 20")
+  var nights = [0; 5]
+  for day in ["2027-01-04", "2027-01-11", "2027-01-18", "2027-01-25"] {
+    for turn in live_through(edit state, day, "100000 0 265") {
+      nights[turn.sector] += calendar.night_minutes(turn.start, turn.end)
+    }
+  }
+
+  expect nights.all(own => nights.all(other => own <= other + 240))
 }
