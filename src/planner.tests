@@ -347,3 +347,54 @@ test "the planner agrees with the slow model when valves are open or resting" (
     expect turns == model_plan(network, hillside.outlook(), needs)
   }
 }
+
+// ## Nights, from a neighbor's side
+// These look at the finished plan, and don't ask who picked when.
+
+fn nights_after(need: Need, turns: [Turn]) -> Int {
+  need.night_minutes + turns.filter(turn => turn.sector == need.sector).sum(model_nights)
+}
+
+test "whoever has had more nights than a neighbor gets no night turn that could be by day" (
+  drawn: Hillside,
+) {
+  for hillside in drawn.variants() {
+    network = hillside.network()
+    outlook = hillside.outlook()
+    needs = hillside.needs()
+    turns = allot(network, outlook, needs)
+    neighbors = needs.filter(need => network.sectors[need.sector].status is :active)
+
+    for night in turns.filter(turn => model_nights(turn) > 0) {
+      had = needs[night.sector].night_minutes
+      if neighbors.all(other => nights_after(other, turns) >= had) { continue }
+
+      others = turns.filter(turn => turn != night)
+      length = night.end - night.start
+      for start in outlook.now.round_up(15)..=week_minutes - length by 15 {
+        moved = turn(night.sector, start, start + length)
+        expect model_nights(moved) > 0 or not model_fits(network, outlook, others, moved)
+      }
+    }
+  }
+}
+
+test "if the days have room for everybody, nobody gets a night" (plots: [Plot; 8], hour: Dozens) {
+  var script = ""
+  for at, plot in plots {
+    script.add("SECTOR s{at} {plot.households} {plot.flow * 13} {plot.fill}\n")
+  }
+
+  // Each sector needs one turn of 3 to 5 hours, and at least five days are left.
+  network = network_of(script)
+  needs = List.filled_by(plots.size, sector => Need {
+    sector,
+    households: plots[sector].households,
+    owed: (240 - plots[sector].owed) * network.sectors[sector].flow,
+    night_minutes: (plots[sector].nights - 1) * 60,
+  })
+
+  turns = allot(network, Outlook { now: hour * 60, level: capacity, inflow: 0, capacity }, needs)
+  expect turns.size == plots.size
+  expect turns.all(turn => model_nights(turn) == 0)
+}
