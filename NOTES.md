@@ -21,7 +21,7 @@
 3. Among the sectors that can be served, the greatest shortfall per household gets the next turn.
 4. Water that we're owed stays owed, to the liter, until it reaches our taps or the committee
    cancels it. Filling the pipes doesn't count, and nor does a turn at a dry tap.
-5. We aren't given night hours while a waiting sector has had fewer, unless the days have no room.
+5. We aren't given night hours while another sector has had fewer, unless the days have no room.
 6. What the console has confirmed is never lost, and sending it again doesn't count it twice.
 
 ## Other rules
@@ -35,8 +35,9 @@
   operator is told to close it.
 - An open valve finishes its turn before anyone else picks, unless that's unsafe or no longer owed.
   If two can't both go on, the needier one does. The plan assumes that "Close … now" is obeyed.
-- A sector that has had no more nights than any other waiting one takes the earliest time, even if
-  that's at night and the next morning is free.
+- In a week that needs any nights, a sector that has had no more than any other takes the earliest
+  time, even if that's at night and the next morning is free. Suspended sectors are left out of that
+  comparison, and so are retired ones that are owed nothing.
 - After a gap, the last week before it still counts as "last week" for night hours.
 - A sector's last turn is rounded up to a whole minute, so it may end a few liters ahead.
 - If old shortfalls need all of a week's water, the drafted share is 0, unless the operator names one.

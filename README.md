@@ -101,11 +101,13 @@ has undone it in between (NOTES.md).
    time to fill its pipes.
 3. It gets as much of that as fits anywhere in the week without disturbing the turns already picked,
    at the earliest quarter hour, and at least an hour from its other turns.
-4. If a sector that's still waiting has had fewer night hours (22:00 to 06:00, this week and last),
-   it gets the earliest such time that's wholly by day, if there is one.
+4. If another sector has had fewer night hours (22:00 to 06:00, this week and last), it gets the
+   earliest such time that's wholly by day, if there is one.
 5. A turn that had to be cut short must give 15 minutes of water, and at least as many as it spends
    filling, unless it's the sector's only turn. A sector that gets no turn stops waiting.
 6. The turn comes off what the sector is owed, and the neediest picks again.
+7. If that gives anybody a night, they all pick again, each preferring the day. That plan is used if
+   it has no nights, and nobody gets less water.
 
 ## What's proved, checked and tested
 **Proved**

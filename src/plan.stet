@@ -18,6 +18,8 @@ pub fn Turn.liters(self, network: Network) -> Size {
   network.sectors[@sector].delivered(@end - @start, @dry)
 }
 
+pub fn Turn.night_minutes(self) -> Int { calendar.night_minutes(@start, @end) }
+
 // What's known of the tank at the moment that a plan starts from. Earlier minutes are history.
 pub data Outlook {
   now: Minute,

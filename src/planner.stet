@@ -19,38 +19,69 @@ pub data Need {
   under_way: Turn? = none,  // If its valve is open, the turn that it was opened for.
 }
 
-fn Need.count_in(edit self, network: Network, turn: Turn) {
-  @owed -= turn.liters(network)
-  @night_minutes += calendar.night_minutes(turn.start, turn.end)
+// Takes a turn off what its sector is owed, and adds it to that sector's nights.
+fn count_in(edit needs: List<Need>, network: Network, turn: Turn) {
+  for edit need in needs {
+    if need.sector != turn.sector { continue }
+    need.owed -= turn.liters(network)
+    need.night_minutes += turn.night_minutes()
+  }
 }
 
 // Returns the turns in the order of their starts. Valves that are open keep their place.
 pub fn allot(network: Network, outlook: Outlook, needs: [Need]) -> List<Turn> {
-  var timetable = Timetable(network, outlook), waiting = copy needs
+  rotated = pick_turns(network, outlook, needs, spares_all: false)
+  if is_by_day(rotated) { return rotated }
+
+  // Sectors pick in much the same order every week, so a needless night would keep falling to the
+  // same one. But if some nights are needed, sparing everybody would leave them to the last to
+  // pick.
+  spared = pick_turns(network, outlook, needs, spares_all: true)
+  is_enough = needs.all(need => {
+    plan.liters_for(network, spared, need.sector) >= plan.liters_for(network, rotated, need.sector)
+  })
+
+  if is_by_day(spared) and is_enough { spared } else { rotated }
+}
+
+// It's too late to spare a valve that's already open.
+fn is_by_day(turns: [Turn]) -> Bool {
+  turns.all(turn => turn.is_under_way or turn.night_minutes() == 0)
+}
+
+// A sector keeps to the days if another has had fewer nights, and with `spares_all` they all do.
+fn pick_turns(network: Network, outlook: Outlook, needs: [Need], spares_all: Bool) -> List<Turn> {
+  // Nights rotate among all the sectors that take turns, even once they've had this week's.
+  var rota = needs.filter(need => {
+    network.sectors[need.sector].status is :active or is_waiting(network, need)
+  })
+
+  var timetable = Timetable(network, outlook)
   var open = needs.filter(need => need.under_way is not none)
   while neediest(open) is some(at) {
     need = open.remove(at)
     turn = rest_of_turn(network, timetable, outlook.now, need)
     timetable.book(turn)
-    for edit other in waiting {
-      if other.sector == need.sector { other.count_in(network, turn) }
-    }
+    count_in(edit rota, network, turn)
   }
 
   for need in needs {
     if need.last_closed is some(closed) { timetable.rest(need.sector, closed) }
   }
 
-  waiting.retain(need => is_waiting(network, need))
+  var waiting = rota.filter(need => is_waiting(network, need))
   while neediest(waiting) is some(at) {
+    avoids_night = spares_all or rota.any(other => other.night_minutes < waiting[at].night_minutes)
+
     // Bookings only ever take room away, so a sector that doesn't fit now never will.
-    turn = choose_turn(network, timetable, waiting[at], waiting) else {
+    turn = choose_turn(network, timetable, waiting[at], waiting, avoids_night) else {
       _ = waiting.remove(at)
       continue
     }
 
     timetable.book(turn)
-    waiting[at].count_in(network, turn)
+    count_in(edit rota, network, turn)
+    count_in(edit waiting, network, turn)
     waiting.retain(need => is_waiting(network, need))
   }
 
@@ -100,7 +131,13 @@ fn rest_of_turn(network: Network, timetable: Timetable, now: Minute, need: Need)
 }
 
 // Returns none if the sector can't be served in what's left of the week.
-fn choose_turn(network: Network, timetable: Timetable, need: Need, waiting: [Need]) -> Turn? {
+fn choose_turn(
+  network: Network,
+  timetable: Timetable,
+  need: Need,
+  waiting: [Need],
+  avoids_night: Bool,
+) -> Turn? {
   // **Priority.** No sector chooses while one that's owed more per household is waiting.
   proved require every other in waiting {
     other.owed * need.households <= need.owed * other.households
@@ -108,7 +145,6 @@ fn choose_turn(network: Network, timetable: Timetable, need: Need, waiting: [Nee
 
   sector = network.sectors[need.sector]
   wanted = tap_minutes(need.owed.ceil_div(sector.flow), network.longest_turn)
-  avoids_night = waiting.any(other => other.night_minutes < need.night_minutes)
   turn = try timetable.offer(need.sector, sector.fill + wanted, avoids_night)
 
   // A sector's only turn is taken however short it is, since it would otherwise get nothing.

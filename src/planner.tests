@@ -61,11 +61,17 @@ test "six equal sectors on one valve share the nights equally" {
 }
 
 test "whoever had last week's nights is spared this week's" {
-  network = network_of("SECTOR a 10 10 0\nSECTOR b 10 10 0")
-  var needs = needs_of(network, [600, 500])
+  network = network_of("LONGEST 720\nSECTOR a 10 10 0\nSECTOR b 10 10 0")
+  var needs = needs_of(network, [6_000, 4_000])
   needs[0].night_minutes = 60
-  outlook = Outlook { now: 16 * 60, level: 9_000, inflow: 0, capacity }
-  expect allot(network, outlook, needs) == [turn(1, 960, 1010), turn(0, 1440, 1500)]
+
+  // It's 22:00 on Saturday, and Sunday hasn't room for both.
+  outlook = Outlook { now: 8_160, level: 90_000, inflow: 0, capacity }
+  expect allot(network, outlook, needs) == [turn(1, 8_160, 8_560), turn(0, 8_640, 9_240)]
+
+  // If it has, neither gets the night.
+  needs[1].owed = 3_600
+  expect allot(network, outlook, needs) == [turn(0, 8_640, 9_240), turn(1, 9_240, 9_600)]
 }
 
 // Both valves were opened at minute 0, for an hour, and it's now minute 10.
@@ -219,9 +225,11 @@ test "the neediest sector's first turn is as good as if it had the hillside to i
     network = hillside.network()
     needs = hillside.needs().map(need => Need { ..need, night_minutes: 0 })
     top = needs.min_by(need => -F64(need.owed) / F64(need.households)) else panic("there are four")
-    alone = allot(network, hillside.outlook(), [top])
-    shared = allot(network, hillside.outlook(), needs)
-    expect alone.is_empty() or alone.any(turn => shared.has(turn))
+    for spares_all in [false, true] {
+      alone = pick_turns(network, hillside.outlook(), [top], spares_all)
+      shared = pick_turns(network, hillside.outlook(), needs, spares_all)
+      expect alone.is_empty() or alone.any(turn => shared.has(turn))
+    }
   }
 }
 
@@ -237,6 +245,10 @@ fn model_nights(turn: Turn) -> Int {
   }
 
   count
+}
+
+fn nights_after(need: Need, turns: [Turn]) -> Int {
+  need.night_minutes + turns.filter(turn => turn.sector == need.sector).sum(model_nights)
 }
 
 fn model_fits(network: Network, outlook: Outlook, booked: List<Turn>, new: Turn) -> Bool {
@@ -289,10 +301,14 @@ fn model_open_turn(network: Network, outlook: Outlook, booked: List<Turn>, need:
   if kept.end - kept.start > sector.fill { kept } else { Turn { ..kept, end: outlook.now } }
 }
 
-fn model_count_in(edit need: Need, network: Network, turn: Turn) {
+fn model_liters(network: Network, turn: Turn) -> Int {
   sector = network.sectors[turn.sector]
   liters = max(turn.end - turn.start - sector.fill, 0) * sector.flow
-  need.owed -= liters - (liters * turn.dry).ceil_div(sector.households)
+  liters - (liters * turn.dry).ceil_div(sector.households)
+}
+
+fn model_count_in(edit need: Need, network: Network, turn: Turn) {
+  need.owed -= model_liters(network, turn)
   need.night_minutes += model_nights(turn)
 }
 
@@ -300,7 +316,12 @@ fn model_sort(edit needs: List<Need>) {
   needs.sort_by(need => (-need.owed * 6 / need.households, -need.night_minutes, need.sector))
 }
 
-fn model_plan(network: Network, outlook: Outlook, first_needs: [Need]) -> List<Turn> {
+fn model_picks(
+  network: Network,
+  outlook: Outlook,
+  first_needs: [Need],
+  spares_all: Bool,
+) -> List<Turn> {
   var needs = copy first_needs, booked = List<Turn>()
   model_sort(edit needs)
   for edit need in needs {
@@ -318,11 +339,30 @@ fn model_plan(network: Network, outlook: Outlook, first_needs: [Need]) -> List<T
 
     needs.remove_range(0, at)
     choices = model_choices(network, outlook, booked, needs[0])
-    is_spared = needs.any(other => other.night_minutes < needs[0].night_minutes)
+    is_spared = spares_all or first_needs.any(other => {
+      network.sectors[other.sector].status is :active
+        and nights_after(other, booked) < needs[0].night_minutes
+    })
+
     chosen = choices.first_where(turn => not is_spared or model_nights(turn) == 0) else choices[0]
     model_count_in(edit needs[0], network, chosen)
     booked.push(chosen)
   }
+}
+
+fn model_plan(network: Network, outlook: Outlook, needs: [Need]) -> List<Turn> {
+  first = model_picks(network, outlook, needs, spares_all: false)
+  if not first.any(turn => not turn.is_under_way and model_nights(turn) > 0) { return first }
+
+  second = model_picks(network, outlook, needs, spares_all: true)
+  if second.any(turn => not turn.is_under_way and model_nights(turn) > 0) { return first }
+
+  var gains = List.filled(network.sectors.size, 0)
+  for turn in second { gains[turn.sector] += model_liters(network, turn) }
+
+  for turn in first { gains[turn.sector] -= model_liters(network, turn) }
+
+  if gains.any(gain => gain < 0) { first } else { second }
 }
 
 test "the planner agrees with the slow model" (drawn: Hillside) {
@@ -350,10 +390,6 @@ test "the planner agrees with the slow model when valves are open or resting" (
 
 // ## Nights, from a neighbor's side
 // These look at the finished plan, and don't ask who picked when.
-
-fn nights_after(need: Need, turns: [Turn]) -> Int {
-  need.night_minutes + turns.filter(turn => turn.sector == need.sector).sum(model_nights)
-}
 
 test "whoever has had more nights than a neighbor gets no night turn that could be by day" (
   drawn: Hillside,
