@@ -38,3 +38,9 @@ test "a retired sector gets no share, but its old shortfall is still set aside" 
   expect share_of("RETIRE b", 4_000, 0) == 100
   expect share_of("RETIRE b", 4_000, 0, [0, 1_500]) == 50
 }
+
+test "old shortfalls come out first, even if one sector's turn could take all the water" {
+  fast = "SECTOR a 20 50 0\nSECTOR b 20 50 0"
+  expect share_of(fast, 7_000, 0, [5_000, 5_000]) == 0
+  expect share_of(fast, 15_000, 0, [5_000, 5_000]) == 100
+}
