@@ -44,3 +44,44 @@ test "old shortfalls come out first, even if one sector's turn could take all th
   expect share_of(fast, 7_000, 0, [5_000, 5_000]) == 0
   expect share_of(fast, 15_000, 0, [5_000, 5_000]) == 100
 }
+
+// ## Generated hillsides
+
+type Dozens = Int where 0 <= it <= 40
+data Plot { households: Dozens, flow: Dozens, fill: Dozens, owed: Dozens, is_retired: Bool }
+
+fn network_of(plots: [Plot], capacity: Liters) -> Network {
+  var script = "TANK {capacity} 0\nVALVES 2\n"
+  for at, plot in plots {
+    script.add("SECTOR s{at} {plot.households + 10} {plot.flow + 20} {plot.fill / 4}\n")
+    if plot.is_retired { script.add("RETIRE s{at}\n") }
+  }
+
+  state_after(script).network
+}
+
+// Some of the sectors are ahead.
+fn needs_of(plots: [Plot]) -> List<Need> {
+  List.filled_by(plots.size, sector => Need {
+    sector,
+    households: plots[sector].households + 10,
+    owed: (plots[sector].owed + 10) % 41 * 250 - 2_500,
+  })
+}
+
+test "a share promises no more than old shortfalls leave in the tank" (
+  plots: [Plot; 3],
+  thousands: Dozens,
+) {
+  network = network_of(plots, 100_000)
+  needs = needs_of(plots)
+  level = thousands * 1_000
+  share = fair_share(network, Outlook { now: 0, level, inflow: 0, capacity: 100_000 }, needs)
+
+  owed_before = needs.sum(need => max(need.owed, 0))
+  owed_after = needs.sum(need => max(need.owed + network.sectors[need.sector].grant(share), 0))
+
+  // Water that's too little for a worthwhile turn is of no use to an old shortfall.
+  dregs = network.sectors.map(sector => (sector.fill + 15) * sector.flow).max() else 0
+  expect owed_after - owed_before <= max(level - owed_before, dregs)
+}
