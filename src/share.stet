@@ -7,21 +7,45 @@ import ./units { max_share, Share }
 
 // Each need is what a sector is owed from earlier weeks. The tank and the inflow give only an upper
 // limit, since some water fills pipes, overflows or finds no free valve. So this plans a trial week
-// at that limit, and divides what the trial delivers beyond the old shortfalls.
+// at that limit, and finds the largest share that the trial's water covers beside the old
+// shortfalls.
 pub fn fair_share(network: Network, outlook: Outlook, needs: [Need]) -> Share {
   sharing = needs.filter(need => network.sectors[need.sector].status.gets_share)
   served = sharing.filter(need => network.sectors[need.sector].status.gets_turns)
   if served.is_empty() { return 0 }
 
+  old_shortfalls = repayable(network, outlook, needs)
   water = outlook.level + outlook.inflow * week_minutes - network.tank.reserve
-  limit = (water / sharing.sum(need => need.households)).clamp(0, max_share)
+  spare = water - liters_due(network, old_shortfalls, 0)
+  limit = (spare / sharing.sum(need => need.households)).clamp(0, max_share)
   trial_needs =
     needs.map(need => Need { ..need, owed: need.owed + network.sectors[need.sector].grant(limit) })
 
-  trial = planner.allot(network, outlook, trial_needs)
-  new_water = served.sum(need => {
-    (plan.liters_for(network, trial, need.sector) - need.owed).clamp(0, limit * need.households)
-  })
+  delivered = planner.allot(network, outlook, trial_needs).sum(turn => turn.liters(network))
+  var low: Share = 0, high: Share = limit
+  while low < high {
+    middle = (low + high + 1) / 2
+    if liters_due(network, old_shortfalls, middle) <= delivered {
+      low = middle
+    } else {
+      high = middle - 1
+    }
+  }
 
-  new_water / served.sum(need => need.households)
+  low
+}
+
+// Returns the sectors that get turns, each owed only what a week with no share would repay it. A
+// shortfall that's more than its pipe can carry would otherwise starve everybody else.
+fn repayable(network: Network, outlook: Outlook, needs: [Need]) -> List<Need> {
+  turns = planner.allot(network, outlook, needs)
+  needs.filter(need => network.sectors[need.sector].status.gets_turns).map(need => Need {
+    ..need,
+    owed: min(need.owed, plan.liters_for(network, turns, need.sector)),
+  })
+}
+
+// The liters that these sectors would be waiting for. One that's ahead gives no water back.
+fn liters_due(network: Network, needs: [Need], share: Share) -> Int {
+  needs.sum(need => max(need.owed + network.sectors[need.sector].grant(share), 0))
 }

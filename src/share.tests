@@ -45,6 +45,11 @@ test "old shortfalls come out first, even if one sector's turn could take all th
   expect share_of(fast, 15_000, 0, [5_000, 5_000]) == 100
 }
 
+test "a shortfall that's more than its pipe can carry starves nobody" {
+  // In a week's turns, b can take about 8,100 L of the 99,000.
+  expect share_of("VALVES 2\nSECTOR a 30 50 0\nSECTOR b 10 1 0", 100_000, 0, [0, 1_000_000]) > 1_600
+}
+
 // ## Generated hillsides
 
 type Dozens = Int where 0 <= it <= 40
