@@ -50,6 +50,11 @@ test "a shortfall that's more than its pipe can carry starves nobody" {
   expect share_of("VALVES 2\nSECTOR a 30 50 0\nSECTOR b 10 1 0", 100_000, 0, [0, 1_000_000]) > 1_600
 }
 
+test "a sector that no turn fits doesn't shrink the others' share" {
+  // Filling a's pipes takes 6,000 L, and the tank can spare 4,000.
+  expect share_of("SECTOR a 30 100 60", 5_000, 0) == 100
+}
+
 // ## Generated hillsides
 
 type Dozens = Int where 0 <= it <= 40
