@@ -1,4 +1,5 @@
 import ./console { state_after }
+import ./network { Sector }
 import ./units { Inflow, Liters }
 
 fn share_of(script: Str, level: Liters, inflow: Inflow, owed: [Int] = [0, 0]) -> Share {
@@ -94,4 +95,31 @@ test "a share promises no more than old shortfalls leave in the tank" (
   // Water that's too little for a worthwhile turn is of no use to an old shortfall.
   dregs = network.sectors.map(sector => (sector.fill + 15) * sector.flow).max() else 0
   expect owed_after - owed_before <= max(level - owed_before, dregs)
+}
+
+test "a share is an equal part of the tank, even if some sector can't be reached" (
+  plots: [Plot; 3],
+  thousands: Dozens,
+  is_suspended: Bool,
+) {
+  var network = network_of(plots, 100_000)
+  level = thousands * 1_000
+
+  // Either it's suspended, or the tank can't fill its pipes.
+  network.sectors[0] = if is_suspended {
+    Sector { ..network.sectors[0], status: :suspended }
+  } else {
+    Sector { ..network.sectors[0], flow: 1_000, fill: 60 }
+  }
+
+  for at in 1..3 { network.sectors[at].status = :active }
+
+  needs = needs_of(plots).map(need => Need { ..need, owed: 0 })
+  share = fair_share(network, Outlook { now: 0, level, inflow: 0, capacity: 100_000 }, needs)
+
+  // Pipes take at most 10 minutes for each turn, and only a sector's last turn is under 2 hours.
+  served = network.sectors[1..]
+  lost = level / 12 + served.sum(sector => (sector.fill + 15) * sector.flow)
+  equal_part = level / network.sectors.sum(sector => sector.grant(1))
+  expect equal_part - lost / served.sum(sector => sector.households) - 1 <= share <= equal_part
 }
