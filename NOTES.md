@@ -41,7 +41,8 @@
 - After a gap, the last week before it still counts as "last week" for night hours.
 - A sector's last turn is rounded up to a whole minute, so it may end a few liters ahead.
 - A drafted share comes from the water that's left once the week has repaid all that it can of the old
-  shortfalls. So it may be 0, unless the operator names one.
+  shortfalls. So it may be 0, unless the operator names one. The part of a sector that's ahead, or
+  can't be served, stays in the tank.
 - A sector that's added midweek gets its first share in the next week. A change in its households
   doesn't change what it's owed. It can't be changed while its valve is open, or ever be removed.
 - A draft is dropped when anything that it depends on changes.

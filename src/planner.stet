@@ -88,6 +88,17 @@ fn pick_turns(network: Network, outlook: Outlook, needs: [Need], spares_all: Boo
   timetable.turns.sorted_by(turn => (turn.start, turn.sector))
 }
 
+// Returns the sectors that could get some water this week, if they had the hillside to themselves.
+pub fn servable(network: Network, outlook: Outlook, needs: [Need]) -> List<Need> {
+  timetable = Timetable(network, outlook)
+  needs.filter(need => {
+    sector = network.sectors[need.sector]
+    sector.status.gets_turns
+      and timetable.offer(need.sector, sector.fill + 1, avoids_night: false) is some(turn)
+      and turn.liters(network) > 0
+  })
+}
+
 fn is_waiting(network: Network, need: Need) -> Bool {
   need.owed > 0 and network.sectors[need.sector].status.gets_turns
 }

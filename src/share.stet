@@ -10,16 +10,17 @@ import ./units { max_share, Share }
 // at that limit, and finds the largest share that the trial's water covers beside the old
 // shortfalls.
 pub fn fair_share(network: Network, outlook: Outlook, needs: [Need]) -> Share {
+  // The part of a sector that can't be served is set aside, and left out of the trial.
   sharing = needs.filter(need => network.sectors[need.sector].status.gets_share)
-  served = sharing.filter(need => network.sectors[need.sector].status.gets_turns)
-  if served.is_empty() { return 0 }
+  served = planner.servable(network, outlook, needs)
+  if not served.any(need => network.sectors[need.sector].status.gets_share) { return 0 }
 
-  old_shortfalls = repayable(network, outlook, needs)
+  old_shortfalls = repayable(network, outlook, served)
   water = outlook.level + outlook.inflow * week_minutes - network.tank.reserve
   spare = water - liters_due(network, old_shortfalls, 0)
   limit = (spare / sharing.sum(need => need.households)).clamp(0, max_share)
   trial_needs =
-    needs.map(need => Need { ..need, owed: need.owed + network.sectors[need.sector].grant(limit) })
+    served.map(need => Need { ..need, owed: need.owed + network.sectors[need.sector].grant(limit) })
 
   delivered = planner.allot(network, outlook, trial_needs).sum(turn => turn.liters(network))
   var low: Share = 0, high: Share = limit
@@ -35,11 +36,11 @@ pub fn fair_share(network: Network, outlook: Outlook, needs: [Need]) -> Share {
   low
 }
 
-// Returns the sectors that get turns, each owed only what a week with no share would repay it. A
-// shortfall that's more than its pipe can carry would otherwise starve everybody else.
+// Cuts each shortfall down to what a week with no share would repay. One that's more than its pipe
+// can carry would otherwise starve everybody else.
 fn repayable(network: Network, outlook: Outlook, needs: [Need]) -> List<Need> {
   turns = planner.allot(network, outlook, needs)
-  needs.filter(need => network.sectors[need.sector].status.gets_turns).map(need => Need {
+  needs.map(need => Need {
     ..need,
     owed: min(need.owed, plan.liters_for(network, turns, need.sector)),
   })
