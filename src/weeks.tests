@@ -159,3 +159,11 @@ test "the sector that always picks last doesn't get the night every week" {
 
   expect nights.all(own => nights.all(other => own <= other + 240))
 }
+
+test "suspending a retired sector gives it no share, and retiring a suspended one gives it no turn" {
+  var state = approved_week()
+  enter(edit state, "FINISH 2027-01-11")
+  enter(edit state, each("RETIRE loma\nSUSPEND loma", "SUSPEND loma\nRETIRE loma"))
+  reply = send(edit state, "DRAFT 2027-01-18 40000 0 100")
+  expect reply.contains("loma:\n    suspended, so its 2000 L carry forward")
+}
