@@ -167,3 +167,19 @@ test "suspending a retired sector gives it no share, and retiring a suspended on
   reply = send(edit state, "DRAFT 2027-01-18 40000 0 100")
   expect reply.contains("loma:\n    suspended, so its 2000 L carry forward")
 }
+
+type Order = suspend | retire | resume
+
+test "only RESUME gives a sector back its shares or its turns" (orders: [Order; 4]) {
+  var state = approved_week(), has_shares = true, has_turns = true
+  enter(edit state, "FINISH 2027-01-11")
+  for order in orders {
+    enter(edit state, "{order.name} loma\nDRAFT 2027-01-18 40000 0 100")
+    has_shares = order is :resume or (has_shares and order is not :retire)
+    has_turns = order is :resume or (has_turns and order is not :suspend)
+
+    :drafted(week) = state.phase else panic("it has just been drafted")
+    expect (week.grants[2].added > 0) == has_shares
+    expect week.turns.any(turn => turn.sector == 2) == has_turns
+  }
+}
