@@ -79,7 +79,7 @@ has undone it in between (NOTES.md).
 | `CLASH a b`, `UNCLASH a b` | Says that two sectors can't, or can, run together. |
 | `SUSPEND sector` | Stops its turns, as for a broken pipe. Its shares build up. |
 | `RETIRE sector` | Stops its shares. It still gets what it's owed. |
-| `RESUME sector` | Undoes either. |
+| `RESUME sector` | Undoes both. A sector that's suspended and retired is listed as `dormant`. |
 | `DRAFT date level inflow [share]` | Drafts the week from 06:00 that day. A share is in liters per household. |
 | `APPROVE draft` | Adds the draft's shares to what's owed, and begins its week. |
 | `OPEN sector date time`, `CLOSE …` | Reports a valve's actual times. `OPEN` gives the turn its number. |

@@ -21,7 +21,7 @@ pub fn run(edit state: State, command: Command) -> Text {
     :set_up(setting) => {
       if setting is :sector(sector) { check_valve_is_closed(state, sector.name) }
       before = state.network
-      set_up(edit state.network, setting)
+      set_up(edit state.network, edit reply, setting)
       if state.network != before { weeks.revise(edit state, edit reply) }
       ""
     }
@@ -56,13 +56,21 @@ fn check_valve_is_closed(state: State, name: Name) {
   }
 }
 
-fn set_up(edit network: Network, setting: Setting) {
+fn set_up(edit network: Network, edit reply: Reply, setting: Setting) {
   match setting {
     :tank(tank) => network.tank = tank
     :valves(count) => network.max_open = count
     :longest(minutes) => network.longest_turn = minutes
     :sector(sector) => network.describe(sector)
     :clash(a, b, is_clash) => network.set_clash(network.id_of(a), network.id_of(b), is_clash)
-    :status(name, status) => network.sectors[network.id_of(name)].status = status
+    :status(name, status) => {
+      id = network.id_of(name)
+      edit sector = network.sectors[id]
+      if sector.status is :dormant and status is :active {
+        reply.add_line("{sector.name} was both suspended and retired, and is now neither.")
+      }
+
+      sector.status = sector.status.followed_by(status)
+    }
   }
 }

@@ -5,7 +5,7 @@ import time
 import ./console { send, state_after }
 import ./ledger { Entry }
 import ./calendar { Minute }
-import ./network { Sector, Status, Tank }
+import ./network { Sector, Tank }
 import ./plan { Outlook, Turn }
 import ./planner { Need }
 import ./run { Run }
@@ -48,7 +48,13 @@ type Change =
   | retire(Place)
   | resume(Place)
 
-data Pipes { households: Int, flow: Int, fill: Int, status: Status = :active }
+data Pipes {
+  households: Int,
+  flow: Int,
+  fill: Int,
+  is_suspended: Bool = false,
+  is_retired: Bool = false,
+}
 
 // Times are minutes since 06:00 on the first Monday.
 data Span {
@@ -208,7 +214,12 @@ fn Hillside.network(self) -> Network {
       households: pipes.households,
       flow: pipes.flow,
       fill: pipes.fill,
-      status: pipes.status,
+      status: match (pipes.is_suspended, pipes.is_retired) {
+        (false, false) => :active
+        (true, false) => :suspended
+        (false, true) => :retired
+        (true, true) => :dormant
+      },
     }),
     clashes: Set.of(@clashes.map(((a, b)) => (Size(Int(a)), Size(Int(b))))),
   }
@@ -313,7 +324,7 @@ fn Hillside.begin_week(edit self, start: Int, level: Few, inflow: Few) {
   expect draft.contains(": {ration} L per household")
   _ = @tell("APPROVE {@state.last_draft}")
   for at, pipes in @pipes {
-    if pipes.status is not :retired { @promised[at] += ration * pipes.households }
+    if not pipes.is_retired { @promised[at] += ration * pipes.households }
   }
 
   @revise()
@@ -348,14 +359,15 @@ fn Hillside.describe(edit self, place: Place, pipes: Pipes) {
   line = "SECTOR {place.name} {pipes.households} {pipes.flow} {pipes.fill}"
   if not @tell(line, @open_turn(place) is none) { return }
   if @has(place) {
-    @pipes[Int(place)] = Pipes { ..pipes, status: @pipes[Int(place)].status }
+    was = @pipes[Int(place)]
+    @pipes[Int(place)] = Pipes {
+      ..pipes,
+      is_suspended: was.is_suspended,
+      is_retired: was.is_retired,
+    }
   } else {
     @pipes.push(pipes)
   }
-}
-
-fn Hillside.set_status(edit self, verb: Str, place: Place, status: Status) {
-  if @tell("{verb} {place.name}", @has(place)) { @pipes[Int(place)].status = status }
 }
 
 fn Hillside.set(edit self, change: Change) {
@@ -371,9 +383,16 @@ fn Hillside.set(edit self, change: Change) {
         if is_clash { @clashes.extend([(a, b), (b, a)]) }
       }
     }
-    :suspend(place) => @set_status("SUSPEND", place, :suspended)
-    :retire(place) => @set_status("RETIRE", place, :retired)
-    :resume(place) => @set_status("RESUME", place, :active)
+    :suspend(place) => if @tell("SUSPEND {place.name}", @has(place)) {
+      @pipes[Int(place)].is_suspended = true
+    }
+    :retire(place) => if @tell("RETIRE {place.name}", @has(place)) {
+      @pipes[Int(place)].is_retired = true
+    }
+    :resume(place) => if @tell("RESUME {place.name}", @has(place)) {
+      @pipes[Int(place)].is_suspended = false
+      @pipes[Int(place)].is_retired = false
+    }
   }
 }
 
@@ -493,7 +512,7 @@ fn Hillside.check(edit self) {
   expect planned == @turns
   expect planned.count(turn => turn.is_open) == @this_week().count(span => span.is_open)
   expect planned.all(turn => turn.is_open or turn.start >= now)
-  expect planned.all(turn => turn.pipes.status is not :suspended or turn.end <= now)
+  expect planned.all(turn => not turn.pipes.is_suspended or turn.end <= now)
   expect @is_safe(planned, level)
 }
 
@@ -528,8 +547,7 @@ fn Hillside.has_room(self, others: List<Span>, place: Place, length: Int, by_day
 // The sectors that could use a turn, and whose valves aren't open already.
 fn Hillside.waiting(self) -> List<Place> {
   @places().filter(place => {
-    is_suspended = @pipes[Int(place)].status is :suspended
-    @owed(place) > 0 and not is_suspended and @open_turn(place) is none
+    @owed(place) > 0 and not @pipes[Int(place)].is_suspended and @open_turn(place) is none
   })
 }
 

@@ -13,6 +13,15 @@ pub table Status | gets_share: Bool | gets_turns: Bool {
   active         | true             | true
   suspended      | true             | false  // Its pipe is broken, say, so what it's owed builds up.
   retired        | false            | true  // It has left the scheme, but still gets what it was owed.
+  dormant        | false            | false  // It's both suspended and retired.
+}
+
+// Suspending and retiring add up, and only going back to active undoes them.
+pub fn Status.followed_by(self, next: Status) -> Status {
+  claim result.gets_share == (next is :active or (@gets_share and next.gets_share))
+  claim result.gets_turns == (next is :active or (@gets_turns and next.gets_turns))
+
+  if self is :active or next is :active or self == next { next } else { :dormant }
 }
 
 // While its valve is open, a sector draws `flow` from the tank. For the first `fill` minutes that

@@ -19,7 +19,7 @@ pub table Verb | arguments: Str                 | purpose: Str {
   unclash      | "sector sector"                | "let them run together again"
   suspend      | "sector"                       | "stop its turns, and keep adding its share"
   retire       | "sector"                       | "stop its share, and deliver what it's owed"
-  resume       | "sector"                       | "undo SUSPEND or RETIRE"
+  resume       | "sector"                       | "undo SUSPEND and RETIRE"
   sectors      | ""                             | "show the tank and the sectors"
   draft        | "date level inflow [share]"    | "draft the week that starts at 06:00 that day"
   notice       | ""                             | "show the notice for the neighbors"

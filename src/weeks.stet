@@ -31,7 +31,11 @@ pub fn draft(
       and every id, sector in state.network.sectors {
         drafted.grants[id].carried == balance(state.ledger, id)
           and drafted.grants[id].added
-            == if sector.status is :retired { 0 } else { drafted.share * sector.households }
+            == if sector.status is :retired | :dormant {
+              0
+            } else {
+              drafted.share * sector.households
+            }
       }
   }
 

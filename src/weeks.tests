@@ -166,6 +166,7 @@ test "suspending a retired sector gives it no share, and retiring a suspended on
   enter(edit state, each("RETIRE loma\nSUSPEND loma", "SUSPEND loma\nRETIRE loma"))
   reply = send(edit state, "DRAFT 2027-01-18 40000 0 100")
   expect reply.contains("loma:\n    suspended, so its 2000 L carry forward")
+  expect send(edit state, "RESUME loma").contains("both suspended and retired, and is now neither")
 }
 
 type Order = suspend | retire | resume
