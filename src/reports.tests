@@ -324,3 +324,11 @@ test "a week's quota of turns doesn't count those of the week before" {
   enter(edit state, "FINISH 2027-01-11\nDRAFT 2027-01-18 9000 0\nAPPROVE 2")
   enter(edit state, "OPEN bajo 2027-01-18 07:00")
 }
+
+test "a sector rests after its last turn of the week before" {
+  (closed, next) = each(("05:30", "06:30"), ("07:00", "08:00"))
+  var state = approved_week()
+  enter(edit state, "OPEN loma 2027-01-18 05:00\nCLOSE loma 2027-01-18 {closed}\nFINISH 2027-01-11")
+  reply = send(edit state, "DRAFT 2027-01-18 40000 0 200")
+  expect reply.contains("loma:\n    Mon 2027-01-18 {next}")
+}
