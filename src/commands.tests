@@ -514,6 +514,12 @@ fn Hillside.check(edit self) {
   expect planned.all(turn => turn.is_open or turn.start >= now)
   expect planned.all(turn => not turn.pipes.is_suspended or turn.end <= now)
   expect @is_safe(planned, level)
+
+  // The pipes have an hour to drain after any turn that's over, whichever week it was in.
+  ended = @spans.filter(span => not span.is_void and not span.is_open and span.week <= @week.start)
+  for turn in planned.filter(turn => not turn.is_open) {
+    expect ended.all(span => span.place != turn.place or span.end + 60 <= turn.start)
+  }
 }
 
 // Lives through some planned turns, from the tank's level now.
