@@ -4,7 +4,6 @@
 import time
 import ./console { send, state_after }
 import ./ledger { Entry }
-import ./calendar { Minute }
 import ./network { Sector, Tank }
 import ./plan { Outlook, Turn }
 import ./planner { Need }
@@ -242,9 +241,9 @@ fn Hillside.need(self, place: Place) -> Need {
     night_minutes: @nights(place),
   }
 
-  own = @this_week().filter(span => span.place == place)
+  own = @spans.filter(span => span.place == place and not span.is_void and span.week <= @week.start)
   if own.filter(span => not span.is_open).map(span => span.end).max() is some(closed) {
-    need.last_closed = Minute(closed - @week.start)
+    need.last_closed = closed - @week.start
   }
 
   if own.first_where(span => span.is_open) is some(span) {
@@ -539,7 +538,8 @@ fn Hillside.is_safe(self, turns: [Span], level_now: Int) -> Bool {
 // Whether a turn of this length could begin on some hour, beside the others.
 fn Hillside.has_room(self, others: List<Span>, place: Place, length: Int, by_day: Bool) -> Bool {
   level = @level()
-  own = (others + @this_week()).filter(turn => turn.place == place)
+  reported = @spans.filter(span => not span.is_void and span.week <= @week.start)
+  own = (others + reported).filter(turn => turn.place == place)
   for start in @now().round_up(60)..=@week.start + week_length - length by 60 {
     turn = @span(place, start, start + length)
     if by_day and turn.night_minutes() > 0 { continue }

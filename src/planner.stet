@@ -14,10 +14,13 @@ pub data Need {
   sector: SectorId,
   households: Households,
   owed: Int,
-  night_minutes: Int = 0,  // How much of its recent turns was at night.
-  last_closed: Minute? = none,
-  under_way: Turn? = none,  // If its valve is open, the turn that it was opened for.
+  night_minutes: Int = 0,    // How much of its recent turns was at night.
+  last_closed: Int? = none,  // This is negative if it was before the week began.
+  under_way: Turn? = none,   // If its valve is open, the turn that it was opened for.
 }
+
+// Reports may come in any order, and the latest closing is the one that counts.
+pub fn Need.note_closing(edit self, at: Int) { @last_closed = max(at, @last_closed else at) }
 
 // Takes a turn off what its sector is owed, and adds it to that sector's nights.
 fn count_in(edit needs: List<Need>, network: Network, turn: Turn) {

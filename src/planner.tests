@@ -170,7 +170,7 @@ fn Hillside.needs_after(self, reports: [Report]) -> List<Need> {
   now = @outlook().now
   @needs().map(need => match reports[need.sector] {
     :nothing => need
-    :closed(ago) => Need { ..need, last_closed: Minute(now - 2 * ago) }
+    :closed(ago) => Need { ..need, last_closed: now - 2 * ago }
     :open(ago, length, dry) => Need {
       ..need,
       under_way: Turn {

@@ -104,14 +104,19 @@ pub fn State.needs(self, first_day: time.Date) -> List<Need> {
   })
 
   for earlier in @finished.all().before(first_day).reversed().limit(1).keys() {
-    for (_, run) in @runs_in(earlier) { needs[run.sector].night_minutes += run.night_minutes() }
+    began = time.days_between(first_day, earlier) * calendar.day_minutes
+    for (_, run) in @runs_in(earlier) {
+      edit need = needs[run.sector]
+      need.night_minutes += run.night_minutes()
+      if run.closed() is some(at) { need.note_closing(began + at) }
+    }
   }
 
   for (_, run) in @runs_in(first_day) {
     edit need = needs[run.sector]
     need.night_minutes += run.night_minutes()
     match run.valve {
-      :closed(at) => need.last_closed = max(at, need.last_closed else at)
+      :closed(at) => need.note_closing(at)
       :open(due) => need.under_way = Turn {
         sector: run.sector,
         start: run.opened,

@@ -84,7 +84,7 @@ pub fn Timetable.book(edit self, turn: Turn) {
 }
 
 // Gives a sector its rest after a turn that has already ended.
-pub fn Timetable.rest(edit self, sector: SectorId, closed: Minute) {
+pub fn Timetable.rest(edit self, sector: SectorId, closed: Int) {
   @bar(sector, closed, closed + rest_minutes)
 }
 
