@@ -332,3 +332,9 @@ test "a sector rests after its last turn of the week before" {
   reply = send(edit state, "DRAFT 2027-01-18 40000 0 200")
   expect reply.contains("loma:\n    Mon 2027-01-18 {next}")
 }
+
+test "a turn that ran for more than a day is shown with the day that it ended" {
+  var state = approved_week()
+  enter(edit state, "OPEN alto 2027-01-11 06:00\nCLOSE alto 2027-01-12 09:00")
+  expect send(edit state, "TURNS").contains("Mon 2027-01-11 06:00 to Tue 2027-01-12 09:00")
+}
