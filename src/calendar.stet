@@ -39,7 +39,9 @@ pub fn text(first_day: FirstDay, minute: Minute) -> Text {
   "{day_names[day.weekday() - 1]} {day} {clock_text(minute)}"
 }
 
+// The end's day is left out only if the span is shorter than a day.
 pub fn span_text(first_day: FirstDay, start: Minute, end: Minute) -> Text {
+  if end - start >= day_minutes { return "{text(first_day, start)} to {text(first_day, end)}" }
   "{text(first_day, start)}-{clock_text(end)}"
 }
 

@@ -182,14 +182,17 @@ fn Hillside.nights(self, place: Place) -> Int {
 fn Hillside.planned(edit self) -> List<Span> {
   var turns = List<Span>()
   for line in send(edit @state, "PLAN").lines() {
-    [name, _, day, clocks, ..] = line.words().list() else continue
+    words = line.words().list()
+    [name, _, day, clocks, ..] = words else continue
     place = Place.from_name(name) else continue
     start = minute_from(day, clocks[..5])
     is_open = line.ends_with("open now")
+    end = if words[4] == "to" {
+      minute_from(words[6], words[7][..5])
+    } else {
+      start + (minute_from(day, clocks[6..11]) - start).floor_mod(1440)
+    }
 
-    // Only the end's time of day is printed, and it's less than a day after the start or now.
-    from = if is_open { @now() } else { start }
-    end = from + (minute_from(day, clocks[6..11]) - from).floor_mod(1440)
     turns.push(Span { ..@span(place, start, end), is_open })
   }
 
