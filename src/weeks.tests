@@ -46,6 +46,13 @@ test "a draft is dropped when the network changes" {
   expect send(edit state, "NOTICE").ends_with("OK between weeks")
 }
 
+test "a clash that's entered again, either way round, leaves the draft alone" {
+  var state = hillside()
+  enter(edit state, "DRAFT 2027-01-11 40000 0")
+  expect send(edit state, each("CLASH alto bajo", "CLASH bajo alto")) == "OK"
+  enter(edit state, "APPROVE 1")
+}
+
 test "a draft needs a real date, and a level that the tank can hold" {
   var state = hillside()
   for line in ["DRAFT 2027-02-30 1 1", "DRAFT 9999-12-31 1 1", "DRAFT 2027-01-11 60001 1"] {
