@@ -94,6 +94,14 @@ pub fn Network.clash(self, a: SectorId, b: SectorId) -> Bool {
 pub fn Network.set_clash(edit self, a: SectorId, b: SectorId, is_clash: Bool) {
   claim if succeeds { @clash(a, b) == is_clash and @clash(b, a) == is_clash }
 
+  // A draft is dropped if the network differs, so what's already known has to leave it as it is.
+  claim if (old self).clash(a, b) == is_clash { self == old self }
+
+  // No other pair is affected.
+  claim every c: SectorId, d: SectorId {
+    if (c, d) != (a, b) and (c, d) != (b, a) { @clash(c, d) == (old self).clash(c, d) }
+  }
+
   if a == b { fail Rejection(:bad, "name two different sectors") }
   @clashes.swap_remove((a, b))
   @clashes.swap_remove((b, a))
