@@ -103,6 +103,7 @@ pub fn Network.set_clash(edit self, a: SectorId, b: SectorId, is_clash: Bool) {
   }
 
   if a == b { fail Rejection(:bad, "name two different sectors") }
+  if @clash(a, b) == is_clash { return }
   @clashes.swap_remove((a, b))
   @clashes.swap_remove((b, a))
   if is_clash { @clashes.add((a, b)) }
