@@ -338,3 +338,9 @@ test "a turn that ran for more than a day is shown with the day that it ended" {
   enter(edit state, "OPEN alto 2027-01-11 06:00\nCLOSE alto 2027-01-12 09:00")
   expect send(edit state, "TURNS").contains("Mon 2027-01-11 06:00 to Tue 2027-01-12 09:00")
 }
+
+test "TURNS doesn't say that a day had no turns when it only isn't a week's first" {
+  var state = approved_week()
+  enter(edit state, "OPEN alto 2027-01-12 06:00\nCLOSE alto 2027-01-12 09:00")
+  expect send(edit state, "TURNS 2027-01-12") == "ERR missing no week starts on 2027-01-12"
+}
