@@ -598,6 +598,17 @@ fn Hillside.check_nights(self, planned: [Span]) {
   }
 }
 
+// TURNS lists a week's turns if it's given the week's first day, and refuses any other.
+fn Hillside.check_turns_listed(edit self, start: Int) {
+  reply = send(edit @state, "TURNS {date_of(start)}")
+  if start == @week.start or @finished.any(week => week.start == start) {
+    count = @spans.count(span => not span.is_void and span.week == start)
+    expect reply.contains("OK {count} turn")
+  } else {
+    expect reply.starts_with("ERR missing")
+  }
+}
+
 fn begin(level: Few, inflow: Few) -> Hillside {
   var hillside = Hillside { state: state_after("TANK 30000 4000\nVALVES 2") }
   hillside.describe(:alto, Pipes { households: 7, flow: 50, fill: 20 })
@@ -620,6 +631,8 @@ test "whatever is reported, the printed plan is safe and fair, and not a liter i
     hillside.take_step(step)
     hillside.check()
   }
+
+  for day in -1..60 { hillside.check_turns_listed(day * 1440) }
 }
 
 // This doesn't ask the planner what's right. The last reading has the turns planned afresh.
