@@ -90,7 +90,7 @@ has undone it in between (NOTES.md).
 | `FINISH date`, `REOPEN date` | Ends the week that began that day, or goes back to it. |
 | `CANCEL sector liters OF owed reason` | Gives up some water. `owed` has to be what the sector is owed now. |
 | `NOTICE`, `PLAN` | Show the turns to come, by sector or by time. |
-| `SECTORS`, `TURNS [date]` | Show the settings, or a week's reported turns. |
+| `SECTORS`, `TURNS [date]` | Show the settings, or the reported turns of the week that began that day. |
 | `LEDGER sector [entry]` | Shows a sector's last 100 entries, up to that one. |
 | `HELP`, `QUIT` | List the commands, or hang up. |
 

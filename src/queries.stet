@@ -3,6 +3,7 @@ import ./calendar { FirstDay }
 import ./ledger { Cause }
 import ./notice
 import ./protocol { Query, Verb }
+import ./rejection { Rejection }
 import ./reply { Reply }
 import ./state { State }
 import ./units { Name }
@@ -93,6 +94,11 @@ fn remaining_turns(state: State) -> Text {
 }
 
 fn reported_turns(state: State, first_day: FirstDay) -> Text {
+  is_current = state.phase is :drafted(week) | :running(week) and week.first_day == first_day
+  if not is_current and not state.finished.has(first_day) {
+    fail Rejection(:missing, "no week starts on {first_day}")
+  }
+
   runs = state.runs_in(first_day)
   var reply = Reply(), rows: List<List<Text>> = [["turn", "sector", "liters", "dry", "valve"]]
   for (number, run) in runs {
