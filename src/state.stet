@@ -169,8 +169,14 @@ pub fn State.runs_during(self, first_day: FirstDay) -> List<(RunNumber, Run)> {
       }
   }
 
+  // Nor is any counted twice.
+  claim every i in 0..result.size, j in 0..i { result[j].0 != result[i].0 }
+
   var runs = @runs_in(first_day)
-  for (number, run) in @runs_in(calendar.plus_weeks(first_day, -1)) {
+  earlier = @runs_in(calendar.plus_weeks(first_day, -1))
+  for done, (number, run) in earlier {
+    invariant every i in 0..runs.size, j in done..earlier.size { runs[i].0 != earlier[j].0 }
+
     if run.overrun() is some(overrun) { runs.push((number, overrun)) }
   }
 
