@@ -1,6 +1,28 @@
 # Notes
 
 ## Open questions about the spec
+- **Who gets the week's last night?** A drafted share uses the inflow right up to the week's end, so
+  the last turn often has to be in the final night. It goes to the last sector to pick, which is
+  often the same one every week, so **that night doesn't rotate**. Rotating it would make a needier
+  sector wait for a less needy one. Or the draft could leave that night's inflow for the next week,
+  as the operator can for one week by naming a smaller share.
+- **Does a turn count if the tank had run dry?** It does, in full, since the estimate may be wrong.
+  So a valve that's left open can put its sector ahead by more than the tank ever held, and the
+  `CLOSE` doesn't say so. To correct it, `VOID` the turn, and report it as ending when the water did.
+  Or the liters could be capped by the estimate.
+- **Does an open valve give way to a needier sector?** No, it finishes its turn, unless that's unsafe
+  or no longer owed. After a low `READING` it may take the last water, and leave a needier sector
+  none. Closing it would waste the water that filled its pipes.
+- **Is a very short turn worth filling the pipes for?** Yes, if the sector has no other turn to come,
+  even if it has already had one this week. So a revised plan may spend 1,000 L to deliver 50, and
+  leave a less needy sector nothing. Or reported turns could count too.
+- **Which `READING` counts?** The last one entered, whatever its time, so that a mistake can be
+  corrected. An older one that's entered late hides a newer and lower one, with no warning, and the
+  plan then counts on water that's gone. Or a `READING` could have to say that it's a correction.
+- **Do two reports of dry taps add up?** No. `DRY` gives the turn's total, so that it's safe to send
+  again, and `DRY 1 1` after `DRY 1 10` lowers the debt.
+- **Can an approval be undone?** No. A share that was mistyped can be canceled, but a week that was
+  approved for the wrong date keeps its days, and no other week can overlap them.
 - **How much is a household owed?** The spec gives no ration. Each draft divides what the week can
   deliver, after old shortfalls, equally among the households. The operator may name another share.
 - **When can a sector "be served"?** When it isn't suspended, and a turn fits the tank, the valves
@@ -29,12 +51,11 @@
   hasn't been reported hasn't happened: it has drawn no water, and is planned again once it's past.
 - While reports match the plan to the minute, the remaining turns stay as they are. Any other
   report, or a change to the settings or to a debt, plans them afresh.
-- A report that breaks the plan is still recorded. The tank's estimate takes it in, and its liters
-  count even if the estimate says that the tank was empty. `DRY` and `READING` correct that.
-- A valve that opens late, or up to an hour early, keeps its turn's length. Any earlier, and the
-  operator is told to close it.
-- An open valve finishes its turn before anyone else picks, unless that's unsafe or no longer owed.
-  If two can't both go on, the needier one does. The plan assumes that "Close … now" is obeyed.
+- A report that breaks the plan is still recorded. The tank's estimate takes it in.
+- A valve that opens late, or up to an hour early, keeps the length of its sector's first planned
+  turn. Any earlier, and the operator is told to close it.
+- If two open valves can't both go on, the needier one does. The plan assumes that "Close … now" is
+  obeyed.
 - In a week that needs any nights, a sector that has had no more than any other takes the earliest
   time, even if that's at night and the next morning is free. Suspended sectors are left out of that
   comparison, and so are retired ones that are owed nothing.
@@ -53,7 +74,7 @@
   different weeks.
 - If the tank is made bigger midweek, its estimated level and the plan both stay within the old size
   until a `READING`, and the replies say so. That includes putting back a size that was mistyped.
-- The last `READING` or `NOW` that was entered replaces the one before, whatever its time.
+- The last `NOW` that was entered replaces the one before, whatever its time.
 - Names ignore case, but not accents.
 - An unknown word closes a connection only if it hasn't yet sent a valid request. An hour of silence
   closes it too.

@@ -83,7 +83,7 @@ has undone it in between (NOTES.md).
 | `DRAFT date level inflow [share]` | Drafts the week from 06:00 that day. A share is in liters per household. |
 | `APPROVE draft` | Adds the draft's shares to what's owed, and begins its week. |
 | `OPEN sector date time`, `CLOSE …` | Reports a valve's actual times. `OPEN` gives the turn its number. |
-| `DRY turn households` | Reports how many got nothing in a turn, even weeks later. |
+| `DRY turn households` | Reports how many in all got nothing in a turn, even weeks later. It replaces any earlier count. |
 | `READING level inflow date time` | Reports the gauge, and the inflow expected from then on. |
 | `NOW date time` | Moves time on, so that missed turns are planned again. |
 | `VOID turn` | Strikes out a turn that was reported wrongly. |
@@ -95,8 +95,8 @@ has undone it in between (NOTES.md).
 | `HELP`, `QUIT` | List the commands, or hang up. |
 
 ## How turns are chosen
-1. The sector that's owed the most per household picks. In a tie, it's the one with more night
-   hours, and then the one that was entered first.
+1. Valves that are open finish their turns. Then the sector that's owed the most per household picks.
+   In a tie, it's the one with more night hours, and then the one that was entered first.
 2. What it's owed is split into as few even turns as `LONGEST` allows, and it asks for one, plus the
    time to fill its pipes.
 3. It gets as much of that as fits anywhere in the week without disturbing the turns already picked,
@@ -104,7 +104,7 @@ has undone it in between (NOTES.md).
 4. If another sector has had fewer night hours (22:00 to 06:00, this week and last), it gets the
    earliest such time that's wholly by day, if there is one.
 5. A turn that had to be cut short must give 15 minutes of water, and at least as many as it spends
-   filling, unless it's the sector's only turn. A sector that gets no turn stops waiting.
+   filling, unless the sector has no other turn to come. A sector that gets no turn stops waiting.
 6. The turn comes off what the sector is owed, and the neediest picks again.
 7. If that gives anybody a night, they all pick again, each preferring the day. That plan is used if
    it has no nights, and nobody gets less water.
@@ -115,8 +115,9 @@ has undone it in between (NOTES.md).
   or incompatible sectors open together. Nor does it draw the real tank below its reserve, as long
   as the reading, the inflow and the reported turns are true, and the plan is followed.
 - **The tank's estimate** is the last reading, plus the inflow, less overflow and every minute of
-  every saved turn since, including one that ran on from the week before. A `READING` is saved as
-  it's given. Saving a draft's level, an opened valve and a change in the tank's size is only tested.
+  every saved turn since. Each counts once, including one that ran on from the week before. A
+  `READING` is saved as it's given. Saving a draft's level, an opened valve, the time from `NOW` and
+  a change in the tank's size is only tested.
 - **Debts.** Only `APPROVE`, `CLOSE`, `DRY`, `VOID` and `CANCEL` change a debt. `APPROVE` adds the
   draft's shares. The others change one sector's debt, by exactly the turn's liters, the difference
   that the dry taps make, or the liters canceled. A draft carries in each whole debt, and gives one
@@ -124,11 +125,14 @@ has undone it in between (NOTES.md).
 - **Deliveries.** A turn delivers its flow for the minutes after its pipes fill, less the dry
   households' part, rounded down to the liter.
 - **Priority.** No sector picks while one that's owed more per household is waiting, compared
-  exactly. The needs that planning starts from have the ledger's debts and the sectors' households.
-  Adding a draft's shares to those, who is waiting, and which turn a sector gets are only tested.
+  exactly. A valve that's already open doesn't pick, and goes ahead of them all. The needs that
+  planning starts from have the ledger's debts and the sectors' households. Adding a draft's shares
+  to those, taking each picked turn off them, who is waiting, and which turn a sector gets are only
+  tested.
 - **Refusals.** `DRY`, `VOID`, `READING`, `NOW` and `FINISH` are rejected exactly when they're invalid.
   A cancellation succeeds exactly when it names the current balance, and at least a liter but no
-  more than that. That the checks below then let them be saved is only tested.
+  more than that. That the checks below then let them be saved is only tested. So is that the plan
+  shows every open valve, which `FINISH` relies on.
 
 The proofs are about calls that return, and take the store's word for its tables. They stop at the
 console: reading a line, finding the sector and the minute that it names, and printing the reply
@@ -147,8 +151,10 @@ are only tested.
   either the one that was kept or what the planner makes of that account.
 - Other sessions look in the printed plan for a sector that's left short by a less needy one, or
   given a night that it should have been spared.
+- Generated plans are searched for a night that could have been by day, and drafted shares are
+  compared with the water in the tank.
 - Simulations try crashes, disk faults and operators who race.
-- The largest week, of 10,752 turns, is drafted in under two seconds.
+- The largest week, of 10,752 turns, is drafted in about three seconds.
 
 ## The code
 - **main, talk, protocol, reply:** the listener, and the lines that come and go.

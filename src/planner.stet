@@ -37,8 +37,7 @@ pub fn allot(network: Network, outlook: Outlook, needs: [Need]) -> List<Turn> {
   if is_by_day(rotated) { return rotated }
 
   // Sectors pick in much the same order every week, so a needless night would keep falling to the
-  // same one. But if some nights are needed, sparing everybody would leave them to the last to
-  // pick.
+  // same one. But if some are needed, sparing everybody would leave them all to the last to pick.
   spared = pick_turns(network, outlook, needs, spares_all: true)
   is_enough = needs.all(need => {
     plan.liters_for(network, spared, need.sector) >= plan.liters_for(network, rotated, need.sector)

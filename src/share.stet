@@ -7,8 +7,7 @@ import ./units { max_share, Share }
 
 // Each need is what a sector is owed from earlier weeks. The tank and the inflow give only an upper
 // limit, since some water fills pipes, overflows or finds no free valve. So this plans a trial week
-// at that limit, and finds the largest share that the trial's water covers beside the old
-// shortfalls.
+// at that limit, and finds the largest share that its water covers beside the old shortfalls.
 pub fn fair_share(network: Network, outlook: Outlook, needs: [Need]) -> Share {
   // The part of a sector that can't be served is set aside, and left out of the trial.
   sharing = needs.filter(need => network.sectors[need.sector].status.gets_share)
