@@ -58,3 +58,8 @@ pub fn approved_week() -> State {
   enter(edit state, "DRAFT 2027-01-11 40000 0 200\nAPPROVE 1")
   state
 }
+
+// A week with one sector. `terms` are the draft's level, its inflow and any share.
+pub fn alto_week(terms: Str) -> State {
+  state_after("TANK 60000 5000\nSECTOR Alto 40 50 20\nDRAFT 2027-01-11 {terms}\nAPPROVE 1")
+}

@@ -1,5 +1,5 @@
 import time
-import ./console { approved_week, enter, send, state_after }
+import ./console { alto_week, approved_week, enter, send, state_after }
 import ./plan
 
 const alto_turn = "OPEN alto 2027-01-11 06:00\nCLOSE alto 2027-01-11 09:00"
@@ -343,4 +343,17 @@ test "TURNS doesn't say that a day had no turns when it only isn't a week's firs
   var state = approved_week()
   enter(edit state, "OPEN alto 2027-01-12 06:00\nCLOSE alto 2027-01-12 09:00")
   expect send(edit state, "TURNS 2027-01-12") == "ERR missing no week starts on 2027-01-12"
+}
+
+test "an older reading is refused, and one for the same time replaces it" {
+  var state = alto_week("50000 0 500")
+  enter(edit state, "READING 6000 0 2027-01-12 12:00")
+  expect send(edit state, "READING 45000 0 2027-01-11 18:00")
+    == "ERR state the reading in force is from Tue 2027-01-12 12:00, so add INSTEAD to replace it"
+
+  expect send(edit state, "PLAN")
+    == "  As of Tue 2027-01-12 12:00: about 6000 L in the tank, gaining 0 L/min.\nOK 0 turns"
+
+  enter(edit state, "READING 5900 0 2027-01-12 12:00\nREADING 5900 0 2027-01-12 12:00")
+  expect send(edit state, "PLAN").contains("about 5900 L")
 }
