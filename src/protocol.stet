@@ -10,34 +10,34 @@ import ./units {
 }
 
 // HELP prints this table.
-pub table Verb | arguments: Str                 | purpose: Str {
-  tank         | "capacity reserve"             | "set the tank's size and reserve, in liters"
-  valves       | "count"                        | "set how many sectors can run at once"
-  longest      | "minutes"                      | "set the longest turn, not counting pipe filling"
-  sector       | "name households flow fill"    | "add or change a sector (L/min, minutes)"
-  clash        | "sector sector"                | "keep two sectors from running together"
-  unclash      | "sector sector"                | "let them run together again"
-  suspend      | "sector"                       | "stop its turns, and keep adding its share"
-  retire       | "sector"                       | "stop its share, and deliver what it's owed"
-  resume       | "sector"                       | "undo SUSPEND and RETIRE"
-  sectors      | ""                             | "show the tank and the sectors"
-  draft        | "date level inflow [share]"    | "draft the week that starts at 06:00 that day"
-  notice       | ""                             | "show the notice for the neighbors"
-  approve      | "draft"                        | "promise a draft's shares, and begin its week"
-  plan         | ""                             | "show the remaining turns in order"
-  open         | "sector date time"             | "report that a valve was opened"
-  close        | "sector date time"             | "report that it was closed"
-  dry          | "turn households"              | "report how many got no water in a turn"
-  reading      | "level inflow date time"       | "report the gauge and the expected inflow"
-  now          | "date time"                    | "move on, and replan turns that were missed"
-  void         | "turn"                         | "strike out a turn that was reported wrongly"
-  turns        | "[date]"                       | "show a week's reported turns"
-  finish       | "date"                         | "end the week, and carry what's owed forward"
-  reopen       | "date"                         | "go back to a finished week, to correct it"
-  ledger       | "sector [entry]"               | "show a sector's entries, up to that one"
-  cancel       | "sector liters OF owed reason" | "give up part of what a sector is owed"
-  help         | ""                             | "show this list"
-  quit         | ""                             | "hang up"
+pub table Verb | arguments: Str                     | purpose: Str {
+  tank         | "capacity reserve"                 | "set the tank's size and reserve, in liters"
+  valves       | "count"                            | "set how many sectors can run at once"
+  longest      | "minutes"                          | "set the longest turn, not counting pipe filling"
+  sector       | "name households flow fill"        | "add or change a sector (L/min, minutes)"
+  clash        | "sector sector"                    | "keep two sectors from running together"
+  unclash      | "sector sector"                    | "let them run together again"
+  suspend      | "sector"                           | "stop its turns, and keep adding its share"
+  retire       | "sector"                           | "stop its share, and deliver what it's owed"
+  resume       | "sector"                           | "undo SUSPEND and RETIRE"
+  sectors      | ""                                 | "show the tank and the sectors"
+  draft        | "date level inflow [share]"        | "draft the week that starts at 06:00 that day"
+  notice       | ""                                 | "show the notice for the neighbors"
+  approve      | "draft"                            | "promise a draft's shares, and begin its week"
+  plan         | ""                                 | "show the remaining turns in order"
+  open         | "sector date time"                 | "report that a valve was opened"
+  close        | "sector date time"                 | "report that it was closed"
+  dry          | "turn households"                  | "report how many got no water in a turn"
+  reading      | "level inflow date time [INSTEAD]" | "report the gauge and the expected inflow"
+  now          | "date time"                        | "move on, and replan turns that were missed"
+  void         | "turn"                             | "strike out a turn that was reported wrongly"
+  turns        | "[date]"                           | "show a week's reported turns"
+  finish       | "date"                             | "end the week, and carry what's owed forward"
+  reopen       | "date"                             | "go back to a finished week, to correct it"
+  ledger       | "sector [entry]"                   | "show a sector's entries, up to that one"
+  cancel       | "sector liters OF owed reason"     | "give up part of what a sector is owed"
+  help         | ""                                 | "show this list"
+  quit         | ""                                 | "hang up"
 }
 
 pub fn Verb.usage(self) -> Text { "{@name.upper_ascii()} {@arguments}".trim_end() }
@@ -59,7 +59,7 @@ pub type Command =
   | open(sector: Name, at: LocalTime)
   | close(sector: Name, at: LocalTime)
   | dry(run: RunNumber, households: Int)
-  | reading(level: Liters, inflow: Inflow, at: LocalTime)
+  | reading(level: Liters, inflow: Inflow, at: LocalTime, is_instead: Bool)
   | now(LocalTime)
   | void(run: RunNumber)
   | finish(FirstDay)
@@ -99,8 +99,9 @@ pub fn parse(line: [u8]) -> Request {
     (:open, [name, day, clock]) => :command(:open(parse_name(name), parse_time(day, clock)))
     (:close, [name, day, clock]) => :command(:close(parse_name(name), parse_time(day, clock)))
     (:dry, [run, households]) => :command(:dry(parse_number(run), parse_number(households)))
-    (:reading, [level, inflow, day, clock]) =>
-      :command(:reading(parse_liters(level), parse_inflow(inflow), parse_time(day, clock)))
+    (:reading, [level, inflow, day, clock]) => reading(level, inflow, day, clock, is_instead: false)
+    (:reading, [level, inflow, day, clock, word]) if word.equals_no_case_ascii("instead") =>
+      reading(level, inflow, day, clock, is_instead: true)
     (:now, [day, clock]) => :command(:now(parse_time(day, clock)))
     (:void, [run]) => :command(:void(parse_number(run)))
     (:turns, []) => :query(:turns(none))
@@ -123,6 +124,10 @@ fn set_up(take setting: Setting) -> Request { :command(:set_up(setting)) }
 
 fn draft(day: Str, level: Str, inflow: Str, share: Share?) -> Request {
   :command(:draft(parse_first_day(day), parse_liters(level), parse_inflow(inflow), share))
+}
+
+fn reading(level: Str, inflow: Str, day: Str, clock: Str, is_instead: Bool) -> Request {
+  :command(:reading(parse_liters(level), parse_inflow(inflow), parse_time(day, clock), is_instead))
 }
 
 fn bad(message: Str) -> Rejection { Rejection(:bad, message) }

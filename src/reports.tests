@@ -181,7 +181,8 @@ test "a low reading cuts an open valve's turn short at the reserve" {
     """
 
   expect send(edit state, "READING 4000 0 2027-01-11 07:00").contains("Close alto now.")
-  expect send(edit state, "READING 40000 0 2027-01-11 06:59").contains("Mon 2027-01-11 09:00.")
+  expect send(edit state, "READING 40000 0 2027-01-11 06:59 INSTEAD")
+    .contains("Mon 2027-01-11 09:00.")
   expect send(edit state, "READING 60001 0 2027-01-11 07:00").starts_with("ERR bad")
 }
 
@@ -356,4 +357,23 @@ test "an older reading is refused, and one for the same time replaces it" {
 
   enter(edit state, "READING 5900 0 2027-01-12 12:00\nREADING 5900 0 2027-01-12 12:00")
   expect send(edit state, "PLAN").contains("about 5900 L")
+}
+
+test "INSTEAD replaces a reading whatever its time, and no other word does" {
+  var state = alto_week("50000 0 500")
+  enter(edit state, "READING 6000 0 2027-01-12 12:00")
+  for words in ["AGAIN", "INSTEAD OF"] {
+    expect send(edit state, "READING 45000 0 2027-01-11 18:00 {words}")
+      == "ERR usage READING level inflow date time [INSTEAD]"
+  }
+
+  expect send(edit state, "READING 45000 0 2027-01-11 18:00 {each("INSTEAD", "instead")}")
+    .ends_with("OK as of Mon 2027-01-11 18:00")
+
+  expect send(edit state, "PLAN") == """
+      As of Mon 2027-01-11 18:00: about 45000 L in the tank, gaining 0 L/min.
+      Alto  Mon 2027-01-11 18:00-21:40, 10000 L
+      Alto  Tue 2027-01-12 06:00-09:40, 10000 L
+    OK 2 turns
+    """
 }
