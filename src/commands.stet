@@ -16,6 +16,11 @@ pub fn run(edit state: State, command: Command) -> Text {
   // **Debts.** The store discards the edits of a command that fails.
   claim if succeeds { debts.move_as_told(old state, state, command) }
 
+  // **Readings.** No command puts an older reading in force, unless the operator says INSTEAD.
+  claim if succeeds and (old state).phase is :running(was) and state.phase is :running(week) {
+    week.reading.at >= was.reading.at or command is :reading(_, _, _, true)
+  }
+
   var reply = Reply()
   summary = match command {
     :set_up(setting) => {

@@ -27,7 +27,7 @@ type Step =
   | whole_turn(Place, When, length: Minutes)
   | dry(turn: Few, households: Few)
   | void(turn: Few)
-  | reading(level: Few, inflow: Few, When)
+  | reading(level: Few, inflow: Few, When, is_instead: Bool)
   | now(When)
   | cancel(Place, liters: Minutes)
   | tank(size: Few, reserve: Few)
@@ -451,9 +451,11 @@ fn Hillside.take_step(edit self, step: Step) {
         @revise()
       }
     }
-    :reading(level, inflow, when) => {
+    :reading(level, inflow, when, is_instead) => {
       gauge = @gauge_of(@time_of(when), level, inflow)
-      if @tell("READING {gauge.level} {inflow} {typed(gauge.at)}", @can_report(gauge.at)) {
+      word = if is_instead { "INSTEAD" } else { "" }
+      is_valid = @can_report(gauge.at) and (is_instead or gauge.at >= @week.gauge.at)
+      if @tell("READING {gauge.level} {inflow} {typed(gauge.at)} {word}", is_valid) {
         @week.gauge = gauge
         @revise()
       }
@@ -648,7 +650,7 @@ test "whatever is reported, the neediest aren't left short, and those who had ni
   hillside.close(first_night, 16 * 60 + 10)
   for step in steps { hillside.take_step(step) }
 
-  hillside.take_step(:reading(level, inflow, :soon(1)))
+  hillside.take_step(:reading(level, inflow, :soon(1), false))
   planned = hillside.planned()
   hillside.check_priority(planned)
   hillside.check_nights(planned)
