@@ -16,9 +16,6 @@
 - **Is a very short turn worth filling the pipes for?** Yes, if the sector has no other turn to come,
   even if it has already had one this week. So a revised plan may spend 1,000 L to deliver 50, and
   leave a less needy sector nothing. Or reported turns could count too.
-- **Which `READING` counts?** The last one entered, whatever its time, so that a mistake can be
-  corrected. An older one that's entered late hides a newer and lower one, with no warning, and the
-  plan then counts on water that's gone. Or a `READING` could have to say that it's a correction.
 - **Do two reports of dry taps add up?** No. `DRY` gives the turn's total, so that it's safe to send
   again, and `DRY 1 1` after `DRY 1 10` lowers the debt.
 - **Can an approval be undone?** No. A share that was mistyped can be canceled, but a week that was
@@ -45,6 +42,7 @@
    cancels it. Filling the pipes doesn't count, and nor does a turn at a dry tap.
 5. We aren't given night hours while another sector has had fewer, unless the days have no room.
 6. What the console has confirmed is never lost, and sending it again doesn't count it twice.
+7. A reading is never displaced by an older one unless the operator says so.
 
 ## Other rules
 - The server never reads the clock. "Now" is the latest time reported for the week, and a turn that

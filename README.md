@@ -84,7 +84,7 @@ has undone it in between (NOTES.md).
 | `APPROVE draft` | Adds the draft's shares to what's owed, and begins its week. |
 | `OPEN sector date time`, `CLOSE …` | Reports a valve's actual times. `OPEN` gives the turn its number. |
 | `DRY turn households` | Reports how many in all got nothing in a turn, even weeks later. It replaces any earlier count. |
-| `READING level inflow date time` | Reports the gauge, and the inflow expected from then on. |
+| `READING level inflow date time [INSTEAD]` | Reports the gauge, and the inflow expected from then on. It replaces the reading in force, but is refused if it's older than that, unless it ends with `INSTEAD`. |
 | `NOW date time` | Moves time on, so that missed turns are planned again. |
 | `VOID turn` | Strikes out a turn that was reported wrongly. |
 | `FINISH date`, `REOPEN date` | Ends the week that began that day, or goes back to it. |
@@ -118,6 +118,8 @@ has undone it in between (NOTES.md).
   every saved turn since. Each counts once, including one that ran on from the week before. A
   `READING` is saved as it's given. Saving a draft's level, an opened valve, the time from `NOW` and
   a change in the tank's size is only tested.
+- **Readings.** While a week runs, no command but `READING … INSTEAD` makes the time of its reading
+  earlier.
 - **Debts.** Only `APPROVE`, `CLOSE`, `DRY`, `VOID` and `CANCEL` change a debt. `APPROVE` adds the
   draft's shares. The others change one sector's debt, by exactly the turn's liters, the difference
   that the dry taps make, or the liters canceled. A draft carries in each whole debt, and gives one

@@ -38,7 +38,8 @@ pub fn run(edit state: State, command: Command) -> Text {
     :open(name, when) => reports.open(edit state, edit reply, state.network.id_of(name), when)
     :close(name, when) => reports.close(edit state, edit reply, state.network.id_of(name), when)
     :dry(run, households) => reports.dry_taps(edit state, edit reply, run, households)
-    :reading(level, inflow, when, _) => reports.reading(edit state, edit reply, level, inflow, when)
+    :reading(level, inflow, when, is_instead) =>
+      reports.reading(edit state, edit reply, level, inflow, when, is_instead)
     :now(when) => reports.move_clock(edit state, edit reply, when)
     :void(run) => reports.void(edit state, edit reply, run)
     :finish(first_day) => weeks.finish(edit state, edit reply, first_day)

@@ -128,16 +128,20 @@ pub fn void(edit state: State, edit reply: Reply, number: RunNumber) -> Text {
   balance_text(state, run.sector)
 }
 
-// This replaces the last reading even if its time is earlier, so that a mistake can be corrected.
+// A reading replaces a later one only with `is_instead`, which is how a mistyped time is corrected.
 pub fn reading(
   edit state: State,
   edit reply: Reply,
   level: Liters,
   inflow: Inflow,
   when: LocalTime,
+  is_instead: Bool,
 ) -> Text {
   claim succeeds
-    == (is_in_running_week(old state, when) and level <= (old state).network.tank.capacity)
+    == ((old state).phase is :running(week)
+      and calendar.minute_of(week.first_day, when) is some(at)
+      and (is_instead or at >= week.reading.at)
+      and level <= (old state).network.tank.capacity)
 
   // The estimate starts again from just what was reported.
   claim if succeeds {
@@ -149,7 +153,13 @@ pub fn reading(
   }
 
   var week = state.running_week()
-  week.reading = Reading(state.network.tank, minute_in(week, when), level, inflow)
+  entered = Reading(state.network.tank, minute_in(week, when), level, inflow)
+  if entered.at < week.reading.at and not is_instead {
+    taken = calendar.text(week.first_day, week.reading.at)
+    fail Rejection(:state, "the reading in force is from {taken}, so add INSTEAD to replace it")
+  }
+
+  week.reading = entered
   weeks.carry_on(edit state, edit reply, week, was_planned: false)
   clock_text(state)
 }
