@@ -1,5 +1,6 @@
+import time
 import ./calendar
-import ./console { approved_week, enter, hillside, send, state_after }
+import ./console { alto_week, approved_week, enter, hillside, send, state_after }
 
 test "a draft allows for pipe filling and for clashes, and promises nothing yet" {
   var state = hillside()
@@ -189,5 +190,62 @@ test "only RESUME gives a sector back its shares or its turns" (orders: [Order; 
     :drafted(week) = state.phase else panic("it has just been drafted")
     expect (week.grants[2].added > 0) == has_shares
     expect week.turns.any(turn => turn.sector == 2) == has_turns
+  }
+}
+
+// ## The week's last night
+
+test "water that the tank can hold overnight waits for the next week, and stays owed" {
+  (terms, share, left_over) = each(("5000 1 225", 225, 450), ("5000 1", 213, -30))
+  var state = alto_week(terms)
+  notice = send(edit state, "NOTICE")
+  expect notice.contains(": {share} L per household")
+  expect notice.ends_with(
+    " {left_over}\n  Alto:\n    Sun 2027-01-17 18:00-21:11, 8550 L\nOK approved"
+  )
+
+  enter(edit state, "OPEN Alto 2027-01-17 18:00\nCLOSE Alto 2027-01-17 21:11\nFINISH 2027-01-11")
+  expect state.owed() == [left_over]
+}
+
+test "a revised plan uses the last night only if the tank can't hold its inflow" {
+  (inflow, turn) = each((114, "21:00-22:00, 2000 L"), (115, "21:00-22:40, 4000 L, night"))
+  var state = alto_week("5000 0 100")
+  enter(edit state, "READING 5000 {inflow} 2027-01-17 21:00")
+  expect send(edit state, "PLAN").ends_with("Alto  Sun 2027-01-17 {turn}\nOK 1 turn")
+}
+
+test "a valve that's opened late finishes its turn in the last night" {
+  var state = alto_week("5000 0 100")
+  enter(edit state, "READING 5000 114 2027-01-17 20:15")
+  expect send(edit state, "PLAN").contains("Sun 2027-01-17 20:15-21:55")
+  expect send(edit state, "OPEN Alto 2027-01-17 20:25")
+    .contains("Close Alto on Sun 2027-01-17 22:05.")
+  expect send(edit state, "CLOSE Alto 2027-01-17 22:05") == "OK turn 1 delivered 4000 L, owed 0 L"
+}
+
+test "a plan that an earlier version saved gives up the last night at the next report" {
+  var state = alto_week("5000 1 225")
+  turns: List<plan.Turn> = [plan.Turn { sector: 0, start: 9_810, end: 10_010 }]
+  state.phase = :running(Week { ..state.running_week(), turns })
+  expect send(edit state, "PLAN").contains("Mon 2027-01-18 01:30-04:50")
+
+  expect send(edit state, "NOW 2027-01-12 06:00").contains("revised")
+  expect send(edit state, "PLAN").contains("Sun 2027-01-17 18:00-21:11")
+}
+
+test "on README's hillside, nobody gets the last night in twelve weeks" {
+  var state = state_after("""
+    TANK 60000 5000
+    VALVES 2
+    SECTOR Alto 40 50 20
+    SECTOR Peñas 20 60 5
+    CLASH Alto Peñas
+    """)
+
+  for weeks in 0..12 {
+    day = calendar.plus_weeks(time.Date { year: 2027, month: 1, day: 11 }, i8(weeks))
+    turns = live_through(edit state, "{day}", "25000 10")
+    expect turns.size > 2 and turns.all(turn => turn.end <= 6 * 1440 + 16 * 60)
   }
 }
