@@ -6,7 +6,7 @@ import ./protocol { Command, Setting }
 import ./rejection { Rejection }
 import ./reply { Reply }
 import ./reports
-import ./state { State }
+import ./state { spares_last_night, State }
 import ./units { Name }
 import ./week { Reading }
 import ./weeks
@@ -20,6 +20,9 @@ pub fn run(edit state: State, command: Command) -> Text {
   claim if succeeds and (old state).phase is :running(was) and state.phase is :running(week) {
     week.reading.at >= was.reading.at or command is :reading(_, _, _, true)
   }
+
+  // **The last night.** No command plans a turn in it while the tank can hold its inflow.
+  claim if succeeds and spares_last_night(old state) { spares_last_night(state) }
 
   var reply = Reply()
   summary = match command {

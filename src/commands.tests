@@ -519,6 +519,11 @@ fn Hillside.check(edit self) {
   expect planned.all(turn => not turn.pipes.is_suspended or turn.end <= now)
   expect @is_safe(planned, level)
 
+  // Nobody is sent out in the last night for water that could wait in the tank.
+  if 8 * 60 * @week.gauge.inflow + @reserve <= @week.gauge.smallest_tank {
+    expect planned.all(turn => turn.is_open or turn.end <= @week.start + week_length - 8 * 60)
+  }
+
   // The pipes have an hour to drain after any turn that's over, whichever week it was in.
   ended = @spans.filter(span => not span.is_void and not span.is_open and span.week <= @week.start)
   for turn in planned.filter(turn => not turn.is_open) {

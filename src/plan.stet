@@ -70,6 +70,12 @@ spec fn are_incompatible(network: Network, a: SectorId, b: SectorId) -> Bool {
   a == b or network.clashes.has((a, b)) or network.clashes.has((b, a))
 }
 
+// If the tank has room for a night's inflow above its reserve, every turn that hasn't begun ends by
+// 22:00 on the seventh day. That isn't a matter of safety, so the check below leaves it out.
+pub spec fn spares_last_night(turns: [Turn], inflow: Int, room: Int) -> Bool {
+  480 * inflow > room or every turn in turns { turn.is_under_way or turn.end <= (6 * 24 + 16) * 60 }
+}
+
 // ## The check
 
 pub fn is_safe(network: Network, outlook: Outlook, turns: [Turn]) -> Bool {

@@ -123,3 +123,18 @@ test "a share is an equal part of the tank, even if some sector can't be reached
   equal_part = level / network.sectors.sum(sector => sector.grant(1))
   expect equal_part - lost / served.sum(sector => sector.households) - 1 <= share <= equal_part
 }
+
+test "a share leaves out the last night's inflow, even from the part that's set aside" (
+  plots: [Plot; 3],
+  thousands: Dozens,
+  inflow: Dozens,
+  is_suspended: Bool,
+) {
+  var network = network_of(plots, 100_000)
+  if is_suspended { network.sectors[0].status = :suspended }
+
+  level = thousands * 1_000
+  needs = needs_of(plots).map(need => Need { ..need, owed: 0 })
+  share = fair_share(network, Outlook { now: 0, level, inflow, capacity: 100_000 }, needs)
+  expect network.sectors.sum(sector => sector.grant(share)) <= level + inflow * (7 * 24 - 8) * 60
+}

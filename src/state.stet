@@ -68,6 +68,18 @@ fn State.has_safe_plan(self) -> Bool {
   }
 }
 
+pub spec fn spares_last_night(state: State) -> Bool {
+  tank = state.network.tank
+  match state.phase {
+    :between_weeks => true
+    :drafted(week) | :running(week) => plan.spares_last_night(
+      week.turns,
+      week.reading.inflow,
+      min(week.reading.capacity, tank.capacity) - tank.reserve,
+    )
+  }
+}
+
 pub fn State.running_week(self) -> Week {
   :running(week) = @phase else fail Rejection(:state, "no approved week is running")
   week

@@ -9,7 +9,7 @@ import ./planner { Need }
 import ./rejection { Rejection }
 import ./reply { Reply }
 import ./share
-import ./state { State }
+import ./state { spares_last_night, State }
 import ./units { Share }
 import ./week { Grant, Reading, Week }
 import ./plan
@@ -146,6 +146,8 @@ pub fn revise(edit state: State, edit reply: Reply) {
 // turns stay exactly as they are. Otherwise they're planned afresh. So are turns that have become
 // unsafe, as an earlier version's can, since the store would refuse the report along with them.
 pub fn carry_on(edit state: State, edit reply: Reply, take week: Week, was_planned: Bool) {
+  claim spares_last_night(state)  // This holds even if an earlier version saved the plan.
+
   outlook = state.outlook(week)
 
   // What overflowed a smaller tank stays lost if the tank is made bigger again.
