@@ -1,11 +1,6 @@
 # Notes
 
 ## Open questions about the spec
-- **Who gets the week's last night?** A drafted share uses the inflow right up to the week's end, so
-  the last turn often has to be in the final night. It goes to the last sector to pick, which is
-  often the same one every week, so **that night doesn't rotate**. Rotating it would make a needier
-  sector wait for a less needy one. Or the draft could leave that night's inflow for the next week,
-  as the operator can for one week by naming a smaller share.
 - **Does a turn count if the tank had run dry?** It does, in full, since the estimate may be wrong.
   So a valve that's left open can put its sector ahead by more than the tank ever held, and the
   `CLOSE` doesn't say so. To correct it, `VOID` the turn, and report it as ending when the water did.
@@ -43,6 +38,7 @@
 5. We aren't given night hours while another sector has had fewer, unless the days have no room.
 6. What the console has confirmed is never lost, and sending it again doesn't count it twice.
 7. A reading is never displaced by an older one unless the operator says so.
+8. No turn is planned in the week's last night while the tank can hold that night's inflow.
 
 ## Other rules
 - The server never reads the clock. "Now" is the latest time reported for the week, and a turn that
@@ -57,6 +53,8 @@
 - In a week that needs any nights, a sector that has had no more than any other takes the earliest
   time, even if that's at night and the next morning is free. Suspended sectors are left out of that
   comparison, and so are retired ones that are owed nothing.
+- A plan or a draft that an earlier version saved is shown, and can be approved, as it was. If it has
+  a turn in a last night that's now spared, the next report has the turns planned afresh.
 - After a gap, the last week before it still counts as "last week" for night hours.
 - A sector's last turn is rounded up to a whole minute, so it may end a few liters ahead.
 - A drafted share comes from the water that's left once the week has repaid all that it can of the old

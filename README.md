@@ -109,6 +109,12 @@ has undone it in between (NOTES.md).
 7. If that gives anybody a night, they all pick again, each preferring the day. That plan is used if
    it has no nights, and nobody gets less water.
 
+**The last night.** If the tank can hold the last night's inflow, planned turns end by 22:00 on the
+week's seventh day. It can if 480 times the expected inflow is no more than the size that the plan
+counts on, less the reserve. A drafted share then divides only what can be delivered by that time,
+and what's left owed carries forward. An open valve still finishes its turn, and reports of that
+night are still accepted.
+
 ## What's proved, checked and tested
 **Proved**
 - **The reserve and the valves.** A plan that passes the safety check never has too many valves open,
@@ -131,6 +137,9 @@ has undone it in between (NOTES.md).
   planning starts from have the ledger's debts and the sectors' households. Adding a draft's shares
   to those, taking each picked turn off them, who is waiting, and which turn a sector gets are only
   tested.
+- **The last night.** While the tank can hold that night's inflow, no command plans a turn that ends
+  after 22:00 on the seventh day, apart from one whose valve is open. That the night is used
+  otherwise is only tested.
 - **Refusals.** `DRY`, `VOID`, `READING`, `NOW` and `FINISH` are rejected exactly when they're invalid.
   A cancellation succeeds exactly when it names the current balance, and at least a liter but no
   more than that. That the checks below then let them be saved is only tested. So is that the plan
@@ -145,7 +154,7 @@ are only tested.
 - What a sector is owed is the sum of its ledger entries, which are never changed or removed. No
   share is taken back, and what counts as delivered is the sum of the reported turns.
 
-**Only tested:** the rest, including all of the night rotation.
+**Only tested:** the rest, including how nights rotate.
 - The planner is compared with a slow model, also when valves are open or resting.
 - Generated sessions change settings midweek, report out of order and reopen weeks. They keep their
   own account of the tank, the debts and the nights. Each request has to be accepted exactly when

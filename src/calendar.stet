@@ -52,7 +52,8 @@ fn clock_text(minute: Minute) -> Text {
 expect span_text(time.Date { year: 2027, month: 12, day: 31 }, 18 * 60 + 5, 20 * 60)
   == "Sat 2028-01-01 00:05-02:00"
 
-const daytime_minutes = 16 * 60  // Night is from 22:00 to 06:00.
+pub const whole_night = 8 * 60  // Night is from 22:00 to 06:00.
+const daytime_minutes = day_minutes - whole_night
 
 // Returns how many of the minutes from `start` until `end` are at night.
 pub fn night_minutes(start: Minute, end: Minute) -> Int {
@@ -61,7 +62,7 @@ pub fn night_minutes(start: Minute, end: Minute) -> Int {
 
 fn night_minutes_before(minute: Minute) -> Int {
   whole_nights = minute / day_minutes
-  whole_nights * (day_minutes - daytime_minutes) + max(minute % day_minutes - daytime_minutes, 0)
+  whole_nights * whole_night + max(minute % day_minutes - daytime_minutes, 0)
 }
 
 expect night_minutes(0, 16 * 60) == 0

@@ -505,6 +505,12 @@ fn Hillside.level(self) -> Int {
   level
 }
 
+// The week's end, less its last night if the tank can hold that night's inflow.
+fn Hillside.last_end(self) -> Int {
+  can_hold = 8 * 60 * @week.gauge.inflow + @reserve <= @week.gauge.smallest_tank
+  @week.start + week_length - if can_hold { 8 * 60 } else { 0 }
+}
+
 fn Hillside.check(edit self) {
   expect @state.owed() == @places().map(place => @owed(place))
 
@@ -520,9 +526,7 @@ fn Hillside.check(edit self) {
   expect @is_safe(planned, level)
 
   // Nobody is sent out in the last night for water that could wait in the tank.
-  if 8 * 60 * @week.gauge.inflow + @reserve <= @week.gauge.smallest_tank {
-    expect planned.all(turn => turn.is_open or turn.end <= @week.start + week_length - 8 * 60)
-  }
+  expect planned.all(turn => turn.is_open or turn.end <= @last_end())
 
   // The pipes have an hour to drain after any turn that's over, whichever week it was in.
   ended = @spans.filter(span => not span.is_void and not span.is_open and span.week <= @week.start)
@@ -550,7 +554,7 @@ fn Hillside.has_room(self, others: List<Span>, place: Place, length: Int, by_day
   level = @level()
   reported = @spans.filter(span => not span.is_void and span.week <= @week.start)
   own = (others + reported).filter(turn => turn.place == place)
-  for start in @now().round_up(60)..=@week.start + week_length - length by 60 {
+  for start in @now().round_up(60)..=@last_end() - length by 60 {
     turn = @span(place, start, start + length)
     if by_day and turn.night_minutes() > 0 { continue }
     if own.any(other => turn.start < other.end + 60 and other.start < turn.end + 60) { continue }

@@ -3,20 +3,22 @@
 import ./calendar { Minute }
 import ./network { Network, SectorId }
 import ./plan { Outlook, Turn }
-import ./timetable { Timetable }
+import ./timetable { deadline, Timetable }
 import ./units { Households }
 
 // A turn that's cut short has to give this many minutes of water to be worth a walk to the valve.
 const worthwhile_minutes = 15
+
+pub type OpenTurn = Turn where it.is_under_way
 
 // Where a sector stands as planning begins.
 pub data Need {
   sector: SectorId,
   households: Households,
   owed: Int,
-  night_minutes: Int = 0,    // How much of its recent turns was at night.
-  last_closed: Int? = none,  // This is negative if it was before the week began.
-  under_way: Turn? = none,   // If its valve is open, the turn that it was opened for.
+  night_minutes: Int = 0,       // How much of its recent turns was at night.
+  last_closed: Int? = none,     // This is negative if it was before the week began.
+  under_way: OpenTurn? = none,  // If its valve is open, the turn that it was opened for.
 }
 
 // Reports may come in any order, and the latest closing is the one that counts.
@@ -33,6 +35,8 @@ fn count_in(edit needs: List<Need>, network: Network, turn: Turn) {
 
 // Returns the turns in the order of their starts. Valves that are open keep their place.
 pub fn allot(network: Network, outlook: Outlook, needs: [Need]) -> List<Turn> {
+  claim every turn in result { turn.is_under_way or turn.end <= deadline(network, outlook) }
+
   rotated = pick_turns(network, outlook, needs, spares_all: false)
   if is_by_day(rotated) { return rotated }
 
@@ -53,6 +57,8 @@ fn is_by_day(turns: [Turn]) -> Bool {
 
 // A sector keeps to the days if another has had fewer nights, and with `spares_all` they all do.
 fn pick_turns(network: Network, outlook: Outlook, needs: [Need], spares_all: Bool) -> List<Turn> {
+  claim every turn in result { turn.is_under_way or turn.end <= deadline(network, outlook) }
+
   // Nights rotate among all the sectors that take turns, even once they've had this week's.
   var rota = needs.filter(need => {
     network.sectors[need.sector].status is :active or is_waiting(network, need)
@@ -61,6 +67,8 @@ fn pick_turns(network: Network, outlook: Outlook, needs: [Need], spares_all: Boo
   var timetable = Timetable(network, outlook)
   var open = needs.filter(need => need.under_way is not none)
   while neediest(open) is some(at) {
+    invariant every turn in timetable.turns { turn.is_under_way }
+
     need = open.remove(at)
     turn = rest_of_turn(network, timetable, outlook.now, need)
     timetable.book(turn)
@@ -73,6 +81,8 @@ fn pick_turns(network: Network, outlook: Outlook, needs: [Need], spares_all: Boo
 
   var waiting = rota.filter(need => is_waiting(network, need))
   while neediest(waiting) is some(at) {
+    invariant every turn in timetable.turns { turn.is_under_way or turn.end <= timetable.last_end }
+
     avoids_night = spares_all or rota.any(other => other.night_minutes < waiting[at].night_minutes)
 
     // Bookings only ever take room away, so a sector that doesn't fit now never will.

@@ -206,7 +206,7 @@ test "every plan is safe, wastes no turn, and leaves out nobody who could be ser
       if need.owed <= 0 or sector.status is :suspended {
         expect own.is_empty()
       } else if own.is_empty() {
-        for start in outlook.now.round_up(15)..week_minutes - sector.fill by 15 {
+        for start in outlook.now.round_up(15)..model_end(network, outlook) - sector.fill by 15 {
           least = turn(need.sector, start, start + sector.fill + 1)
           expect not plan.is_safe(network, outlook, turns + [least])
         }
@@ -251,12 +251,20 @@ fn nights_after(need: Need, turns: [Turn]) -> Int {
   need.night_minutes + turns.filter(turn => turn.sector == need.sector).sum(model_nights)
 }
 
+// Planned turns end by 22:00 on the seventh day, if the tank can hold that night's inflow.
+fn model_end(network: Network, outlook: Outlook) -> Int {
+  can_hold = network.tank.reserve + 480 * outlook.inflow <= outlook.capacity
+  if can_hold { 6 * 1440 + (22 - 6) * 60 } else { 7 * 1440 }
+}
+
 fn model_fits(network: Network, outlook: Outlook, booked: List<Turn>, new: Turn) -> Bool {
   is_rested = booked.all(other => {
     other.sector != new.sector or new.start >= other.end + 60 or other.start >= new.end + 60
   })
 
-  new.end <= week_minutes and is_rested and plan.is_safe(network, outlook, booked + [new])
+  new.end <= model_end(network, outlook)
+    and is_rested
+    and plan.is_safe(network, outlook, booked + [new])
 }
 
 // Returns all of the longest turns that a sector could have, in the order of their starts.

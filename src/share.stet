@@ -1,8 +1,8 @@
 // Works out how much each household can be promised for a week.
-import ./calendar { week_minutes }
 import ./network { Network }
 import ./plan { Outlook }
 import ./planner { Need }
+import ./timetable { deadline }
 import ./units { max_share, Share }
 
 // Each need is what a sector is owed from earlier weeks. The tank and the inflow give only an upper
@@ -15,7 +15,7 @@ pub fn fair_share(network: Network, outlook: Outlook, needs: [Need]) -> Share {
   if not served.any(need => network.sectors[need.sector].status.gets_share) { return 0 }
 
   old_shortfalls = repayable(network, outlook, served)
-  water = outlook.level + outlook.inflow * week_minutes - network.tank.reserve
+  water = outlook.level + outlook.inflow * deadline(network, outlook) - network.tank.reserve
   spare = water - liters_due(network, old_shortfalls, 0)
   limit = (spare / sharing.sum(need => need.households)).clamp(0, max_share)
   trial_needs =

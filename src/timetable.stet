@@ -1,5 +1,5 @@
 // The turns booked so far, and where another would fit among them. It doesn't decide who's next.
-import ./calendar { last_minute, Minute, week_minutes }
+import ./calendar { last_minute, Minute, week_minutes, whole_night }
 import ./network { Network, SectorId }
 import ./plan { Outlook, Turn }
 
@@ -8,10 +8,18 @@ const start_step = 15  // Turns start on the quarter hour.
 // Every turn allows for filling empty pipes, so a sector's turns are kept this far apart.
 const rest_minutes = 60
 
+// The time by which planned turns have to end. If the tank can hold the last night's inflow, that
+// water waits for the morning.
+pub fn deadline(network: Network, outlook: Outlook) -> Minute {
+  can_hold_night = whole_night * outlook.inflow <= outlook.capacity - network.tank.reserve
+  if can_hold_night { week_minutes - whole_night } else { week_minutes }
+}
+
 // The lists of numbers have an item for each minute.
 pub type Timetable {
   network: Network,
   outlook: Outlook,
+  pub readonly last_end: Minute,
   pub readonly turns: List<Turn> = [],
   open_counts: List<Int> = List.filled(last_minute, 0),
   draws: List<Int> = List.filled(last_minute, 0),
@@ -21,8 +29,10 @@ pub type Timetable {
 }
 
 pub fn Timetable.new(network: Network, outlook: Outlook) -> Timetable {
+  claim result.last_end == deadline(network, outlook) and result.turns.is_empty()
+
   barred = List.filled(network.sectors.size, List.filled(last_minute, false))
-  var timetable = Timetable { network, outlook, barred }
+  var timetable = Timetable { network, outlook, last_end: deadline(network, outlook), barred }
   timetable.project_tank()
   timetable
 }
@@ -30,6 +40,8 @@ pub fn Timetable.new(network: Network, outlook: Outlook) -> Timetable {
 // Returns how long a sector's valve could stay open from `start`, up to `wanted` minutes, without
 // taking anything from a turn that's already booked.
 pub fn Timetable.room(self, sector: SectorId, start: Minute, wanted: Int) -> Size {
+  claim result <= max(wanted, 0)
+
   reserve = @network.tank.reserve
   flow = @network.sectors[sector].flow
   barred = @barred[sector]
@@ -48,9 +60,11 @@ pub fn Timetable.room(self, sector: SectorId, start: Minute, wanted: Int) -> Siz
 // Finds the longest turn that fits anywhere, up to `wanted` minutes, and the earliest time for it.
 // With `avoids_night`, a time that's wholly by day comes before any that isn't.
 pub fn Timetable.offer(self, sector: SectorId, wanted: Int, avoids_night: Bool) -> Turn? {
+  claim if result is some(turn) { turn.end <= @last_end }
+
   var best: Turn? = none, best_length = 0, best_is_welcome = false
-  for start in @outlook.now.round_up(start_step)..week_minutes by start_step {
-    length = @room(sector, start, wanted)
+  for start in @outlook.now.round_up(start_step)..@last_end by start_step {
+    length = @room(sector, start, min(wanted, @last_end - start))
     if length == 0 or length < best_length { continue }
 
     is_welcome = not avoids_night or calendar.night_minutes(start, start + length) == 0
@@ -68,6 +82,8 @@ pub fn Timetable.offer(self, sector: SectorId, wanted: Int, avoids_night: Bool) 
 
 // The part of the turn that's still to come has to fit, as `room` or `offer` found.
 pub fn Timetable.book(edit self, turn: Turn) {
+  claim @turns == old @turns + [turn]
+
   from = max(turn.start, @outlook.now)
   for minute in from..turn.end {
     @open_counts[minute] += 1

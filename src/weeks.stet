@@ -10,6 +10,7 @@ import ./rejection { Rejection }
 import ./reply { Reply }
 import ./share
 import ./state { spares_last_night, State }
+import ./timetable { deadline }
 import ./units { Share }
 import ./week { Grant, Reading, Week }
 import ./plan
@@ -144,7 +145,8 @@ pub fn revise(edit state: State, edit reply: Reply) {
 
 // Saves the running week. Neighbors have read the notice, so while everything goes as planned its
 // turns stay exactly as they are. Otherwise they're planned afresh. So are turns that have become
-// unsafe, as an earlier version's can, since the store would refuse the report along with them.
+// unsafe, as an earlier version's can, since the store would refuse the report along with them, and
+// those that an earlier version put in a last night that's now spared.
 pub fn carry_on(edit state: State, edit reply: Reply, take week: Week, was_planned: Bool) {
   claim spares_last_night(state)  // This holds even if an earlier version saved the plan.
 
@@ -156,6 +158,7 @@ pub fn carry_on(edit state: State, edit reply: Reply, take week: Week, was_plann
   can_keep = was_planned
     and not week.is_behind(outlook.now)
     and plan.is_safe(state.network, outlook, week.turns)
+    and week.turns.all(turn => turn.is_under_way or turn.end <= deadline(state.network, outlook))
 
   if not can_keep {
     turns = planner.allot(state.network, outlook, state.needs(week.first_day))
