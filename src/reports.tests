@@ -377,3 +377,45 @@ test "INSTEAD replaces a reading whatever its time, and no other word does" {
     OK 2 turns
     """
 }
+
+// ## Too little for a turn
+
+// Alto's turn is planned for 06:00-09:00, and delivers the 8,000 L that it's owed.
+fn closed_at(clock: Str) -> State {
+  var state = alto_week("30000 0 200")
+  enter(edit state, "OPEN Alto 2027-01-11 06:00\nCLOSE Alto 2027-01-11 {clock}")
+  state
+}
+
+test "closing a little early earns no turn, and the liters stay owed" {
+  (clock, owed) = each(("08:59", 50), ("08:41", 950))
+  var state = closed_at(clock)
+  expect send(edit state, "PLAN").ends_with("OK 0 turns")
+  expect send(edit state, "NOTICE").contains("too little for a turn, so its {owed} L carry forward")
+  expect send(edit state, "FINISH 2027-01-11").contains("Alto  {owed}\n")
+
+  // In the next week it hasn't been watered yet.
+  expect send(edit state, "DRAFT 2027-01-18 30000 0 0").contains(", {owed} L\nOK draft 2")
+}
+
+test "as many minutes of water as of filling are worth a turn" {
+  var state = closed_at("08:40")
+  expect send(edit state, "PLAN").ends_with("Alto  Mon 2027-01-11 09:45-10:25, 1000 L\nOK 1 turn")
+}
+
+test "half of the longest turn is worth a turn, however long the pipes take to fill" {
+  (longest, turns) = each((38, "OK 1 turn"), (39, "OK 0 turns"))
+  var state = closed_at("08:41")
+  enter(edit state, "LONGEST {longest}")
+  expect send(edit state, "PLAN").ends_with(turns)
+}
+
+test "a turn is cut very short only for a sector that has had no water" {
+  var state = closed_at("07:00")
+  enter(edit state, "READING 6050 0 2027-01-11 07:00")
+  expect send(edit state, "PLAN").ends_with("OK 0 turns")
+  expect send(edit state, "NOTICE").contains("no turn fits, so its 6000 L carry forward")
+
+  expect send(edit state, "DRY 1 40").ends_with("OK Alto owed 8000 L")
+  expect send(edit state, "PLAN").ends_with("Alto  Mon 2027-01-11 08:00-08:21, 50 L\nOK 1 turn")
+}
