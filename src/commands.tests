@@ -524,6 +524,8 @@ fn Hillside.check(edit self) {
   expect planned.all(turn => turn.is_open or turn.start >= now)
   expect planned.all(turn => not turn.pipes.is_suspended or turn.end <= now)
   expect @is_safe(planned, level)
+  @check_trickles(planned)
+  @check_notice(planned)
 
   // Nobody is sent out in the last night for water that could wait in the tank.
   expect planned.all(turn => turn.is_open or turn.end <= @last_end())
@@ -532,6 +534,47 @@ fn Hillside.check(edit self) {
   ended = @spans.filter(span => not span.is_void and not span.is_open and span.week <= @week.start)
   for turn in planned.filter(turn => not turn.is_open) {
     expect ended.all(span => span.place != turn.place or span.end + 60 <= turn.start)
+  }
+}
+
+// Whether any of this week's closed turns, or of these, gives the sector some water.
+fn Hillside.is_watered(self, place: Place, planned: [Span]) -> Bool {
+  closed = @this_week().filter(span => not span.is_open)
+  dry = @open_turn(place).map(at => @spans[at].dry) else 0
+  coming = planned.map(turn => Span { ..turn, dry: if turn.is_open { dry } else { 0 } })
+  (closed + coming).any(span => span.place == place and span.liters() > 0)
+}
+
+// Whether this many minutes of water are worth filling a watered sector's pipes again.
+fn Hillside.is_worth_a_turn(self, place: Place, minutes: Int) -> Bool {
+  (minutes >= 15 and minutes >= @pipes[Int(place)].fill) or minutes >= @longest - minutes
+}
+
+// No pipes are filled for a trickle, unless that's all the water that their sector gets this week.
+fn Hillside.check_trickles(self, planned: [Span]) {
+  for turn in planned.filter(turn => not turn.is_open) {
+    if not @is_watered(turn.place, planned.filter(other => other != turn)) { continue }
+    expect @is_worth_a_turn(turn.place, turn.end - turn.start - turn.pipes.fill)
+  }
+}
+
+// A sector that's owed water and has no turn is told why, and that all of it carries forward.
+fn Hillside.check_notice(edit self, planned: [Span]) {
+  notice = send(edit @state, "NOTICE")
+  for place in @places() {
+    owed = @owed(place)
+    if owed <= 0 or planned.any(turn => turn.place == place) { continue }
+
+    pipes = @pipes[Int(place)]
+    why = if pipes.is_suspended {
+      "suspended"
+    } else if @is_watered(place, []) and not @is_worth_a_turn(place, owed.ceil_div(pipes.flow)) {
+      "too little for a turn"
+    } else {
+      "no turn fits"
+    }
+
+    expect notice.contains("{place.name}:\n    {why}, so its {owed} L carry forward")
   }
 }
 
