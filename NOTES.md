@@ -8,9 +8,6 @@
 - **Does an open valve give way to a needier sector?** No, it finishes its turn, unless that's unsafe
   or no longer owed. After a low `READING` it may take the last water, and leave a needier sector
   none. Closing it would waste the water that filled its pipes.
-- **Is a very short turn worth filling the pipes for?** Yes, if the sector has no other turn to come,
-  even if it has already had one this week. So a revised plan may spend 1,000 L to deliver 50, and
-  leave a less needy sector nothing. Or reported turns could count too.
 - **Do two reports of dry taps add up?** No. `DRY` gives the turn's total, so that it's safe to send
   again, and `DRY 1 1` after `DRY 1 10` lowers the debt.
 - **Can an approval be undone?** No. A share that was mistyped can be canceled, but a week that was
@@ -39,6 +36,7 @@
 6. What the console has confirmed is never lost, and sending it again doesn't count it twice.
 7. A reading is never displaced by an older one unless the operator says so.
 8. No turn is planned in the week's last night while the tank can hold that night's inflow.
+9. Water that's too little for a turn, or held for the morning, stays owed to the liter.
 
 ## Other rules
 - The server never reads the clock. "Now" is the latest time reported for the week, and a turn that
@@ -56,6 +54,8 @@
 - A plan or a draft that an earlier version saved is shown, and can be approved, as it was. If it has
   a turn in a last night that's now spared, the next report has the turns planned afresh.
 - After a gap, the last week before it still counts as "last week" for night hours.
+- A turn waters its sector only in the week that it was opened in, even if it closed in the next.
+- `NOTICE` says "suspended" of a suspended sector, however little it's owed.
 - A sector's last turn is rounded up to a whole minute, so it may end a few liters ahead.
 - A drafted share comes from the water that's left once the week has repaid all that it can of the old
   shortfalls. So it may be 0, unless the operator names one. The part of a sector that's ahead, or

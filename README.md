@@ -104,10 +104,15 @@ has undone it in between (NOTES.md).
 4. If another sector has had fewer night hours (22:00 to 06:00, this week and last), it gets the
    earliest such time that's wholly by day, if there is one.
 5. A turn that had to be cut short must give 15 minutes of water, and at least as many as it spends
-   filling, unless the sector has no other turn to come. A sector that gets no turn stops waiting.
+   filling, unless the sector isn't watered. A sector that gets no turn stops waiting.
 6. The turn comes off what the sector is owed, and the neediest picks again.
 7. If that gives anybody a night, they all pick again, each preferring the day. That plan is used if
    it has no nights, and nobody gets less water.
+
+**Too little for a turn.** A sector is *watered* if any turn this week, closed, open or planned, gives
+it at least a liter. A watered sector gets no further turn while what it's still owed, in minutes of
+its flow rounded up, is both less than the greater of 15 and its filling time, and less than half of
+`LONGEST`. Those liters stay owed. If that leaves it no turn to come, `NOTICE` says so.
 
 **The last night.** If the tank can hold the last night's inflow, planned turns end by 22:00 on the
 week's seventh day. It can if 480 times the expected inflow is no more than the size that the plan
@@ -135,7 +140,7 @@ night are still accepted.
 - **Priority.** No sector picks while one that's owed more per household is waiting, compared
   exactly. A valve that's already open doesn't pick, and goes ahead of them all. The needs that
   planning starts from have the ledger's debts and the sectors' households. Adding a draft's shares
-  to those, taking each picked turn off them, who is waiting, and which turn a sector gets are only
+  to those, taking each picked turn off them, who is waiting or watered, and which turn a sector gets are only
   tested.
 - **The last night.** While the tank can hold that night's inflow, no command plans a turn that ends
   after 22:00 on the seventh day, apart from one whose valve is open. That the night is used
@@ -160,6 +165,8 @@ are only tested.
   own account of the tank, the debts and the nights. Each request has to be accepted exactly when
   it's valid, and change nothing if it's sent again at once. The printed plan has to be safe, and be
   either the one that was kept or what the planner makes of that account.
+- Those sessions also look for a turn that isn't worth filling the pipes, and read why `NOTICE` gives
+  a sector none.
 - Other sessions look in the printed plan for a sector that's left short by a less needy one, or
   given a night that it should have been spared.
 - Generated plans are searched for a night that could have been by day, and drafted shares are

@@ -241,6 +241,7 @@ fn Hillside.need(self, place: Place) -> Need {
     sector: Int(place),
     households: @pipes[Int(place)].households,
     owed: @owed(place),
+    is_watered: @is_watered(place, []),
     night_minutes: @nights(place),
   }
 
@@ -627,8 +628,11 @@ fn Hillside.check_priority(self, planned: [Span]) {
     short = @owed(place) - own.sum(turn => turn.liters())
     if short <= 0 { continue }
 
-    fill = @pipes[Int(place)].fill
-    worthwhile = fill + if own.is_empty() { 1 } else { max(fill, 15) }
+    pipes = @pipes[Int(place)]
+    is_watered = @is_watered(place, planned)
+    if is_watered and not @is_worth_a_turn(place, short.ceil_div(pipes.flow)) { continue }
+
+    worthwhile = pipes.fill + if is_watered { max(pipes.fill, 15) } else { 1 }
     others = planned.filter(turn => turn.is_open or not @needs_less(turn.place, place, short))
     expect not @has_room(others, place, worthwhile, by_day: false)
   }

@@ -2,11 +2,12 @@
 import ./calendar
 import ./network { Network }
 import ./plan { Outlook, Turn }
+import ./planner { Need }
 import ./reply { Reply }
 import ./week { Grant, Week }
 
-// `owed` has what each sector is owed now, including this week's share.
-pub fn write(edit reply: Reply, network: Network, week: Week, owed: [Int]) {
+// `needs` has where each sector stands now, including this week's share.
+pub fn write(edit reply: Reply, network: Network, week: Week, needs: [Need]) {
   reply.add_line("Water turns for the week of {week.first_day}: {week.share} L per household.")
 
   var rows: List<List<Text>> = [["sector", "carried in", "share", "owed", "planned", "left over"]]
@@ -17,25 +18,29 @@ pub fn write(edit reply: Reply, network: Network, week: Week, owed: [Int]) {
       sector.name,
       "{grant.carried}",
       "{grant.added}",
-      "{owed[id]}",
+      "{needs[id].owed}",
       "{planned}",
-      "{owed[id] - planned}",
+      "{needs[id].owed - planned}",
     ])
   }
 
   reply.add_table(rows, [:left, :right, :right, :right, :right, :right])
   for id, sector in network.sectors {
     turns = week.turns.filter(turn => turn.sector == id)
-    if turns.is_empty() and owed[id] <= 0 { continue }
+    if turns.is_empty() and needs[id].owed <= 0 { continue }
 
     reply.add_line("{sector.name}:")
     for turn in turns { reply.add_line("  {describe(network, week, turn)}") }
 
     if turns.is_empty() {
-      why = if sector.status.gets_turns { "no turn fits" } else { "suspended" }
-      reply.add_line("  {why}, so its {owed[id]} L carry forward")
+      reply.add_line("  {why_no_turn(network, needs[id])}, so its {needs[id].owed} L carry forward")
     }
   }
+}
+
+fn why_no_turn(network: Network, need: Need) -> Str {
+  if not network.sectors[need.sector].status.gets_turns { return "suspended" }
+  if planner.is_owed_too_little(network, need) { "too little for a turn" } else { "no turn fits" }
 }
 
 pub fn write_shortfalls(edit reply: Reply, network: Network, owed: [Int]) {

@@ -1,12 +1,12 @@
 // Decides who gets each turn. The neediest sector picks first, its turn is taken off what it's
 // owed, and then the neediest picks again, until nobody who's owed water can be served.
 import ./calendar { Minute }
-import ./network { Network, SectorId }
+import ./network { Network, Sector, SectorId }
 import ./plan { Outlook, Turn }
 import ./timetable { deadline, Timetable }
 import ./units { Households }
 
-// A turn that's cut short has to give this many minutes of water to be worth a walk to the valve.
+// A turn has to give this many minutes of water to be worth another walk to the valve.
 const worthwhile_minutes = 15
 
 pub type OpenTurn = Turn where it.is_under_way
@@ -16,6 +16,7 @@ pub data Need {
   sector: SectorId,
   households: Households,
   owed: Int,
+  is_watered: Bool = false,     // Some turn this week gives it at least a liter.
   night_minutes: Int = 0,       // How much of its recent turns was at night.
   last_closed: Int? = none,     // This is negative if it was before the week began.
   under_way: OpenTurn? = none,  // If its valve is open, the turn that it was opened for.
@@ -29,6 +30,7 @@ fn count_in(edit needs: List<Need>, network: Network, turn: Turn) {
   for edit need in needs {
     if need.sector != turn.sector { continue }
     need.owed -= turn.liters(network)
+    if turn.liters(network) > 0 { need.is_watered = true }
     need.night_minutes += turn.night_minutes()
   }
 }
@@ -115,6 +117,16 @@ fn is_waiting(network: Network, need: Need) -> Bool {
   need.owed > 0 and network.sectors[need.sector].status.gets_turns
 }
 
+// Whether a sector has had water, and is owed too little to have its pipes filled again. An even
+// split leaves at least half of the longest turn, which is never too little.
+pub fn is_owed_too_little(network: Network, need: Need) -> Bool {
+  sector = network.sectors[need.sector]
+  minutes = need.owed.ceil_div(sector.flow)
+  need.is_watered and minutes < least_minutes(sector) and 2 * minutes < network.longest_turn
+}
+
+fn least_minutes(sector: Sector) -> Int { max(sector.fill, worthwhile_minutes) }
+
 // Returns the position of the sector that picks next.
 fn neediest(waiting: [Need]) -> Size? {
   // **Priority.** Somebody is chosen, and nobody else is owed more per household, however slightly.
@@ -166,13 +178,13 @@ fn choose_turn(
     other.owed * need.households <= need.owed * other.households
   }
 
+  if is_owed_too_little(network, need) { return none }
   sector = network.sectors[need.sector]
   wanted = tap_minutes(need.owed.ceil_div(sector.flow), network.longest_turn)
   turn = try timetable.offer(need.sector, sector.fill + wanted, avoids_night)
 
-  // A sector's only turn is taken however short it is, since it would otherwise get nothing.
-  has_turn = timetable.turns.any(booked => booked.sector == need.sector)
-  shortest = if has_turn { min(wanted, max(sector.fill, worthwhile_minutes)) } else { 1 }
+  // A sector that would otherwise get nothing this week takes its turn however short it is.
+  shortest = if need.is_watered { min(wanted, least_minutes(sector)) } else { 1 }
   if turn.end - turn.start >= sector.fill + shortest { turn } else { none }
 }
 

@@ -111,7 +111,10 @@ type Dozens = Int where 0 <= it <= 40
 data Plot { households: Few, flow: Few, fill: Dozens, owed: Dozens, nights: Few, is_broken: Bool }
 
 // What has been reported of a sector's valve. Times are in minutes.
-type Report = nothing | closed(ago: Dozens) | open(ago: Dozens, length: Dozens, dry: Few)
+type Report =
+  | nothing
+  | closed(ago: Dozens, was_dry: Bool)
+  | open(ago: Dozens, length: Dozens, dry: Few)
 
 data Hillside {
   plots: [Plot; 4],
@@ -170,7 +173,7 @@ fn Hillside.needs_after(self, reports: [Report]) -> List<Need> {
   now = @outlook().now
   @needs().map(need => match reports[need.sector] {
     :nothing => need
-    :closed(ago) => Need { ..need, last_closed: now - 2 * ago }
+    :closed(ago, was_dry) => Need { ..need, last_closed: now - 2 * ago, is_watered: not was_dry }
     :open(ago, length, dry) => Need {
       ..need,
       under_way: Turn {
@@ -274,8 +277,18 @@ fn model_choices(network: Network, outlook: Outlook, booked: List<Turn>, need: N
   while pieces * network.longest_turn * sector.flow < need.owed { pieces += 1 }
   while pieces * wanted * sector.flow < need.owed { wanted += 1 }
 
-  has_turn = booked.any(other => other.sector == need.sector)
-  var water = if has_turn { min(wanted, max(sector.fill, 15)) } else { 1 }, found = List<Turn>()
+  is_watered = need.is_watered
+    or booked.any(other => other.sector == need.sector and model_liters(network, other) >= 1)
+
+  var needed = 1
+  while needed * sector.flow < need.owed { needed += 1 }
+  if is_watered
+      and (needed < 15 or needed < sector.fill)
+      and needed + needed < network.longest_turn {
+    return []
+  }
+
+  var water = if is_watered { min(wanted, max(sector.fill, 15)) } else { 1 }, found = List<Turn>()
   for start in outlook.now..week_minutes {
     if start % 15 != 0 or (need.last_closed is some(closed) and start < closed + 60) { continue }
     var candidate = turn(need.sector, start, start + sector.fill + water)
@@ -394,6 +407,18 @@ test "the planner agrees with the slow model when valves are open or resting" (
     expect plan.is_safe(network, hillside.outlook(), turns)
     expect turns == model_plan(network, hillside.outlook(), needs)
   }
+}
+
+test "the planner agrees with the slow model when turns are short and little is owed" (
+  drawn: Hillside,
+  reports: [Report; 4],
+  longest: Dozens,
+) {
+  set_time_limit(120s)
+  hillside = Hillside { ..drawn, room: 40 - drawn.room, level: 40 - drawn.level, hours_left: 12 }
+  network = Network { ..hillside.network(), longest_turn: 15 + longest }
+  needs = hillside.needs_after(reports).map(need => Need { ..need, owed: need.owed / 7 })
+  expect allot(network, hillside.outlook(), needs) == model_plan(network, hillside.outlook(), needs)
 }
 
 // ## Nights, from a neighbor's side

@@ -65,11 +65,11 @@ fn current_notice(state: State) -> Text {
       reply.ok("between weeks")
     }
     :drafted(week) => {
-      notice.write(edit reply, state.network, week, week.grants.map(grant => grant.total()))
+      notice.write(edit reply, state.network, week, week.with_shares(state.needs(week.first_day)))
       reply.ok("draft {state.last_draft}")
     }
     :running(week) => {
-      notice.write(edit reply, state.network, week, state.owed())
+      notice.write(edit reply, state.network, week, state.needs(week.first_day))
       reply.ok("approved")
     }
   }

@@ -36,12 +36,15 @@ pub fn fair_share(network: Network, outlook: Outlook, needs: [Need]) -> Share {
 }
 
 // Cuts each shortfall down to what a week with no share would repay. One that's more than its pipe
-// can carry would otherwise starve everybody else.
+// can carry would otherwise starve everybody else. But an end that's too little for a turn of its
+// own stays in, since it can be delivered along with a share.
 fn repayable(network: Network, outlook: Outlook, needs: [Need]) -> List<Need> {
   turns = planner.allot(network, outlook, needs)
-  needs.map(need => Need {
-    ..need,
-    owed: min(need.owed, plan.liters_for(network, turns, need.sector)),
+  needs.map(need => {
+    repaid = plan.liters_for(network, turns, need.sector)
+    left = Need { ..need, owed: need.owed - repaid, is_watered: repaid > 0 }
+    if planner.is_owed_too_little(network, left) { return need }
+    Need { ..need, owed: min(need.owed, repaid) }
   })
 }
 

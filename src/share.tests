@@ -51,6 +51,13 @@ test "a shortfall that's more than its pipe can carry starves nobody" {
   expect share_of("VALVES 2\nSECTOR a 30 50 0\nSECTOR b 10 1 0", 100_000, 0, [0, 1_000_000]) > 1_600
 }
 
+test "the end of an old shortfall comes out first, even if it's too little for a turn of its own" {
+  // A full tank gives 101,000 L in one turn. The last 4,000 L can go with the sector's share.
+  fast = "SECTOR a 30 1000 0\nRETIRE b"
+  without_end = share_of(fast, 100_000, 20, [101_000, 0])
+  expect share_of(fast, 100_000, 20, [105_000, 0]) <= without_end - 4_000 / 30
+}
+
 test "a sector that no turn fits doesn't shrink the others' share" {
   // Filling a's pipes takes 6,000 L, and the tank can spare 4,000.
   expect share_of("SECTOR a 30 100 60", 5_000, 0) == 100

@@ -127,6 +127,7 @@ pub fn State.needs(self, first_day: time.Date) -> List<Need> {
   for (_, run) in @runs_in(first_day) {
     edit need = needs[run.sector]
     need.night_minutes += run.night_minutes()
+    if run.delivered() > 0 { need.is_watered = true }
     match run.valve {
       :closed(at) => need.note_closing(at)
       :open(due) => need.under_way = Turn {

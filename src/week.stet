@@ -2,6 +2,7 @@
 import ./calendar { FirstDay, last_minute, Minute }
 import ./network { Network, SectorId, Tank }
 import ./plan { Outlook, Turn }
+import ./planner { Need }
 import ./rejection { Rejection }
 import ./run { Run }
 import ./units { Inflow, Liters, Share }
@@ -36,6 +37,11 @@ pub data Week {
   reading: Reading,
   clock: Minute = 0,  // The time that the operator last gave with NOW.
   turns: List<Turn>,  // The plan, in the order of the turns' starts.
+}
+
+// A draft's shares aren't in the ledger yet, so this adds them to the needs that it carries in.
+pub fn Week.with_shares(self, carried: [Need]) -> List<Need> {
+  carried.map(need => Need { ..need, owed: @grants[need.sector].total() })
 }
 
 spec fn last_report(run: Run) -> Int {

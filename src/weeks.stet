@@ -5,7 +5,7 @@ import ./calendar { FirstDay }
 import ./debts
 import ./ledger { balance }
 import ./notice
-import ./planner { Need }
+import ./planner
 import ./rejection { Rejection }
 import ./reply { Reply }
 import ./share
@@ -53,10 +53,10 @@ pub fn draft(
     added: network.sectors[need.sector].grant(week.share),
   })
 
-  needs = carried.map(need => Need { ..need, owed: week.grants[need.sector].total() })
+  needs = week.with_shares(carried)
   week.turns = planner.allot(network, outlook, needs)
 
-  notice.write(edit reply, network, week, needs.map(need => need.owed))
+  notice.write(edit reply, network, week, needs)
   state.phase = :drafted(week)
   state.last_draft += 1
   "draft {state.last_draft}"
