@@ -419,3 +419,63 @@ test "a turn is cut very short only for a sector that has had no water" {
   expect send(edit state, "DRY 1 40").ends_with("OK Alto owed 8000 L")
   expect send(edit state, "PLAN").ends_with("Alto  Mon 2027-01-11 08:00-08:21, 50 L\nOK 1 turn")
 }
+
+// ## An empty tank
+
+// By the estimate, Alto's valve empties the tank at 19:20 on Monday.
+fn left_open() -> State {
+  var state = alto_week("40000 0 500")
+  enter(edit state, "OPEN Alto 2027-01-11 06:00")
+  state
+}
+
+test "a valve that outlasted the tank is charged in full, with a warning" {
+  var state = left_open()
+  expect send(edit state, "CLOSE Alto 2027-01-12 09:00") == """
+      WARNING: the tank may have been empty from Mon 2027-01-11 19:20.
+      If so, VOID 1, report the turn as ending when the water did, and give a READING.
+      The remaining turns have been revised.
+      WARNING: the tank is below its reserve, at about 0 L.
+    OK turn 1 delivered 80000 L, owed -60000 L
+    """
+
+  enter(edit state, "VOID 1\nOPEN Alto 2027-01-11 06:00\nCLOSE Alto 2027-01-11 19:20")
+  enter(edit state, "READING 0 0 2027-01-12 09:00")
+  expect state.owed() == [-19_000]
+}
+
+test "a valve that's closed just as the water runs out gets no warning" {
+  (clock, is_warned, liters) = each(("19:20", false, 39_000), ("19:21", true, 39_050))
+  var state = left_open()
+  reply = send(edit state, "CLOSE Alto 2027-01-11 {clock}")
+  expect reply.contains("empty") == is_warned
+  expect reply.contains("empty from Mon 2027-01-11 19:20.") == is_warned
+  expect reply.contains("delivered {liters} L")
+}
+
+test "a reading of 0 L at the time of closing gets the warning" {
+  var state = left_open()
+  enter(edit state, "READING 0 0 2027-01-12 09:00")
+  expect send(edit state, "CLOSE Alto 2027-01-12 09:00")
+    .contains("empty from Tue 2027-01-12 09:00.")
+}
+
+test "nothing is known of the tank from before the reading in force" {
+  var state = left_open()
+  enter(edit state, each("READING 1 0 2027-01-12 09:00", "READING 0 0 2027-01-12 09:01"))
+  expect not send(edit state, "CLOSE Alto 2027-01-12 09:00").contains("empty")
+}
+
+test "a tank that was already empty is warned of from the opening, even if it filled later" {
+  var state = alto_week("0 60 500")
+  enter(edit state, "READING 0 60 2027-01-11 07:00\nOPEN Alto 2027-01-11 07:00")
+  expect send(edit state, "CLOSE Alto 2027-01-11 09:00")
+    .contains("empty from Mon 2027-01-11 07:00.")
+}
+
+test "a tank that another valve emptied is warned of too" {
+  var state = approved_week()
+  enter(edit state, "OPEN alto 2027-01-11 06:00\nOPEN loma 2027-01-11 20:00")
+  expect send(edit state, "CLOSE loma 2027-01-11 20:30")
+    .contains("empty from Mon 2027-01-11 20:00.")
+}
