@@ -89,6 +89,7 @@ data Hillside {
   },
   finished: List<WeekNotes> = [],
   turns: List<Span> = [],  // What PLAN should print.
+  reply: Text = "",        // The answer to the last line that was told.
 }
 
 // ## The account
@@ -115,7 +116,8 @@ fn minute_from(day: Str, clock: Str) -> Int {
 // Expects a line to be accepted exactly if it's valid, and returns whether it is. Then sends it
 // again, as an operator does when a reply is lost, and expects that to change nothing.
 fn Hillside.tell(edit self, line: Str, is_valid: Bool = true) -> Bool {
-  expect send(edit @state, line).starts_with("ERR") == not is_valid
+  @reply = send(edit @state, line)
+  expect @reply.starts_with("ERR") == not is_valid
   once = @records()
   _ = send(edit @state, line)
   expect @records() == once
@@ -311,6 +313,7 @@ fn Hillside.close(edit self, place: Place, at: Int) {
   is_valid = @can_report(at) and at > start and not @has_counted(place, start, at)
   if not @tell(line, is_valid) { return }
   @spans[index] = Span { ..@spans[index], end: at, is_open: false }
+  @check_empty_tank(start, at)
 
   planned = @turns.find_where(turn => turn.place == place and turn.is_open and turn.end == at)
     else return @revise()
@@ -493,17 +496,33 @@ fn Hillside.take_step(edit self, step: Step) {
 
 // ## The checks
 
-// Lives through the reported turns since the last reading, a minute at a time.
-fn Hillside.level(self) -> Int {
+// Lives through the reported turns, and returns the level at each time from the last reading to
+// now.
+fn Hillside.levels(self) -> List<(Int, Int)> {
   reported = @turns_since_week_began()
   var level = min(@week.gauge.level, @week.gauge.smallest_tank)
+  var levels: List<(Int, Int)> = [(@week.gauge.at, level)]
   for minute in @week.gauge.at..@now() {
     open = reported.filter(span => span.start <= minute and (span.is_open or minute < span.end))
     level += @week.gauge.inflow - open.sum(span => span.pipes.flow)
     level = level.clamp(0, @week.gauge.smallest_tank)
+    levels.push((minute + 1, level))
   }
 
-  level
+  levels
+}
+
+fn Hillside.level(self) -> Int { @levels()[@now() - @week.gauge.at].1 }
+
+// A CLOSE never charges for minutes at an empty tank without saying when they began.
+fn Hillside.check_empty_tank(self, opened: Int, closed: Int) {
+  empty = @levels().first_where(((at, level)) => {
+    level == 0 and (opened <= at < closed or (at == closed and at == @week.gauge.at))
+  })
+
+  warning = @reply.lines().first_where(line => line.contains("may have been empty"))
+  expect (warning is none) == (empty is none)
+  if empty is some((at, _)) { expect (warning else "").ends_with(" {typed(at)}.") }
 }
 
 // The week's end, less its last night if the tank can hold that night's inflow.
