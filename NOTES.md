@@ -1,10 +1,6 @@
 # Notes
 
 ## Open questions about the spec
-- **Does a turn count if the tank had run dry?** It does, in full, since the estimate may be wrong.
-  So a valve that's left open can put its sector ahead by more than the tank ever held, and the
-  `CLOSE` doesn't say so. To correct it, `VOID` the turn, and report it as ending when the water did.
-  Or the liters could be capped by the estimate.
 - **Does an open valve give way to a needier sector?** No, it finishes its turn, unless that's unsafe
   or no longer owed. After a low `READING` it may take the last water, and leave a needier sector
   none. Closing it would waste the water that filled its pipes.

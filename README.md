@@ -94,6 +94,20 @@ has undone it in between (NOTES.md).
 | `LEDGER sector [entry]` | Shows a sector's last 100 entries, up to that one. |
 | `HELP`, `QUIT` | List the commands, or hang up. |
 
+### If the tank ran dry
+A turn counts in full, since the estimate may be wrong. But `CLOSE` warns if the estimate has the tank
+at 0 L at any time from the opening until before the closing, or if the reading in force is 0 L at the
+very time of closing. It gives the first such time.
+
+    > CLOSE Alto 2027-01-12 09:00
+      WARNING: the tank may have been empty from Mon 2027-01-11 19:20.
+      If so, VOID 1, report the turn as ending when the water did, and give a READING.
+      …
+    OK turn 1 delivered 80000 L, owed -60000 L
+
+Nothing is known from before the reading in force. So after a `READING` that's dated later than the
+opening, the warning may give too late a time, or not come at all.
+
 ## How turns are chosen
 1. Valves that are open finish their turns. Then the sector that's owed the most per household picks.
    In a tie, it's the one with more night hours, and then the one that was entered first.
@@ -129,6 +143,8 @@ night are still accepted.
   every saved turn since. Each counts once, including one that ran on from the week before. A
   `READING` is saved as it's given. Saving a draft's level, an opened valve, the time from `NOW` and
   a change in the tank's size is only tested.
+- **An empty tank.** The search for the time that `CLOSE` warns of finds the first one in the estimate,
+  whenever there is one. That `CLOSE` gives it the right turn, and prints the warning, is only tested.
 - **Readings.** While a week runs, no command but `READING … INSTEAD` makes the time of its reading
   earlier.
 - **Debts.** Only `APPROVE`, `CLOSE`, `DRY`, `VOID` and `CANCEL` change a debt. `APPROVE` adds the
@@ -165,8 +181,8 @@ are only tested.
   own account of the tank, the debts and the nights. Each request has to be accepted exactly when
   it's valid, and change nothing if it's sent again at once. The printed plan has to be safe, and be
   either the one that was kept or what the planner makes of that account.
-- Those sessions also look for a turn that isn't worth filling the pipes, and read why `NOTICE` gives
-  a sector none.
+- Those sessions also look for a turn that isn't worth filling the pipes, read why `NOTICE` gives a
+  sector none, and check each `CLOSE` for the warning of an empty tank.
 - Other sessions look in the printed plan for a sector that's left short by a less needy one, or
   given a night that it should have been spared.
 - Generated plans are searched for a night that could have been by day, and drafted shares are

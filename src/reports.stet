@@ -95,10 +95,28 @@ pub fn close(edit state: State, edit reply: Reply, sector: SectorId, when: Local
 
   closed = Run { ..run, valve: :closed(at) }
   state.replace_run(number, closed, :delivery(number))
+  warn_of_empty_tank(edit reply, state, week, number, run.opened, at)
   was_planned = week.tick_off_closing(sector, at)
   weeks.carry_on(edit state, edit reply, week, was_planned)
   prove debts.closes(old state, state, sector, when, number)
   "turn {number} delivered {closed.delivered()} L, owed {state.ledger.owed(sector)} L"
+}
+
+// The estimate may be wrong, so the turn counts in full until the operator corrects it.
+fn warn_of_empty_tank(
+  edit reply: Reply,
+  state: State,
+  week: Week,
+  number: RunNumber,
+  opened: Minute,
+  closed: Minute,
+) {
+  runs = state.runs_during(week.first_day).map(((_, run)) => run)
+  at = week.first_empty(state.network.tank, runs, opened, closed) else return
+  reply.add_line("WARNING: the tank may have been empty from {calendar.text(week.first_day, at)}.")
+  reply.add_line(
+    "If so, VOID {number}, report the turn as ending when the water did, and give a READING."
+  )
 }
 
 // The count replaces any earlier one, so a report can be corrected, or safely sent again. It may

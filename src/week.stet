@@ -85,25 +85,67 @@ pub fn Week.outlook(self, tank: Tank, runs: [Run]) -> Outlook {
   var now = max(@reading.at, @clock)
   for run in runs { now = max(now, run.closed() else run.opened) }
 
-  var draws = List.filled(now, 0)
-  for done, run in runs {
-    invariant every minute in 0..now { draws[minute] == drawn(runs[..done], minute) }
-
-    for minute in run.opened..(run.closed() else now) { draws[minute] += run.as_opened.flow }
-  }
-
   // If the tank has changed size since the reading, nobody has said when, so assume the worst.
   // The plan has to do the same, or it would count on water that later estimates leave out.
   capacity = min(@reading.capacity, tank.capacity)
-  var level = min(@reading.level, capacity)
-  for minute in @reading.at..now {
-    invariant level == level_at(@reading, capacity, runs, minute)
+  level = @reading.levels(capacity, runs, now)[now]
+  Outlook { now, level, inflow: @reading.inflow, capacity }
+}
 
-    // Unlike a plan, real valves can run the tank dry.
-    level = (level + @reading.inflow - draws[minute]).clamp(0, capacity)
+// The estimated level as each minute begins, up to `until`. It means nothing before the reading.
+fn Reading.levels(self, capacity: Liters, runs: [Run], until: Minute) -> List<Liters> {
+  claim result.size == until + 1
+  claim every minute in 0..=until { result[minute] == level_at(self, capacity, runs, minute) }
+
+  var draws = List.filled(until, 0)
+  for done, run in runs {
+    invariant every minute in 0..until { draws[minute] == drawn(runs[..done], minute) }
+
+    for minute in run.opened..min(run.closed() else until, until) {
+      draws[minute] += run.as_opened.flow
+    }
   }
 
-  Outlook { now, level, inflow: @reading.inflow, capacity }
+  var levels = List<Liters>.filled(until + 1, min(@level, capacity))
+  for minute in @at..until {
+    invariant every past in 0..=min(minute, until) {
+      levels[past] == level_at(self, capacity, runs, past)
+    }
+
+    // Unlike a plan, real valves can run the tank dry.
+    levels[minute + 1] = (levels[minute] + @inflow - draws[minute]).clamp(0, capacity)
+  }
+
+  levels
+}
+
+// Nothing is known from before the reading. An estimate that reaches 0 L just as the valve closes
+// had water for the whole turn, but a gauge that shows 0 L then may have done so for some time.
+spec fn seems_empty(reading: Reading, capacity: Int, runs: [Run], closed: Int, at: Int) -> Bool {
+  (reading.at <= at < closed and level_at(reading, capacity, runs, at) == 0)
+    or (reading.at == at and at == closed and reading.level == 0)
+}
+
+// Returns the first time in a turn at which the tank may have been empty.
+pub fn Week.first_empty(self, tank: Tank, runs: [Run], opened: Minute, closed: Minute) -> Minute? {
+  require opened < closed
+
+  // **An empty tank.** No such time is missed, and none is made up.
+  spec size = min(@reading.capacity, tank.capacity)
+  claim if result is some(at) {
+    opened <= at and seems_empty(@reading, size, runs, closed, at)
+  }
+
+  claim every at in opened..=closed {
+    if seems_empty(@reading, size, runs, closed, at) { result is some(first) and first <= at }
+  }
+
+  levels = @reading.levels(min(@reading.capacity, tank.capacity), runs, closed)
+  for minute in max(opened, @reading.at)..closed {
+    if levels[minute] == 0 { return minute }
+  }
+
+  if @reading.at == closed and @reading.level == 0 { closed } else { none }
 }
 
 // **The real tank.** `real` has its level as each minute begins. Suppose that the gauge wasn't read
