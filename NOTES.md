@@ -1,26 +1,10 @@
 # Notes
 
 ## Open questions about the spec
-- **Does an open valve give way to a needier sector?** No, it finishes its turn, unless that's unsafe
-  or no longer owed. After a low `READING` it may take the last water, and leave a needier sector
-  none. Closing it would waste the water that filled its pipes.
-- **Do two reports of dry taps add up?** No. `DRY` gives the turn's total, so that it's safe to send
-  again, and `DRY 1 1` after `DRY 1 10` lowers the debt.
-- **Can an approval be undone?** No. A share that was mistyped can be canceled, but a week that was
-  approved for the wrong date keeps its days, and no other week can overlap them.
-- **How much is a household owed?** The spec gives no ration. Each draft divides what the week can
-  deliver, after old shortfalls, equally among the households. The operator may name another share.
-- **When can a sector "be served"?** When it isn't suspended, and a turn fits the tank, the valves
-  and its incompatible neighbors. The neediest such sector always picks first. But night hours
-  rotate, so it may pick the next morning, and leave the night before to a less needy sector.
-- **Is a shortfall a household's or a sector's?** A sector's, since one valve serves all of its
-  households. If 10 of 40 had dry taps, the sector is owed a quarter of that turn again.
-- **What if a sector gets more than it was owed?** It's ahead, and that comes off its next share.
-- **When is a request a repeat?** Requests have no ids, so a repeat is known by the records. If a
-  turn has been voided, or a debt is back at the figure that a `CANCEL` named, the same line counts
-  as a new request.
-- **Who is the operator?** Anyone who can reach the port. There's no sign-in, so the server listens
-  only on its own machine.
+- **Should a draft heed a reading from the week before?** A week takes reports for a day after its
+  end, so its last `READING` can be later than the next week's 06:00. The next draft still starts from
+  the level that's typed for 06:00, as the owner settled, and rule 7 is applied within each week. So
+  such a reading has to be entered again once the new week is approved. Or `DRAFT` could warn of it.
 
 ## Rules that must always hold
 1. No planned turn draws the tank below its reserve.
@@ -35,6 +19,24 @@
 9. Water that's too little for a turn, or held for the morning, stays owed to the liter.
 
 ## Other rules
+- There's no fixed ration. Each draft divides what the week can deliver, after old shortfalls, equally
+  among the households. The operator may name another share.
+- A shortfall is a sector's, since one valve serves all of its households. If 10 of 40 had dry taps,
+  the sector is owed a quarter of that turn again.
+- A sector that gets more than it was owed is ahead, and that comes off its next share.
+- A sector can be served if it isn't suspended, isn't owed too little for a turn, and a turn fits the
+  tank, the valves and its incompatible neighbors. The neediest such sector always picks first. But
+  night hours rotate, so it may pick the next morning, and leave the night before to a less needy one.
+- An open valve finishes its turn, unless that's unsafe or no longer owed. It doesn't give way to a
+  needier sector, so after a low `READING` it may take the last water.
+- Reports of dry taps don't add up. `DRY` gives the turn's total, so `DRY 1 1` after `DRY 1 10` lowers
+  the debt.
+- An approval can't be undone. A share that was mistyped can be canceled, but a week that was approved
+  for the wrong date keeps its days, and no other week can overlap them.
+- Requests have no ids, so a repeat is known by the records. If a turn has been voided, or a debt is
+  back at the figure that a `CANCEL` named, the same line counts as a new request.
+- The operator is anyone who can reach the port. There's no sign-in, so the server listens only on
+  its own machine.
 - The server never reads the clock. "Now" is the latest time reported for the week, and a turn that
   hasn't been reported hasn't happened: it has drawn no water, and is planned again once it's past.
 - While reports match the plan to the minute, the remaining turns stay as they are. Any other
@@ -42,6 +44,8 @@
 - A report that breaks the plan is still recorded. The tank's estimate takes it in.
 - A valve that opens late, or up to an hour early, keeps the length of its sector's first planned
   turn. Any earlier, and the operator is told to close it.
+- If the tank can't hold the last night's inflow, that night goes to whoever's turn needs its water,
+  which may be the same sector every week.
 - If two open valves can't both go on, the needier one does. The plan assumes that "Close … now" is
   obeyed.
 - In a week that needs any nights, a sector that has had no more than any other takes the earliest
@@ -50,7 +54,8 @@
 - A plan or a draft that an earlier version saved is shown, and can be approved, as it was. If it has
   a turn in a last night that's now spared, the next report has the turns planned afresh.
 - After a gap, the last week before it still counts as "last week" for night hours.
-- A turn waters its sector only in the week that it was opened in, even if it closed in the next.
+- A turn waters its sector only in the week that it was opened in, even if it closed in the next. An
+  open valve that will deliver nothing doesn't water it, so its next turn may be cut very short.
 - `NOTICE` says "suspended" of a suspended sector, however little it's owed.
 - A sector's last turn is rounded up to a whole minute, so it may end a few liters ahead.
 - A drafted share comes from the water that's left once the week has repaid all that it can of the old
@@ -65,7 +70,7 @@
   comes off the level, and the plan begins when it closed. A sector's turns can't overlap, even in
   different weeks.
 - If the tank is made bigger midweek, its estimated level and the plan both stay within the old size
-  until a `READING`, and the replies say so. That includes putting back a size that was mistyped.
+  until a `READING`, and the replies say so. Putting back a mistyped size needs a `READING` too.
 - The last `NOW` that was entered replaces the one before, whatever its time.
 - Names ignore case, but not accents.
 - An unknown word closes a connection only if it hasn't yet sent a valid request. An hour of silence
