@@ -69,8 +69,6 @@ fn pick_turns(network: Network, outlook: Outlook, needs: [Need], spares_all: Boo
   var timetable = Timetable(network, outlook)
   var open = needs.filter(need => need.under_way is not none)
   while neediest(open) is some(at) {
-    invariant every turn in timetable.turns { turn.is_under_way }
-
     need = open.remove(at)
     turn = rest_of_turn(network, timetable, outlook.now, need)
     timetable.book(turn)

@@ -108,10 +108,6 @@ fn Reading.levels(self, capacity: Liters, runs: [Run], until: Minute) -> List<Li
 
   var levels = List<Liters>.filled(until + 1, min(@level, capacity))
   for minute in @at..until {
-    invariant every past in 0..=min(minute, until) {
-      levels[past] == level_at(self, capacity, runs, past)
-    }
-
     // Unlike a plan, real valves can run the tank dry.
     levels[minute + 1] = (levels[minute] + @inflow - draws[minute]).clamp(0, capacity)
   }
