@@ -63,6 +63,16 @@ try:
     send("TANK 1000000 1000")
     largest_week("2027-01-25", 720, 0, 4_000, 11)
 
+    # Only a tank that can't hold the last night's inflow has turns right up to the week's end.
+    send("TANK 40000000 1000")
+    largest_week("2027-02-01", 15, 40_000_000, 100_000, 10_752)
+
+    # The longest search for an empty tank: a valve is left open until the last time allowed.
+    timed("REOPEN 2027-02-01")
+    send("READING 11400000 4001 2027-02-01 07:00")
+    send("OPEN s1 2027-02-01 07:00")
+    assert "may have been empty from Tue 2027-02-09" in timed("CLOSE s1 2027-02-09 06:00")[0]
+
     # What was confirmed survives a kill.
     before = send("NOTICE")
     server.kill()
