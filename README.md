@@ -26,15 +26,15 @@ minutes to fill.
 Draft a week from the tank's level and its inflow in liters a minute, and approve it.
 
     > DRAFT 2027-01-11 25000 1
-      Water turns for the week of 2027-01-11: 462 L per household.
+      Water turns for the week of 2027-01-11: 454 L per household.
       sector  carried in  share   owed  planned  left over
-      Alto             0  18480  18480    18500        -20
-      Peñas            0   9240   9240     9240          0
+      Alto             0  18160  18160    18150         10
+      Peñas            0   9080   9080     9120        -40
       Alto:
-        Mon 2027-01-11 06:00-09:25, 9250 L
-        Mon 2027-01-18 02:00-05:25, 9250 L, night
+        Mon 2027-01-11 06:00-09:22, 9100 L
+        Sun 2027-01-17 18:15-21:36, 9050 L
       Peñas:
-        Mon 2027-01-11 09:30-12:09, 9240 L
+        Mon 2027-01-11 09:30-12:07, 9120 L
     OK draft 1
     > APPROVE 1
     OK week of 2027-01-11
@@ -44,24 +44,24 @@ so use `NOW` if it has been quiet for a while.
 
     > OPEN Alto 2027-01-11 06:10
       The remaining turns have been revised.
-      Close Alto on Mon 2027-01-11 09:35.
+      Close Alto on Mon 2027-01-11 09:32.
     OK turn 1
     > CLOSE Alto 2027-01-11 09:00
       The remaining turns have been revised.
-    OK turn 1 delivered 7500 L, owed 10980 L
+    OK turn 1 delivered 7500 L, owed 10660 L
     > DRY 1 10
       The remaining turns have been revised.
-    OK Alto owed 12855 L
+    OK Alto owed 12535 L
     > PLAN
       As of Mon 2027-01-11 09:00: about 16680 L in the tank, gaining 1 L/min.
-      Peñas  Mon 2027-01-11 09:00-11:39, 9240 L
-      Alto   Thu 2027-01-14 23:15-01:44, 6450 L, night
-      Alto   Mon 2027-01-18 04:00-05:31, 3550 L, night
+      Peñas  Mon 2027-01-11 09:00-11:37, 9120 L
+      Alto   Thu 2027-01-14 18:45-21:11, 6300 L
+      Alto   Sun 2027-01-17 20:15-21:42, 3350 L
     OK 3 turns
     > FINISH 2027-01-11
       Liters carried into the next week:
-      Alto   12855
-      Peñas   9240
+      Alto   12535
+      Peñas   9080
     OK between weeks
 
 ## Commands
@@ -113,7 +113,7 @@ opening, the warning may give too late a time, or not come at all.
    In a tie, it's the one with more night hours, and then the one that was entered first.
 2. What it's owed is split into as few even turns as `LONGEST` allows, and it asks for one, plus the
    time to fill its pipes.
-3. It gets as much of that as fits anywhere in the week without disturbing the turns already picked,
+3. It gets as much of that as fits in what's left of the week without disturbing the turns already picked,
    at the earliest quarter hour, and at least an hour from its other turns.
 4. If another sector has had fewer night hours (22:00 to 06:00, this week and last), it gets the
    earliest such time that's wholly by day, if there is one.
