@@ -113,7 +113,7 @@ opening, the warning may give too late a time, or not come at all.
    In a tie, it's the one with more night hours, and then the one that was entered first.
 2. What it's owed is split into as few even turns as `LONGEST` allows, and it asks for one, plus the
    time to fill its pipes.
-3. It gets as much of that as fits in what's left of the week without disturbing the turns already picked,
+3. It gets as much of that as fits anywhere in the week without disturbing the turns already picked,
    at the earliest quarter hour, and at least an hour from its other turns.
 4. If another sector has had fewer night hours (22:00 to 06:00, this week and last), it gets the
    earliest such time that's wholly by day, if there is one.
@@ -156,11 +156,12 @@ night are still accepted.
 - **Priority.** No sector picks while one that's owed more per household is waiting, compared
   exactly. A valve that's already open doesn't pick, and goes ahead of them all. The needs that
   planning starts from have the ledger's debts and the sectors' households. Adding a draft's shares
-  to those, taking each picked turn off them, who is waiting or watered, and which turn a sector gets are only
-  tested.
+  to those, taking each picked turn off them, who is waiting or watered, and which turn a
+  sector gets are only tested.
 - **The last night.** While the tank can hold that night's inflow, no command plans a turn that ends
-  after 22:00 on the seventh day, apart from one whose valve is open. That the night is used
-  otherwise is only tested.
+  after 22:00 on the seventh day, apart from one whose valve is open. A plan that an earlier
+  version saved is outside this until the next report. That the night is used when the tank can't
+  hold it is only tested.
 - **Refusals.** `DRY`, `VOID`, `READING`, `NOW` and `FINISH` are rejected exactly when they're invalid.
   A cancellation succeeds exactly when it names the current balance, and at least a liter but no
   more than that. That the checks below then let them be saved is only tested. So is that the plan
