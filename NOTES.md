@@ -1,10 +1,10 @@
 # Notes
 
 ## Open questions about the spec
-- **Should a draft heed a reading from the week before?** A week takes reports for a day after its
-  end, so its last `READING` can be later than the next week's 06:00. The next draft still starts from
-  the level that's typed for 06:00, as the owner settled, and rule 7 is applied within each week. So
-  such a reading has to be entered again once the new week is approved. Or `DRAFT` could warn of it.
+- **Should a posted turn be kept when it has become tiny?** Rule 10 and the rules against tiny turns
+  can pull apart. A watered sector that's owed too little for a turn doesn't try its standing turns,
+  and a turn that would only fill the pipes isn't kept. But one that fits in full isn't "cut short",
+  so it's kept however little water it gives, as after `SECTOR` has lengthened the filling time.
 
 ## Rules that must always hold
 1. No planned turn draws the tank below its reserve.
@@ -12,11 +12,17 @@
 3. Among the sectors that can be served, the greatest shortfall per household gets the next turn.
 4. Water that we're owed stays owed, to the liter, until it reaches our taps or the committee
    cancels it. Filling the pipes doesn't count, and nor does a turn at a dry tap.
-5. We aren't given night hours while another sector has had fewer, unless the days have no room.
+5. We aren't given a new turn at night while another sector has had fewer night hours, unless the
+   days have no room. A night turn that's posted stays, and counts toward our nights.
 6. What the console has confirmed is never lost, and sending it again doesn't count it twice.
 7. A reading is never displaced by an older one unless the operator says so.
 8. No turn is planned in the week's last night while the tank can hold that night's inflow.
-9. Water that's too little for a turn, or held for the morning, stays owed to the liter.
+9. Water that's too little for a turn, held for the morning or cut from a posted turn stays owed to
+   the liter.
+10. A standing turn that's still owed, and still fits in full when its sector tries it, is planned
+    exactly as posted.
+11. Only `APPROVE`, `POST` and `REPLAN` change what's posted, so a turn that's lost may come back.
+12. `CHANGES` misses no turn to come that differs from what's posted.
 
 ## Other rules
 - There's no fixed ration. Each draft divides what the week can deliver, after old shortfalls, equally
@@ -40,7 +46,13 @@
 - The server never reads the clock. "Now" is the latest time reported for the week, and a turn that
   hasn't been reported hasn't happened: it has drawn no water, and is planned again once it's past.
 - While reports match the plan to the minute, the remaining turns stay as they are. Any other
-  report, or a change to the settings or to a debt, plans them afresh.
+  report, or a change to the settings or to a debt, revises them, keeping what it can of the posted
+  turns. Only `REPLAN` plans them afresh.
+- A reported turn takes the place of a posted one by the time that it really opened, even if it was
+  reported in the week before.
+- A new turn keeps clear of the hours of a standing turn even if there are valves enough for both. A
+  sector that's owed too little for a turn is still waiting until its pick comes.
+- `REPLAN` prints only the changes. `PLAN` has the warnings, and the times to close open valves.
 - A report that breaks the plan is still recorded. The tank's estimate takes it in.
 - A valve that opens late, or up to an hour early, keeps the length of its sector's first planned
   turn. Any earlier, and the operator is told to close it.
@@ -52,7 +64,9 @@
   time, even if that's at night and the next morning is free. Suspended sectors are left out of that
   comparison, and so are retired ones that are owed nothing.
 - A plan or a draft that an earlier version saved is shown, and can be approved, as it was. If it has
-  a turn in a last night that's now spared, the next report has the turns planned afresh.
+  a turn in a last night that's now spared, the next report revises the turns.
+- In a running week that an earlier version saved, the planned turns that aren't yet open count as
+  posted. A week that it finished has none, so after `REOPEN` every turn is a change until `POST`.
 - After a gap, the last week before it still counts as "last week" for night hours.
 - A turn waters its sector only in the week that it was opened in, even if it closed in the next. An
   open valve that will deliver nothing doesn't water it, so its next turn may be cut very short.
@@ -63,6 +77,8 @@
   can't be served, stays in the tank.
 - A sector that's added midweek gets its first share in the next week. A change in its households
   doesn't change what it's owed. It can't be changed while its valve is open, or ever be removed.
+- A draft ignores the previous week's readings, even one that's later than its own 06:00. Such a
+  reading has to be entered again once the new week is approved.
 - A draft is dropped when anything that it depends on changes.
 - Weeks can't overlap, but may have gaps, which earn no share. A week can't be finished while a valve
   is open, and the next can't be drafted until it is. A valve may close up to a day after the week.
@@ -73,7 +89,7 @@
   until a `READING`, and the replies say so. Putting back a mistyped size needs a `READING` too.
 - The last `NOW` that was entered replaces the one before, whatever its time.
 - Names ignore case, but not accents.
-- An unknown word closes a connection only if it hasn't yet sent a valid request. An hour of silence
-  closes it too.
+- An unknown word, or a web page's `POST /…`, closes a connection only if it hasn't yet sent a valid
+  request. An hour of silence closes it too.
 - The quotas are 200 sectors, 16 open valves and 20,000 reported turns a week. The ranges of the
   numbers are in src/units.stet.
