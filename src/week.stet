@@ -1,4 +1,5 @@
 // One week of turns.
+import bytes { Bytes }
 import ./calendar { FirstDay, last_minute, Minute }
 import ./network { Network, SectorId, Tank }
 import ./plan { Outlook, Turn }
@@ -35,9 +36,35 @@ pub data Week {
   share: Share,
   grants: List<Grant>,  // One for each sector that existed when the week was drafted.
   reading: Reading,
-  clock: Minute = 0,  // The time that the operator last gave with NOW.
-  turns: List<Turn>,  // The plan, in the order of the turns' starts.
+  clock: Minute = 0,   // The time that the operator last gave with NOW.
+  turns: List<Turn>,   // The plan, in the order of the turns' starts.
+  posted: List<Turn>,  // What the neighbors have been told, in the same order.
 }
+
+pub Week is Bytes {
+  version = 2
+
+  fn upgrade(take old: WeekV1) -> Week {
+    WeekV1 { first_day, share, grants, reading, clock, turns } = take old
+    Week { first_day, share, grants, reading, clock, turns, posted: yet_to_open(turns) }
+  }
+}
+
+// A week as it was saved before turns were posted.
+data WeekV1 {
+  first_day: FirstDay,
+  share: Share,
+  grants: List<Grant>,
+  reading: Reading,
+  clock: Minute = 0,
+  turns: List<Turn>,
+}
+
+pub WeekV1 is Bytes
+
+fn yet_to_open(turns: [Turn]) -> List<Turn> { turns.filter(turn => not turn.is_under_way) }
+
+pub fn Week.post(edit self) { @posted = yet_to_open(@turns) }
 
 // A draft's shares aren't in the ledger yet, so this adds them to the needs that it carries in.
 pub fn Week.with_shares(self, carried: [Need]) -> List<Need> {

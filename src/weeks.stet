@@ -44,7 +44,7 @@ pub fn draft(
   check_no_week_running(state)
   check_week_is_free(state, first_day)
 
-  var week = Week { first_day, share: 0, grants: [], reading, turns: [] }
+  var week = Week { first_day, share: 0, grants: [], reading, turns: [], posted: [] }
   outlook = state.outlook(week)
   carried = state.needs(first_day)
   week.share = chosen_share else share.fair_share(network, outlook, carried)
@@ -81,11 +81,13 @@ pub fn approve(edit state: State, number: Int) -> Text {
   claim if succeeds { debts.adds_shares(old state, state) }
 
   check_no_week_running(state)
-  :drafted(week) = state.phase else fail Rejection(:stale, "there's no draft, so DRAFT the week")
+  :drafted(drafted) = state.phase else fail Rejection(:stale, "there's no draft, so DRAFT the week")
   if number != state.last_draft {
     fail Rejection(:stale, "the draft is now number {state.last_draft}, which NOTICE shows")
   }
 
+  var week = drafted
+  week.post()
   for sector, grant in week.grants {
     if grant.added > 0 {
       state.ledger.post(sector, :share(week.first_day), grant.added)

@@ -249,3 +249,14 @@ test "on README's hillside, nobody gets the last night in twelve weeks" {
     expect turns.size > 2 and turns.all(turn => turn.end <= 6 * 1440 + 16 * 60)
   }
 }
+
+// ## Posted turns
+
+test "the approved turns stay posted through a revision, and a finished week keeps them" {
+  var state = approved_week()
+  approved = state.running_week().turns
+  enter(edit state, "OPEN alto 2027-01-11 06:40\nCLOSE alto 2027-01-11 09:40")
+  expect state.running_week().posted == approved
+  enter(edit state, "FINISH 2027-01-11\nREOPEN 2027-01-11")
+  expect state.running_week().posted == approved
+}
