@@ -63,3 +63,22 @@ pub fn approved_week() -> State {
 pub fn alto_week(terms: Str) -> State {
   state_after("TANK 60000 5000\nSECTOR Alto 40 50 20\nDRAFT 2027-01-11 {terms}\nAPPROVE 1")
 }
+
+// Three sectors on one valve. The draft has Alto 06:00-09:00, Bajo 09:00-10:12 and Cerro
+// 10:15-12:55, all on Monday the 11th.
+pub fn drafted_notice() -> State {
+  state_after("""
+    TANK 60000 5000
+    SECTOR Alto 40 50 20
+    SECTOR Bajo 20 60 5
+    SECTOR Cerro 30 40 10
+    DRAFT 2027-01-11 60000 0 200
+    """)
+}
+
+// Approves that draft, and then enters a script.
+pub fn after_notice(script: Str) -> State {
+  var state = drafted_notice()
+  enter(edit state, "APPROVE 1\n{script}")
+  state
+}

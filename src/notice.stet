@@ -3,6 +3,7 @@ import ./calendar
 import ./network { Network }
 import ./plan { Outlook, Turn }
 import ./planner { Need }
+import ./posting { Changes }
 import ./reply { Reply }
 import ./week { Grant, Week }
 
@@ -50,6 +51,19 @@ pub fn write_shortfalls(edit reply: Reply, network: Network, owed: [Int]) {
   for id, sector in network.sectors { rows.push([sector.name, "{owed[id]}"]) }
 
   reply.add_table(rows, [:left, :right])
+}
+
+pub fn write_changes(edit reply: Reply, network: Network, week: Week, changes: Changes) {
+  for id in changes.sectors() {
+    reply.add_line("{network.sectors[id].name}:")
+    for turn in changes.was.filter(turn => turn.sector == id) {
+      reply.add_line("  was {calendar.span_text(week.first_day, turn.start, turn.end)}")
+    }
+
+    for turn in changes.now.filter(turn => turn.sector == id) {
+      reply.add_line("  now {calendar.span_text(week.first_day, turn.start, turn.end)}")
+    }
+  }
 }
 
 // Tells the operator what needs attention.

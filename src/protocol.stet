@@ -25,6 +25,7 @@ pub table Verb | arguments: Str                     | purpose: Str {
   notice       | ""                                 | "show the notice for the neighbors"
   approve      | "draft"                            | "promise a draft's shares, and begin its week"
   plan         | ""                                 | "show the remaining turns in order"
+  changes      | ""                                 | "show whose turns differ from what's posted"
   open         | "sector date time"                 | "report that a valve was opened"
   close        | "sector date time"                 | "report that it was closed"
   dry          | "turn households"                  | "report how many got no water in a turn"
@@ -49,6 +50,7 @@ pub type Query =
   | sectors
   | notice
   | plan
+  | changes
   | turns(week: FirstDay?)
   | ledger(sector: Name, last: Int?)
 
@@ -96,6 +98,7 @@ pub fn parse(line: [u8]) -> Request {
     (:notice, []) => :query(:notice)
     (:approve, [number]) => :command(:approve(parse_number(number)))
     (:plan, []) => :query(:plan)
+    (:changes, []) => :query(:changes)
     (:open, [name, day, clock]) => :command(:open(parse_name(name), parse_time(day, clock)))
     (:close, [name, day, clock]) => :command(:close(parse_name(name), parse_time(day, clock)))
     (:dry, [run, households]) => :command(:dry(parse_number(run), parse_number(households)))

@@ -4,7 +4,7 @@ import ./ledger { Cause }
 import ./notice
 import ./protocol { Query, Verb }
 import ./rejection { Rejection }
-import ./reply { Reply }
+import ./reply { count_text, Reply }
 import ./state { State }
 import ./units { Name }
 
@@ -17,6 +17,7 @@ pub fn run(state: State, query: Query) -> Text {
     :sectors => sectors(state)
     :notice => current_notice(state)
     :plan => remaining_turns(state)
+    :changes => changed_turns(state)
     :turns(week) => reported_turns(state, week else state.running_week().first_day)
     :ledger(name, last) => entries(state, name, last)
   }
@@ -90,7 +91,15 @@ fn remaining_turns(state: State) -> Text {
 
   reply.add_table(rows)
   notice.write_advice(edit reply, state.network, week, outlook)
-  reply.ok(turn_count(week.turns.size))
+  reply.ok(count_text(week.turns.size, "turn"))
+}
+
+fn changed_turns(state: State) -> Text {
+  week = state.running_week()
+  changes = state.changes(week)
+  var reply = Reply()
+  notice.write_changes(edit reply, state.network, week, changes)
+  reply.ok(count_text(changes.sectors().size, "sector"))
 }
 
 fn reported_turns(state: State, first_day: FirstDay) -> Text {
@@ -111,7 +120,7 @@ fn reported_turns(state: State, first_day: FirstDay) -> Text {
   }
 
   reply.add_table(rows, [:right, :left, :right, :right])
-  reply.ok(turn_count(runs.size))
+  reply.ok(count_text(runs.size, "turn"))
 }
 
 fn entries(state: State, name: Name, last: Int?) -> Text {
@@ -140,9 +149,4 @@ fn explain(cause: Cause) -> Text {
     :voided(run) => "turn {run} voided"
     :canceled(reason) => "canceled: {reason}"
   }
-}
-
-// Like every number in a reply, it has no commas, so that a script can read it.
-fn turn_count(count: Size) -> Text {
-  if count == 1 { "1 turn" } else { "{count} turns" }
 }

@@ -16,3 +16,8 @@ pub fn Reply.add_table(edit self, rows: [List<Text>], alignments: [unicode.Align
 pub fn Reply.ok(self, summary: Str = "") -> Text { @body + "OK {summary}".trim_end() }
 
 pub fn refusal(rejection: Rejection) -> Text { "ERR {rejection.code.name} {rejection.message}" }
+
+// Like every number in a reply, it has no commas, so that a script can read it.
+pub fn count_text(count: Size, noun: Str) -> Text {
+  if count == 1 { "1 {noun}" } else { "{count} {noun}s" }
+}

@@ -7,6 +7,7 @@ import ./ledger { Cause, Ledger }
 import ./network { Network }
 import ./plan { Outlook, Turn }
 import ./planner { Need }
+import ./posting { Changes, Opening }
 import ./rejection { Rejection }
 import ./run { Run }
 import ./units { RunNumber }
@@ -142,6 +143,25 @@ pub fn State.needs(self, first_day: time.Date) -> List<Need> {
 
   needs
 }
+
+// ## Posted turns
+
+// The posted turns that are still to come. The last of the week before may have been opened for
+// one.
+pub fn State.standing(self, week: Week) -> List<Turn> {
+  var openings = Set<Opening>()
+  for (_, run) in @runs_in(week.first_day) {
+    openings.add(Opening { sector: run.sector, at: run.opened })
+  }
+
+  for (_, run) in @runs_in(calendar.plus_weeks(week.first_day, -1)) {
+    openings.add(Opening { sector: run.sector, at: run.opened - calendar.week_minutes })
+  }
+
+  posting.standing(week.posted, @outlook(week).now, openings)
+}
+
+pub fn State.changes(self, week: Week) -> Changes { Changes(week, @standing(week)) }
 
 // ## Runs
 

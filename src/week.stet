@@ -8,7 +8,7 @@ import ./rejection { Rejection }
 import ./run { Run }
 import ./units { Inflow, Liters, Share }
 
-const early_minutes = 60  // A valve that's opened earlier than this is out of turn.
+pub const early_minutes = 60  // A valve that's opened earlier than this is out of turn.
 
 // What a sector was owed from earlier weeks, and what this week added.
 pub data Grant { carried: Int = 0, added: Int = 0 }

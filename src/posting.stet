@@ -1,0 +1,39 @@
+// Which of the posted turns still stand, and how the plan differs from them.
+import ./calendar { Minute }
+import ./network { SectorId }
+import ./plan { Turn }
+import ./week { early_minutes, Week }
+
+// When a reported turn began. That's negative if it was before the week.
+pub data Opening { sector: SectorId, at: Int }
+
+// A posted turn stands until its hours are over, or its sector's valve has been opened for it.
+pub fn standing(posted: [Turn], now: Minute, openings: Set<Opening>) -> List<Turn> {
+  posted.filter(turn => turn.end > now and not was_opened(turn, openings))
+}
+
+fn was_opened(turn: Turn, openings: Set<Opening>) -> Bool {
+  any at in turn.start - early_minutes..turn.end {
+    openings.has(Opening { sector: turn.sector, at })
+  }
+}
+
+// Each list is in the order of the turns' starts.
+pub data Changes {
+  was: List<Turn>,  // The standing turns that aren't planned exactly so.
+  now: List<Turn>,  // The planned turns, not yet open, that weren't posted exactly so.
+}
+
+pub fn Changes.new(week: Week, standing: [Turn]) -> Changes {
+  planned = Set.of(week.turns)
+  posted = Set.of(week.posted)
+  Changes {
+    was: standing.filter(turn => not planned.has(turn)),
+    now: week.turns.filter(turn => not turn.is_under_way and not posted.has(turn)),
+  }
+}
+
+// Returns the sectors that have any, in the order that they were entered.
+pub fn Changes.sectors(self) -> List<SectorId> {
+  Set.of((@was + @now).map(turn => turn.sector)).keys().sorted()
+}
