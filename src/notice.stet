@@ -53,6 +53,14 @@ pub fn write_shortfalls(edit reply: Reply, network: Network, owed: [Int]) {
   reply.add_table(rows, [:left, :right])
 }
 
+pub fn write_revision(edit reply: Reply, network: Network, changes: Changes) {
+  reply.add_line("The remaining turns have been revised.")
+  names = changes.sectors().map(id => network.sectors[id].name)
+  if not names.is_empty() {
+    reply.add_line("Changed from the notice: {names.join(", ")}.")
+  }
+}
+
 pub fn write_changes(edit reply: Reply, network: Network, week: Week, changes: Changes) {
   for id in changes.sectors() {
     reply.add_line("{network.sectors[id].name}:")

@@ -54,6 +54,20 @@ test "CHANGES gives the turns that were posted, and then those that are planned"
     """
 }
 
+test "a revision names the sectors that differ from the notice, if any do" {
+  var state = after_notice("SUSPEND Cerro")
+  expect send(edit state, "SUSPEND Bajo") == """
+      The remaining turns have been revised.
+      Changed from the notice: Bajo, Cerro.
+    OK
+    """
+
+  expect send(edit state, "READING 60000 0 2027-01-11 06:00") == "OK as of Mon 2027-01-11 06:00"
+
+  enter(edit state, "RESUME Bajo")
+  expect send(edit state, "RESUME Cerro") == "  The remaining turns have been revised.\nOK"
+}
+
 test "what's posted is of a running week, and HELP lists its commands" {
   command = "CHANGES"
   var state = drafted_notice()

@@ -176,6 +176,7 @@ test "a low reading cuts an open valve's turn short at the reserve" {
   enter(edit state, "OPEN alto 2027-01-11 06:00")
   expect send(edit state, "READING 6049 0 2027-01-11 07:00") == """
       The remaining turns have been revised.
+      Changed from the notice: bajo, loma.
       Close alto on Mon 2027-01-11 07:20.
     OK as of Mon 2027-01-11 07:00
     """

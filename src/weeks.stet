@@ -164,8 +164,10 @@ pub fn carry_on(edit state: State, edit reply: Reply, take week: Week, was_plann
 
   if not can_keep {
     turns = planner.allot(state.network, outlook, state.needs(week.first_day))
-    if turns != week.turns { reply.add_line("The remaining turns have been revised.") }
-    week.turns = turns
+    if turns != week.turns {
+      week.turns = turns
+      notice.write_revision(edit reply, state.network, state.changes(week))
+    }
   }
 
   notice.write_advice(edit reply, state.network, week, outlook)

@@ -79,7 +79,8 @@ test "only the draft that was last shown can be approved, and only once" {
 
 test "a new clash or a higher reserve revises an approved plan" {
   var state = approved_week()
-  expect send(edit state, "CLASH loma alto") == "  The remaining turns have been revised.\nOK"
+  expect send(edit state, "CLASH loma alto")
+    == "  The remaining turns have been revised.\n  Changed from the notice: loma.\nOK"
   expect send(edit state, "PLAN").contains("loma  Mon 2027-01-11 09:00-10:30")
   enter(edit state, "TANK 60000 40000")
   expect send(edit state, "PLAN").ends_with("OK 0 turns")
