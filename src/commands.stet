@@ -38,6 +38,8 @@ pub fn run(edit state: State, command: Command) -> Text {
       weeks.draft(edit state, edit reply, first_day, reading, share)
     }
     :approve(number) => weeks.approve(edit state, number)
+    :post => weeks.post(edit state)
+    :replan => weeks.replan(edit state, edit reply)
     :open(name, when) => reports.open(edit state, edit reply, state.network.id_of(name), when)
     :close(name, when) => reports.close(edit state, edit reply, state.network.id_of(name), when)
     :dry(run, households) => reports.dry_taps(edit state, edit reply, run, households)

@@ -34,6 +34,14 @@ test "a stranger's first line closes the connection, but an operator's slip does
   })
 }
 
+test "a web page's POST closes the connection, but an operator's doesn't" {
+  with_server(() => {
+    expect write_bytes("stranger", "POST /\nSECTOR alto 1 1 1\n", 1s).is_closed()
+    expect send("operator", "POST") == "ERR state no approved week is running"
+    expect not send("operator", "SECTORS").contains("alto")
+  })
+}
+
 test "a line that's too long is refused" {
   with_server(() => {
     expect send("operator", "HELP {"x".repeat(2_000)}") == "ERR bad a line has at most 1024 bytes"

@@ -26,6 +26,8 @@ pub table Verb | arguments: Str                     | purpose: Str {
   approve      | "draft"                            | "promise a draft's shares, and begin its week"
   plan         | ""                                 | "show the remaining turns in order"
   changes      | ""                                 | "show whose turns differ from what's posted"
+  post         | ""                                 | "post the turns that are planned now"
+  replan       | ""                                 | "plan afresh, show the changes and post them"
   open         | "sector date time"                 | "report that a valve was opened"
   close        | "sector date time"                 | "report that it was closed"
   dry          | "turn households"                  | "report how many got no water in a turn"
@@ -58,6 +60,8 @@ pub type Command =
   | set_up(Setting)
   | draft(first_day: FirstDay, level: Liters, inflow: Inflow, share: Share?)
   | approve(draft: Int)
+  | post
+  | replan
   | open(sector: Name, at: LocalTime)
   | close(sector: Name, at: LocalTime)
   | dry(run: RunNumber, households: Int)
@@ -99,6 +103,8 @@ pub fn parse(line: [u8]) -> Request {
     (:approve, [number]) => :command(:approve(parse_number(number)))
     (:plan, []) => :query(:plan)
     (:changes, []) => :query(:changes)
+    (:post, []) => :command(:post)
+    (:replan, []) => :command(:replan)
     (:open, [name, day, clock]) => :command(:open(parse_name(name), parse_time(day, clock)))
     (:close, [name, day, clock]) => :command(:close(parse_name(name), parse_time(day, clock)))
     (:dry, [run, households]) => :command(:dry(parse_number(run), parse_number(households)))

@@ -27,7 +27,8 @@ pub fn handle_connection(edit connection: listener.Connection) {
 
       // The client may be speaking another protocol, so its later lines mustn't run as commands.
       // Once it has shown that it speaks this one, an unknown word is just a slip of the finger.
-      if is_stranger and rejection.code is :unknown { return }
+      // A web page's request begins with one of this protocol's words.
+      if is_stranger and (rejection.code is :unknown or line.starts_with("POST /")) { return }
       continue
     }
 

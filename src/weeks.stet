@@ -7,7 +7,7 @@ import ./ledger { balance }
 import ./notice
 import ./planner
 import ./rejection { Rejection }
-import ./reply { Reply }
+import ./reply { count_text, Reply }
 import ./share
 import ./state { spares_last_night, State }
 import ./timetable { deadline }
@@ -97,6 +97,23 @@ pub fn approve(edit state: State, number: Int) -> Text {
   summary = "week of {week.first_day}"
   state.phase = :running(week)
   summary
+}
+
+pub fn post(edit state: State) -> Text {
+  var week = state.running_week()
+  week.post()
+  summary = "posted {count_text(week.posted.size, "turn")}"
+  state.phase = :running(week)
+  summary
+}
+
+// Plans the turns as if none had been posted, and posts them.
+pub fn replan(edit state: State, edit reply: Reply) -> Text {
+  var week = state.running_week()
+  week.turns = planner.allot(state.network, state.outlook(week), state.needs(week.first_day))
+  notice.write_changes(edit reply, state.network, week, state.changes(week))
+  state.phase = :running(week)
+  post(edit state)
 }
 
 // The ledger is left as it is, so the water of any turn that didn't happen is still owed.
