@@ -1,5 +1,6 @@
 // Decides who gets each turn. The neediest sector picks first, its turn is taken off what it's
-// owed, and then the neediest picks again, until nobody who's owed water can be served.
+// owed, and then the neediest picks again, until nobody who's owed water can be served. A sector
+// tries its posted turns before it picks a new one.
 import ./calendar { Minute }
 import ./network { Network, Sector, SectorId }
 import ./plan { Outlook, Turn }
@@ -35,31 +36,46 @@ fn count_in(edit needs: List<Need>, network: Network, turn: Turn) {
   }
 }
 
-// Returns the turns in the order of their starts. Valves that are open keep their place.
-pub fn allot(network: Network, outlook: Outlook, needs: [Need]) -> List<Turn> {
+// A turn isn't new if it was kept from what's posted.
+data Pick { turn: Turn, is_new: Bool }
+
+// The plan that comes of one round of picking. It's too late to spare anybody a night that's
+// posted, or one whose valve is open, so those aren't new nights.
+data Round { turns: List<Turn>, has_new_night: Bool }
+
+// Returns the turns in the order of their starts, which `standing` has to be in too. Valves that
+// are open keep their place.
+pub fn allot(
+  network: Network,
+  outlook: Outlook,
+  needs: [Need],
+  standing: [Turn] = [],
+) -> List<Turn> {
   claim every turn in result { turn.is_under_way or turn.end <= deadline(network, outlook) }
 
-  rotated = pick_turns(network, outlook, needs, spares_all: false)
-  if is_by_day(rotated) { return rotated }
+  rotated = pick_turns(network, outlook, needs, standing, spares_all: false)
+  if not rotated.has_new_night { return rotated.turns }
 
   // Sectors pick in much the same order every week, so a needless night would keep falling to the
   // same one. But if some are needed, sparing everybody would leave them all to the last to pick.
-  spared = pick_turns(network, outlook, needs, spares_all: true)
+  spared = pick_turns(network, outlook, needs, standing, spares_all: true)
   is_enough = needs.all(need => {
-    plan.liters_for(network, spared, need.sector) >= plan.liters_for(network, rotated, need.sector)
+    plan.liters_for(network, spared.turns, need.sector)
+      >= plan.liters_for(network, rotated.turns, need.sector)
   })
 
-  if is_by_day(spared) and is_enough { spared } else { rotated }
-}
-
-// It's too late to spare a valve that's already open.
-fn is_by_day(turns: [Turn]) -> Bool {
-  turns.all(turn => turn.is_under_way or turn.night_minutes() == 0)
+  if not spared.has_new_night and is_enough { spared.turns } else { rotated.turns }
 }
 
 // A sector keeps to the days if another has had fewer nights, and with `spares_all` they all do.
-fn pick_turns(network: Network, outlook: Outlook, needs: [Need], spares_all: Bool) -> List<Turn> {
-  claim every turn in result { turn.is_under_way or turn.end <= deadline(network, outlook) }
+fn pick_turns(
+  network: Network,
+  outlook: Outlook,
+  needs: [Need],
+  standing: [Turn],
+  spares_all: Bool,
+) -> Round {
+  claim every turn in result.turns { turn.is_under_way or turn.end <= deadline(network, outlook) }
 
   // Nights rotate among all the sectors that take turns, even once they've had this week's.
   var rota = needs.filter(need => {
@@ -79,25 +95,28 @@ fn pick_turns(network: Network, outlook: Outlook, needs: [Need], spares_all: Boo
     if need.last_closed is some(closed) { timetable.rest(need.sector, closed) }
   }
 
-  var waiting = rota.filter(need => is_waiting(network, need))
+  for turn in standing { timetable.pencil_in(turn) }
+
+  var waiting = rota.filter(need => is_waiting(network, need)), has_new_night = false
   while neediest(waiting) is some(at) {
     invariant every turn in timetable.turns { turn.is_under_way or turn.end <= timetable.last_end }
 
     avoids_night = spares_all or rota.any(other => other.night_minutes < waiting[at].night_minutes)
 
     // Bookings only ever take room away, so a sector that doesn't fit now never will.
-    turn = choose_turn(network, timetable, waiting[at], waiting, avoids_night) else {
+    pick = choose_turn(network, edit timetable, waiting[at], waiting, avoids_night) else {
       _ = waiting.remove(at)
       continue
     }
 
-    timetable.book(turn)
-    count_in(edit rota, network, turn)
-    count_in(edit waiting, network, turn)
+    if pick.is_new and pick.turn.night_minutes() > 0 { has_new_night = true }
+    timetable.book(pick.turn)
+    count_in(edit rota, network, pick.turn)
+    count_in(edit waiting, network, pick.turn)
     waiting.retain(need => is_waiting(network, need))
   }
 
-  timetable.turns.sorted_by(turn => (turn.start, turn.sector))
+  Round { turns: timetable.turns.sorted_by(turn => (turn.start, turn.sector)), has_new_night }
 }
 
 // Returns the sectors that could get some water this week, if they had the hillside to themselves.
@@ -166,24 +185,46 @@ fn rest_of_turn(network: Network, timetable: Timetable, now: Minute, need: Need)
 // Returns none if the sector can't be served in what's left of the week.
 fn choose_turn(
   network: Network,
-  timetable: Timetable,
+  edit timetable: Timetable,
   need: Need,
   waiting: [Need],
   avoids_night: Bool,
-) -> Turn? {
+) -> Pick? {
   // **Priority.** No sector chooses while one that's owed more per household is waiting.
   proved require every other in waiting {
     other.owed * need.households <= need.owed * other.households
   }
 
   if is_owed_too_little(network, need) { return none }
+  while timetable.take_untried(need.sector) is some(posted) {
+    if kept_turn(network, timetable, need, posted) is some(turn) {
+      return Pick { turn, is_new: false }
+    }
+  }
+
+  Pick { turn: try new_turn(network, timetable, need, avoids_night), is_new: true }
+}
+
+// Returns none if too little of the posted turn fits, or if it would now only fill the pipes.
+fn kept_turn(network: Network, timetable: Timetable, need: Need, posted: Turn) -> Turn? {
+  sector = network.sectors[need.sector]
+  most = min(network.longest_turn, need.owed.ceil_div(sector.flow))
+  wanted = min(posted.end - posted.start - sector.fill, most)
+  if wanted <= 0 { return none }
+  timetable.keep(posted, sector.fill + wanted, shortest_turn(sector, need, wanted))
+}
+
+fn new_turn(network: Network, timetable: Timetable, need: Need, avoids_night: Bool) -> Turn? {
   sector = network.sectors[need.sector]
   wanted = tap_minutes(need.owed.ceil_div(sector.flow), network.longest_turn)
   turn = try timetable.offer(need.sector, sector.fill + wanted, avoids_night)
+  if turn.end - turn.start >= shortest_turn(sector, need, wanted) { turn } else { none }
+}
 
-  // A sector that would otherwise get nothing this week takes its turn however short it is.
-  shortest = if need.is_watered { min(wanted, least_minutes(sector)) } else { 1 }
-  if turn.end - turn.start >= sector.fill + shortest { turn } else { none }
+// How short a turn for `wanted` minutes of water may be cut, including the filling of its pipes. A
+// sector that would otherwise get nothing this week takes its turn however short it is.
+fn shortest_turn(sector: Sector, need: Need, wanted: Int) -> Int {
+  sector.fill + if need.is_watered { min(wanted, least_minutes(sector)) } else { 1 }
 }
 
 // Splits the minutes of water that a sector needs into as few turns as will do, of about equal

@@ -229,8 +229,8 @@ test "the neediest sector's first turn is as good as if it had the hillside to i
     needs = hillside.needs().map(need => Need { ..need, night_minutes: 0 })
     top = needs.min_by(need => -F64(need.owed) / F64(need.households)) else panic("there are four")
     for spares_all in [false, true] {
-      alone = pick_turns(network, hillside.outlook(), [top], spares_all)
-      shared = pick_turns(network, hillside.outlook(), needs, spares_all)
+      alone = pick_turns(network, hillside.outlook(), [top], [], spares_all).turns
+      shared = pick_turns(network, hillside.outlook(), needs, [], spares_all).turns
       expect alone.is_empty() or alone.any(turn => shared.has(turn))
     }
   }
@@ -270,6 +270,67 @@ fn model_fits(network: Network, outlook: Outlook, booked: List<Turn>, new: Turn)
     and plan.is_safe(network, outlook, booked + [new])
 }
 
+fn model_is_watered(network: Network, booked: List<Turn>, need: Need) -> Bool {
+  need.is_watered
+    or booked.any(other => other.sector == need.sector and model_liters(network, other) >= 1)
+}
+
+fn model_is_owed_too_little(network: Network, booked: List<Turn>, need: Need) -> Bool {
+  sector = network.sectors[need.sector]
+  var needed = 1
+  while needed * sector.flow < need.owed { needed += 1 }
+  model_is_watered(network, booked, need)
+    and (needed < 15 or needed < sector.fill)
+    and needed + needed < network.longest_turn
+}
+
+// Returns what a sector keeps of a standing turn, if any minute will do.
+fn model_kept(
+  network: Network,
+  outlook: Outlook,
+  booked: List<Turn>,
+  need: Need,
+  posted: Turn,
+) -> Turn? {
+  sector = network.sectors[need.sector]
+  var asked = posted.end - posted.start
+  while asked > sector.fill + network.longest_turn
+      or (asked - 1 - sector.fill) * sector.flow >= need.owed {
+    asked -= 1
+  }
+
+  first = max(outlook.now, (need.last_closed else -60) + 60)
+  var longest = 0
+  for start in first.round_up(15)..week_minutes by 15 {
+    while longest < asked
+        and model_fits(network, outlook, booked, turn(need.sector, start, start + longest + 1)) {
+      longest += 1
+    }
+  }
+
+  for start in max(first, posted.start)..posted.end {
+    var length = max(longest - 30, 1)
+    if start + length > posted.end { break }
+    if not model_fits(network, outlook, booked, turn(need.sector, start, start + length)) {
+      continue
+    }
+
+    while length < asked
+        and start + length < posted.end
+        and model_fits(network, outlook, booked, turn(need.sector, start, start + length + 1)) {
+      length += 1
+    }
+
+    water = length - sector.fill
+    is_tiny = length < asked and (water < 15 or water < sector.fill)
+    if water > 0 and not (is_tiny and model_is_watered(network, booked, need)) {
+      return turn(need.sector, start, start + length)
+    }
+  }
+
+  none
+}
+
 // Returns all of the longest turns that a sector could have, in the order of their starts.
 fn model_choices(network: Network, outlook: Outlook, booked: List<Turn>, need: Need) -> List<Turn> {
   sector = network.sectors[need.sector]
@@ -277,17 +338,7 @@ fn model_choices(network: Network, outlook: Outlook, booked: List<Turn>, need: N
   while pieces * network.longest_turn * sector.flow < need.owed { pieces += 1 }
   while pieces * wanted * sector.flow < need.owed { wanted += 1 }
 
-  is_watered = need.is_watered
-    or booked.any(other => other.sector == need.sector and model_liters(network, other) >= 1)
-
-  var needed = 1
-  while needed * sector.flow < need.owed { needed += 1 }
-  if is_watered
-      and (needed < 15 or needed < sector.fill)
-      and needed + needed < network.longest_turn {
-    return []
-  }
-
+  is_watered = model_is_watered(network, booked, need)
   var water = if is_watered { min(wanted, max(sector.fill, 15)) } else { 1 }, found = List<Turn>()
   for start in outlook.now..week_minutes {
     if start % 15 != 0 or (need.last_closed is some(closed) and start < closed + 60) { continue }
@@ -337,13 +388,15 @@ fn model_sort(edit needs: List<Need>) {
   needs.sort_by(need => (-need.owed * 6 / need.households, -need.night_minutes, need.sector))
 }
 
+// Returns the plan, and those of its turns that are new.
 fn model_picks(
   network: Network,
   outlook: Outlook,
   first_needs: [Need],
+  standing: [Turn],
   spares_all: Bool,
-) -> List<Turn> {
-  var needs = copy first_needs, booked = List<Turn>()
+) -> (List<Turn>, List<Turn>) {
+  var needs = copy first_needs, booked = List<Turn>(), new = List<Turn>(), untried = copy standing
   model_sort(edit needs)
   for edit need in needs {
     if need.under_way is none { continue }
@@ -355,11 +408,31 @@ fn model_picks(
   loop {
     needs.retain(need => need.owed > 0 and network.sectors[need.sector].status is :active)
     model_sort(edit needs)
-    at = needs.find_where(need => not model_choices(network, outlook, booked, need).is_empty())
-      else return booked.sorted_by(turn => (turn.start, turn.sector))
+    if needs.is_empty() {
+      return (booked.sorted_by(turn => (turn.start, turn.sector)), new)
+    }
 
-    needs.remove_range(0, at)
+    if model_is_owed_too_little(network, booked, needs[0]) {
+      _ = needs.remove(0)
+      continue
+    }
+
+    // If it keeps nothing of this one, it's still the neediest.
+    if untried.filter(turn => turn.sector == needs[0].sector).min_by(turn => turn.start)
+        is some(posted) {
+      untried.retain(turn => turn != posted)
+      kept = model_kept(network, outlook, booked, needs[0], posted) else continue
+      model_count_in(edit needs[0], network, kept)
+      booked.push(kept)
+      continue
+    }
+
     choices = model_choices(network, outlook, booked, needs[0])
+    if choices.is_empty() {
+      _ = needs.remove(0)
+      continue
+    }
+
     is_spared = spares_all or first_needs.any(other => {
       network.sectors[other.sector].status is :active
         and nights_after(other, booked) < needs[0].night_minutes
@@ -368,15 +441,21 @@ fn model_picks(
     chosen = choices.first_where(turn => not is_spared or model_nights(turn) == 0) else choices[0]
     model_count_in(edit needs[0], network, chosen)
     booked.push(chosen)
+    new.push(chosen)
   }
 }
 
-fn model_plan(network: Network, outlook: Outlook, needs: [Need]) -> List<Turn> {
-  first = model_picks(network, outlook, needs, spares_all: false)
-  if not first.any(turn => not turn.is_under_way and model_nights(turn) > 0) { return first }
+fn model_plan(
+  network: Network,
+  outlook: Outlook,
+  needs: [Need],
+  standing: [Turn] = [],
+) -> List<Turn> {
+  (first, new_in_first) = model_picks(network, outlook, needs, standing, spares_all: false)
+  if not new_in_first.any(turn => model_nights(turn) > 0) { return first }
 
-  second = model_picks(network, outlook, needs, spares_all: true)
-  if second.any(turn => not turn.is_under_way and model_nights(turn) > 0) { return first }
+  (second, new_in_second) = model_picks(network, outlook, needs, standing, spares_all: true)
+  if new_in_second.any(turn => model_nights(turn) > 0) { return first }
 
   var gains = List.filled(network.sectors.size, 0)
   for turn in second { gains[turn.sector] += model_liters(network, turn) }
@@ -419,6 +498,59 @@ test "the planner agrees with the slow model when turns are short and little is 
   network = Network { ..hillside.network(), longest_turn: 15 + longest }
   needs = hillside.needs_after(reports).map(need => Need { ..need, owed: need.owed / 7 })
   expect allot(network, hillside.outlook(), needs) == model_plan(network, hillside.outlook(), needs)
+}
+
+// ## Posted turns
+
+// The turns that were planned a little earlier, when the tank and the pipes weren't quite the same.
+fn Hillside.notice(self, ago: Dozens, level: Dozens, fill: Dozens) -> List<Turn> {
+  var network = @network()
+  network.sectors[0].fill = fill
+  now = @outlook().now
+  posted = allot(network, Outlook { ..@outlook(), now: now - ago, level: level * 400 }, @needs())
+  posted.filter(turn => turn.end > now)
+}
+
+test "the planner agrees with the slow model when an earlier plan is posted" (
+  drawn: Hillside,
+  reports: [Report; 4],
+  ago: Dozens,
+  level: Dozens,
+  fill: Dozens,
+) {
+  set_time_limit(120s)
+  for hillside in drawn.variants() {
+    network = hillside.network()
+    needs = hillside.needs_after(reports)
+    standing = hillside.notice(ago, 40 - level, fill)
+    turns = allot(network, hillside.outlook(), needs, standing)
+    expect plan.is_safe(network, hillside.outlook(), turns)
+    expect turns == model_plan(network, hillside.outlook(), needs, standing)
+  }
+}
+
+// These can clash, run into the last night, or be too long or too short for their sectors.
+test "the planner agrees with the slow model whatever is posted" (
+  drawn: Hillside,
+  reports: [Report; 4],
+  hours: [(Dozens, Dozens); 8],
+  longest: Dozens,
+) {
+  set_time_limit(120s)
+  hillside = Hillside { ..drawn, room: 40 - drawn.room, level: 40 - drawn.level, hours_left: 18 }
+  network = Network { ..hillside.network(), longest_turn: 135 - 3 * longest }
+  outlook = hillside.outlook()
+  needs = hillside.needs_after(reports).map(need => Need { ..need, owed: need.owed / 3 })
+  var standing = List<Turn>()
+  for at, (delay, length) in hours {
+    end = outlook.now + at / 4 * 560 + 1 + delay * 9
+    standing.push(turn(at % 4, end - 121 + length * 3, end))
+  }
+
+  standing.sort_by(turn => turn.start)
+  turns = allot(network, outlook, needs, standing)
+  expect plan.is_safe(network, outlook, turns)
+  expect turns == model_plan(network, outlook, needs, standing)
 }
 
 // ## Nights, from a neighbor's side

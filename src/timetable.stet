@@ -8,6 +8,9 @@ const start_step = 15  // Turns start on the quarter hour.
 // Every turn allows for filling empty pipes, so a sector's turns are kept this far apart.
 const rest_minutes = 60
 
+// A posted turn is kept if it runs at most this much less than it could at another time.
+const slack_minutes = 30
+
 // The time by which planned turns have to end. If the tank can hold the last night's inflow, that
 // water waits for the morning.
 pub fn deadline(network: Network, outlook: Outlook) -> Minute {
@@ -26,13 +29,16 @@ pub type Timetable {
   levels: List<Int> = List.filled(last_minute + 1, 0),  // The level as the minute begins.
   floors: List<Int> = List.filled(last_minute + 1, 0),  // How much of that the booked turns need.
   barred: List<List<Bool>>,  // For each sector, the minutes in which it has to stay shut.
+  untried: List<Deque<Turn>>,  // For each sector, the standing turns that it has yet to try.
 }
 
 pub fn Timetable.new(network: Network, outlook: Outlook) -> Timetable {
   claim result.last_end == deadline(network, outlook) and result.turns.is_empty()
 
   barred = List.filled(network.sectors.size, List.filled(last_minute, false))
-  var timetable = Timetable { network, outlook, last_end: deadline(network, outlook), barred }
+  untried = List.filled(network.sectors.size, Deque<Turn>())
+  last_end = deadline(network, outlook)
+  var timetable = Timetable { network, outlook, last_end, barred, untried }
   timetable.project_tank()
   timetable
 }
@@ -80,7 +86,41 @@ pub fn Timetable.offer(self, sector: SectorId, wanted: Int, avoids_night: Bool) 
   best
 }
 
-// The part of the turn that's still to come has to fit, as `room` or `offer` found.
+// Finds the earliest time inside a posted turn's hours at which nearly as much of `wanted` fits as
+// anywhere else, and no less than `shortest`.
+pub fn Timetable.keep(self, posted: Turn, wanted: Int, shortest: Int) -> Turn? {
+  require shortest > 0
+  claim if result is some(turn) { turn.end <= @last_end }
+
+  enough = max(shortest, @longest_fit(posted.sector, wanted) - slack_minutes)
+  end = min(posted.end, @last_end)
+  for start in max(posted.start, @outlook.now)..=end - enough {
+    length = @room(posted.sector, start, min(wanted, end - start))
+    if length >= enough {
+      return Turn { sector: posted.sector, start, end: start + length }
+    }
+  }
+
+  none
+}
+
+// The most of `wanted` that fits at any quarter hour.
+fn Timetable.longest_fit(self, sector: SectorId, wanted: Int) -> Int {
+  var longest = 0
+  for start in @outlook.now.round_up(start_step)..@last_end by start_step {
+    longest = max(longest, @room(sector, start, min(wanted, @last_end - start)))
+    if longest == wanted { break }
+  }
+
+  longest
+}
+
+// Notes a standing turn, for its sector to try after those noted before. It isn't booked.
+pub fn Timetable.pencil_in(edit self, turn: Turn) { @untried[turn.sector].push_back(turn) }
+
+pub fn Timetable.take_untried(edit self, sector: SectorId) -> Turn? { @untried[sector].pop_front() }
+
+// The part of the turn that's still to come has to fit, as `room`, `offer` or `keep` found.
 pub fn Timetable.book(edit self, turn: Turn) {
   claim @turns == old @turns + [turn]
 
