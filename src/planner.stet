@@ -95,9 +95,12 @@ fn pick_turns(
     if need.last_closed is some(closed) { timetable.rest(need.sector, closed) }
   }
 
-  for turn in standing { timetable.pencil_in(turn) }
-
   var waiting = rota.filter(need => is_waiting(network, need)), has_new_night = false
+  sectors_waiting = Set.of(waiting.map(need => need.sector))
+  for turn in standing {
+    if sectors_waiting.has(turn.sector) { timetable.pencil_in(turn) }
+  }
+
   while neediest(waiting) is some(at) {
     invariant every turn in timetable.turns { turn.is_under_way or turn.end <= timetable.last_end }
 
@@ -105,7 +108,7 @@ fn pick_turns(
 
     // Bookings only ever take room away, so a sector that doesn't fit now never will.
     pick = choose_turn(network, edit timetable, waiting[at], waiting, avoids_night) else {
-      _ = waiting.remove(at)
+      timetable.drop_untried(waiting.remove(at).sector)
       continue
     }
 
@@ -113,7 +116,7 @@ fn pick_turns(
     timetable.book(pick.turn)
     count_in(edit rota, network, pick.turn)
     count_in(edit waiting, network, pick.turn)
-    waiting.retain(need => is_waiting(network, need))
+    if not is_waiting(network, waiting[at]) { timetable.drop_untried(waiting.remove(at).sector) }
   }
 
   Round { turns: timetable.turns.sorted_by(turn => (turn.start, turn.sector)), has_new_night }

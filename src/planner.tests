@@ -438,7 +438,13 @@ fn model_picks(
         and nights_after(other, booked) < needs[0].night_minutes
     })
 
-    chosen = choices.first_where(turn => not is_spared or model_nights(turn) == 0) else choices[0]
+    by_day = choices.filter(turn => model_nights(turn) == 0)
+    good = if is_spared and not by_day.is_empty() { by_day } else { choices }
+    in_the_way = untried.filter(turn => needs.any(need => need.sector == turn.sector))
+    chosen = good.first_where(
+      turn => in_the_way.all(other => other.end <= turn.start or turn.end <= other.start)
+    ) else good[0]
+
     model_count_in(edit needs[0], network, chosen)
     booked.push(chosen)
     new.push(chosen)

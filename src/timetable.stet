@@ -25,6 +25,7 @@ pub type Timetable {
   pub readonly last_end: Minute,
   pub readonly turns: List<Turn> = [],
   open_counts: List<Int> = List.filled(last_minute, 0),
+  untried_counts: List<Int> = List.filled(last_minute, 0),
   draws: List<Int> = List.filled(last_minute, 0),
   levels: List<Int> = List.filled(last_minute + 1, 0),  // The level as the minute begins.
   floors: List<Int> = List.filled(last_minute + 1, 0),  // How much of that the booked turns need.
@@ -64,23 +65,25 @@ pub fn Timetable.room(self, sector: SectorId, start: Minute, wanted: Int) -> Siz
 }
 
 // Finds the longest turn that fits anywhere, up to `wanted` minutes, and the earliest time for it.
-// With `avoids_night`, a time that's wholly by day comes before any that isn't.
+// With `avoids_night`, a time that's wholly by day comes before any that isn't. After that, one
+// that's clear of every untried standing turn comes before any that's not.
 pub fn Timetable.offer(self, sector: SectorId, wanted: Int, avoids_night: Bool) -> Turn? {
   claim if result is some(turn) { turn.end <= @last_end }
 
-  var best: Turn? = none, best_length = 0, best_is_welcome = false
+  var best: Turn? = none, best_rank = (0, false, false)
   for start in @outlook.now.round_up(start_step)..@last_end by start_step {
     length = @room(sector, start, min(wanted, @last_end - start))
-    if length == 0 or length < best_length { continue }
+    if length == 0 or length < best_rank.0 { continue }
 
     is_welcome = not avoids_night or calendar.night_minutes(start, start + length) == 0
-    if length > best_length or (is_welcome and not best_is_welcome) {
+    is_clear = @untried_counts[start..start + length].all(count => count == 0)
+    rank = (Int(length), is_welcome, is_clear)
+    if rank > best_rank {
       best = Turn { sector, start, end: start + length }
-      best_length = length
-      best_is_welcome = is_welcome
+      best_rank = rank
     }
 
-    if best_length == wanted and best_is_welcome { break }
+    if best_rank == (wanted, true, true) { break }
   }
 
   best
@@ -116,9 +119,22 @@ fn Timetable.longest_fit(self, sector: SectorId, wanted: Int) -> Int {
 }
 
 // Notes a standing turn, for its sector to try after those noted before. It isn't booked.
-pub fn Timetable.pencil_in(edit self, turn: Turn) { @untried[turn.sector].push_back(turn) }
+pub fn Timetable.pencil_in(edit self, turn: Turn) {
+  @untried[turn.sector].push_back(turn)
+  for minute in turn.start..turn.end { @untried_counts[minute] += 1 }
+}
 
-pub fn Timetable.take_untried(edit self, sector: SectorId) -> Turn? { @untried[sector].pop_front() }
+pub fn Timetable.take_untried(edit self, sector: SectorId) -> Turn? {
+  turn = try @untried[sector].pop_front()
+  for minute in turn.start..turn.end { @untried_counts[minute] -= 1 }
+
+  turn
+}
+
+// Nobody has to keep clear of the standing turns of a sector that has stopped waiting.
+pub fn Timetable.drop_untried(edit self, sector: SectorId) {
+  while @take_untried(sector) is not none {}
+}
 
 // The part of the turn that's still to come has to fit, as `room`, `offer` or `keep` found.
 pub fn Timetable.book(edit self, turn: Turn) {

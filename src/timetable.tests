@@ -44,6 +44,26 @@ test "a sector that's spared the night waits for morning, unless there's none le
   expect empty(3000, 50, now: 9700).offer(0, 60, true) == turn(0, 9705, 9765)
 }
 
+test "a new turn keeps clear of an untried standing turn, though there are valves for both" {
+  var timetable = empty(3000, 50)
+  timetable.pencil_in(turn(2, 29, 61))
+  expect timetable.offer(0, 29, false) == turn(0, 0, 29)
+  expect timetable.offer(0, 30, false) == turn(0, 75, 105)
+
+  expect timetable.take_untried(2) == turn(2, 29, 61)
+  expect timetable.offer(0, 30, false) == turn(0, 0, 30)
+}
+
+test "a new turn isn't shortened, or put in a night that it's spared, to keep clear of one" {
+  var timetable = empty(3000, 50, now: 9_540)
+  timetable.pencil_in(turn(2, 9_540, 9_600))
+  expect timetable.offer(0, 60, false) == turn(0, 9_600, 9_660)
+  expect timetable.offer(0, 60, true) == turn(0, 9_540, 9_600)
+
+  timetable.pencil_in(turn(3, 9_659, week_minutes))
+  expect timetable.offer(0, 60, false) == turn(0, 9_540, 9_600)
+}
+
 type Small = Int where 0 <= it <= 3
 type Start = Int where 0 <= it <= 600
 type Length = Int where 1 <= it <= 300
