@@ -1,6 +1,10 @@
 # Notes
 
 ## Open questions about the spec
+- **Should a sector that has had no water keep a sliver of its posted turn?** It isn't watered when it
+  picks, so the rules against tiny turns let it. A posted 35 minutes can become a turn with 1 minute
+  of water, and a new turn for the rest. If that rest is too little for a turn, it carries forward,
+  though one whole turn would have fitted later. Holding kept turns to 15 minutes would prevent both.
 - **Should a posted turn be kept when it has become tiny?** Rule 10 and the rules against tiny turns
   can pull apart. A watered sector that's owed too little for a turn doesn't try its standing turns,
   and a turn that would only fill the pipes isn't kept. But one that fits in full isn't "cut short",

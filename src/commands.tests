@@ -1,6 +1,6 @@
 // Generated sessions, checked against a plain account of the hillside that this file keeps for
 // itself. It reads the plan from what PLAN prints, and calls none of the program's arithmetic,
-// except in `fresh_plan` and `begin_week`, which hand that account to the planner.
+// except in `plan_around` and `begin_week`, which hand that account to the planner.
 import time
 import ./console { send, state_after }
 import ./ledger { Entry }
@@ -70,7 +70,7 @@ data Span {
 
 data Gauge { at: Int, level: Int, inflow: Int, smallest_tank: Int }
 
-data WeekNotes { start: Int, clock: Int, gauge: Gauge }
+data WeekNotes { start: Int, clock: Int, gauge: Gauge, posted: List<Span> = [] }
 
 data Hillside {
   state: State,
@@ -88,8 +88,9 @@ data Hillside {
     gauge: Gauge { at: 0, level: 0, inflow: 0, smallest_tank: 0 },
   },
   finished: List<WeekNotes> = [],
-  turns: List<Span> = [],  // What PLAN should print.
-  reply: Text = "",        // The answer to the last line that was told.
+  turns: List<Span> = [],        // What PLAN should print.
+  may_be_tiny: List<Span> = [],  // Those of them that were kept, and needn't be worth a turn.
+  reply: Text = "",              // The answer to the last line that was told.
 }
 
 // ## The account
@@ -165,6 +166,14 @@ fn Span.liters(self) -> Int {
   liters - (liters * @dry).ceil_div(@pipes.households)
 }
 
+fn Span.is_at(self, other: Span) -> Bool {
+  (@place, @start, @end) == (other.place, other.start, other.end)
+}
+
+fn Span.is_inside(self, other: Span) -> Bool {
+  @place == other.place and other.start <= @start and @end <= other.end
+}
+
 fn Span.night_minutes(self) -> Int {
   var count = 0
   for minute in @start..@end {
@@ -179,6 +188,13 @@ fn Hillside.nights(self, place: Place) -> Int {
   last_week = @finished.map(week => week.start).filter(start => start < @week.start).max()
   recent = @spans.filter(span => span.week == @week.start or span.week == last_week)
   recent.filter(span => span.place == place and not span.is_void).sum(span => span.night_minutes())
+}
+
+fn Hillside.standing(self) -> List<Span> {
+  @week.posted.filter(turn => {
+    own = @spans.filter(span => span.place == turn.place and not span.is_void)
+    turn.end > @now() and not own.any(span => turn.start - 60 <= span.start < turn.end)
+  })
 }
 
 fn Hillside.planned(edit self) -> List<Span> {
@@ -263,14 +279,28 @@ fn Hillside.need(self, place: Place) -> Need {
 
 fn Hillside.needs(self) -> List<Need> { @places().map(place => @need(place)) }
 
-fn Hillside.fresh_plan(self) -> List<Span> {
-  planner.allot(@network(), @outlook(), @needs()).map(turn => Span {
+fn Hillside.plan_around(edit self, standing: [Span]) {
+  turns = standing.map(span => Turn {
+    sector: Int(span.place),
+    start: span.start - @week.start,
+    end: span.end - @week.start,
+  })
+
+  @turns = planner.allot(@network(), @outlook(), @needs(), turns).map(turn => Span {
     ..@span(Place.all[turn.sector], @week.start + turn.start, @week.start + turn.end),
     is_open: turn.is_under_way,
   })
+
+  // A kept turn wasn't cut short, or else it's picked before any new turn has watered its sector.
+  open = @turns.filter(turn => turn.is_open)
+  @may_be_tiny = @turns.filter(turn => standing.any(posted => {
+    turn.is_at(posted) or (turn.is_inside(posted) and not @is_watered(turn.place, open))
+  }))
 }
 
-fn Hillside.revise(edit self) { @turns = @fresh_plan() }
+fn Hillside.revise(edit self) { @plan_around(@standing()) }
+
+fn Hillside.post(edit self) { @week.posted = @turns.filter(turn => not turn.is_open) }
 
 fn Hillside.revise_if_overdue(edit self) {
   now = @now()
@@ -333,7 +363,8 @@ fn Hillside.begin_week(edit self, start: Int, level: Few, inflow: Few) {
     if not pipes.is_retired { @promised[at] += ration * pipes.households }
   }
 
-  @revise()
+  @plan_around([])
+  @post()
 }
 
 // Closes any open valves, since the week can't be finished until they are.
@@ -570,9 +601,10 @@ fn Hillside.is_worth_a_turn(self, place: Place, minutes: Int) -> Bool {
   (minutes >= 15 and minutes >= @pipes[Int(place)].fill) or minutes >= @longest - minutes
 }
 
-// No pipes are filled for a trickle, unless that's all the water that their sector gets this week.
+// No pipes are filled for a trickle, unless that's all the water that their sector gets this week,
+// or its neighbors are staying home for it.
 fn Hillside.check_trickles(self, planned: [Span]) {
-  for turn in planned.filter(turn => not turn.is_open) {
+  for turn in planned.filter(turn => not turn.is_open and not @may_be_tiny.has(turn)) {
     if not @is_watered(turn.place, planned.filter(other => other != turn)) { continue }
     expect @is_worth_a_turn(turn.place, turn.end - turn.start - turn.pipes.fill)
   }
@@ -658,8 +690,8 @@ fn Hillside.check_priority(self, planned: [Span]) {
 }
 
 // Rule 5, from a neighbor's side: if somebody who's had fewer nights is waiting behind us, none of
-// our night turns could be by day.
-fn Hillside.check_nights(self, planned: [Span]) {
+// our new night turns could be by day.
+fn Hillside.check_nights(self, planned: [Span], standing: [Span]) {
   for place in @waiting() {
     own = planned.filter(turn => turn.place == place)
     smallest = own.map(turn => turn.liters()).min() else continue
@@ -669,6 +701,7 @@ fn Hillside.check_nights(self, planned: [Span]) {
     })
 
     for night in own.filter(turn => is_spared and turn.night_minutes() > 0) {
+      if standing.any(posted => night.is_inside(posted)) { continue }
       others = planned.filter(turn => turn != night)
       expect not @has_room(others, place, night.end - night.start, by_day: true)
     }
@@ -712,7 +745,7 @@ test "whatever is reported, the printed plan is safe and fair, and not a liter i
   for day in -1..60 { hillside.check_turns_listed(day * 1440) }
 }
 
-// This doesn't ask the planner what's right. The last reading has the turns planned afresh.
+// This doesn't ask the planner what's right. The last reading has the turns revised.
 test "whatever is reported, the neediest aren't left short, and those who had nights are spared" (
   level: Few,
   inflow: Few,
@@ -726,9 +759,14 @@ test "whatever is reported, the neediest aren't left short, and those who had ni
   for step in steps { hillside.take_step(step) }
 
   hillside.take_step(:reading(level, inflow, :soon(1), false))
+  revised = hillside.planned()
+  hillside.check_priority(revised)
+  hillside.check_nights(revised, hillside.standing())
+
+  _ = hillside.tell("REPLAN")
   planned = hillside.planned()
   hillside.check_priority(planned)
-  hillside.check_nights(planned)
+  hillside.check_nights(planned, [])
 }
 
 test "a week that goes as planned keeps to its notice, and pays nearly all of the share" {

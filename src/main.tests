@@ -123,6 +123,37 @@ test "whatever fails, a report is saved whole or not at all, and a confirmed one
   })
 }
 
+test "what's posted survives a power failure, even in a finished week" {
+  with_server(() => {
+    script = """
+      TANK 60000 5000
+      SECTOR Alto 40 50 20
+      SECTOR Bajo 20 60 5
+      SECTOR Cerro 30 40 10
+      DRAFT 2027-01-11 60000 0 200
+      APPROVE 1
+      NOW 2027-01-11 09:00
+      """
+
+    for line in script.lines() { expect last_line(send("operator", line)).starts_with("OK") }
+
+    plan = send("operator", "PLAN")
+    is_finished = each(false, true)
+    if is_finished {
+      expect last_line(send("operator", "FINISH 2027-01-11")) == "OK between weeks"
+    }
+
+    power_loss()
+    start([])
+    if is_finished {
+      expect send("after", "REOPEN 2027-01-11").contains("notice: Alto.\n")
+    }
+
+    expect send("after", "PLAN") == plan
+    expect send("after", "CHANGES") == "  Alto:\n    now Mon 2027-01-11 13:00-16:00\nOK 1 sector"
+  })
+}
+
 test "a shortfall survives a power failure, and is in the next week's notice" {
   with_server(() => {
     begin_week()

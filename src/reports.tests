@@ -41,6 +41,8 @@ test "a turn that's cut short is made up, and filling the pipes counts for nothi
   var state = approved_week()
   enter(edit state, "OPEN alto 2027-01-11 06:00")
   expect send(edit state, "CLOSE alto 2027-01-11 06:21").ends_with("delivered 50 L, owed 7950 L")
+  expect send(edit state, "PLAN").contains("alto  Mon 2027-01-11 10:15-13:14, 7950 L")
+  enter(edit state, "REPLAN")
   expect send(edit state, "PLAN").contains("alto  Mon 2027-01-11 07:45-10:44, 7950 L")
 }
 
@@ -84,7 +86,7 @@ test "reports may come in any order, but no minute is counted twice" {
 test "a sector rests after its latest turn, and not after the last one to be reported" {
   var state = approved_week()
   enter(edit state, "OPEN alto 2027-01-11 08:00\nCLOSE alto 2027-01-11 08:30")
-  enter(edit state, "OPEN alto 2027-01-11 06:00\nCLOSE alto 2027-01-11 06:30")
+  enter(edit state, "OPEN alto 2027-01-11 06:00\nCLOSE alto 2027-01-11 06:30\nREPLAN")
   expect send(edit state, "PLAN").contains("alto  Mon 2027-01-11 09:45")
 }
 
@@ -211,7 +213,7 @@ test "the plan says to close an overdue valve, before an incompatible one opens"
   var state = approved_week()
   enter(edit state, "OPEN alto 2027-01-11 06:00\nNOW 2027-01-11 09:10")
   reply = send(edit state, "PLAN")
-  expect reply.contains("bajo  Mon 2027-01-11 09:15-10:27") and reply.contains("Close alto now.")
+  expect reply.contains("bajo  Mon 2027-01-11 09:10-10:12") and reply.contains("Close alto now.")
 }
 
 test "a bigger tank doesn't bring back the water that overflowed the old one" {
@@ -263,8 +265,12 @@ test "the turns that are planned after the tank is made bigger can be kept to" {
   expect state.owed() == [0]
 }
 
-test "a turn that needs the bigger tank is recorded, and runs whole only after a reading" {
-  (reading, end) = each(("", "08:25"), ("READING 1000 2 2027-01-11 06:00", "10:00"))
+test "a turn that needs the bigger tank is recorded, and runs whole only if it's planned after a reading" {
+  (reading, end) = each(
+    ("", "08:25"),
+    ("READING 1000 2 2027-01-11 06:00", "08:25"),
+    ("READING 1000 2 2027-01-11 06:00\nREPLAN", "10:00"),
+  )
   var state = with_bigger_tank()
   enter(edit state, reading)
   expect send(edit state, "OPEN Alto 2027-01-15 06:00")

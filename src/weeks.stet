@@ -6,6 +6,7 @@ import ./debts
 import ./ledger { balance }
 import ./notice
 import ./planner
+import ./posting { Changes }
 import ./rejection { Rejection }
 import ./reply { count_text, Reply }
 import ./share
@@ -163,9 +164,9 @@ pub fn revise(edit state: State, edit reply: Reply) {
 }
 
 // Saves the running week. Neighbors have read the notice, so while everything goes as planned its
-// turns stay exactly as they are. Otherwise they're planned afresh. So are turns that have become
-// unsafe, as an earlier version's can, since the store would refuse the report along with them, and
-// those that an earlier version put in a last night that's now spared.
+// turns stay exactly as they are. Otherwise they're revised, around what's posted. So are turns
+// that have become unsafe, as an earlier version's can, since the store would refuse the report
+// along with them, and those that an earlier version put in a last night that's now spared.
 pub fn carry_on(edit state: State, edit reply: Reply, take week: Week, was_planned: Bool) {
   claim spares_last_night(state)  // This holds even if an earlier version saved the plan.
 
@@ -180,10 +181,11 @@ pub fn carry_on(edit state: State, edit reply: Reply, take week: Week, was_plann
     and week.turns.all(turn => turn.is_under_way or turn.end <= deadline(state.network, outlook))
 
   if not can_keep {
-    turns = planner.allot(state.network, outlook, state.needs(week.first_day))
+    standing = state.standing(week)
+    turns = planner.allot(state.network, outlook, state.needs(week.first_day), standing)
     if turns != week.turns {
       week.turns = turns
-      notice.write_revision(edit reply, state.network, state.changes(week))
+      notice.write_revision(edit reply, state.network, Changes(week, standing))
     }
   }
 
