@@ -54,6 +54,9 @@
   turns. Only `REPLAN` plans them afresh.
 - A reported turn takes the place of a posted one by the time that it really opened, even if it was
   reported in the week before.
+- A sector tries its standing turns in time order, which may not be the order that it picked them in.
+  So if the notice left a sector short, a revision may give it part of a less needy one's posted
+  turn, even though nothing has changed.
 - A new turn keeps clear of the hours of a standing turn even if there are valves enough for both. A
   sector that's owed too little for a turn is still waiting until its pick comes.
 - `REPLAN` prints only the changes. `PLAN` has the warnings, and the times to close open valves.

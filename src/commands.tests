@@ -32,6 +32,8 @@ type Step =
   | cancel(Place, liters: Minutes)
   | tank(size: Few, reserve: Few)
   | set(Change)
+  | post
+  | replan
   | next_week(level: Few, inflow: Few, has_gap: Bool, meanwhile: Change)
   | reopen(week: Few, meanwhile: Change)
 
@@ -388,6 +390,18 @@ fn Hillside.reopen(edit self, index: Size) {
   @revise()
 }
 
+fn Hillside.replan(edit self) {
+  open = @turns.filter(turn => turn.is_open)
+  _ = @tell("REPLAN")
+  @plan_around([])
+  changes = @changes_text()
+  @post()
+  expect @reply == changes + @posted_text()
+
+  // The reply gives no times for closing, so none may have moved.
+  expect @turns.filter(turn => turn.is_open) == open
+}
+
 fn Hillside.gauge_of(self, at: Int, twelfths: Few, inflow: Few) -> Gauge {
   Gauge { at, level: @capacity * twelfths / 12, inflow, smallest_tank: @capacity }
 }
@@ -515,6 +529,12 @@ fn Hillside.take_step(edit self, step: Step) {
       _ = @tell("TANK {@capacity} {@reserve}")
     }
     :set(change) => @set(change)
+    :post => {
+      _ = @tell("POST")
+      @post()
+      expect @reply == @posted_text()
+    }
+    :replan => @replan()
     :next_week(level, inflow, has_gap, meanwhile) => if @finish_week(meanwhile) {
       latest = @finished.map(week => week.start).max() else panic("one has just been finished")
       @begin_week(latest + week_length + (if has_gap { 10 * 1440 } else { 0 }), level, inflow)
@@ -577,6 +597,7 @@ fn Hillside.check(edit self) {
   expect @is_safe(planned, level)
   @check_trickles(planned)
   @check_notice(planned)
+  @check_changes()
 
   // Nobody is sent out in the last night for water that could wait in the tank.
   expect planned.all(turn => turn.is_open or turn.end <= @last_end())
@@ -627,6 +648,46 @@ fn Hillside.check_notice(edit self, planned: [Span]) {
     }
 
     expect notice.contains("{place.name}:\n    {why}, so its {owed} L carry forward")
+  }
+}
+
+fn Span.hours(self) -> Text {
+  day = ["Mon", "Tue", "Wed", "Thu", "Fri", "Sat", "Sun"][(@start + 360) / 1440 % 7]
+  "{day} {typed(@start)}-{typed(@end)[11..]}"
+}
+
+// What CHANGES should say under a sector's name.
+fn Hillside.changes_of(self, place: Place) -> Text {
+  var lines = ""
+  for posted in @standing().filter(turn => turn.place == place) {
+    if not @turns.any(turn => turn.is_at(posted)) { lines.add("    was {posted.hours()}\n") }
+  }
+
+  for turn in @turns.filter(turn => turn.place == place and not turn.is_open) {
+    if not @week.posted.any(posted => turn.is_at(posted)) { lines.add("    now {turn.hours()}\n") }
+  }
+
+  lines
+}
+
+fn Hillside.changed(self) -> List<Place> { @places().filter(place => @changes_of(place) != "") }
+
+fn Hillside.changes_text(self) -> Text {
+  @changed().map(place => "  {place.name}:\n{@changes_of(place)}").join("")
+}
+
+fn Hillside.posted_text(self) -> Text { "OK posted {@week.posted.size.with_noun("turn", "turns")}" }
+
+// CHANGES has every difference from what's posted, and a revision names the same sectors.
+fn Hillside.check_changes(edit self) {
+  count = @changed().size.with_noun("sector", "sectors")
+  expect send(edit @state, "CHANGES") == "{@changes_text()}OK {count}"
+
+  names = @changed().map(place => place.name).join(", ")
+  if @reply.contains("revised") and names != "" {
+    expect @reply.contains("revised.\n  Changed from the notice: {names}.\n")
+  } else {
+    expect not @reply.contains("Changed")
   }
 }
 
@@ -763,10 +824,30 @@ test "whatever is reported, the neediest aren't left short, and those who had ni
   hillside.check_priority(revised)
   hillside.check_nights(revised, hillside.standing())
 
-  _ = hillside.tell("REPLAN")
+  hillside.replan()
   planned = hillside.planned()
   hillside.check_priority(planned)
   hillside.check_nights(planned, [])
+}
+
+// This is what the neighbors complained of. It doesn't ask the planner what's right.
+test "if valves are up to ten minutes late, and water is no limit, every posted turn is kept" (
+  delays: [Few; 16],
+) {
+  var hillside = Hillside { state: state_after("TANK 900000 4000"), capacity: 900_000, valves: 1 }
+  for at, place in Place.all {
+    hillside.describe(place, Pipes { households: 7 + at, flow: 70 + 3 * at, fill: 5 * at })
+  }
+
+  hillside.begin_week(0, 3, 0)
+  notice = hillside.planned()
+  expect notice.size >= 12
+  for at, posted in notice {
+    next = hillside.planned().first_where(turn => turn.is_inside(posted)) else panic("it was moved")
+    hillside.open(next.place, next.start + delays[at % 16] % 11)
+    _ = hillside.follow_plan()
+    hillside.check()
+  }
 }
 
 test "a week that goes as planned keeps to its notice, and pays nearly all of the share" {

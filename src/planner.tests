@@ -535,6 +535,32 @@ test "the planner agrees with the slow model when an earlier plan is posted" (
   }
 }
 
+// This doesn't ask the slow model what's right.
+test "if nothing has changed, a posted plan gives way only to a sector that it left short" (
+  drawn: Hillside,
+) {
+  for hillside in drawn.variants() {
+    network = hillside.network()
+    posted = allot(network, hillside.outlook(), hillside.needs())
+    turns = allot(network, hillside.outlook(), hillside.needs(), posted)
+    expect turns == posted or turns.any(turn => {
+      owed = hillside.needs()[turn.sector].owed
+      not posted.has(turn) and plan.liters_for(network, posted, turn.sector) < owed
+    })
+  }
+}
+
+// Sector 1 picked its last turn early, as the longest that fitted. Now it tries them in time order.
+test "a needier sector that was left short may displace a posted turn, though nothing has changed" {
+  network = network_of("TANK 0 0\nLONGEST 120\nSECTOR a 2 13 29\nSECTOR b 3 13 0")
+  outlook = Outlook { now: 9_287, level: 0, inflow: 13, capacity: 0 }
+  needs = needs_of(network, [4_750, 3_250])
+  posted = allot(network, outlook, needs)
+  expect posted.last() == turn(1, 9_960, 10_043)
+  expect allot(network, outlook, needs, posted)
+    == posted[..posted.size - 1] + [turn(1, 9_960, 10_020), turn(0, 10_020, 10_080)]
+}
+
 // These can clash, run into the last night, or be too long or too short for their sectors.
 test "the planner agrees with the slow model whatever is posted" (
   drawn: Hillside,
