@@ -4,6 +4,7 @@ import os
 import socket
 import subprocess
 import time
+from datetime import date, timedelta
 
 PORT = int(os.environ["PORT"])
 
@@ -44,6 +45,17 @@ def largest_week(day, longest, level, inflow, least_turns):
     timed(f"CLOSE s0 {day} 06:30")
     timed(f"DRY {turn} 1")
     timed("NOTICE")
+    timed("CHANGES")
+    timed("POST")
+
+    # Posted turns lose their water, get it back, and then half of them are missed.
+    timed(f"READING 0 {inflow // 2} {day} 06:30")
+    timed(f"READING {level} {inflow} {day} 06:30")
+    timed(f"NOW {date.fromisoformat(day) + timedelta(3)} 18:01")
+    timed("CHANGES")
+    timed(f"NOW {day} 06:30")
+    timed("REPLAN")
+    assert send("CHANGES") == ["OK 0 sectors\n"]
     timed(f"FINISH {day}")
 
 
@@ -74,11 +86,11 @@ try:
     assert "may have been empty from Tue 2027-02-09" in timed("CLOSE s1 2027-02-09 06:00")[0]
 
     # What was confirmed survives a kill.
-    before = send("NOTICE")
+    before = send("NOTICE") + send("CHANGES")
     server.kill()
     server.wait()
     server, console = start()
-    assert send("NOTICE") == before
+    assert send("NOTICE") + send("CHANGES") == before
 
     # A web page can post to a local port, but its body isn't run as commands.
     with socket.create_connection(("127.0.0.1", PORT), 60) as browser:
