@@ -24,6 +24,17 @@ pub fn run(edit state: State, command: Command) -> Text {
   // **The last night.** No command plans a turn in it while the tank can hold its inflow.
   claim if succeeds and spares_last_night(old state) { spares_last_night(state) }
 
+  // **What's posted.** While a week runs, only POST and REPLAN alter it, and POST changes no turn.
+  claim if succeeds and (old state).phase is :running(was) and state.phase is :running(week) {
+    (week.posted == was.posted or command is :post | :replan)
+      and (week.turns == was.turns or command is not :post)
+  }
+
+  claim if succeeds and command is :approve(_) | :post | :replan {
+    state.phase is :running(week)
+      and week.posted == week.turns.filter(turn => not turn.is_under_way)
+  }
+
   var reply = Reply()
   summary = match command {
     :set_up(setting) => {

@@ -210,6 +210,19 @@ fn choose_turn(
 
 // Returns none if too little of the posted turn fits, or if it would now only fill the pipes.
 fn kept_turn(network: Network, timetable: Timetable, need: Need, posted: Turn) -> Turn? {
+  // **Posted turns.** Nobody has to be home outside the posted hours.
+  claim if result is some(turn) {
+    turn.sector == posted.sector and posted.start <= turn.start and turn.end <= posted.end
+  }
+
+  // One that's still owed, and still fits in full, is kept exactly.
+  spec water = posted.end - posted.start - network.sectors[need.sector].fill
+  claim if 0 < water <= network.longest_turn
+      and (water - 1) * network.sectors[need.sector].flow < need.owed
+      and timetable.fits(posted) {
+    result is some(turn) and turn.start == posted.start and turn.end == posted.end
+  }
+
   sector = network.sectors[need.sector]
   most = min(network.longest_turn, need.owed.ceil_div(sector.flow))
   wanted = min(posted.end - posted.start - sector.fill, most)

@@ -146,19 +146,52 @@ pub fn State.needs(self, first_day: time.Date) -> List<Need> {
 
 // ## Posted turns
 
-// The posted turns that are still to come. The last of the week before may have been opened for
-// one.
+// The posted turns that are still to come.
 pub fn State.standing(self, week: Week) -> List<Turn> {
+  // A posted turn is dropped only if it's over, or a saved run was opened for it.
+  claim every turn in week.posted {
+    result.has(turn) or turn.end <= @outlook(week).now or any number: RunNumber {
+      @runs.row(number) is some(run)
+        and run.sector == turn.sector
+        and turn.start - 60
+          <= run.opened + 1440 * time.days_between(week.first_day, run.week)
+          < turn.end
+    }
+  }
+
+  posting.standing(week.posted, @outlook(week).now, @openings(week.first_day))
+}
+
+// The last turn of the week before may have been opened for this week's first.
+fn State.openings(self, first_day: FirstDay) -> Set<Opening> {
+  claim every opening in result {
+    any number: RunNumber { @opens(number, first_day, opening) }
+  }
+
   var openings = Set<Opening>()
-  for (_, run) in @runs_in(week.first_day) {
-    openings.add(Opening { sector: run.sector, at: run.opened })
+  for weeks in [i8(0), -1] {
+    invariant every opening in openings {
+      any number: RunNumber { @opens(number, first_day, opening) }
+    }
+
+    for (number, run) in @runs_in(calendar.plus_weeks(first_day, weeks)) {
+      invariant every opening in openings {
+        any each: RunNumber { @opens(each, first_day, opening) }
+      }
+
+      opening = Opening { sector: run.sector, at: run.opened + Int(weeks) * calendar.week_minutes }
+      prove @opens(number, first_day, opening)
+      openings.add(opening)
+    }
   }
 
-  for (_, run) in @runs_in(calendar.plus_weeks(week.first_day, -1)) {
-    openings.add(Opening { sector: run.sector, at: run.opened - calendar.week_minutes })
-  }
+  openings
+}
 
-  posting.standing(week.posted, @outlook(week).now, openings)
+spec fn State.opens(self, number: RunNumber, first_day: FirstDay, opening: Opening) -> Bool {
+  @runs.row(number) is some(run)
+    and run.sector == opening.sector
+    and opening.at == run.opened + 1440 * time.days_between(first_day, run.week)
 }
 
 pub fn State.changes(self, week: Week) -> Changes { Changes(week, @standing(week)) }

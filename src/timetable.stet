@@ -64,6 +64,14 @@ pub fn Timetable.room(self, sector: SectorId, start: Minute, wanted: Int) -> Siz
   length
 }
 
+// Whether all of a turn is still to come, and has room.
+pub spec fn Timetable.fits(self, turn: Turn) -> Bool {
+  length = turn.end - turn.start
+  @outlook.now <= turn.start
+    and turn.end <= @last_end
+    and @room(turn.sector, turn.start, length) == length
+}
+
 // Finds the longest turn that fits anywhere, up to `wanted` minutes, and the earliest time for it.
 // With `avoids_night`, a time that's wholly by day comes before any that isn't. After that, one
 // that's clear of every untried standing turn comes before any that's not.
@@ -93,11 +101,22 @@ pub fn Timetable.offer(self, sector: SectorId, wanted: Int, avoids_night: Bool) 
 // anywhere else, and no less than `shortest`.
 pub fn Timetable.keep(self, posted: Turn, wanted: Int, shortest: Int) -> Turn? {
   require shortest > 0
-  claim if result is some(turn) { turn.end <= @last_end }
+  claim if result is some(turn) {
+    turn.sector == posted.sector
+      and posted.start <= turn.start
+      and turn.end <= min(posted.end, @last_end)
+  }
+
+  claim if shortest <= wanted and wanted == posted.end - posted.start and @fits(posted) {
+    result is some(turn) and turn.start == posted.start and turn.end == posted.end
+  }
 
   enough = max(shortest, @longest_fit(posted.sector, wanted) - slack_minutes)
   end = min(posted.end, @last_end)
-  for start in max(posted.start, @outlook.now)..=end - enough {
+  for start in max(posted.start, @outlook.now)..end - enough + 1 {
+    invariant start == posted.start
+      or not (shortest <= wanted and wanted == posted.end - posted.start and @fits(posted))
+
     length = @room(posted.sector, start, min(wanted, end - start))
     if length >= enough {
       return Turn { sector: posted.sector, start, end: start + length }
@@ -109,6 +128,8 @@ pub fn Timetable.keep(self, posted: Turn, wanted: Int, shortest: Int) -> Turn? {
 
 // The most of `wanted` that fits at any quarter hour.
 fn Timetable.longest_fit(self, sector: SectorId, wanted: Int) -> Int {
+  claim result <= max(wanted, 0)
+
   var longest = 0
   for start in @outlook.now.round_up(start_step)..@last_end by start_step {
     longest = max(longest, @room(sector, start, min(wanted, @last_end - start)))
