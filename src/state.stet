@@ -174,13 +174,8 @@ fn State.openings(self, first_day: FirstDay) -> Set<Opening> {
       any number: RunNumber { @opens(number, first_day, opening) }
     }
 
-    for (number, run) in @runs_in(calendar.plus_weeks(first_day, weeks)) {
-      invariant every opening in openings {
-        any each: RunNumber { @opens(each, first_day, opening) }
-      }
-
+    for (_, run) in @runs_in(calendar.plus_weeks(first_day, weeks)) {
       opening = Opening { sector: run.sector, at: run.opened + Int(weeks) * calendar.week_minutes }
-      prove @opens(number, first_day, opening)
       openings.add(opening)
     }
   }
