@@ -68,8 +68,8 @@
 - If two open valves can't both go on, the needier one does. The plan assumes that "Close … now" is
   obeyed.
 - In a week that needs any nights, a sector that has had no more than any other takes the earliest
-  time, even if that's at night and the next morning is free. Suspended sectors are left out of that
-  comparison, and so are retired ones that are owed nothing.
+  time that's clear of standing turns, even if that's at night and the next morning is free.
+  Suspended sectors are left out of that comparison, and so are retired ones that are owed nothing.
 - A plan or a draft that an earlier version saved is shown, and can be approved, as it was. If it has
   a turn in a last night that's now spared, the next report revises the turns.
 - In a running week that an earlier version saved, the planned turns that aren't yet open count as

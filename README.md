@@ -1,7 +1,7 @@
 # Neighborhood Water Turns
 A TCP console that divides a scarce tank of water into valve turns. It drafts a week, takes reports
-of what really happened, revises the remaining turns, and carries each shortfall into the next
-week's notice.
+of what really happened, revises the remaining turns around those that are posted, and carries each
+shortfall into the next week's notice.
 
     stet build
     tmp/main --port 7000 --data data
@@ -44,20 +44,24 @@ so use `NOW` if it has been quiet for a while.
 
     > OPEN Alto 2027-01-11 06:10
       The remaining turns have been revised.
+      Changed from the notice: Peñas.
       Close Alto on Mon 2027-01-11 09:32.
     OK turn 1
+    > CHANGES
+      Peñas:
+        was Mon 2027-01-11 09:30-12:07
+        now Mon 2027-01-11 09:32-12:07
+    OK 1 sector
     > CLOSE Alto 2027-01-11 09:00
       The remaining turns have been revised.
     OK turn 1 delivered 7500 L, owed 10660 L
     > DRY 1 10
-      The remaining turns have been revised.
     OK Alto owed 12535 L
     > PLAN
       As of Mon 2027-01-11 09:00: about 16680 L in the tank, gaining 1 L/min.
-      Peñas  Mon 2027-01-11 09:00-11:37, 9120 L
-      Alto   Thu 2027-01-14 18:45-21:11, 6300 L
-      Alto   Sun 2027-01-17 20:15-21:42, 3350 L
-    OK 3 turns
+      Peñas  Mon 2027-01-11 09:30-12:07, 9120 L
+      Alto   Sun 2027-01-17 18:15-21:36, 9050 L
+    OK 2 turns
     > FINISH 2027-01-11
       Liters carried into the next week:
       Alto   12535
@@ -81,7 +85,10 @@ has undone it in between (NOTES.md).
 | `RETIRE sector` | Stops its shares. It still gets what it's owed. |
 | `RESUME sector` | Undoes both. A sector that's suspended and retired is listed as `dormant`. |
 | `DRAFT date level inflow [share]` | Drafts the week from 06:00 that day. A share is in liters per household. |
-| `APPROVE draft` | Adds the draft's shares to what's owed, and begins its week. |
+| `APPROVE draft` | Adds the draft's shares to what's owed, posts its turns, and begins its week. |
+| `CHANGES` | Lists the sectors whose turns differ from what's posted: `was` for each standing turn that isn't planned exactly so, and `now` for each turn, not yet open, that wasn't posted exactly so. |
+| `POST` | Replaces what's posted with the planned turns that aren't yet open. It changes no turn. |
+| `REPLAN` | Plans afresh, ignoring what's posted. It prints those changes, and posts the new plan. |
 | `OPEN sector date time`, `CLOSE …` | Reports a valve's actual times. `OPEN` gives the turn its number. |
 | `DRY turn households` | Reports how many in all got nothing in a turn, even weeks later. It replaces any earlier count. |
 | `READING level inflow date time [INSTEAD]` | Reports the gauge, and the inflow expected from then on. It replaces the reading in force, but is refused if it's older than that, unless it ends with `INSTEAD`. |
@@ -109,6 +116,8 @@ Nothing is known from before the reading in force. So after a `READING` that's d
 opening, the warning may give too late a time, or not come at all.
 
 ## How turns are chosen
+This is how a draft and `REPLAN` choose. Any other revision also keeps the posted turns, as below.
+
 1. Valves that are open finish their turns. Then the sector that's owed the most per household picks.
    In a tie, it's the one with more night hours, and then the one that was entered first.
 2. What it's owed is split into as few even turns as `LONGEST` allows, and it asks for one, plus the
@@ -134,6 +143,31 @@ counts on, less the reserve. A drafted share then divides only what can be deliv
 and what's left owed carries forward. An open valve still finishes its turn, and reports of that
 night are still accepted.
 
+### Posted turns
+A posted turn *stands* while its end is later than now, unless its sector has a reported turn that
+opened before that end, and no earlier than an hour before its start. Revisions never alter what's
+posted, so a lost turn may come back. Sectors pick in the same order as above, but:
+
+1. A sector first tries its earliest standing turn that it hasn't tried in this round of picking. It
+   asks for the posted length, but for no more than its filling time plus the lesser of `LONGEST` and
+   what it's owed, in minutes rounded up.
+2. It runs as much of that as fits inside the posted hours. It starts at the earliest minute from
+   which it runs at most 30 minutes less than it could at any quarter hour left in the week. Only
+   open valves and turns already picked are in its way, and the rules on tiny turns, rests and the
+   last night still apply. Whatever is cut stays owed.
+3. If no minute will do, it tries its next standing turn at once. With none left, it picks a new one.
+4. Among times that are equally long, and equally good by the night rule, a new turn takes the
+   earliest that overlaps no untried standing turn of a sector that's still waiting. If there's
+   none, it takes the earliest, and may displace a less needy sector's.
+5. A kept night turn stays, and counts toward its sector's nights. Only new turns count in deciding
+   whether everybody picks again by day, and whether that plan has no nights.
+
+When a reply says that the turns have been revised, its next line names any sectors that `CHANGES`
+would list.
+
+Records from before turns were posted still open (NOTES.md), but that version can't read the ones
+that this one saves.
+
 ## What's proved, checked and tested
 **Proved**
 - **The reserve and the valves.** A plan that passes the safety check never has too many valves open,
@@ -158,6 +192,16 @@ night are still accepted.
   planning starts from have the ledger's debts and the sectors' households. Adding a draft's shares
   to those, taking each picked turn off them, who is waiting or watered, and which turn a
   sector gets are only tested.
+- **Posted turns.** `APPROVE`, `POST` and `REPLAN` post just the planned turns that aren't yet open.
+  While a week runs, no other command alters what's posted, and `POST` changes no turn. When a
+  sector tries a standing turn, what it keeps is inside the posted hours. It keeps the exact hours
+  if they give some water, no more than `LONGEST` or than it's owed, and the timetable has room for
+  them all. Which turns it tries, the timetable's reckoning of room, how a turn is cut, and that the
+  kept turn reaches the plan are only tested. So is that a finished week keeps what's posted.
+- **Changes.** A posted turn stops standing only when it's over, or a saved turn was opened for it.
+  The changes that are worked out have every standing turn that isn't planned, and every turn not
+  yet open that wasn't posted, with their sectors. That a turn which was opened does stop standing,
+  and that `CHANGES` and the other replies print those changes, is only tested.
 - **The last night.** While the tank can hold that night's inflow, no command plans a turn that ends
   after 22:00 on the seventh day, apart from one whose valve is open. A plan that an earlier
   version saved is outside this until the next report. That the night is used when the tank can't
@@ -177,24 +221,28 @@ are only tested.
   share is taken back, and what counts as delivered is the sum of the reported turns.
 
 **Only tested:** the rest, including how nights rotate.
-- The planner is compared with a slow model, also when valves are open or resting.
+- The planner is compared with a slow model, also when valves are open or resting, and when turns are
+  posted.
 - Generated sessions change settings midweek, report out of order and reopen weeks. They keep their
   own account of the tank, the debts and the nights. Each request has to be accepted exactly when
   it's valid, and change nothing if it's sent again at once. The printed plan has to be safe, and be
   either the one that was kept or what the planner makes of that account.
 - Those sessions also look for a turn that isn't worth filling the pipes, read why `NOTICE` gives a
-  sector none, and check each `CLOSE` for the warning of an empty tank.
+  sector none, and check each `CLOSE` for the warning of an empty tank. They keep their own note of
+  what's posted, and compare it with `CHANGES`, `POST`, `REPLAN` and each revision's reply.
+- With valves up to ten minutes late and plenty of water, every turn runs inside its posted hours.
 - Other sessions look in the printed plan for a sector that's left short by a less needy one, or
-  given a night that it should have been spared.
+  given a new night turn that it should have been spared.
 - Generated plans are searched for a night that could have been by day, and drafted shares are
   compared with the water in the tank.
 - Simulations try crashes, disk faults and operators who race.
-- The largest week, of 10,752 turns, is drafted in about three seconds.
+- The largest week, of 10,752 turns, is drafted in about three seconds, and revised in about one.
 
 ## The code
 - **main, talk, protocol, reply:** the listener, and the lines that come and go.
 - **commands, weeks, reports:** the requests that write. **queries, notice:** those that read.
 - **planner, timetable, share:** who picks, where a turn fits, and how much to promise.
+- **posting:** which posted turns stand, and how the plan differs from them.
 - **plan:** the safety check. **ledger:** what's owed. **debts:** what each command does to that.
 - **state:** what's saved, and its rules.
 - **network, week, run, calendar, units:** the values that these work on.
