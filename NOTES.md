@@ -1,14 +1,13 @@
 # Notes
 
 ## Open questions about the spec
-- **Should a sector that has had no water keep a sliver of its posted turn?** It isn't watered when it
-  picks, so the rules against tiny turns let it. A posted 35 minutes can become a turn with 1 minute
-  of water, and a new turn for the rest. If that rest is too little for a turn, it carries forward,
-  though one whole turn would have fitted later. Holding kept turns to 15 minutes would prevent both.
-- **Should a posted turn be kept when it has become tiny?** Rule 10 and the rules against tiny turns
-  can pull apart. A watered sector that's owed too little for a turn doesn't try its standing turns,
-  and a turn that would only fill the pipes isn't kept. But one that fits in full isn't "cut short",
-  so it's kept however little water it gives, as after `SECTOR` has lengthened the filling time.
+- **May the committee move a turn into the last night?** The ticket for `MOVE` allows any minute up
+  to the week's end, but rule 8 spares that night while the tank can hold its inflow. The rule is
+  kept, so such a move gets `ERR bad`, as one that would break rule 1 or 2 does.
+- **Should an earlier posted turn that was lost come back ahead of a moved one?** A move replaces only
+  the posted turns that overlap its old hours. So if a sector lost its posted turn and had the
+  replacement moved, a revision that finds room for the lost one may drop the agreed hours. `CHANGES`
+  shows both. `POST` after the move prevents it, but posts everybody else's changes too.
 
 ## Rules that must always hold
 1. No planned turn draws the tank below its reserve.
@@ -24,9 +23,16 @@
 9. Water that's too little for a turn, held for the morning or cut from a posted turn stays owed to
    the liter.
 10. A standing turn that's still owed, and still fits in full when its sector tries it, is planned
-    exactly as posted.
-11. Only `APPROVE`, `POST` and `REPLAN` change what's posted, so a turn that's lost may come back.
+    exactly as posted, however little water it gives.
+11. Only `APPROVE`, `POST`, `REPLAN` and `MOVE` change what's posted, so a turn that's lost may come
+    back.
 12. `CHANGES` misses no turn to come that differs from what's posted.
+13. A sector that has had no water may keep a sliver of its posted turn, since we're home for those
+    hours anyway.
+14. A move is made exactly as asked or not at all. The turn keeps its length, and no debt and no other
+    planned turn changes.
+15. A moved turn's new hours are posted, in place of its sector's posted turns that overlap its old
+    hours. The rest of what's posted stays.
 
 ## Other rules
 - There's no fixed ration. Each draft divides what the week can deliver, after old shortfalls, equally
@@ -57,6 +63,14 @@
 - A sector tries its standing turns in time order, which may not be the order that it picked them in.
   So if the notice left a sector short, a revision may give it part of a less needy one's posted
   turn, even though nothing has changed.
+- A watered sector that's owed too little for a turn doesn't try its standing turns, and a posted turn
+  that would only fill the pipes isn't kept.
+- If a sector keeps a sliver and the rest is too little for a turn, that carries forward, though one
+  whole turn might have fitted later.
+- A turn may be moved into any other night, whoever has had more of them. It's agreed and posted, so
+  it isn't a new turn under rule 5.
+- A move has to keep an hour from its sector's closed turns too, even those of the week before or
+  after. An open valve counts until the time that it's planned to close.
 - A new turn keeps clear of the hours of a standing turn even if there are valves enough for both. A
   sector that's owed too little for a turn is still waiting until its pick comes.
 - `REPLAN` prints only the changes. `PLAN` has the warnings, and the times to close open valves.
