@@ -1,6 +1,7 @@
 // The commands that write. Each one edits a copy of the State, which is discarded if the command is
 // rejected, so a command doesn't have to undo its earlier edits.
 import ./debts
+import ./moving
 import ./network { Network }
 import ./protocol { Command, Setting }
 import ./rejection { Rejection }
@@ -24,9 +25,10 @@ pub fn run(edit state: State, command: Command) -> Text {
   // **The last night.** No command plans a turn in it while the tank can hold its inflow.
   claim if succeeds and spares_last_night(old state) { spares_last_night(state) }
 
-  // **What's posted.** While a week runs, only POST and REPLAN alter it, and POST changes no turn.
+  // **What's posted.** While a week runs, only POST, REPLAN and MOVE alter it, and POST changes no
+  // turn.
   claim if succeeds and (old state).phase is :running(was) and state.phase is :running(week) {
-    (week.posted == was.posted or command is :post | :replan)
+    (week.posted == was.posted or command is :post | :replan | :move(_, _, _))
       and (week.turns == was.turns or command is not :post)
   }
 
@@ -51,6 +53,7 @@ pub fn run(edit state: State, command: Command) -> Text {
     :approve(number) => weeks.approve(edit state, number)
     :post => weeks.post(edit state)
     :replan => weeks.replan(edit state, edit reply)
+    :move(name, from, to) => moving.move_turn(edit state, name, from, to)
     :open(name, when) => reports.open(edit state, edit reply, state.network.id_of(name), when)
     :close(name, when) => reports.close(edit state, edit reply, state.network.id_of(name), when)
     :dry(run, households) => reports.dry_taps(edit state, edit reply, run, households)

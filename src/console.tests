@@ -40,6 +40,13 @@ pub fn state_after(script: Str) -> State {
   state
 }
 
+// The turns that PLAN prints. The day is left out if it's Monday the 11th.
+pub fn turns_in(edit state: State) -> List<Text> {
+  rows = send(edit state, "PLAN").lines().map(line => line.words().list())
+  turns = rows.filter(words => words.get(3) is some(hours) and hours.ends_with(","))
+  turns.map(words => words.join(" ").replace("Mon 2027-01-11 ", ""))
+}
+
 // Three sectors, of which two can run at once, unless they're alto and bajo.
 pub fn hillside() -> State {
   state_after("""

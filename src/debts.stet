@@ -11,7 +11,8 @@ import ./units { RunNumber }
 pub spec fn move_as_told(before: State, after: State, command: Command) -> Bool {
   match command {
     :set_up(_) | :draft(_, _, _, _) | :finish(_) | :reopen(_) => none_moves(before, after)
-    :open(_, _) | :reading(_, _, _, _) | :now(_) | :post | :replan => none_moves(before, after)
+    :open(_, _) | :reading(_, _, _, _) | :now(_) => none_moves(before, after)
+    :post | :replan | :move(_, _, _) => none_moves(before, after)
     :approve(_) => adds_shares(before, after)
     :close(name, when) => before.network.find(name) is some(sector)
       and any number: RunNumber { closes(before, after, sector, when, number) }

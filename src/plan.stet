@@ -20,6 +20,9 @@ pub fn Turn.liters(self, network: Network) -> Size {
 
 pub fn Turn.night_minutes(self) -> Int { calendar.night_minutes(@start, @end) }
 
+// Whether the valve is open in any of the minutes from `start` until `end`.
+pub fn Turn.overlaps(self, start: Int, end: Int) -> Bool { @start < end and start < @end }
+
 // What's known of the tank at the moment that a plan starts from. Earlier minutes are history.
 pub data Outlook {
   now: Minute,

@@ -1,15 +1,7 @@
-import ./console { after_notice, alto_week, drafted_notice, enter, send }
-import ./state { State }
+import ./console { after_notice, alto_week, drafted_notice, enter, send, turns_in }
 
 // Alto's turn goes as posted, but none of its water arrives.
 const dry_turn = "OPEN Alto 2027-01-11 06:00\nCLOSE Alto 2027-01-11 09:00\nDRY 1 40"
-
-// The turns that PLAN prints. The day is left out if it's Monday the 11th.
-fn turns_in(edit state: State) -> List<Text> {
-  rows = send(edit state, "PLAN").lines().map(line => line.words().list())
-  turns = rows.filter(words => words.get(3) is some(hours) and hours.ends_with(","))
-  turns.map(words => words.join(" ").replace("Mon 2027-01-11 ", ""))
-}
 
 test "a posted turn stands until its end" {
   (now, count) = each((159, 1), (160, 0))

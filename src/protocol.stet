@@ -28,6 +28,7 @@ pub table Verb | arguments: Str                     | purpose: Str {
   changes      | ""                                 | "show whose turns differ from what's posted"
   post         | ""                                 | "post the turns that are planned now"
   replan       | ""                                 | "plan afresh, show the changes and post them"
+  move         | "sector date time TO date time"    | "move a planned turn, and post its new hours"
   open         | "sector date time"                 | "report that a valve was opened"
   close        | "sector date time"                 | "report that it was closed"
   dry          | "turn households"                  | "report how many got no water in a turn"
@@ -62,6 +63,7 @@ pub type Command =
   | approve(draft: Int)
   | post
   | replan
+  | move(sector: Name, from: LocalTime, to: LocalTime)
   | open(sector: Name, at: LocalTime)
   | close(sector: Name, at: LocalTime)
   | dry(run: RunNumber, households: Int)
@@ -105,6 +107,8 @@ pub fn parse(line: [u8]) -> Request {
     (:changes, []) => :query(:changes)
     (:post, []) => :command(:post)
     (:replan, []) => :command(:replan)
+    (:move, [name, day, clock, to, new_day, new_clock]) if to.equals_no_case_ascii("to") =>
+      :command(:move(parse_name(name), parse_time(day, clock), parse_time(new_day, new_clock)))
     (:open, [name, day, clock]) => :command(:open(parse_name(name), parse_time(day, clock)))
     (:close, [name, day, clock]) => :command(:close(parse_name(name), parse_time(day, clock)))
     (:dry, [run, households]) => :command(:dry(parse_number(run), parse_number(households)))

@@ -16,7 +16,7 @@ const max_runs_per_week = 20_000
 
 pub fn open(edit state: State, edit reply: Reply, sector: SectorId, when: LocalTime) -> Text {
   var week = state.running_week()
-  at = minute_in(week, when)
+  at = week.minute_in(when)
   if at >= week_minutes {
     fail Rejection(:bad, "that's in the next week, so FINISH this one first")
   }
@@ -71,7 +71,7 @@ pub fn close(edit state: State, edit reply: Reply, sector: SectorId, when: Local
   }
 
   var week = state.running_week()
-  at = minute_in(week, when)
+  at = week.minute_in(when)
   own = state.runs_in(week.first_day).filter(((_, run)) => run.sector == sector)
   (number, run) = own.first_where(((_, each)) => each.valve is :open(_))
     else fail Rejection(:state, "its valve isn't open")
@@ -171,7 +171,7 @@ pub fn reading(
   }
 
   var week = state.running_week()
-  entered = Reading(state.network.tank, minute_in(week, when), level, inflow)
+  entered = Reading(state.network.tank, week.minute_in(when), level, inflow)
   if entered.at < week.reading.at and not is_instead {
     taken = calendar.text(week.first_day, week.reading.at)
     fail Rejection(:state, "the reading in force is from {taken}, so add INSTEAD to replace it")
@@ -187,7 +187,7 @@ pub fn move_clock(edit state: State, edit reply: Reply, when: LocalTime) -> Text
 
   var week = state.running_week()
   before = state.outlook(week).now
-  week.clock = minute_in(week, when)
+  week.clock = week.minute_in(when)
   is_forward = state.outlook(week).now >= before
   weeks.carry_on(edit state, edit reply, week, was_planned: is_forward)
   clock_text(state)
@@ -204,9 +204,4 @@ fn clock_text(state: State) -> Text {
 
 fn balance_text(state: State, sector: SectorId) -> Text {
   "{state.network.sectors[sector].name} owed {state.ledger.owed(sector)} L"
-}
-
-fn minute_in(week: Week, when: LocalTime) -> Minute {
-  calendar.minute_of(week.first_day, when)
-    else fail Rejection(:bad, "that isn't in the week from {calendar.text(week.first_day, 0)}")
 }

@@ -6,7 +6,7 @@ import ./plan { Outlook, Turn }
 const start_step = 15  // Turns start on the quarter hour.
 
 // Every turn allows for filling empty pipes, so a sector's turns are kept this far apart.
-const rest_minutes = 60
+pub const rest_minutes = 60
 
 // A posted turn is kept if it runs at most this much less than it could at another time.
 const slack_minutes = 30

@@ -1,6 +1,6 @@
 // One week of turns.
 import bytes { Bytes }
-import ./calendar { FirstDay, last_minute, Minute }
+import ./calendar { FirstDay, last_minute, LocalTime, Minute }
 import ./network { Network, SectorId, Tank }
 import ./plan { Outlook, Turn }
 import ./planner { Need }
@@ -62,9 +62,26 @@ data WeekV1 {
 
 pub WeekV1 is Bytes
 
+pub fn Week.minute_in(self, when: LocalTime) -> Minute {
+  calendar.minute_of(@first_day, when)
+    else fail Rejection(:bad, "that isn't in the week from {calendar.text(@first_day, 0)}")
+}
+
 fn yet_to_open(turns: [Turn]) -> List<Turn> { turns.filter(turn => not turn.is_under_way) }
 
 pub fn Week.post(edit self) { @posted = yet_to_open(@turns) }
+
+// Plans `moved` in place of `turn`, and posts it in place of whatever its sector had posted in the
+// old hours. The new ones may be posted already, if they're those of a turn that it lost.
+pub fn Week.move_turn(edit self, turn: Turn, moved: Turn) {
+  @turns.retain(other => other != turn)
+  @turns.push(moved)
+  @turns.sort_by(other => (other.start, other.sector))
+
+  @posted.retain(other => other.sector != turn.sector or not other.overlaps(turn.start, turn.end))
+  @posted.push_unique(moved)
+  @posted.sort_by(other => (other.start, other.sector))
+}
 
 // A draft's shares aren't in the ledger yet, so this adds them to the needs that it carries in.
 pub fn Week.with_shares(self, carried: [Need]) -> List<Need> {

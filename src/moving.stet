@@ -1,0 +1,75 @@
+// Moves a planned turn to a time that the committee has agreed with its sector. Unlike a report,
+// that's only a wish, so no other turn gives way to it.
+import ./calendar { LocalTime, Minute, week_minutes }
+import ./network { SectorId }
+import ./plan { Outlook, Turn }
+import ./rejection { Rejection }
+import ./state { State }
+import ./timetable { deadline, rest_minutes }
+import ./units { Name }
+import ./week { Week }
+
+// Returns the words for the reply's last line.
+pub fn move_turn(edit state: State, name: Name, from: LocalTime, to: LocalTime) -> Text {
+  var week = state.running_week()
+  sector = state.network.id_of(name)
+  turn = planned_turn(week, sector, from)
+    else fail Rejection(:missing, "it has no planned turn that starts then and isn't yet open")
+
+  outlook = state.outlook(week)
+  moved = starting_at(week, outlook, turn, to)
+  if moved.end > deadline(state.network, outlook) {
+    fail Rejection(:bad, "it would run into the last night, whose water can wait in the tank")
+  }
+
+  if not is_rested(state, week, turn, moved) {
+    fail Rejection(:bad, "it would come less than an hour from another of that sector's turns")
+  }
+
+  week.move_turn(turn, moved)
+  if not plan.is_safe(state.network, outlook, week.turns) {
+    fail Rejection(:bad, "the tank or the pipes can't supply it then")
+  }
+
+  hours = calendar.span_text(week.first_day, moved.start, moved.end)
+  state.phase = :running(week)
+  "{state.network.sectors[sector].name} {hours}"
+}
+
+fn planned_turn(week: Week, sector: SectorId, when: LocalTime) -> Turn? {
+  start = try calendar.minute_of(week.first_day, when)
+  week.turns.first_where(turn => {
+    turn.sector == sector and turn.start == start and not turn.is_under_way
+  })
+}
+
+// The same turn at another time, which has to be in what's left of the week.
+fn starting_at(week: Week, outlook: Outlook, turn: Turn, when: LocalTime) -> Turn {
+  start = week.minute_in(when)
+  if start < outlook.now {
+    fail Rejection(:bad, "that's before now, which is {calendar.text(week.first_day, outlook.now)}")
+  }
+
+  end = start + turn.end - turn.start
+  if end > week_minutes {
+    last = calendar.text(week.first_day, week_minutes)
+    fail Rejection(:bad, "it would end after the week does, on {last}")
+  }
+
+  Turn { ..turn, start, end }
+}
+
+// Whether the sector's pipes can drain between `moved` and each of its other turns. A week that was
+// reopened may already have one after it.
+fn is_rested(state: State, week: Week, turn: Turn, moved: Turn) -> Bool {
+  from = moved.start - rest_minutes
+  until = moved.end + rest_minutes
+  others = week.turns.filter(other => other.sector == turn.sector and other != turn)
+  next_week = state.runs_in(calendar.plus_weeks(week.first_day, 1))
+
+  not others.any(other => other.overlaps(from, until))
+    and not (state.needs(week.first_day)[turn.sector].last_closed is some(closed) and closed > from)
+    and not next_week.any(
+      ((_, run)) => run.sector == turn.sector and week_minutes + run.opened < until
+    )
+}

@@ -1,0 +1,130 @@
+import ./console { after_notice, alto_week, drafted_notice, enter, send, turns_in }
+
+const bajo_to_wednesday = "MOVE Bajo 2027-01-11 09:00 TO 2027-01-13 15:00"
+
+const alto = "Alto 06:00-09:00, 8000 L"
+const cerro = "Cerro 10:15-12:55, 6000 L"
+const bajo_on_wednesday = "Bajo Wed 2027-01-13 15:00-16:12, 4020 L"
+
+test "a moved turn keeps its length and is posted, and nothing else changes" {
+  var state = after_notice("")
+  ledger = send(edit state, "LEDGER Bajo")
+  expect ledger.lines().size == 3 and ledger.ends_with("OK owed 4000 L")
+
+  expect send(edit state, bajo_to_wednesday) == "OK Bajo Wed 2027-01-13 15:00-16:12"
+  expect send(edit state, bajo_to_wednesday).starts_with("ERR missing")
+  expect turns_in(edit state) == [alto, cerro, bajo_on_wednesday]
+  expect send(edit state, "CHANGES") == "OK 0 sectors"
+  expect send(edit state, "LEDGER Bajo") == ledger
+}
+
+test "a revision keeps a moved turn, and REPLAN doesn't" {
+  var state = after_notice(bajo_to_wednesday)
+  expect not send(edit state, "OPEN Alto 2027-01-11 06:10").contains("Changed")
+  expect turns_in(edit state)[1..] == [cerro, bajo_on_wednesday]
+
+  enter(edit state, "VOID 1")
+  expect send(edit state, "REPLAN") == """
+      Bajo:
+        was Wed 2027-01-13 15:00-16:12
+        now Mon 2027-01-11 09:00-10:12
+    OK posted 3 turns
+    """
+}
+
+test "a turn can move to any minute, even within its own hours" {
+  var state = after_notice("")
+  for (from, to, end) in [
+    ("10:15", "10:47", "13:27"),
+    ("10:47", "10:15", "12:55"),
+    ("10:15", "10:15", "12:55"),
+  ] {
+    expect send(edit state, "move cerro 2027-01-11 {from} to 2027-01-11 {to}")
+      == "OK Cerro Mon 2027-01-11 {to}-{end}"
+    expect send(edit state, "CHANGES") == "OK 0 sectors"
+  }
+}
+
+test "a turn that was cut moves as it's planned, and its posted hours don't come back" {
+  var state = after_notice("OPEN Alto 2027-01-11 06:10")
+  for turn in ["Alto 2027-01-11 06:10", "Bajo 2027-01-11 09:00", "Bajo 2026-01-11 09:10"] {
+    expect send(edit state, "MOVE {turn} TO 2027-01-11 14:05").starts_with("ERR missing")
+  }
+
+  enter(edit state, "MOVE Bajo 2027-01-11 09:10 TO 2027-01-11 14:05")
+  expect turns_in(edit state)[1..] == [cerro, "Bajo 14:05-15:07, 3420 L"]
+  expect send(edit state, "CHANGES") == "OK 0 sectors"
+  enter(edit state, "VOID 1")
+  expect turns_in(edit state) == [alto, cerro, "Bajo 14:05-15:07, 3420 L"]
+}
+
+test "a turn that was never posted is posted when it's moved" {
+  var state = after_notice("OPEN Alto 2027-01-11 06:00\nCLOSE Alto 2027-01-11 09:00\nDRY 1 40")
+  expect send(edit state, "MOVE Alto 2027-01-11 13:00 TO 2027-01-12 07:00")
+    == "OK Alto Tue 2027-01-12 07:00-10:00"
+  expect send(edit state, "CHANGES") == "OK 0 sectors"
+}
+
+test "a move keeps an hour from its sector's other turn, which it doesn't post" {
+  var state = after_notice("OPEN Alto 2027-01-11 06:30")
+  expect send(edit state, "MOVE Bajo 2027-01-11 09:30 TO 2027-01-11 14:34").starts_with("ERR bad")
+  enter(edit state, "MOVE Bajo 2027-01-11 09:30 TO 2027-01-11 14:35")
+  expect turns_in(edit state)[2..] == ["Bajo 13:00-13:35, 1800 L", "Bajo 14:35-15:17, 2220 L"]
+  expect send(edit state, "CHANGES") == "  Bajo:\n    now Mon 2027-01-11 13:00-13:35\nOK 1 sector"
+}
+
+test "a turn moves only within what's left of the week, and posts nobody else's changes" {
+  var state = after_notice("{bajo_to_wednesday}\nNOW 2027-01-12 12:00")
+  for to in ["2027-01-12 08:00", "2027-01-18 09:00", "2027-01-11 05:59", "2027-01-19 06:00"] {
+    expect send(edit state, "MOVE Bajo 2027-01-13 15:00 TO {to}").starts_with("ERR bad")
+  }
+
+  enter(edit state, "MOVE Bajo 2027-01-13 15:00 TO 2027-01-13 07:00")
+  expect turns_in(edit state) == [
+    "Alto Tue 2027-01-12 12:00-15:00, 8000 L",
+    "Cerro Tue 2027-01-12 15:00-17:40, 6000 L",
+    "Bajo Wed 2027-01-13 07:00-08:12, 4020 L",
+  ]
+  expect send(edit state, "CHANGES") == """
+      Alto:
+        now Tue 2027-01-12 12:00-15:00
+      Cerro:
+        now Tue 2027-01-12 15:00-17:40
+    OK 2 sectors
+    """
+}
+
+test "a move needs a running week, a known sector and its TO, and HELP lists it" {
+  var state = drafted_notice()
+  to_nobody = bajo_to_wednesday.replace("Bajo", "Nadie")
+  expect send(edit state, bajo_to_wednesday).starts_with("ERR state")
+  expect send(edit state, to_nobody).starts_with("ERR state")
+
+  enter(edit state, "APPROVE 1")
+  expect send(edit state, to_nobody).starts_with("ERR missing")
+  for word in ["", "AT "] {
+    expect send(edit state, bajo_to_wednesday.replace("TO ", word))
+      == "ERR usage MOVE sector date time TO date time"
+  }
+
+  enter(edit state, "FINISH 2027-01-11")
+  expect send(edit state, bajo_to_wednesday).starts_with("ERR state")
+  expect send(edit state, "HELP").contains("\n  MOVE sector date time TO date time ")
+}
+
+test "a turn isn't moved to a time when the valve is taken" {
+  var state = after_notice("")
+  expect send(edit state, "MOVE Bajo 2027-01-11 09:00 TO 2027-01-11 09:04").starts_with("ERR bad")
+  enter(edit state, "MOVE Bajo 2027-01-11 09:00 TO 2027-01-11 09:03")
+}
+
+test "a turn may end with the week, unless the tank can hold the last night's inflow" {
+  (inflow, latest, too_late) = each(
+    (114, "2027-01-17 19:00", "2027-01-17 19:01"),
+    (115, "2027-01-18 03:00", "2027-01-18 03:01"),
+  )
+
+  var state = alto_week("60000 {inflow} 200")
+  expect send(edit state, "MOVE Alto 2027-01-11 06:00 TO {too_late}").starts_with("ERR bad")
+  enter(edit state, "MOVE Alto 2027-01-11 06:00 TO {latest}")
+}
