@@ -1,7 +1,7 @@
 // Moves a planned turn to a time that the committee has agreed with its sector. Unlike a report,
 // that's only a wish, so no other turn gives way to it.
 import ./calendar { LocalTime, Minute, week_minutes }
-import ./network { SectorId }
+import ./network { Network, SectorId }
 import ./plan { Outlook, Turn }
 import ./rejection { Rejection }
 import ./state { State }
@@ -28,12 +28,12 @@ pub fn move_turn(edit state: State, name: Name, from: LocalTime, to: LocalTime) 
 
   week.move_turn(turn, moved)
   if not plan.is_safe(state.network, outlook, week.turns) {
-    fail Rejection(:bad, "the tank or the pipes can't supply it then")
+    fail Rejection(:bad, why_unsafe(state.network, week, moved))
   }
 
-  hours = calendar.span_text(week.first_day, moved.start, moved.end)
+  summary = turn_text(state.network, week, moved)
   state.phase = :running(week)
-  "{state.network.sectors[sector].name} {hours}"
+  summary
 }
 
 fn planned_turn(week: Week, sector: SectorId, when: LocalTime) -> Turn? {
@@ -72,4 +72,25 @@ fn is_rested(state: State, week: Week, turn: Turn, moved: Turn) -> Bool {
     and not next_week.any(
       ((_, run)) => run.sector == turn.sector and week_minutes + run.opened < until
     )
+}
+
+// Explains why a plan with `moved` in it has failed the safety check.
+fn why_unsafe(network: Network, week: Week, moved: Turn) -> Text {
+  beside = week.turns.filter(other => other != moved and other.overlaps(moved.start, moved.end))
+  if beside.first_where(other => network.clash(moved.sector, other.sector)) is some(other) {
+    return "it can't run together with {turn_text(network, week, other)}"
+  }
+
+  for minute in moved.start..moved.end {
+    open = beside.filter(other => other.overlaps(minute, minute + 1))
+    if open.size >= network.max_open {
+      return "no valve is free beside {open.map(turn => turn_text(network, week, turn)).join(", ")}"
+    }
+  }
+
+  "the tank would fall below its reserve, in that turn or a later one"
+}
+
+fn turn_text(network: Network, week: Week, turn: Turn) -> Text {
+  "{network.sectors[turn.sector].name} {calendar.span_text(week.first_day, turn.start, turn.end)}"
 }

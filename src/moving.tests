@@ -1,4 +1,4 @@
-import ./console { after_notice, alto_week, drafted_notice, enter, send, turns_in }
+import ./console { after_notice, alto_week, drafted_notice, enter, send, state_after, turns_in }
 
 const bajo_to_wednesday = "MOVE Bajo 2027-01-11 09:00 TO 2027-01-13 15:00"
 
@@ -112,19 +112,65 @@ test "a move needs a running week, a known sector and its TO, and HELP lists it"
   expect send(edit state, "HELP").contains("\n  MOVE sector date time TO date time ")
 }
 
+// ## Moves that would break the rules
+
 test "a turn isn't moved to a time when the valve is taken" {
   var state = after_notice("")
-  expect send(edit state, "MOVE Bajo 2027-01-11 09:00 TO 2027-01-11 09:04").starts_with("ERR bad")
+  expect send(edit state, "MOVE Bajo 2027-01-11 09:00 TO 2027-01-11 09:04")
+    == "ERR bad no valve is free beside Cerro Mon 2027-01-11 10:15-12:55"
   enter(edit state, "MOVE Bajo 2027-01-11 09:00 TO 2027-01-11 09:03")
 }
 
+test "a turn may run beside others while there are valves, unless they're incompatible" {
+  var state = after_notice("VALVES 2\nMOVE Cerro 2027-01-11 10:15 TO 2027-01-11 08:00")
+  expect send(edit state, "MOVE Bajo 2027-01-11 09:00 TO 2027-01-11 07:00")
+    == "ERR bad no valve is free beside Alto Mon 2027-01-11 06:00-09:00, "
+      + "Cerro Mon 2027-01-11 08:00-10:40"
+
+  enter(edit state, "CLASH Alto Bajo\nOPEN Alto 2027-01-11 06:00")
+  expect send(edit state, "MOVE Bajo 2027-01-11 09:00 TO 2027-01-11 06:00")
+    == "ERR bad it can't run together with Alto Mon 2027-01-11 06:00-09:00"
+}
+
+const below_reserve = "ERR bad the tank would fall below its reserve, in that turn or a later one"
+
+test "a turn isn't moved ahead of its water" {
+  var state = alto_week("5000 10 200")
+  expect turns_in(edit state) == ["Alto 18:00-21:00, 8000 L"]
+  expect send(edit state, "MOVE Alto 2027-01-11 18:00 TO 2027-01-11 17:59") == below_reserve
+}
+
+test "a turn isn't put off until water that a later turn needs has overflowed" {
+  var state = state_after("""
+    TANK 12200 5000
+    SECTOR Alto 40 50 20
+    SECTOR Bajo 40 50 20
+    DRAFT 2027-01-11 12200 10 200
+    APPROVE 1
+    MOVE Bajo 2027-01-12 06:00 TO 2027-01-11 21:00
+    """)
+
+  expect turns_in(edit state) == [alto, "Bajo 21:00-00:00, 8000 L, night"]
+  expect send(edit state, "MOVE Alto 2027-01-11 06:00 TO 2027-01-11 06:01") == below_reserve
+}
+
 test "a turn may end with the week, unless the tank can hold the last night's inflow" {
-  (inflow, latest, too_late) = each(
-    (114, "2027-01-17 19:00", "2027-01-17 19:01"),
-    (115, "2027-01-18 03:00", "2027-01-18 03:01"),
+  (inflow, latest, too_late, why) = each(
+    (
+      114,
+      "2027-01-17 19:00",
+      "2027-01-17 19:01",
+      "run into the last night, whose water can wait in the tank",
+    ),
+    (
+      115,
+      "2027-01-18 03:00",
+      "2027-01-18 03:01",
+      "end after the week does, on Mon 2027-01-18 06:00",
+    ),
   )
 
   var state = alto_week("60000 {inflow} 200")
-  expect send(edit state, "MOVE Alto 2027-01-11 06:00 TO {too_late}").starts_with("ERR bad")
+  expect send(edit state, "MOVE Alto 2027-01-11 06:00 TO {too_late}") == "ERR bad it would {why}"
   enter(edit state, "MOVE Alto 2027-01-11 06:00 TO {latest}")
 }
