@@ -112,6 +112,81 @@ test "a move needs a running week, a known sector and its TO, and HELP lists it"
   expect send(edit state, "HELP").contains("\n  MOVE sector date time TO date time ")
 }
 
+// ## The hour between a sector's turns
+
+const too_close = "ERR bad it would come less than an hour from another of that sector's turns"
+
+test "a move keeps an hour from a turn that's open or closed" {
+  report = each("", "CLOSE Alto 2027-01-11 07:40")
+  var state = alto_week("60000 0 200")
+  enter(edit state, "LONGEST 80\nMOVE Alto 2027-01-11 08:45 TO 2027-01-11 13:00")
+  enter(edit state, "OPEN Alto 2027-01-11 06:00\n{report}")
+  expect send(edit state, "MOVE Alto 2027-01-11 13:00 TO 2027-01-11 08:39") == too_close
+  enter(edit state, "MOVE Alto 2027-01-11 13:00 TO 2027-01-11 08:40")
+}
+
+test "a move keeps an hour before a later turn" {
+  var state = alto_week("60000 0 200")
+  enter(edit state, "LONGEST 80")
+  expect send(edit state, "MOVE Alto 2027-01-11 06:00 TO 2027-01-11 06:06") == too_close
+  enter(edit state, "MOVE Alto 2027-01-11 06:00 TO 2027-01-11 06:05")
+}
+
+test "a move keeps an hour from a turn of the week before" {
+  var state = alto_week("60000 0 0")
+  enter(edit state, """
+    OPEN Alto 2027-01-18 05:00
+    CLOSE Alto 2027-01-18 05:20
+    FINISH 2027-01-11
+    DRAFT 2027-01-18 60000 0 200
+    APPROVE 2
+    """)
+
+  expect send(edit state, "MOVE Alto 2027-01-18 06:30 TO 2027-01-18 06:19") == too_close
+  enter(edit state, "MOVE Alto 2027-01-18 06:30 TO 2027-01-18 06:20")
+}
+
+test "in a reopened week, a move keeps an hour from a turn of the week after" {
+  var state = alto_week("60000 115 200")
+  enter(edit state, """
+    FINISH 2027-01-11
+    DRAFT 2027-01-18 60000 0 0
+    APPROVE 2
+    OPEN Alto 2027-01-18 06:10
+    CLOSE Alto 2027-01-18 06:30
+    FINISH 2027-01-18
+    REOPEN 2027-01-11
+    """)
+
+  expect send(edit state, "MOVE Alto 2027-01-11 06:00 TO 2027-01-18 02:11") == too_close
+  enter(edit state, "MOVE Alto 2027-01-11 06:00 TO 2027-01-18 02:10")
+}
+
+// ## Posted turns that were lost
+
+test "a lost turn stays posted, and may come back ahead of one that was moved" {
+  var state = after_notice("OPEN Alto 2027-01-11 06:31")
+  enter(edit state, "MOVE Bajo 2027-01-11 13:00 TO 2027-01-13 15:00")
+  expect send(edit state, "CHANGES") == "  Bajo:\n    was Mon 2027-01-11 09:00-10:12\nOK 1 sector"
+  enter(edit state, "VOID 1")
+  expect send(edit state, "CHANGES") == "  Bajo:\n    was Wed 2027-01-13 15:00-16:12\nOK 1 sector"
+}
+
+test "a turn that's moved onto hours that its sector lost leaves those posted, once" {
+  (to, also_posted) = each(("06:00", ""), ("06:30", "    was Mon 2027-01-11 06:30-07:42\n"))
+  var state = after_notice("""
+    SUSPEND Alto
+    MOVE Bajo 2027-01-11 09:00 TO 2027-01-11 06:00
+    RESUME Alto
+    MOVE Alto 2027-01-11 06:00 TO 2027-01-12 06:00
+    MOVE Bajo 2027-01-11 09:00 TO 2027-01-11 {to}
+    SUSPEND Bajo
+    """)
+
+  expect send(edit state, "CHANGES")
+    == "  Bajo:\n    was Mon 2027-01-11 06:00-07:12\n{also_posted}OK 1 sector"
+}
+
 // ## Moves that would break the rules
 
 test "a turn isn't moved to a time when the valve is taken" {
