@@ -34,11 +34,20 @@ type Step =
   | set(Change)
   | post
   | replan
+  | move(turn: Few, Target)
   | next_week(level: Few, inflow: Few, has_gap: Bool, meanwhile: Change)
   | reopen(week: Few, meanwhile: Change)
 
 // The time on a report, which may be earlier than that on the one before.
 type When = soon(Minutes) | much_later(Minutes) | earlier(Minutes) | around_weeks_end(Minutes)
+
+// Where a turn is moved to. The last three are within a minute of some limit, or right on it.
+type Target =
+  | to(When)
+  | nudged(Minutes)
+  | after(turn: Few, is_rested: Bool, slip: Few)
+  | ahead_of(turn: Few, is_rested: Bool, slip: Few)
+  | last(slip: Few)
 
 type Change =
   | valves(Few)
@@ -402,6 +411,37 @@ fn Hillside.replan(edit self) {
   expect @turns.filter(turn => turn.is_open) == open
 }
 
+// Whether the hillside can take `moved` beside the other planned turns.
+fn Hillside.can_move(self, moved: Span, others: List<Span>) -> Bool {
+  closed = @spans.filter(span => not span.is_void and not span.is_open)
+  own = (others + closed).filter(turn => turn.place == moved.place)
+  moved.start >= @now()
+    and moved.end <= @last_end()
+    and own.all(turn => turn.end + 60 <= moved.start or moved.end + 60 <= turn.start)
+    and @is_safe(others + [moved], @level())
+}
+
+fn Hillside.move(edit self, turn: Span, start: Int) {
+  moved = Span { ..turn, start, end: start + turn.end - turn.start }
+  others = @turns.filter(other => other != turn)
+  line = "MOVE {turn.place.name} {typed(turn.start)} TO {typed(start)}"
+  if not @tell(line, not turn.is_open and @can_move(moved, others)) {
+    expect @reply.starts_with(if turn.is_open { "ERR missing" } else { "ERR bad" })
+    return
+  }
+
+  expect @reply == "OK {turn.place.name} {moved.hours()}"
+  @turns = (others + [moved]).sorted_by(span => (span.start, Int(span.place)))
+  if @may_be_tiny.has(turn) { @may_be_tiny.push(moved) }
+
+  rest = @week.posted.filter(posted => {
+    is_replaced = posted.place == turn.place and posted.start < turn.end and turn.start < posted.end
+    not is_replaced and not posted.is_at(moved)
+  })
+
+  @week.posted = (rest + [moved]).sorted_by(span => (span.start, Int(span.place)))
+}
+
 fn Hillside.gauge_of(self, at: Int, twelfths: Few, inflow: Few) -> Gauge {
   Gauge { at, level: @capacity * twelfths / 12, inflow, smallest_tank: @capacity }
 }
@@ -470,6 +510,22 @@ fn Hillside.time_of(self, when: When) -> Int {
   }
 }
 
+fn Hillside.start_for(self, turn: Span, target: Target) -> Int {
+  length = turn.end - turn.start
+  match target {
+    :to(when) => @time_of(when)
+    :nudged(minutes) => turn.start + minutes - 100
+    :after(other, is_rested, slip) => @turns[other % @turns.size].end + gap(is_rested, slip)
+    :ahead_of(other, is_rested, slip) =>
+      @turns[other % @turns.size].start - gap(is_rested, slip) - length
+    :last(slip) => @last_end() - gap(false, slip) - length
+  }
+}
+
+fn gap(is_rested: Bool, slip: Few) -> Int {
+  (if is_rested { 60 } else { 0 }) + slip % 3 - 1
+}
+
 fn Hillside.take_step(edit self, step: Step) {
   settings = @network()
   match step {
@@ -535,6 +591,10 @@ fn Hillside.take_step(edit self, step: Step) {
       expect @reply == @posted_text()
     }
     :replan => @replan()
+    :move(number, target) => if not @turns.is_empty() {
+      turn = @turns[number % @turns.size]
+      @move(turn, @start_for(turn, target))
+    }
     :next_week(level, inflow, has_gap, meanwhile) => if @finish_week(meanwhile) {
       latest = @finished.map(week => week.start).max() else panic("one has just been finished")
       @begin_week(latest + week_length + (if has_gap { 10 * 1440 } else { 0 }), level, inflow)
@@ -804,6 +864,24 @@ test "whatever is reported, the printed plan is safe and fair, and not a liter i
   }
 
   for day in -1..60 { hillside.check_turns_listed(day * 1440) }
+}
+
+test "a move is made exactly when the hillside can take it, whatever is reported in between" (
+  level: Few,
+  inflow: Few,
+  rounds: [([(Few, Target); 4], Step); 5],
+) {
+  set_time_limit(120s)
+  var hillside = begin(level, inflow)
+  for (moves, step) in rounds {
+    for (turn, target) in moves {
+      hillside.take_step(:move(turn, target))
+      hillside.check()
+    }
+
+    hillside.take_step(step)
+    hillside.check()
+  }
 }
 
 // This doesn't ask the planner what's right. The last reading has the turns revised.
