@@ -123,19 +123,24 @@ test "whatever fails, a report is saved whole or not at all, and a confirmed one
   })
 }
 
+// This posts Alto 06:00-09:00, Bajo 09:00-10:12 and Cerro 10:15-12:55, on one valve.
+fn post_notice() {
+  script = """
+    TANK 60000 5000
+    SECTOR Alto 40 50 20
+    SECTOR Bajo 20 60 5
+    SECTOR Cerro 30 40 10
+    DRAFT 2027-01-11 60000 0 200
+    APPROVE 1
+    """
+
+  for line in script.lines() { expect last_line(send("operator", line)).starts_with("OK") }
+}
+
 test "what's posted survives a power failure, even in a finished week" {
   with_server(() => {
-    script = """
-      TANK 60000 5000
-      SECTOR Alto 40 50 20
-      SECTOR Bajo 20 60 5
-      SECTOR Cerro 30 40 10
-      DRAFT 2027-01-11 60000 0 200
-      APPROVE 1
-      NOW 2027-01-11 09:00
-      """
-
-    for line in script.lines() { expect last_line(send("operator", line)).starts_with("OK") }
+    post_notice()
+    expect last_line(send("operator", "NOW 2027-01-11 09:00")).starts_with("OK")
 
     plan = send("operator", "PLAN")
     is_finished = each(false, true)
@@ -151,6 +156,52 @@ test "what's posted survives a power failure, even in a finished week" {
 
     expect send("after", "PLAN") == plan
     expect send("after", "CHANGES") == "  Alto:\n    now Mon 2027-01-11 13:00-16:00\nOK 1 sector"
+  })
+}
+
+const move_bajo = "MOVE Bajo 2027-01-11 09:00 TO 2027-01-13 15:00"
+
+test "a confirmed move survives a power failure, and can't be made twice" {
+  with_server(() => {
+    post_notice()
+    ledger = send("operator", "LEDGER Bajo")
+    expect send("operator", move_bajo) == "OK Bajo Wed 2027-01-13 15:00-16:12"
+    plan = send("operator", "PLAN")
+
+    power_loss()
+    start([])
+    expect send("after", move_bajo).starts_with("ERR missing")
+    expect send("after", "PLAN") == plan
+    expect send("after", "CHANGES") == "OK 0 sectors"
+    expect send("after", "LEDGER Bajo") == ledger
+  })
+}
+
+test "whatever fails, a move is planned and posted together, and a confirmed one is kept" {
+  with_server(() => {
+    post_notice()
+    reply = simulate(() => send("operator", move_bajo))
+
+    plan = send("reader", "PLAN")
+    was_saved = plan.contains("Wed 2027-01-13 15:00-16:12")
+    expect was_saved != plan.contains("09:00-10:12")
+    expect was_saved or not reply.contains("OK")
+    expect send("reader", "CHANGES") == "OK 0 sectors"
+  })
+}
+
+test "when two operators move turns to the same hours at once, only one of them gets the valve" {
+  (other, code) =
+    each((move_bajo, "missing"), ("MOVE Cerro 2027-01-11 10:15 TO 2027-01-13 15:00", "bad"))
+  with_server(() => {
+    post_notice()
+    (ana, beto) =
+      simulate(only: [], () => tasks.all(() => send("ana", move_bajo), () => send("beto", other)))
+
+    expect [ana, beto].count(reply => reply.starts_with("OK")) == 1
+    expect [ana, beto].count(reply => reply.starts_with("ERR {code}")) == 1
+    expect send("reader", "PLAN").count("Wed 2027-01-13 15:00") == 1
+    expect send("reader", "CHANGES") == "OK 0 sectors"
   })
 }
 

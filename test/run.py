@@ -17,22 +17,32 @@ def start():
     return server, socket.create_connection(("127.0.0.1", PORT), 60).makefile("rw", encoding="utf8")
 
 
-def send(line):
-    """Expects the request to be accepted, and returns the reply's lines."""
+def send(line, ending="OK"):
+    """Expects the reply's last line to begin with `ending`, and returns all of its lines."""
     console.write(line + "\n")
     console.flush()
     reply = [console.readline()]
     while reply[-1].startswith(" "):
         reply.append(console.readline())
-    assert reply[-1].startswith("OK"), (line, reply[-1])
+    assert reply[-1].startswith(ending), (line, reply[-1])
     return reply
 
 
-def timed(line):
+def timed(line, ending="OK"):
     began = time.monotonic()
-    reply = send(line)
+    reply = send(line, ending)
     print(f"{time.monotonic() - began:.2f} s for {line}")
     return reply
+
+
+def move_last_turn(day):
+    """The week's start has no valve or no water for it, but its own hours have both."""
+    turns = [line for line in send("PLAN") if line.startswith("  s")]
+    sector, _, last_day, hours = turns[-1].split()[:4]
+    start = f"{last_day} {hours[:5]}"
+    timed(f"MOVE {sector} {start} TO {day} 06:00", "ERR bad")
+    timed(f"MOVE {sector} {start} TO {start}")
+    assert send("CHANGES") == ["OK 0 sectors\n"]
 
 
 def largest_week(day, longest, level, inflow, least_turns):
@@ -40,6 +50,7 @@ def largest_week(day, longest, level, inflow, least_turns):
     draft = timed(f"DRAFT {day} {level} {inflow}")[-1].split()[-1]
     timed(f"APPROVE {draft}")
     assert int(timed("PLAN")[-1].split()[1]) >= least_turns
+    move_last_turn(day)
     assert "revised" not in timed(f"NOW {day} 06:00")[0]
     turn = timed(f"OPEN s0 {day} 06:01")[-1].split()[-1]
     timed(f"CLOSE s0 {day} 06:30")
@@ -91,6 +102,10 @@ try:
     server.wait()
     server, console = start()
     assert send("NOTICE") + send("CHANGES") == before
+
+    # MOVE is also one of HTTP's methods, but it may be an operator's first word.
+    console = socket.create_connection(("127.0.0.1", PORT), 60).makefile("rw", encoding="utf8")
+    send("MOVE s0 2027-02-01 06:00 TO 2027-02-01 07:00", "ERR missing")
 
     # A web page can post to a local port, but its body isn't run as commands.
     with socket.create_connection(("127.0.0.1", PORT), 60) as browser:
