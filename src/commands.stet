@@ -32,10 +32,7 @@ pub fn run(edit state: State, command: Command) -> Text {
       and (week.turns == was.turns or command is not :post)
   }
 
-  claim if succeeds and command is :approve(_) | :post | :replan {
-    state.phase is :running(week)
-      and week.posted == week.turns.filter(turn => not turn.is_under_way)
-  }
+  claim if succeeds and command is :approve(_) | :post | :replan { weeks.has_posted_plan(state) }
 
   var reply = Reply()
   summary = match command {
@@ -69,6 +66,12 @@ pub fn run(edit state: State, command: Command) -> Text {
       weeks.revise(edit state, edit reply)
       "owed {state.ledger.owed(sector)} L"
     }
+  }
+
+  // It's quicker to take the commands that don't revise the plan by themselves.
+  prove if command is :draft(_, _, _, _) { spares_last_night(state) }
+  prove if command is :approve(_) | :post and spares_last_night(old state) {
+    spares_last_night(state)
   }
 
   reply.ok(summary)

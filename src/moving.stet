@@ -4,13 +4,44 @@ import ./calendar { LocalTime, Minute, week_minutes }
 import ./network { Network, SectorId }
 import ./plan { Outlook, Turn }
 import ./rejection { Rejection }
-import ./state { State }
+import ./state { spares_last_night, State }
 import ./timetable { deadline, rest_minutes }
 import ./units { Name }
 import ./week { Week }
 
 // Returns the words for the reply's last line.
 pub fn move_turn(edit state: State, name: Name, from: LocalTime, to: LocalTime) -> Text {
+  // **Moves.** The turn that's named goes to just the time that's asked, and keeps its length.
+  claim if succeeds {
+    (old state).phase is :running(was) and state.phase is :running(week) and any turn in was.turns {
+      (old state).network.find(name) == turn.sector
+        and calendar.minute_of(was.first_day, from) == turn.start
+        and not turn.is_under_way
+        and any moved in week.turns {
+          calendar.minute_of(was.first_day, to) == moved.start
+            and moved.end - moved.start == turn.end - turn.start
+            and moved.sector == turn.sector
+            and not moved.is_under_way
+            and was.becomes(week, turn, moved)
+        }
+    }
+  }
+
+  // Whatever was agreed, the plan is left safe, and nobody is given hours that have gone by, are
+  // outside the week, or are too near their other planned turns for the pipes to drain.
+  claim if succeeds and (old state).phase is :running(was) and state.phase is :running(week) {
+    plan.is_safe(state.network, (old state).outlook(was), week.turns) and every turn in week.turns {
+      was.turns.has(turn) or is_usable(turn, (old state).outlook(was).now, week.turns)
+    }
+  }
+
+  claim if succeeds and spares_last_night(old state) { spares_last_night(state) }
+
+  // Only the plan and what's posted change.
+  claim if succeeds and (old state).phase is :running(was) and state.phase is :running(week) {
+    week == Week { ..was, turns: week.turns, posted: week.posted }
+  }
+
   var week = state.running_week()
   sector = state.network.id_of(name)
   turn = planned_turn(week, sector, from)
@@ -34,6 +65,14 @@ pub fn move_turn(edit state: State, name: Name, from: LocalTime, to: LocalTime) 
   summary = turn_text(state.network, week, moved)
   state.phase = :running(week)
   summary
+}
+
+spec fn is_usable(turn: Turn, now: Int, turns: [Turn]) -> Bool {
+  now <= turn.start and turn.end <= 7 * 24 * 60 and every other in turns {
+    if other.sector == turn.sector and other != turn {
+      other.end + 60 <= turn.start or turn.end + 60 <= other.start
+    }
+  }
 }
 
 fn planned_turn(week: Week, sector: SectorId, when: LocalTime) -> Turn? {

@@ -74,6 +74,8 @@ pub fn Week.post(edit self) { @posted = yet_to_open(@turns) }
 // Plans `moved` in place of `turn`, and posts it in place of whatever its sector had posted in the
 // old hours. The new ones may be posted already, if they're those of a turn that it lost.
 pub fn Week.move_turn(edit self, turn: Turn, moved: Turn) {
+  claim (old self).becomes(self, turn, moved)
+
   @turns.retain(other => other != turn)
   @turns.push(moved)
   @turns.sort_by(other => (other.start, other.sector))
@@ -81,6 +83,16 @@ pub fn Week.move_turn(edit self, turn: Turn, moved: Turn) {
   @posted.retain(other => other.sector != turn.sector or not other.overlaps(turn.start, turn.end))
   @posted.push_unique(moved)
   @posted.sort_by(other => (other.start, other.sector))
+}
+
+// No other planned turn comes or goes, and no other posted one, unless it's that sector's and
+// overlaps the old hours.
+pub spec fn Week.becomes(self, after: Week, turn: Turn, moved: Turn) -> Bool {
+  every other: Turn {
+    is_replaced = other.sector == turn.sector and other.start < turn.end and turn.start < other.end
+    after.turns.has(other) == (other == moved or (@turns.has(other) and other != turn))
+      and after.posted.has(other) == (other == moved or (@posted.has(other) and not is_replaced))
+  }
 }
 
 // A draft's shares aren't in the ledger yet, so this adds them to the needs that it carries in.

@@ -100,6 +100,10 @@ pub fn approve(edit state: State, number: Int) -> Text {
   summary
 }
 
+pub spec fn has_posted_plan(state: State) -> Bool {
+  state.phase is :running(week) and week.posted == week.turns.filter(turn => not turn.is_under_way)
+}
+
 pub fn post(edit state: State) -> Text {
   var week = state.running_week()
   week.post()
@@ -110,6 +114,8 @@ pub fn post(edit state: State) -> Text {
 
 // Plans the turns as if none had been posted, and posts them.
 pub fn replan(edit state: State, edit reply: Reply) -> Text {
+  claim if succeeds { spares_last_night(state) and has_posted_plan(state) }
+
   var week = state.running_week()
   week.turns = planner.allot(state.network, state.outlook(week), state.needs(week.first_day))
   notice.write_changes(edit reply, state.network, week, state.changes(week))
@@ -153,6 +159,8 @@ pub fn reopen(edit state: State, edit reply: Reply, first_day: FirstDay) -> Text
 // Call this after changing anything that a plan depends on. A draft is dropped and not revised,
 // so that the committee never approves turns that it hasn't seen.
 pub fn revise(edit state: State, edit reply: Reply) {
+  claim spares_last_night(state)
+
   match state.phase {
     :between_weeks => {}
     :drafted(_) => {
