@@ -98,7 +98,7 @@ pub fn close(edit state: State, edit reply: Reply, sector: SectorId, when: Local
   warn_of_empty_tank(edit reply, state, week, number, run.opened, at)
   was_planned = week.tick_off_closing(sector, at)
   weeks.carry_on(edit state, edit reply, week, was_planned)
-  prove debts.closes(old state, state, sector, when, number)
+  prove debts.closes(old state, state, sector, when, number)  // This is the claim's run.
   "turn {number} delivered {closed.delivered()} L, owed {state.ledger.owed(sector)} L"
 }
 
