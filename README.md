@@ -89,6 +89,7 @@ has undone it in between (NOTES.md).
 | `CHANGES` | Lists the sectors whose turns differ from what's posted: `was` for each standing turn that isn't planned exactly so, and `now` for each turn, not yet open, that wasn't posted exactly so. |
 | `POST` | Replaces what's posted with the planned turns that aren't yet open. It changes no turn. |
 | `REPLAN` | Plans afresh, ignoring what's posted. It prints those changes, and posts the new plan. |
+| `MOVE sector date time TO date time` | Moves the planned turn that starts at the first time to the second, and posts its new hours. |
 | `OPEN sector date time`, `CLOSE …` | Reports a valve's actual times. `OPEN` gives the turn its number. |
 | `DRY turn households` | Reports how many in all got nothing in a turn, even weeks later. It replaces any earlier count. |
 | `READING level inflow date time [INSTEAD]` | Reports the gauge, and the inflow expected from then on. It replaces the reading in force, but is refused if it's older than that, unless it ends with `INSTEAD`. |
@@ -100,6 +101,28 @@ has undone it in between (NOTES.md).
 | `SECTORS`, `TURNS [date]` | Show the settings, or the reported turns of the week that began that day. |
 | `LEDGER sector [entry]` | Shows a sector's last 100 entries, up to that one. |
 | `HELP`, `QUIT` | List the commands, or hang up. |
+
+### Moving a turn
+Name the turn by its start, as `PLAN` shows it. The new start may be any minute, earlier or later. The
+turn keeps its length, and no debt and no other planned turn changes.
+
+    > MOVE Bajo 2027-01-11 09:00 TO 2027-01-11 11:00
+    ERR bad no valve is free beside Cerro Mon 2027-01-11 10:15-12:55
+    > MOVE Bajo 2027-01-11 09:00 TO 2027-01-13 15:00
+    OK Bajo Wed 2027-01-13 15:00-16:12
+
+The new hours are posted, in place of any of that sector's posted turns that overlap the old ones. So
+`CHANGES` doesn't list the turn, and revisions and `REPLAN` treat it like any other that's posted.
+
+A move is made exactly as asked or not at all. It's refused with:
+- `ERR state` unless an approved week is running.
+- `ERR missing` if that sector has no planned turn that starts then and isn't yet open. That's also
+  the answer when a move to another time is sent twice.
+- `ERR bad` if the new start is before now, or the turn would:
+  - end after the week, or after 22:00 on the seventh day while the tank can hold that night's inflow
+  - come less than an hour from another of that sector's turns, whether planned, open or closed
+  - run together with an incompatible sector, or need more valves than `VALVES` allows
+  - take the tank below its reserve, or make a later turn do so
 
 ### If the tank ran dry
 A turn counts in full, since the estimate may be wrong. But `CLOSE` warns if the estimate has the tank
@@ -193,11 +216,17 @@ that this one saves.
   to those, taking each picked turn off them, who is waiting or watered, and which turn a
   sector gets are only tested.
 - **Posted turns.** `APPROVE`, `POST` and `REPLAN` post just the planned turns that aren't yet open.
-  While a week runs, no other command alters what's posted, and `POST` changes no turn. When a
+  While a week runs, only `MOVE` also alters what's posted, and `POST` changes no turn. When a
   sector tries a standing turn, what it keeps is inside the posted hours. It keeps the exact hours
   if they give some water, no more than `LONGEST` or than it's owed, and the timetable has room for
   them all. Which turns it tries, the timetable's reckoning of room, how a turn is cut, and that the
   kept turn reaches the plan are only tested. So is that a finished week keeps what's posted.
+- **Moves.** A move that's accepted takes the named turn, which isn't open, to just the time that was
+  asked, with the same length. No other planned turn comes or goes. The new hours are posted, and
+  the only posted turns that go are that sector's that overlap the old hours. The plan passes the
+  safety check. If the hours are new, they're in what's left of the week, and an hour from the
+  sector's other planned or open turns. The hour from its closed turns, that a valid move is accepted,
+  the reason for a refusal, the order of the turns, and that a repeat changes nothing are only tested.
 - **Changes.** A posted turn stops standing only when it's over, or a saved turn was opened for it.
   The changes that are worked out have every standing turn that isn't planned, and every turn not
   yet open that wasn't posted, with their sectors. That a turn which was opened does stop standing,
@@ -230,6 +259,8 @@ are only tested.
 - Those sessions also look for a turn that isn't worth filling the pipes, read why `NOTICE` gives a
   sector none, and check each `CLOSE` for the warning of an empty tank. They keep their own note of
   what's posted, and compare it with `CHANGES`, `POST`, `REPLAN` and each revision's reply.
+- They move turns too, often to within a minute of a limit, and work out for themselves whether the
+  tank, the valves and the rests allow it.
 - With valves up to ten minutes late and plenty of water, every turn runs inside its posted hours.
 - Other sessions look in the printed plan for a sector that's left short by a less needy one, or
   given a new night turn that it should have been spared.
@@ -237,10 +268,11 @@ are only tested.
   compared with the water in the tank.
 - Simulations try crashes, disk faults and operators who race.
 - The largest week, of 10,752 turns, is drafted in about three seconds, and revised in about one.
+  A move takes under half a second.
 
 ## The code
 - **main, talk, protocol, reply:** the listener, and the lines that come and go.
-- **commands, weeks, reports:** the requests that write. **queries, notice:** those that read.
+- **commands, weeks, moving, reports:** the requests that write. **queries, notice:** those that read.
 - **planner, timetable, share:** who picks, where a turn fits, and how much to promise.
 - **posting:** which posted turns stand, and how the plan differs from them.
 - **plan:** the safety check. **ledger:** what's owed. **debts:** what each command does to that.
