@@ -194,55 +194,58 @@ that this one saves.
 ## What's proved, checked and tested
 **Proved**
 - **The reserve and the valves.** A plan that passes the safety check never has too many valves open,
-  or incompatible sectors open together. Nor does it draw the real tank below its reserve, as long
-  as the reading, the inflow and the reported turns are true, and the plan is followed.
-- **The tank's estimate** is the last reading, plus the inflow, less overflow and every minute of
-  every saved turn since. Each counts once, including one that ran on from the week before. A
-  `READING` is saved as it's given. Saving a draft's level, an opened valve, the time from `NOW` and
-  a change in the tank's size is only tested.
-- **An empty tank.** The search for the time that `CLOSE` warns of finds the first one in the estimate,
-  whenever there is one. That `CLOSE` gives it the right turn, and prints the warning, is only tested.
-- **Readings.** While a week runs, no command but `READING … INSTEAD` makes the time of its reading
-  earlier.
+  or incompatible sectors open together. Nor does it draw the real tank below its reserve, if the
+  plan is followed and what was entered is true: the tank's size, the sectors' flows, the reading,
+  the inflow and every turn that has run.
+- **The tank's estimate** is the last reading, plus the inflow, less overflow and what the saved turns
+  have drawn since. Each turn counts once, even one that ran on from the week before.
+- **An empty tank.** The search behind `CLOSE`'s warning finds the first time in a turn at which the
+  estimate is 0 L. That it's given the right turn is only tested.
+- **Readings.** A `READING` is saved as it's given. While a week runs, only `READING … INSTEAD` can put
+  an older one in force.
 - **Debts.** Only `APPROVE`, `CLOSE`, `DRY`, `VOID` and `CANCEL` change a debt. `APPROVE` adds the
   draft's shares. The others change one sector's debt, by exactly the turn's liters, the difference
-  that the dry taps make, or the liters canceled. A draft carries in each whole debt, and gives one
-  share to each household that hasn't retired. The size of a share that isn't named is only tested.
+  that the dry taps make, or the liters canceled.
+- **Drafts.** A draft carries in each whole debt, and adds one share for each household, unless its
+  sector has retired. It isn't proved that the week can deliver the share that a draft works out.
 - **Deliveries.** A turn delivers its flow for the minutes after its pipes fill, less the dry
   households' part, rounded down to the liter.
-- **Priority.** No sector picks while one that's owed more per household is waiting, compared
-  exactly. A valve that's already open doesn't pick, and goes ahead of them all. The needs that
-  planning starts from have the ledger's debts and the sectors' households. Adding a draft's shares
-  to those, taking each picked turn off them, who is waiting or watered, and which turn a
-  sector gets are only tested.
-- **Posted turns.** `APPROVE`, `POST` and `REPLAN` post just the planned turns that aren't yet open.
-  While a week runs, only `MOVE` also alters what's posted, and `POST` changes no turn. When a
-  sector tries a standing turn, what it keeps is inside the posted hours. It keeps the exact hours
-  if they give some water, no more than `LONGEST` or than it's owed, and the timetable has room for
-  them all. Which turns it tries, the timetable's reckoning of room, how a turn is cut, and that the
-  kept turn reaches the plan are only tested. So is that a finished week keeps what's posted.
-- **Moves.** A move that's accepted takes the named turn, which isn't open, to just the time that was
-  asked, with the same length. No other planned turn comes or goes. The new hours are posted, and
-  the only posted turns that go are that sector's that overlap the old hours. The plan passes the
-  safety check. If the hours are new, they're in what's left of the week, and an hour from the
-  sector's other planned or open turns. The hour from its closed turns, that a valid move is accepted,
-  the reason for a refusal, the order of the turns, and that a repeat changes nothing are only tested.
-- **Changes.** A posted turn stops standing only when it's over, or a saved turn was opened for it.
-  The changes that are worked out have every standing turn that isn't planned, and every turn not
-  yet open that wasn't posted, with their sectors. That a turn which was opened does stop standing,
-  and that `CHANGES` and the other replies print those changes, is only tested.
+- **Priority.** No sector picks a turn while one that's owed more per household is waiting. Picking
+  starts from the ledger's debts. Who counts as waiting, and the running total of what each is owed
+  as shares are added and turns are picked, are only tested. Open valves go ahead of all picking.
+- **Posting.** `APPROVE`, `POST` and `REPLAN` post just the planned turns that aren't yet open, and
+  `POST` changes no turn. While a week runs, `MOVE` is the only other command that alters what's
+  posted.
+- **Keeping a posted turn.** When a sector tries one, what it keeps is inside the posted hours. It
+  keeps them exactly if the planner finds room for them all, and they give some water, but no more
+  than `LONGEST` allows or than it's owed, rounded up to a minute.
+- **Moves.** An accepted move takes the named turn, which isn't open, to just the time asked, with the
+  same length. New hours are in what's left of the week, and an hour from the sector's other planned
+  or open turns. No other planned turn changes. The new hours are posted, in place of just that
+  sector's posted turns that overlap the old ones. Every move is put to the safety check, and refused
+  if it fails. That a valid move is accepted, the hour from closed turns, and that a repeat changes
+  nothing are only tested. A later revision may still cut or drop the turn.
+- **Changes.** The list behind `CHANGES` has every standing turn that isn't planned, and every turn
+  not yet open that wasn't posted. A posted turn stands at least until it's over, or its sector opens
+  during its hours or in the hour before. That such an opening does end it is only tested.
 - **The last night.** While the tank can hold that night's inflow, no command plans a turn that ends
-  after 22:00 on the seventh day, apart from one whose valve is open. A plan that an earlier
-  version saved is outside this until the next report. That the night is used when the tank can't
-  hold it is only tested.
-- **Refusals.** `DRY`, `VOID`, `READING`, `NOW` and `FINISH` are rejected exactly when they're invalid.
-  A cancellation succeeds exactly when it names the current balance, and at least a liter but no
-  more than that. That the checks below then let them be saved is only tested. So is that the plan
-  shows every open valve, which `FINISH` relies on.
+  after 22:00 on the seventh day, unless its valve is already open. A plan that an earlier version
+  saved may have such a turn until the next report.
+- **Refusals.** `DRY`, `VOID`, `READING`, `NOW` and `FINISH` are refused exactly when they're invalid.
+  `CANCEL` is accepted exactly when it names what's owed now, and cancels from 1 L up to that much.
+  That the checks below then let them be saved is only tested.
 
-The proofs are about calls that return, and take the store's word for its tables. They stop at the
-console: reading a line, finding the sector and the minute that it names, and printing the reply
-are only tested.
+**Where the proofs stop.** They're about commands that finish, and they trust the store. These parts
+of the rules above are only tested:
+- **The console:** reading a line, finding the sector and the time that it names, passing them to the
+  command, and printing the reply.
+- **The rest of the planner:** which posted turns a sector tries, where there's room, how a turn is
+  cut, and that every picked turn reaches the plan. So it isn't proved that a sector gets a turn
+  whenever one would fit.
+- **Open valves:** when one is to be closed, and that the plan shows them all, which the safety check
+  and `FINISH` rely on. So it isn't proved that a posted or moved turn keeps its hours once it opens.
+- **Saving** a draft's level, an opened valve, the time from `NOW`, a change in the tank's size, and
+  what a finished week had posted.
 
 **Checked on every change,** which isn't saved if a check fails
 - The plan passes the safety check. That the planner's plans always do is only tested.
