@@ -91,3 +91,78 @@ week, in which Alto has Monday 06:00-09:00, Bajo 09:00-10:12 and Cerro 10:15-12:
 - Web requests, bytes that aren't UTF-8, a line that's too long or cut off, names that look alike or
   look like commands, and the ends of the ranges for numbers and dates.
 - 200 sectors with 16 valves and about 2,800 clashes. No command took a second.
+
+## 2027-01-09, at db268fa
+One more bug was found. The code is the same as in the review above, so its two bugs are still there.
+
+### Bug 3: a valve that opened on time is shut off early if another report is entered first
+On empty records:
+
+    TANK 60000 5000
+    VALVES 2
+    SECTOR Alto 40 50 20
+    SECTOR Bajo 20 60 5
+    SECTOR Cerro 30 40 10
+    DRAFT 2027-01-11 60000 0 200
+    APPROVE 1
+    OPEN Bajo 2027-01-11 06:00
+    CLOSE Bajo 2027-01-11 07:12
+    OPEN Alto 2027-01-11 06:00
+
+The notice has Alto at 06:00-09:00, Bajo at 06:00-07:12 and Cerro at 07:15-09:55. Both valves keep to
+it to the minute, but word from Alto's keeper comes last.
+
+**Right:** `Close Alto on Mon 2027-01-11 09:00.`, with no warning. That's the answer if the same three
+reports are entered in time order. The turn is posted, owed and safe. NOTES.md says that a reported
+turn "takes the place of a posted one by the time that it really opened", and that an open valve
+"finishes its turn, unless that's unsafe or no longer owed".
+
+**Seen:** `WARNING: it isn't this sector's turn.` and `Close Alto now.` Alto's water stops 108 minutes
+early, at 2,600 L of its 8,000. The rest stays owed, but needs its pipes filled again, in hours that
+were never posted. It depends on the other turns: without Cerro, the reply is right.
+
+Unlike in bug 2, no turn was missed, and a `NOW` beforehand brings it on. These start from the ticket's
+week, with one valve:
+- After `READING 57750 0 2027-01-11 06:45`, `OPEN Alto 2027-01-11 06:00` gets the same wrong reply.
+- After `NOW 2027-01-11 06:20`, it gets `Close Alto on Mon 2027-01-11 08:40.`, with no warning. That's
+  20 minutes and 1,000 L short of the posted turn.
+- It also goes the other way. Cerro is moved to 15:00, and Alto and Bajo run as posted. After `NOW` at
+  14:00, `OPEN Cerro 2027-01-11 13:00` is two hours early, so the operator should be told to close it,
+  as happens without the `NOW`. Instead it may run until 15:40, with no warning.
+
+### For the owner to decide
+Each of these may be meant, but could hurt somebody. All but the last use the ticket's tank and sectors.
+
+- **A suspended sector's water is set aside for only a week.** The next draft shares it out again. With
+  Alto suspended, 5,000 L in the tank and 2 L a minute, the share climbs from 213 L to 379 L in six
+  weeks, though the inflow supports about 205 L. Alto is then owed 80,080 L, and the tank can spare
+  15,000. After `RESUME Alto`, Bajo and Cerro get no water at all for three weeks.
+- **Correcting a turn's time drops its dry taps.** The only way is to `VOID` it and report it again.
+  After `DRY 1 10`, changing Alto's closing from 09:00 to 08:59 takes its debt from 2,000 L to 50 L. No
+  reply says that `DRY` has to be sent again.
+- **A corrected turn is charged at today's flow.** Alto runs 06:00-09:00 at 50 L a minute, and its flow
+  is later changed to 80. The same correction then turns its 8,000 L into 12,720 L.
+- **A week's first valve can't be reported as opening early.** Once the week of 2027-01-18 is approved,
+  `OPEN Alto 2027-01-18 05:55` for its 06:00 turn gets `ERR bad`. Reopening the week before takes the
+  report, but says `Close Alto now.`, and the new week can't go on until it's closed.
+- **A draft ignores a later reading without a warning.** After a `READING` of 6,000 L at 06:05 on
+  2027-01-18, that week can be drafted from 60,000 L, and plans to deliver 50,900 L.
+- **With a small tank, the last night doesn't rotate.** This takes a tank that can't hold a night's
+  inflow. In one such network of four similar sectors, one had that night in all 16 weeks, and another
+  in none. Their night hours in all were 79 and 53.
+
+### What else was tried, without finding a bug
+- 450 networks of 3 to 30 sectors, each run as planned for 16 weeks with the tank's level carried on.
+  No turn was revised. The nights went round, though a sector that runs longer gets more of them.
+- 1,000 drafts, half of them after an unpaid week, to see if a larger share could have been delivered.
+  Shares from 15% to 200% larger were tried, and one fitted in only one of those drafts.
+- 600 random sessions (95,000 requests) with extreme settings changed midweek, times at the week's ends
+  and reopened weeks. None got `ERR down` or a panic.
+- 300 sets of records saved by three earlier versions, including the first, then opened and used by
+  this one. The settings, ledgers and planned turns were all kept.
+- Writes that fail and then work again. The data folder deleted, or its files replaced or overwritten,
+  while the server ran: it answered `ERR down`. If the whole folder is swapped for a copy, a report sent
+  at once is still confirmed, and is saved only in the old folder. Two seconds later it's refused.
+- The console's replies fed back to it, CRLF and tabs, 500 idle callers and one that never reads.
+- Five years of weeks (6,240 turns) and a restart, and 60 random networks of 200 sectors. The slowest
+  command was a draft, at six seconds on a busy machine.
