@@ -1,5 +1,7 @@
 import time
-import ./console { alto_week, approved_week, enter, send, state_after }
+import ./console {
+  after_notice, alto_week, approved_week, drafted_notice, enter, send, state_after,
+}
 import ./plan
 
 const alto_turn = "OPEN alto 2027-01-11 06:00\nCLOSE alto 2027-01-11 09:00"
@@ -383,6 +385,63 @@ test "INSTEAD replaces a reading whatever its time, and no other word does" {
       Alto  Tue 2027-01-12 06:00-09:40, 10000 L
     OK 2 turns
     """
+}
+
+// ## Which turn a valve was opened for
+
+const out_of_turn = "WARNING: it isn't this sector's turn."
+
+test "a valve keeps its posted length if another valve's later report is entered first" {
+  (opened, due) = each(("06:00", "09:00"), ("06:05", "09:05"))
+  var state = drafted_notice()
+  enter(edit state, """
+    VALVES 2
+    DRAFT 2027-01-11 60000 0 200
+    APPROVE 2
+    OPEN Bajo 2027-01-11 06:00
+    CLOSE Bajo 2027-01-11 07:12
+    """)
+
+  reply = send(edit state, "OPEN Alto 2027-01-11 {opened}")
+  expect reply.contains("Close Alto on Mon 2027-01-11 {due}.") and not reply.contains("WARNING")
+  expect send(edit state, "CHANGES") == "OK 0 sectors"
+}
+
+test "a valve keeps its posted hours if a later reading or time is entered first" {
+  (report, opened, when) = each(
+    ("READING 57750 0 2027-01-11 06:45", "06:00", "on Mon 2027-01-11 09:00"),
+    ("NOW 2027-01-11 06:20", "06:00", "on Mon 2027-01-11 09:00"),
+    ("NOW 2027-01-11 09:30", "06:00", "now"),
+    ("NOW 2027-01-11 06:20", "06:20", "on Mon 2027-01-11 09:00"),
+  )
+
+  var state = after_notice(report)
+  reply = send(edit state, "OPEN Alto 2027-01-11 {opened}")
+  expect reply.contains("Close Alto {when}.") and not reply.contains("WARNING")
+}
+
+const alto_and_bajo = alto_turn + "\nOPEN Bajo 2027-01-11 09:00\nCLOSE Bajo 2027-01-11 10:12"
+
+test "a valve that opened over an hour before its posted turn is out of turn, however late that's told" {
+  (opened, when) = each(("13:00", "now"), ("13:59", "now"), ("14:00", "on Mon 2027-01-11 16:40"))
+  var state = after_notice("MOVE Cerro 2027-01-11 10:15 TO 2027-01-11 15:00\n{alto_and_bajo}")
+  enter(edit state, "NOW 2027-01-11 14:00")
+  reply = send(edit state, "OPEN Cerro 2027-01-11 {opened}")
+  expect reply.contains("Close Cerro {when}.")
+  expect reply.contains(out_of_turn) == (when == "now")
+}
+
+test "a turn that isn't posted keeps its length if it's reported late" {
+  var state = after_notice("""
+    {alto_and_bajo}
+    OPEN Cerro 2027-01-11 10:15
+    CLOSE Cerro 2027-01-11 12:55
+    DRY 1 40
+    NOW 2027-01-11 14:30
+    """)
+
+  reply = send(edit state, "OPEN Alto 2027-01-11 13:00")
+  expect reply.contains("Close Alto on Mon 2027-01-11 16:00.") and not reply.contains("WARNING")
 }
 
 // ## Too little for a turn
