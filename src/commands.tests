@@ -38,6 +38,9 @@ type Step =
   | next_week(level: Few, inflow: Few, has_gap: Bool, meanwhile: Change)
   | reopen(week: Few, meanwhile: Change)
 
+// What may be entered while word of an opening is still on its way.
+type News = now | reading(level: Few) | open(Place) | close(Place)
+
 // The time on a report, which may be earlier than that on the one before.
 type When = soon(Minutes) | much_later(Minutes) | earlier(Minutes) | around_weeks_end(Minutes)
 
@@ -446,6 +449,21 @@ fn Hillside.gauge_of(self, at: Int, twelfths: Few, inflow: Few) -> Gauge {
   Gauge { at, level: @capacity * twelfths / 12, inflow, smallest_tank: @capacity }
 }
 
+fn Hillside.enter_reading(edit self, gauge: Gauge, is_instead: Bool) {
+  word = if is_instead { "INSTEAD" } else { "" }
+  is_valid = @can_report(gauge.at) and (is_instead or gauge.at >= @week.gauge.at)
+  if @tell("READING {gauge.level} {gauge.inflow} {typed(gauge.at)} {word}", is_valid) {
+    @week.gauge = gauge
+    @revise()
+  }
+}
+
+fn Hillside.move_clock(edit self, at: Int) {
+  before = @now()
+  if @tell("NOW {typed(at)}", @can_report(at)) { @week.clock = at }
+  if @now() < before { @revise() } else { @revise_if_overdue() }
+}
+
 fn Hillside.describe(edit self, place: Place, pipes: Pipes) {
   line = "SECTOR {place.name} {pipes.households} {pipes.flow} {pipes.fill}"
   if not @tell(line, @open_turn(place) is none) { return }
@@ -526,6 +544,17 @@ fn gap(is_rested: Bool, slip: Few) -> Int {
   (if is_rested { 60 } else { 0 }) + slip % 3 - 1
 }
 
+// Enters a report that isn't about this sector.
+fn Hillside.hear(edit self, news: News, at: Int, other_than: Place) {
+  match news {
+    :now => @move_clock(at)
+    :reading(level) =>
+      @enter_reading(@gauge_of(at, 12 - level, @week.gauge.inflow), is_instead: false)
+    :open(place) => if place != other_than { @open(place, at) }
+    :close(place) => if place != other_than { @close(place, at) }
+  }
+}
+
 fn Hillside.take_step(edit self, step: Step) {
   settings = @network()
   match step {
@@ -556,21 +585,9 @@ fn Hillside.take_step(edit self, step: Step) {
         @revise()
       }
     }
-    :reading(level, inflow, when, is_instead) => {
-      gauge = @gauge_of(@time_of(when), level, inflow)
-      word = if is_instead { "INSTEAD" } else { "" }
-      is_valid = @can_report(gauge.at) and (is_instead or gauge.at >= @week.gauge.at)
-      if @tell("READING {gauge.level} {inflow} {typed(gauge.at)} {word}", is_valid) {
-        @week.gauge = gauge
-        @revise()
-      }
-    }
-    :now(when) => {
-      at = @time_of(when)
-      before = @now()
-      if @tell("NOW {typed(at)}", @can_report(at)) { @week.clock = at }
-      if @now() < before { @revise() } else { @revise_if_overdue() }
-    }
+    :reading(level, inflow, when, is_instead) =>
+      @enter_reading(@gauge_of(@time_of(when), level, inflow), is_instead)
+    :now(when) => @move_clock(@time_of(when))
     :cancel(place, liters) => {
       owed = @owed(place)
       if @tell("CANCEL {place.name} {liters} OF {owed} by vote", liters <= owed) {
@@ -829,6 +846,26 @@ fn Hillside.check_nights(self, planned: [Span], standing: [Span]) {
   }
 }
 
+// From a neighbor's side: our valve opened when we were told that it would, so it runs until we
+// were told that it would, unless that's unsafe or more than we're owed.
+fn Hillside.open_on_time(edit self, turn: Span) {
+  @open(turn.place, turn.start)
+  expect not @reply.contains("isn't this sector's turn")
+
+  open = @planned().filter(other => other.is_open)
+  own = open.first_where(other => other.place == turn.place) else panic("it has just been opened")
+  others = open.filter(other => other != own)
+  is_owed = @owed(turn.place) > turn.liters() - turn.pipes.flow
+  if is_owed and @is_safe(others + [turn], @level()) { expect own.end >= turn.end }
+
+  // Nor does it run on into hours that we were never given.
+  given = @week.posted.filter(other => other.place == turn.place and other.start == turn.start)
+  expect own.end <= @now() or (given + [turn]).any(other => own.end <= other.end)
+}
+
+// The planned turns whose valves could be opened for them.
+fn Hillside.ready(self) -> List<Span> { @turns.filter(turn => @open_turn(turn.place) is none) }
+
 // TURNS lists a week's turns if it's given the week's first day, and refuses any other.
 fn Hillside.check_turns_listed(edit self, start: Int) {
   reply = send(edit @state, "TURNS {date_of(start)}")
@@ -906,6 +943,29 @@ test "whatever is reported, the neediest aren't left short, and those who had ni
   planned = hillside.planned()
   hillside.check_priority(planned)
   hillside.check_nights(planned, [])
+}
+
+// This doesn't ask the planner what's right, or use the account's rule for a valve's length.
+test "a valve that opens as posted and planned keeps its hours, whatever is entered first" (
+  level: Few,
+  inflow: Few,
+  steps: [Step; 3],
+  rounds: [[(News, Minutes); 3]; 4],
+) {
+  set_time_limit(120s)
+  var hillside = begin(level, inflow)
+  for step in steps { hillside.take_step(step) }
+
+  for later in rounds {
+    hillside.take_step(:post)
+    turn = hillside.ready().first() else break
+    for (news, minutes) in later {
+      hillside.hear(news, turn.start + minutes.ceil_div(2), turn.place)
+    }
+
+    hillside.open_on_time(turn)
+    hillside.close(turn.place, turn.end)
+  }
 }
 
 // This is what the neighbors complained of. It doesn't ask the planner what's right.

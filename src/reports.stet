@@ -15,6 +15,18 @@ import ./weeks
 const max_runs_per_week = 20_000
 
 pub fn open(edit state: State, edit reply: Reply, sector: SectorId, when: LocalTime) -> Text {
+  // **Opening on time.** The valve is saved as it was reported, and with its turn's hours.
+  claim if succeeds {
+    (old state).phase is :running(week) and any number: RunNumber {
+      state.runs.row(number) is some(run)
+        and (old state).runs.row(number) is none
+        and run.sector == sector
+        and calendar.minute_of(week.first_day, when) == run.opened
+        and run.valve is :open(due)
+        and keeps_posted_hours(old state, week, run, due)
+    }
+  }
+
   var week = state.running_week()
   at = week.minute_in(when)
   if at >= week_minutes {
@@ -48,6 +60,16 @@ pub fn open(edit state: State, edit reply: Reply, sector: SectorId, when: LocalT
   was_planned = week.tick_off_opening(sector, at)
   weeks.carry_on(edit state, edit reply, week, was_planned)
   "turn {number}"
+}
+
+// Whatever was entered ahead of it, a valve that opened as posted isn't due to close any sooner
+// than was posted, unless its sector has already opened for those hours.
+spec fn keeps_posted_hours(before: State, week: Week, run: Run, due: Int) -> Bool {
+  run.opened >= before.outlook(week).now or every turn in week.posted {
+    if turn.sector == run.sector and turn.start == run.opened {
+      due >= min(turn.end, week_minutes) or before.has_opened_for(week, turn)
+    }
+  }
 }
 
 fn warn_of_clashes(

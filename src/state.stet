@@ -150,16 +150,20 @@ pub fn State.needs(self, first_day: time.Date) -> List<Need> {
 pub fn State.standing(self, week: Week) -> List<Turn> {
   // A posted turn is dropped only if it's over, or a saved run was opened for it.
   claim every turn in week.posted {
-    result.has(turn) or turn.end <= @outlook(week).now or any number: RunNumber {
-      @runs.row(number) is some(run)
-        and run.sector == turn.sector
-        and turn.start - 60
-          <= run.opened + 1440 * time.days_between(week.first_day, run.week)
-          < turn.end
-    }
+    result.has(turn) or turn.end <= @outlook(week).now or @has_opened_for(week, turn)
   }
 
   posting.standing(week.posted, @outlook(week).now, @openings(week.first_day))
+}
+
+pub spec fn State.has_opened_for(self, week: Week, turn: Turn) -> Bool {
+  any number: RunNumber {
+    @runs.row(number) is some(run)
+      and run.sector == turn.sector
+      and turn.start - 60
+        <= run.opened + 1440 * time.days_between(week.first_day, run.week)
+        < turn.end
+  }
 }
 
 // The last turn of the week before may have been opened for this week's first.
