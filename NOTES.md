@@ -33,6 +33,8 @@
     planned turn changes.
 15. A moved turn's new hours are posted, in place of its sector's posted turns that overlap its old
     hours. The rest of what's posted stays.
+16. A valve that opens as both posted and planned keeps its hours, if that's safe and owed, even when
+    later reports come first.
 
 ## Other rules
 - There's no fixed ration. Each draft divides what the week can deliver, after old shortfalls, equally
@@ -75,8 +77,8 @@
   sector that's owed too little for a turn is still waiting until its pick comes.
 - `REPLAN` prints only the changes. `PLAN` has the warnings, and the times to close open valves.
 - A report that breaks the plan is still recorded. The tank's estimate takes it in.
-- A valve that opens late, or up to an hour early, keeps the length of its sector's first planned
-  turn. Any earlier, and the operator is told to close it.
+- If two of a sector's posted turns start at the same minute, a late `OPEN` gets the longer, so that
+  rule 16 holds whichever was planned.
 - If the tank can't hold the last night's inflow, that night goes to whoever's turn needs its water,
   which may be the same sector every week.
 - If two open valves can't both go on, the needier one does. The plan assumes that "Close … now" is

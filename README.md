@@ -124,6 +124,19 @@ A move is made exactly as asked or not at all. It's refused with:
   - run together with an incompatible sector, or need more valves than `VALVES` allows
   - take the tank below its reserve, or make a later turn do so
 
+### How long a valve stays open
+An `OPEN` gets the length of a turn, and the valve runs for as much of that as is safe and owed.
+
+1. One that's dated before now, and takes the place of a posted turn that no other opening has (see
+   "Posted turns"), gets that turn's posted length. Of two, it takes the nearer start, and the earlier
+   in a tie.
+2. Any other gets the length of its sector's first planned turn. Only turns that start no later than
+   an hour after now count, where now includes this opening. One that's planned exactly as posted has
+   to start no later than an hour after the opening itself.
+3. With none, it's out of turn, and the operator is told to close it.
+
+A late `OPEN` can't tell whether its posted turn had been lost.
+
 ### If the tank ran dry
 A turn counts in full, since the estimate may be wrong. But `CLOSE` warns if the estimate has the tank
 at 0 L at any time from the opening until before the closing, or if the reading in force is 0 L at the

@@ -329,6 +329,24 @@ fn Hillside.has_counted(self, place: Place, start: Int, end: Int) -> Bool {
   counted.any(span => span.start < end and start < span.end)
 }
 
+fn Hillside.opened_for(self, place: Place, at: Int) -> Span? {
+  own = @spans.filter(span => span.place == place and not span.is_void)
+  replaced = @week.posted.filter(turn => {
+    turn.place == place
+      and turn.start - 60 <= at < turn.end
+      and not own.any(span => turn.start - 60 <= span.start < turn.end)
+  })
+
+  if at < @now() and not replaced.is_empty() {
+    return replaced.min_by(turn => ((turn.start - at).abs(), turn.start, -turn.end))
+  }
+
+  @turns.first_where(turn => {
+    is_too_early = @week.posted.any(posted => turn.is_at(posted)) and turn.start > at + 60
+    turn.place == place and turn.start <= max(at, @now()) + 60 and not is_too_early
+  })
+}
+
 fn Hillside.open(edit self, place: Place, at: Int) {
   is_valid = @has(place)
     and @open_turn(place) is none
@@ -336,7 +354,8 @@ fn Hillside.open(edit self, place: Place, at: Int) {
     and not @has_counted(place, at, at + 1)
 
   if not @tell("OPEN {place.name} {typed(at)}", is_valid) { return }
-  due = @turns.first_where(turn => turn.place == place and turn.start <= max(at, @now()) + 60)
+  due = @opened_for(place, at)
+  expect @reply.contains("isn't this sector's turn") == (due is none)
   length = due.map(turn => turn.end - turn.start) else 0
   @spans.push(Span { ..@span(place, at, at), is_open: true, length })
 

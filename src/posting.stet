@@ -32,6 +32,21 @@ fn was_opened(turn: Turn, openings: Set<Opening>) -> Bool {
   }
 }
 
+// Returns the posted turn whose place an opening takes, if there's one that no other has taken.
+pub fn taken_by(posted: [Turn], opening: Opening, others: Set<Opening>) -> Turn? {
+  // One that opened to the minute gets at least the hours that were posted.
+  claim every turn in posted {
+    if turn.sector == opening.sector and turn.start == opening.at < turn.end {
+      (result is some(taken) and taken.start == turn.start and taken.end >= turn.end)
+        or is_replaced(turn, others)
+    }
+  }
+
+  own = Set.of([opening])
+  replaced = posted.filter(turn => was_opened(turn, own) and not was_opened(turn, others))
+  plan.nearest(replaced, opening.at)
+}
+
 // Each list is in the order of the turns' starts.
 pub data Changes {
   was: List<Turn>,  // The standing turns that aren't planned exactly so.

@@ -45,7 +45,7 @@ pub fn open(edit state: State, edit reply: Reply, sector: SectorId, when: LocalT
   }
 
   warn_of_clashes(edit reply, state, sector, at, runs)
-  planned = week.turn_due(sector, max(at, state.outlook(week).now))
+  planned = state.turn_due(week, sector, at)
   if planned is none { reply.add_line("WARNING: it isn't this sector's turn.") }
   length = planned.map(turn => turn.end - turn.start) else 0
 
@@ -59,6 +59,13 @@ pub fn open(edit state: State, edit reply: Reply, sector: SectorId, when: LocalT
 
   was_planned = week.tick_off_opening(sector, at)
   weeks.carry_on(edit state, edit reply, week, was_planned)
+
+  // This is the claim's run.
+  prove (old state).phase is :running(was)
+    and state.runs.row(number) is some(run)
+    and run.valve is :open(due)
+    and keeps_posted_hours(old state, was, run, due)
+
   "turn {number}"
 }
 

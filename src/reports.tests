@@ -444,6 +444,17 @@ test "a turn that isn't posted keeps its length if it's reported late" {
   expect reply.contains("Close Alto on Mon 2027-01-11 16:00.") and not reply.contains("WARNING")
 }
 
+test "a valve that's reported late still runs only while that's safe and owed" {
+  (report, due) = each(
+    ("READING 6000 0 2027-01-11 06:45", "07:05"),
+    ("NOW 2027-01-11 06:45\nCANCEL Alto 4000 OF 8000 agreed", "07:40"),
+  )
+
+  var state = after_notice(report)
+  expect send(edit state, "OPEN Alto 2027-01-11 06:00")
+    .contains("Close Alto on Mon 2027-01-11 {due}.")
+}
+
 // ## Too little for a turn
 
 // Alto's turn is planned for 06:00-09:00, and delivers the 8,000 L that it's owed.

@@ -240,9 +240,14 @@ pub proof fn real_tank_keeps_reserve(
   }
 }
 
-// Returns the turn that a sector's valve would be opened for at this time, if it has one.
-pub fn Week.turn_due(self, sector: SectorId, now: Minute) -> Turn? {
-  @turns.first_where(turn => turn.sector == sector and turn.start <= now + early_minutes)
+// Returns the planned turn that a sector's valve was opened for, if it has one. A turn that isn't
+// as posted may have been put off by later reports, so it only has to be due by now.
+pub fn Week.turn_due(self, sector: SectorId, opened: Minute, now: Minute) -> Turn? {
+  own = @turns.filter(turn => turn.sector == sector)
+  own.first_where(turn => {
+    due_by = if @posted.has(turn) { opened } else { max(opened, now) }
+    turn.start <= due_by + early_minutes
+  })
 }
 
 // Returns false, and leaves the plan alone, unless it has the valve opening at just that time.
