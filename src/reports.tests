@@ -455,6 +455,48 @@ test "a valve that's reported late still runs only while that's safe and owed" {
     .contains("Close Alto on Mon 2027-01-11 {due}.")
 }
 
+// Alto's second turn is agreed for Wednesday, and dry taps earn it another 40 minutes on Monday.
+fn with_make_up_turn() -> State {
+  var state = alto_week("60000 0 500")
+  enter(edit state, """
+    MOVE Alto 2027-01-11 10:45 TO 2027-01-13 08:00
+    OPEN Alto 2027-01-11 06:00
+    CLOSE Alto 2027-01-11 09:40
+    DRY 1 4
+    """)
+
+  expect console.turns_in(edit state)
+    == ["Alto 10:45-11:25, 1000 L", "Alto Wed 2027-01-13 08:00-11:40, 10000 L"]
+
+  state
+}
+
+test "a valve gets the length of the turn that it opened for, and not that of a missed one" {
+  (opened, due) = each(("08:00", "11:40"), ("08:05", "11:45"), ("07:55", "11:35"))
+  var state = with_make_up_turn()
+  expect send(edit state, "OPEN Alto 2027-01-13 {opened}")
+    .contains("Close Alto on Wed 2027-01-13 {due}.")
+}
+
+test "a longer turn that was missed doesn't keep a valve open into a neighbor's hours" {
+  var state = state_after("""
+    TANK 60000 5000
+    SECTOR Alto 40 50 20
+    SECTOR Bajo 20 60 5
+    DRAFT 2027-01-11 60000 0 200
+    APPROVE 1
+    OPEN Alto 2027-01-11 06:00
+    CLOSE Alto 2027-01-11 08:30
+    MOVE Alto 2027-01-11 10:15 TO 2027-01-12 08:00
+    MOVE Bajo 2027-01-11 09:00 TO 2027-01-12 09:00
+    DRY 1 40
+    """)
+
+  reply = send(edit state, "OPEN Alto 2027-01-12 08:00")
+  expect reply.contains("Close Alto on Tue 2027-01-12 08:50.")
+  expect send(edit state, "PLAN").contains("Bajo  Tue 2027-01-12 09:00-10:12")
+}
+
 // ## Too little for a turn
 
 // Alto's turn is planned for 06:00-09:00, and delivers the 8,000 L that it's owed.
