@@ -987,6 +987,25 @@ test "a valve that opens as posted and planned keeps its hours, whatever is ente
   }
 }
 
+// Nor does this. Short turns and dry taps leave a sector with turns of different lengths.
+test "a valve that opens as planned keeps its hours, whichever turns were missed before it" (
+  level: Few,
+  inflow: Few,
+  rounds: [(Step, Few, Minutes); 5],
+) {
+  set_time_limit(120s)
+  var hillside = begin(level, inflow)
+  for (step, number, length) in rounds {
+    hillside.take_step(step)
+    ready = hillside.ready()
+    if ready.is_empty() { continue }
+
+    turn = ready[number % ready.size]
+    hillside.open_on_time(turn)
+    hillside.close(turn.place, turn.start + length)
+  }
+}
+
 // This is what the neighbors complained of. It doesn't ask the planner what's right.
 test "if valves are up to ten minutes late, and water is no limit, every posted turn is kept" (
   delays: [Few; 16],

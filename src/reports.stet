@@ -24,6 +24,7 @@ pub fn open(edit state: State, edit reply: Reply, sector: SectorId, when: LocalT
         and calendar.minute_of(week.first_day, when) == run.opened
         and run.valve is :open(due)
         and keeps_posted_hours(old state, week, run, due)
+        and keeps_planned_hours(old state, week, run, due)
     }
   }
 
@@ -65,6 +66,7 @@ pub fn open(edit state: State, edit reply: Reply, sector: SectorId, when: LocalT
     and state.runs.row(number) is some(run)
     and run.valve is :open(due)
     and keeps_posted_hours(old state, was, run, due)
+    and keeps_planned_hours(old state, was, run, due)
 
   "turn {number}"
 }
@@ -77,6 +79,15 @@ spec fn keeps_posted_hours(before: State, week: Week, run: Run, due: Int) -> Boo
       due >= min(turn.end, week_minutes) or before.has_opened_for(week, turn)
     }
   }
+}
+
+// Whichever turns were missed, one that opened as planned is due to close just when that turn ends.
+spec fn keeps_planned_hours(before: State, week: Week, run: Run, due: Int) -> Bool {
+  run.opened < before.outlook(week).now
+    or not week.turns.any(turn => turn.sector == run.sector and turn.start == run.opened)
+    or any turn in week.turns {
+      turn.sector == run.sector and turn.start == run.opened and due == min(turn.end, week_minutes)
+    }
 }
 
 fn warn_of_clashes(
