@@ -130,9 +130,9 @@ An `OPEN` gets the length of a turn, and the valve runs for as much of that as i
 1. One that's dated before now, and takes the place of a posted turn that no other opening has (see
    "Posted turns"), gets that turn's posted length. Of two, it takes the nearer start, and the earlier
    in a tie.
-2. Any other gets the length of its sector's first planned turn. Only turns that start no later than
-   an hour after now count, where now includes this opening. One that's planned exactly as posted has
-   to start no later than an hour after the opening itself.
+2. Any other gets the length of its sector's planned turn that starts nearest to it, the earlier in a
+   tie. Only turns that start no later than an hour after now count, where now includes this opening.
+   One that's planned exactly as posted has to start no later than an hour after the opening itself.
 3. With none, it's out of turn, and the operator is told to close it.
 
 A late `OPEN` can't tell whether its posted turn had been lost.
@@ -232,6 +232,10 @@ that this one saves.
 - **Keeping a posted turn.** When a sector tries one, what it keeps is inside the posted hours. It
   keeps them exactly if the planner finds room for them all, and they give some water, but no more
   than `LONGEST` allows or than it's owed, rounded up to a minute.
+- **Opening on time.** `OPEN` saves the valve's sector and time as given. If that's the start of one of
+  its planned turns, and isn't before now, the valve is saved as due to close at that turn's end. If
+  it's before now, and the start of a posted turn that no other opening has, it's due no sooner than
+  that turn's end. The length for any other opening is only tested.
 - **Moves.** An accepted move takes the named turn, which isn't open, to just the time asked, with the
   same length. New hours are in what's left of the week, and an hour from the sector's other planned
   or open turns. No other planned turn changes. The new hours are posted, in place of just that
@@ -255,9 +259,9 @@ of the rules above are only tested:
 - **The rest of the planner:** which posted turns a sector tries, where there's room, how a turn is
   cut, and that every picked turn reaches the plan. So it isn't proved that a sector gets a turn
   whenever one would fit.
-- **Open valves:** when one is to be closed, and that the plan shows them all, which the safety check
-  and `FINISH` rely on. So it isn't proved that a posted or moved turn keeps its hours once it opens.
-- **Saving** a draft's level, an opened valve, the time from `NOW`, a change in the tank's size, and
+- **Open valves:** that one runs until it's due while that's safe and owed, and that the plan shows
+  them all, which the safety check and `FINISH` rely on.
+- **Saving** a draft's level, an opened valve's flow, the time from `NOW`, a change in the tank's size, and
   what a finished week had posted.
 
 **Checked on every change,** which isn't saved if a check fails
@@ -277,6 +281,7 @@ of the rules above are only tested:
   what's posted, and compare it with `CHANGES`, `POST`, `REPLAN` and each revision's reply.
 - They move turns too, often to within a minute of a limit, and work out for themselves whether the
   tank, the valves and the rests allow it.
+- Valves are opened on time after later reports and missed turns, and have to keep their hours.
 - With valves up to ten minutes late and plenty of water, every turn runs inside its posted hours.
 - Other sessions look in the printed plan for a sector that's left short by a less needy one, or
   given a new night turn that it should have been spared.

@@ -341,10 +341,12 @@ fn Hillside.opened_for(self, place: Place, at: Int) -> Span? {
     return replaced.min_by(turn => ((turn.start - at).abs(), turn.start, -turn.end))
   }
 
-  @turns.first_where(turn => {
+  counted = @turns.filter(turn => {
     is_too_early = @week.posted.any(posted => turn.is_at(posted)) and turn.start > at + 60
     turn.place == place and turn.start <= max(at, @now()) + 60 and not is_too_early
   })
+
+  counted.min_by(turn => ((turn.start - at).abs(), turn.start))
 }
 
 fn Hillside.open(edit self, place: Place, at: Int) {

@@ -478,6 +478,20 @@ test "a valve gets the length of the turn that it opened for, and not that of a 
     .contains("Close Alto on Wed 2027-01-13 {due}.")
 }
 
+test "a valve gets the nearer turn's length, or the earlier's in a tie, if it's due within the hour" {
+  (moved_to, opened, due) = each(
+    ("12:25", "11:35", "12:15"),
+    ("12:25", "11:36", "15:16"),
+    ("15:00", "13:59", "14:39"),
+    ("15:00", "14:00", "17:40"),
+  )
+
+  var state = with_make_up_turn()
+  enter(edit state, "MOVE Alto 2027-01-13 08:00 TO 2027-01-11 {moved_to}")
+  expect send(edit state, "OPEN Alto 2027-01-11 {opened}")
+    .contains("Close Alto on Mon 2027-01-11 {due}.")
+}
+
 test "a longer turn that was missed doesn't keep a valve open into a neighbor's hours" {
   var state = state_after("""
     TANK 60000 5000

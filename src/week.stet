@@ -243,11 +243,12 @@ pub proof fn real_tank_keeps_reserve(
 // Returns the planned turn that a sector's valve was opened for, if it has one. A turn that isn't
 // as posted may have been put off by later reports, so it only has to be due by now.
 pub fn Week.turn_due(self, sector: SectorId, opened: Minute, now: Minute) -> Turn? {
-  own = @turns.filter(turn => turn.sector == sector)
-  own.first_where(turn => {
-    due_by = if @posted.has(turn) { opened } else { max(opened, now) }
-    turn.start <= due_by + early_minutes
+  due = @turns.filter(turn => {
+    turn.sector == sector
+      and turn.start <= early_minutes + if @posted.has(turn) { opened } else { max(opened, now) }
   })
+
+  plan.nearest(due, opened)
 }
 
 // Returns false, and leaves the plan alone, unless it has the valve opening at just that time.
