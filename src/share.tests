@@ -1,4 +1,4 @@
-import ./console { state_after }
+import ./console { send, state_after }
 import ./network { Sector }
 import ./units { Inflow, Liters }
 
@@ -61,6 +61,35 @@ test "the end of an old shortfall comes out first, even if it's too little for a
 test "a sector that no turn fits doesn't shrink the others' share" {
   // Filling a's pipes takes 6,000 L, and the tank can spare 4,000.
   expect share_of("SECTOR a 30 100 60", 5_000, 0) == 100
+}
+
+// ## Skimped sectors
+
+// Filling each sector's pipes once takes 4,000 L.
+const long_pipes = """
+  TANK 60000 5000
+  SECTOR Alto 60 70 10
+  SECTOR Bajo 30 60 20
+  SECTOR Cerro 10 70 30
+  """
+
+test "a share is lowered until no sector is skimped" {
+  var state = state_after(long_pipes)
+  expect send(edit state, "DRAFT 2027-01-11 20000 0").starts_with("""
+      Water turns for the week of 2027-01-11: 110 L per household.
+      sector  carried in  share  owed  planned  left over
+      Alto             0   6600  6600     6650        -50
+      Bajo             0   3300  3300     3300          0
+      Cerro            0   1100  1100     1050         50
+    """)
+}
+
+test "a share that skimps a sector stays if it's named, or if half of it would too" {
+  (terms, share) = each(("20000 0 130", 130), ("9000 0", 24))
+  var state = state_after(long_pipes)
+  notice = send(edit state, "DRAFT 2027-01-11 {terms}")
+  expect notice.contains(": {share} L per household")
+  expect notice.contains("Cerro:\n    no turn fits")
 }
 
 // ## Generated hillsides
