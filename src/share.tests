@@ -1,5 +1,6 @@
-import ./console { send, state_after }
+import ./console { enter, send, state_after }
 import ./network { Sector }
+import ./state { State }
 import ./units { Inflow, Liters }
 
 fn share_of(script: Str, level: Liters, inflow: Inflow, owed: [Int] = [0, 0]) -> Share {
@@ -173,4 +174,95 @@ test "a share leaves out the last night's inflow, even from the part that's set 
   needs = needs_of(plots).map(need => Need { ..need, owed: 0 })
   share = fair_share(network, Outlook { now: 0, level, inflow, capacity: 100_000 }, needs)
   expect network.sectors.sum(sector => sector.grant(share)) <= level + inflow * (7 * 24 - 8) * 60
+}
+
+// ## Generated drafts
+// These go by what DRAFT prints, on hillsides whose pipes take much of the water.
+
+type Few = Int where 0 <= it <= 3
+type Past = nothing | owed | ahead | suspended | retired | dormant
+
+data Slope { households: Dozens, flow: Dozens, fill: Dozens, past: Past }
+
+// A week has gone by, and has left each sector as its `past` says.
+fn after_a_week(slopes: [Slope], valves: Few, old_share: Dozens) -> State {
+  var state = state_after("TANK 60000 5000\nVALVES {valves + 1}")
+  for at, slope in slopes {
+    enter(edit state, "SECTOR s{at} {slope.households + 10} {slope.flow + 40} {40 - slope.fill}")
+  }
+
+  enter(edit state, "DRAFT 2027-01-04 60000 0 {old_share * 2 + 1}\nAPPROVE 1")
+  for at, slope in slopes {
+    owed = state.owed()[at]
+    enter(edit state, match slope.past {
+      :nothing => "CANCEL s{at} {owed} OF {owed} by vote"
+      :owed => ""
+      :ahead => "OPEN s{at} 2027-01-04 06:00\nCLOSE s{at} 2027-01-04 08:30"
+      :suspended => "SUSPEND s{at}"
+      :retired => "RETIRE s{at}"
+      :dormant => "SUSPEND s{at}\nRETIRE s{at}"
+    })
+  }
+
+  enter(edit state, "FINISH 2027-01-04")
+  state
+}
+
+data Row { owed: Int, planned: Int, turns: Size }
+data Draft { share: Int, rows: List<Row> }
+
+fn number_in(line: Str, position: Size) -> Int {
+  line.words().get(position)?.to_int() else panic("the notice has a number there")
+}
+
+fn drafted(before: State, terms: Str) -> Draft {
+  var state = copy before
+  lines = send(edit state, "DRAFT 2027-01-11 {terms}").lines()
+  var rows = List.filled_by(state.network.sectors.size, at => Row {
+    owed: number_in(lines[at + 2], 3),
+    planned: number_in(lines[at + 2], 4),
+    turns: 0,
+  })
+
+  var sector = 0
+  for line in lines[rows.size + 2..] {
+    if line.strip_prefix("  s") is some(rest) { sector = number_in(rest.trim_suffix(":"), 0) }
+    if line.contains(" 2027-01-") { rows[sector].turns += 1 }
+  }
+
+  Draft { share: number_in(lines[0], 7), rows }
+}
+
+// Whether a sector would get a turn if it had the hillside to itself.
+fn can_be_served(before: State, sector: Size, terms: Str) -> Bool {
+  var state = copy before
+  for other in 0..state.network.sectors.size {
+    if other != sector { enter(edit state, "SUSPEND s{other}") }
+  }
+
+  drafted(state, terms).rows[sector].turns > 0
+}
+
+// Whether the draft skimps somebody if the operator names this share.
+fn is_skimpy(state: State, terms: Str, share: Int) -> Bool {
+  named = "{terms} {share}"
+  for sector, row in drafted(state, named).rows {
+    is_short = row.turns <= 1 and 10 * row.planned < 9 * row.owed
+    if is_short and can_be_served(state, sector, named) { return true }
+  }
+
+  false
+}
+
+test "a drafted share skimps nobody if half of it wouldn't" (
+  slopes: [Slope; 4],
+  valves: Few,
+  old_share: Dozens,
+  thousands: Dozens,
+  inflow: Few,
+) {
+  state = after_a_week(slopes, valves, old_share)
+  terms = "{(thousands + 15) % 41 * 1_000 + 4_000} {inflow / 2}"
+  share = drafted(state, terms).share
+  expect not is_skimpy(state, terms, share) or is_skimpy(state, terms, share.ceil_div(2))
 }
