@@ -35,6 +35,8 @@
     hours. The rest of what's posted stays.
 16. A valve that opens as both posted and planned keeps its hours, if that's safe and owed, even when
     later reports come first.
+17. A drafted share skimps nobody if half of it wouldn't. A share that the operator names is never
+    altered.
 
 ## Other rules
 - There's no fixed ration. Each draft divides what the week can deliver, after old shortfalls, equally
@@ -98,6 +100,8 @@
 - A drafted share comes from the water that's left once the week has repaid all that it can of the old
   shortfalls. So it may be 0, unless the operator names one. The part of a sector that's ahead, or
   can't be served, stays in the tank.
+- For skimping, a sector can be served if it isn't suspended and would get some water with the
+  hillside to itself. What it's owed includes its old shortfall, so retired sectors count too.
 - A sector that's added midweek gets its first share in the next week. A change in its households
   doesn't change what it's owed. It can't be changed while its valve is open, or ever be removed.
 - A draft ignores the previous week's readings, even one that's later than its own 06:00. Such a

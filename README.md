@@ -151,6 +151,15 @@ very time of closing. It gives the first such time.
 Nothing is known from before the reading in force. So after a `READING` that's dated later than the
 opening, the warning may give too late a time, or not come at all.
 
+## How a share is worked out
+Unless the operator names a share, a draft divides what the week can deliver, after old shortfalls,
+equally among the households.
+
+A sector is *skimped* if it can be served, but the draft gives it at most one turn, and less than nine
+tenths of what it's owed. If the share skimps somebody, and half of it, rounded up, skimps nobody,
+it's lowered to one between those two that skimps nobody, where one liter more would. Otherwise it
+stays, so with very little water a sector may still be skimped.
+
 ## How turns are chosen
 This is how a draft and `REPLAN` choose. Any other revision also keeps the posted turns, as below.
 
@@ -221,6 +230,9 @@ that this one saves.
   that the dry taps make, or the liters canceled.
 - **Drafts.** A draft carries in each whole debt, and adds one share for each household, unless its
   sector has retired. It isn't proved that the week can deliver the share that a draft works out.
+- **Skimping.** The share that's worked out is lowered just as described above, so it skimps nobody if
+  half of it wouldn't. That goes by a trial of each share, and it's only tested that the trial finds
+  the same skimping as the draft shows.
 - **Deliveries.** A turn delivers its flow for the minutes after its pipes fill, less the dry
   households' part, rounded down to the liter.
 - **Priority.** No sector picks a turn while one that's owed more per household is waiting. Picking
@@ -286,7 +298,7 @@ of the rules above are only tested:
 - Other sessions look in the printed plan for a sector that's left short by a less needy one, or
   given a new night turn that it should have been spared.
 - Generated plans are searched for a night that could have been by day, and drafted shares are
-  compared with the water in the tank.
+  compared with the water in the tank, and with what the notice then gives each sector.
 - Simulations try crashes, disk faults and operators who race.
 - The largest week, of 10,752 turns, is drafted in about three seconds, and revised in about one.
   A move takes under half a second.

@@ -5,10 +5,64 @@ import ./planner { Need }
 import ./timetable { deadline }
 import ./units { max_share, Share }
 
-// Each need is what a sector is owed from earlier weeks. The tank and the inflow give only an upper
-// limit, since some water fills pipes, overflows or finds no free valve. So this plans a trial week
-// at that limit, and finds the largest share that its water covers beside the old shortfalls.
+// Each need is what a sector is owed from earlier weeks.
 pub fn fair_share(network: Network, outlook: Outlook, needs: [Need]) -> Share {
+  // **Skimping.** It skimps nobody if half of it wouldn't.
+  claim not skimps(network, outlook, needs, result)
+    or skimps(network, outlook, needs, result.ceil_div(2))
+
+  lowered(network, outlook, needs, covered_share(network, outlook, needs))
+}
+
+// The trial behind a share may fill fewer pipes than the draft has to, which leaves the last
+// sectors to pick without water. Lower shares don't always skimp less, so this finds a point at
+// which they begin to, and not the highest.
+fn lowered(network: Network, outlook: Outlook, needs: [Need], share: Share) -> Share {
+  spec half = share.ceil_div(2)
+  claim if skimps(network, outlook, needs, share) and not skimps(network, outlook, needs, half) {
+    half <= result < share
+      and not skimps(network, outlook, needs, result)
+      and skimps(network, outlook, needs, result + 1)
+  } else {
+    result == share
+  }
+
+  var low: Share = share.ceil_div(2), high = share
+  if not skimps(network, outlook, needs, high) or skimps(network, outlook, needs, low) {
+    return share
+  }
+
+  while high - low > 1 {
+    invariant not skimps(network, outlook, needs, low) and skimps(network, outlook, needs, high)
+
+    middle = (low + high) / 2
+    if skimps(network, outlook, needs, middle) { high = middle } else { low = middle }
+  }
+
+  low
+}
+
+// Whether a draft with this share gives some sector that can be served at most one turn, and less
+// than nine tenths of what it's owed.
+fn skimps(network: Network, outlook: Outlook, needs: [Need], share: Share) -> Bool {
+  drafted = with_share(network, needs, share)
+  turns = planner.allot(network, outlook, drafted)
+  short = drafted.filter(need => {
+    turns.count(turn => turn.sector == need.sector) <= 1
+      and 10 * plan.liters_for(network, turns, need.sector) < 9 * need.owed
+  })
+
+  not planner.servable(network, outlook, short).is_empty()
+}
+
+fn with_share(network: Network, needs: [Need], share: Share) -> List<Need> {
+  needs.map(need => Need { ..need, owed: need.owed + network.sectors[need.sector].grant(share) })
+}
+
+// The tank and the inflow give only an upper limit, since some water fills pipes, overflows or
+// finds no free valve. So this plans a trial week at that limit, and finds the largest share that
+// its water covers beside the old shortfalls.
+fn covered_share(network: Network, outlook: Outlook, needs: [Need]) -> Share {
   // The part of a sector that can't be served is set aside, and left out of the trial.
   sharing = needs.filter(need => network.sectors[need.sector].status.gets_share)
   served = planner.servable(network, outlook, needs)
@@ -18,10 +72,8 @@ pub fn fair_share(network: Network, outlook: Outlook, needs: [Need]) -> Share {
   water = outlook.level + outlook.inflow * deadline(network, outlook) - network.tank.reserve
   spare = water - liters_due(network, old_shortfalls, 0)
   limit = (spare / sharing.sum(need => need.households)).clamp(0, max_share)
-  trial_needs =
-    served.map(need => Need { ..need, owed: need.owed + network.sectors[need.sector].grant(limit) })
-
-  delivered = planner.allot(network, outlook, trial_needs).sum(turn => turn.liters(network))
+  trial = planner.allot(network, outlook, with_share(network, served, limit))
+  delivered = trial.sum(turn => turn.liters(network))
   var low: Share = 0, high: Share = limit
   while low < high {
     middle = (low + high + 1) / 2

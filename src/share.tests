@@ -1,3 +1,4 @@
+import time
 import ./console { enter, send, state_after }
 import ./network { Sector }
 import ./state { State }
@@ -91,6 +92,22 @@ test "a share that skimps a sector stays if it's named, or if half of it would t
   notice = send(edit state, "DRAFT 2027-01-11 {terms}")
   expect notice.contains(": {share} L per household")
   expect notice.contains("Cerro:\n    no turn fits")
+}
+
+test "a sector is skimped by one turn of less than nine tenths, but not by two, or if none could fit" {
+  (script, level, is_skimped) = each(
+    ("", 3_700, false),
+    ("", 3_699, true),
+    ("LONGEST 100", 2_149, true),
+    ("LONGEST 100", 2_150, false),
+    ("", 1_010, true),
+    ("", 1_009, false),
+    ("SUSPEND a", 3_699, false),
+  )
+
+  network = state_after("TANK 100000 1000\nLONGEST 300\nSECTOR a 30 10 0\n{script}").network
+  outlook = Outlook { now: 0, level, inflow: 0, capacity: 100_000 }
+  expect skimps(network, outlook, [Need { sector: 0, households: 30, owed: 0 }], 100) == is_skimped
 }
 
 // ## Generated hillsides
@@ -208,6 +225,9 @@ fn after_a_week(slopes: [Slope], valves: Few, old_share: Dozens) -> State {
   state
 }
 
+// Small numbers are drawn most often, and give a level that's in the middle of the range.
+fn scarce_level(thousands: Dozens) -> Liters { (thousands + 15) % 41 * 1_000 + 4_000 }
+
 data Row { owed: Int, planned: Int, turns: Size }
 data Draft { share: Int, rows: List<Row> }
 
@@ -262,7 +282,23 @@ test "a drafted share skimps nobody if half of it wouldn't" (
   inflow: Few,
 ) {
   state = after_a_week(slopes, valves, old_share)
-  terms = "{(thousands + 15) % 41 * 1_000 + 4_000} {inflow / 2}"
+  terms = "{scarce_level(thousands)} {inflow / 2}"
   share = drafted(state, terms).share
   expect not is_skimpy(state, terms, share) or is_skimpy(state, terms, share.ceil_div(2))
+}
+
+// The claims on a share are in terms of `skimps`, so they rely on this.
+test "the trial of a share finds just the skimping that its draft would show" (
+  slopes: [Slope; 4],
+  valves: Few,
+  old_share: Dozens,
+  thousands: Dozens,
+  inflow: Few,
+  tens: Dozens,
+) {
+  state = after_a_week(slopes, valves, old_share)
+  outlook = Outlook { now: 0, level: scarce_level(thousands), inflow: inflow / 2, capacity: 60_000 }
+  needs = state.needs(time.Date { year: 2027, month: 1, day: 11 })
+  expect skimps(state.network, outlook, needs, tens * 10)
+    == is_skimpy(state, "{outlook.level} {outlook.inflow}", tens * 10)
 }
