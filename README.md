@@ -300,8 +300,8 @@ of the rules above are only tested:
 - Generated plans are searched for a night that could have been by day, and drafted shares are
   compared with the water in the tank, and with what the notice then gives each sector.
 - Simulations try crashes, disk faults and operators who race.
-- The largest week, of 10,752 turns, is drafted in about three seconds, and revised in about one.
-  A move takes under half a second.
+- The largest week, of 10,752 turns, is drafted in about two seconds, or about ten if its share has
+  to be lowered. A revision or a move takes under a second.
 
 ## The code
 - **main, talk, protocol, reply:** the listener, and the lines that come and go.

@@ -67,7 +67,8 @@ pub fn allot(
   if not spared.has_new_night and is_enough { spared.turns } else { rotated.turns }
 }
 
-// A sector keeps to the days if another has had fewer nights, and with `spares_all` they all do.
+// A sector keeps to the days if another has had fewer nights. With `spares_all` they all do, and
+// the round ends at its first new night, since it's then of no use.
 fn pick_turns(
   network: Network,
   outlook: Outlook,
@@ -114,6 +115,7 @@ fn pick_turns(
 
     if pick.is_new and pick.turn.night_minutes() > 0 { has_new_night = true }
     timetable.book(pick.turn)
+    if spares_all and has_new_night { break }
     count_in(edit rota, network, pick.turn)
     count_in(edit waiting, network, pick.turn)
     if not is_waiting(network, waiting[at]) { timetable.drop_untried(waiting.remove(at).sector) }

@@ -29,6 +29,7 @@ pub type Timetable {
   draws: List<Int> = List.filled(last_minute, 0),
   levels: List<Int> = List.filled(last_minute + 1, 0),  // The level as the minute begins.
   floors: List<Int> = List.filled(last_minute + 1, 0),  // How much of that the booked turns need.
+  busy_until: Minute,  // No booked turn ends later, and `levels` is kept only this far.
   barred: List<List<Bool>>,  // For each sector, the minutes in which it has to stay shut.
   untried: List<Deque<Turn>>,  // For each sector, the standing turns that it has yet to try.
 }
@@ -39,8 +40,8 @@ pub fn Timetable.new(network: Network, outlook: Outlook) -> Timetable {
   barred = List.filled(network.sectors.size, List.filled(last_minute, false))
   untried = List.filled(network.sectors.size, Deque<Turn>())
   last_end = deadline(network, outlook)
-  var timetable = Timetable { network, outlook, last_end, barred, untried }
-  timetable.project_tank()
+  var timetable = Timetable { network, outlook, last_end, busy_until: outlook.now, barred, untried }
+  timetable.levels[outlook.now] = min(outlook.level, outlook.capacity)
   timetable
 }
 
@@ -53,7 +54,7 @@ pub fn Timetable.room(self, sector: SectorId, start: Minute, wanted: Int) -> Siz
   flow = @network.sectors[sector].flow
   barred = @barred[sector]
 
-  var level = @levels[start], length: Size = 0
+  var level = @level_at(start), length: Size = 0
   for minute in start..min(start + wanted, week_minutes) {
     if barred[minute] or @open_counts[minute] >= @network.max_open { break }
     level = min(level + @outlook.inflow - @draws[minute] - flow, @outlook.capacity)
@@ -173,7 +174,7 @@ pub fn Timetable.book(edit self, turn: Turn) {
 
   @bar(turn.sector, turn.start - rest_minutes, turn.end + rest_minutes)
   @turns.push(turn)
-  @project_tank()
+  @project_tank(from, turn.end)
 }
 
 // Gives a sector its rest after a turn that has already ended.
@@ -185,17 +186,28 @@ fn Timetable.bar(edit self, sector: SectorId, start: Int, end: Int) {
   for minute in max(start, 0)..min(end, last_minute) { @barred[sector][minute] = true }
 }
 
-// Works out the levels from now on, and then the floors from the end back.
-fn Timetable.project_tank(edit self) {
-  reserve = @network.tank.reserve
-  @levels[@outlook.now] = min(@outlook.level, @outlook.capacity)
-  for minute in @outlook.now..last_minute {
-    @levels[minute + 1] = min(@levels[minute] + @outlook.inflow - @draws[minute], @outlook.capacity)
+// After the last booked turn, the tank only fills.
+fn Timetable.level_at(self, minute: Minute) -> Int {
+  if minute <= @busy_until { return @levels[minute] }
+  min(@levels[@busy_until] + (minute - @busy_until) * @outlook.inflow, @outlook.capacity)
+}
+
+// A new draw changes only the levels after it begins, and the floors before it ends. A draft may
+// plan the week twenty times over, so the rest aren't worked out again.
+fn Timetable.project_tank(edit self, from: Minute, until: Minute) {
+  first = min(from, @busy_until)
+  @busy_until = max(until, @busy_until)
+  var level = @levels[first]
+  for minute in first..@busy_until {
+    level = min(level + @outlook.inflow - @draws[minute], @outlook.capacity)
+    @levels[minute + 1] = level
   }
 
-  for minute in reverse @outlook.now..last_minute {
-    later = @floors[minute + 1]
-    needed_after = if @open_counts[minute] > 0 { max(later, reserve) } else { later }
-    @floors[minute] = max(needed_after + @draws[minute] - @outlook.inflow, 0)
+  reserve = @network.tank.reserve
+  var floor = @floors[until]
+  for minute in reverse @outlook.now..until {
+    needed_after = if @open_counts[minute] > 0 { max(floor, reserve) } else { floor }
+    floor = max(needed_after + @draws[minute] - @outlook.inflow, 0)
+    @floors[minute] = floor
   }
 }

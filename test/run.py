@@ -9,9 +9,9 @@ from datetime import date, timedelta
 PORT = int(os.environ["PORT"])
 
 
-def start():
+def start(folder="data"):
     server = subprocess.Popen(
-        [os.environ["PROGRAM"], "--port", str(PORT), "--data", "data"], stdout=subprocess.PIPE
+        [os.environ["PROGRAM"], "--port", str(PORT), "--data", folder], stdout=subprocess.PIPE
     )
     assert server.stdout.readline().startswith(b"listening on")
     return server, socket.create_connection(("127.0.0.1", PORT), 60).makefile("rw", encoding="utf8")
@@ -119,5 +119,19 @@ try:
 
     server.terminate()
     assert server.wait(20) == 0
+
+    # The longest search for a share. One sector is 900,000 L ahead, so it picks last, when there's
+    # too little water to fill its pipes. Each share that's tried is a week of up to 10,000 turns.
+    server, console = start("skimped")
+    for line in ["TANK 1000000000 1000", "VALVES 16", "LONGEST 15", "SECTOR last 1 100000 240"]:
+        send(line)
+    for number in range(199):
+        send(f"SECTOR s{number} 1 {1_200 + number % 7} 0")
+    send("DRAFT 2027-01-04 0 0 0")
+    send("APPROVE 1")
+    send("OPEN last 2027-01-04 06:00")
+    send("CLOSE last 2027-01-04 10:09")
+    send("FINISH 2027-01-04")
+    assert ": 900000 L per household" in timed("DRAFT 2027-01-11 185000000 0")[0]
 finally:
     server.kill()
