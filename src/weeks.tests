@@ -1,6 +1,6 @@
 import time
 import ./calendar
-import ./console { alto_week, approved_week, enter, hillside, send, state_after }
+import ./console { alto_week, approved_week, drafted_notice, enter, hillside, send, state_after }
 
 test "a draft allows for pipe filling and for clashes, and promises nothing yet" {
   var state = hillside()
@@ -260,4 +260,61 @@ test "the approved turns stay posted through a revision, and a finished week kee
   expect state.running_week().posted == approved
   enter(edit state, "FINISH 2027-01-11\nREOPEN 2027-01-11")
   expect state.running_week().posted == approved
+}
+
+// ## Suspended sectors
+
+fn with_alto_suspended() -> State {
+  var state = drafted_notice()
+  enter(edit state, "SUSPEND Alto")
+  state
+}
+
+// No turn has run, so Alto is owed 8,000 L, Bajo 4,000 L and Cerro 6,000 L.
+fn after_unpaid_week() -> State {
+  var state = with_alto_suspended()
+  enter(edit state, "DRAFT 2027-01-11 60000 0 200\nAPPROVE 2\nFINISH 2027-01-11")
+  expect state.owed() == [8_000, 4_000, 6_000]
+  state
+}
+
+test "what a suspended sector is owed comes off the level, but not off the reserve or the inflow" {
+  (script, terms, share) = each(
+    ("", "32000 0", 100),
+    ("", "23000 0", 0),
+    ("", "5000 2", 102),
+    ("", "9000 2", 102),
+    ("", "13000 2", 102),
+    ("", "32000 0 188", 188),
+    ("RETIRE Alto", "32000 0", 317),
+  )
+
+  var state = after_unpaid_week()
+  enter(edit state, script)
+  expect send(edit state, "DRAFT 2027-01-18 {terms}").contains(": {share} L per household")
+}
+
+test "turns may still use the water that a suspended sector is owed" {
+  var state = after_unpaid_week()
+  enter(edit state, "DRAFT 2027-01-18 {each(23_000, 15_720)} 0")
+  plan = send(edit state, "PLAN")
+  expect plan.contains(", 4020 L\n") and plan.contains(", 6000 L\n")
+}
+
+test "after six weeks' suspension the tank has the sector's water, and nobody goes without" {
+  var state = with_alto_suspended(), level = 5_000
+  first_day = time.Date { year: 2027, month: 1, day: 11 }
+  for weeks in i8(0)..6 {
+    day = calendar.plus_weeks(first_day, weeks)
+    _ = live_through(edit state, "{day}", "{level} 2")
+    enter(edit state, "REOPEN {day}\nNOW {calendar.plus_weeks(first_day, weeks + 1)} 06:00")
+    expect 205 <= state.running_week().share <= 220
+    level = state.outlook(state.running_week()).level
+    enter(edit state, "FINISH {day}")
+  }
+
+  enter(edit state, "RESUME Alto\nDRAFT 2027-02-22 {level} 2")
+  :drafted(week) = state.phase else panic("it has just been drafted")
+  expect week.share >= 130
+  for sector in 0..3 { expect week.turns.any(turn => turn.sector == sector) }
 }
