@@ -1,4 +1,5 @@
 // Works out how much each household can be promised for a week.
+import ./calendar { week_minutes }
 import ./network { Network }
 import ./plan { Outlook }
 import ./planner { Need }
@@ -11,7 +12,26 @@ pub fn fair_share(network: Network, outlook: Outlook, needs: [Need]) -> Share {
   claim not skimps(network, outlook, needs, result)
     or skimps(network, outlook, needs, result.ceil_div(2))
 
+  // **No liter is promised twice.** The shares come out of the week's inflow, and of what the tank
+  // holds beyond its reserve and the water that's waiting for suspended sectors.
+  claim result * sharing_households(network, needs)
+    <= unclaimed(network, outlook, needs) + outlook.inflow * week_minutes
+
   lowered(network, outlook, needs, covered_share(network, outlook, needs))
+}
+
+spec fn sharing_households(network: Network, needs: [Need]) -> Int {
+  needs
+    .filter(need => network.sectors.get(need.sector)?.status is some(:active | :suspended))
+    .sum(need => need.households)
+}
+
+spec fn unclaimed(network: Network, outlook: Outlook, needs: [Need]) -> Int {
+  waiting = needs
+    .filter(need => network.sectors.get(need.sector)?.status is some(:suspended))
+    .sum(need => max(need.owed, 0))
+
+  max(outlook.level - network.tank.reserve - waiting, 0)
 }
 
 // The trial behind a share may fill fewer pipes than the draft has to, which leaves the last

@@ -302,3 +302,28 @@ test "the trial of a share finds just the skimping that its draft would show" (
   expect skimps(state.network, outlook, needs, tens * 10)
     == is_skimpy(state, "{outlook.level} {outlook.inflow}", tens * 10)
 }
+
+test "a share is what it would be if the suspended sectors' water had been taken from the tank" (
+  slopes: [Slope; 3],
+  valves: Few,
+  old_share: Dozens,
+  thousands: Dozens,
+  inflow: Few,
+) {
+  suspended = Slope { ..slopes[0], past: :suspended }
+  state = after_a_week([suspended, slopes[0], slopes[1], slopes[2]], valves, old_share)
+
+  var repaid = copy state, level = scarce_level(thousands)
+  for at, owed in state.owed() {
+    if owed <= 0 or state.network.sectors[at].status is not :suspended { continue }
+    enter(edit repaid, "CANCEL s{at} {owed} OF {owed} by truck")
+    if level > 5_000 { level = max(level - owed, 5_000) }
+  }
+
+  // The two tanks differ, so one draft may have to lower its share for a sector that it skimps.
+  terms = "{scarce_level(thousands)} {inflow}"
+  share = drafted(state, terms).share
+  without = drafted(repaid, "{level} {inflow}").share
+  if share < without { expect is_skimpy(state, terms, share + 1) }
+  if share > without { expect is_skimpy(repaid, "{level} {inflow}", without + 1) }
+}
