@@ -37,6 +37,8 @@
     later reports come first.
 17. A drafted share skimps nobody if half of it wouldn't. A share that the operator names is never
     altered.
+18. What a suspended sector is owed isn't shared out again, as far as the tank starts the week with
+    it. None of the week's inflow is held back for that debt.
 
 ## Other rules
 - There's no fixed ration. Each draft divides what the week can deliver, after old shortfalls, equally
@@ -100,6 +102,8 @@
 - A drafted share comes from the water that's left once the week has repaid all that it can of the old
   shortfalls. So it may be 0, unless the operator names one. The part of a sector that's ahead, or
   can't be served, stays in the tank.
+- The starting level, which suspended sectors' debts come off, is the one that the plan begins from. So
+  it allows for a valve of last week's that was closed after 06:00.
 - For skimping, a sector can be served if it isn't suspended and would get some water with the
   hillside to itself. What it's owed includes its old shortfall, so retired sectors count too.
 - A sector that's added midweek gets its first share in the next week. A change in its households

@@ -155,6 +155,11 @@ opening, the warning may give too late a time, or not come at all.
 Unless the operator names a share, a draft divides what the week can deliver, after old shortfalls,
 equally among the households.
 
+First, what suspended sectors are owed comes off the starting level, but never below the reserve, and
+never from the week's inflow. Dormant sectors are left out, and so are those that are ahead. This may
+make the share 0. Turns may still use all the water above the reserve. A full tank can hold no more
+for a suspended sector, and the operator can name a share or retire it.
+
 A sector is *skimped* if it can be served, but the draft gives it at most one turn, and less than nine
 tenths of what it's owed. If the share skimps somebody, and half of it, rounded up, skimps nobody,
 it's lowered to one between those two that skimps nobody, where one liter more would. Otherwise it
@@ -230,6 +235,9 @@ that this one saves.
   that the dry taps make, or the liters canceled.
 - **Drafts.** A draft carries in each whole debt, and adds one share for each household, unless its
   sector has retired. It isn't proved that the week can deliver the share that a draft works out.
+- **Suspended sectors.** A share that's worked out promises no more, in all, than the week's inflow
+  and what the tank holds beyond its reserve and those sectors' debts. That it's no lower than it
+  has to be is only tested.
 - **Skimping.** The share that's worked out is lowered just as described above, so it skimps nobody if
   half of it wouldn't. That goes by a trial of each share, and it's only tested that the trial finds
   the same skimping as the draft shows.

@@ -4,7 +4,7 @@ import ./network { Network }
 import ./plan { Outlook }
 import ./planner { Need }
 import ./timetable { deadline }
-import ./units { max_share, Share }
+import ./units { Liters, max_share, Share }
 
 // Each need is what a sector is owed from earlier weeks.
 pub fn fair_share(network: Network, outlook: Outlook, needs: [Need]) -> Share {
@@ -17,7 +17,8 @@ pub fn fair_share(network: Network, outlook: Outlook, needs: [Need]) -> Share {
   claim result * sharing_households(network, needs)
     <= unclaimed(network, outlook, needs) + outlook.inflow * week_minutes
 
-  lowered(network, outlook, needs, covered_share(network, outlook, needs))
+  free = Outlook { ..outlook, level: level_to_share(network, outlook, needs) }
+  lowered(network, outlook, needs, covered_share(network, free, needs))
 }
 
 spec fn sharing_households(network: Network, needs: [Need]) -> Int {
@@ -32,6 +33,14 @@ spec fn unclaimed(network: Network, outlook: Outlook, needs: [Need]) -> Int {
     .sum(need => max(need.owed, 0))
 
   max(outlook.level - network.tank.reserve - waiting, 0)
+}
+
+// What suspended sectors are owed waits in the tank, as far as it's there. A dormant sector has
+// left the scheme, so none is held for it.
+fn level_to_share(network: Network, outlook: Outlook, needs: [Need]) -> Liters {
+  suspended = needs.filter(need => network.sectors[need.sector].status is :suspended)
+  spare = max(outlook.level - network.tank.reserve, 0)
+  outlook.level - min(liters_due(network, suspended, 0), spare)
 }
 
 // The trial behind a share may fill fewer pipes than the draft has to, which leaves the last
@@ -83,6 +92,9 @@ fn with_share(network: Network, needs: [Need], share: Share) -> List<Need> {
 // finds no free valve. So this plans a trial week at that limit, and finds the largest share that
 // its water covers beside the old shortfalls.
 fn covered_share(network: Network, outlook: Outlook, needs: [Need]) -> Share {
+  claim result * sharing_households(network, needs)
+    <= max(outlook.level - network.tank.reserve, 0) + outlook.inflow * week_minutes
+
   // The part of a sector that can't be served is set aside, and left out of the trial.
   sharing = needs.filter(need => network.sectors[need.sector].status.gets_share)
   served = planner.servable(network, outlook, needs)
@@ -92,10 +104,15 @@ fn covered_share(network: Network, outlook: Outlook, needs: [Need]) -> Share {
   water = outlook.level + outlook.inflow * deadline(network, outlook) - network.tank.reserve
   spare = water - liters_due(network, old_shortfalls, 0)
   limit = (spare / sharing.sum(need => need.households)).clamp(0, max_share)
+  prove sharing.sum(need => need.households) == sharing_households(network, needs)
+  prove liters_due(network, old_shortfalls, 0) >= 0
+  prove limit * sharing_households(network, needs) <= max(spare, 0)
   trial = planner.allot(network, outlook, with_share(network, served, limit))
   delivered = trial.sum(turn => turn.liters(network))
   var low: Share = 0, high: Share = limit
   while low < high {
+    invariant low <= limit and high <= limit
+
     middle = (low + high + 1) / 2
     if liters_due(network, old_shortfalls, middle) <= delivered {
       low = middle

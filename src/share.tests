@@ -32,9 +32,22 @@ test "water that no valve has time for isn't promised" {
   expect 2_000 < share_of("", 100_000, 1_000) <= 2_520
 }
 
-test "a suspended sector's share is set aside, and its old shortfall starves nobody" {
-  expect share_of("SUSPEND b", 5_000, 0, [0, 1_000_000]) == 100
+test "a suspended sector's share is set aside, and so is its old shortfall" {
+  expect share_of("SUSPEND b", 5_000, 0) == 100
+  expect share_of("SUSPEND b", 5_000, 0, [0, 2_000]) == 50
+  expect share_of("SUSPEND b", 5_000, 0, [0, 1_000_000]) == 0
   expect share_of("SUSPEND a\nSUSPEND b", 5_000, 0) == 0
+}
+
+test "nothing is set aside for a dormant sector, or for a suspended one that's ahead" {
+  expect share_of("SUSPEND b\nRETIRE b", 4_000, 0, [0, 2_000]) == 100
+  expect share_of("SUSPEND b", 5_000, 0, [0, -2_000]) == 100
+}
+
+test "a suspended sector's old shortfall takes none of the inflow, even if the tank is low" {
+  // The inflow is 9,600 L by the last night, and first has to make up the reserve.
+  (level, share) = each((5_000, 240), (1_000, 240), (0, 215))
+  expect share_of("SUSPEND b", level, 1, [0, 1_000_000]) == share
 }
 
 test "a retired sector gets no share, but its old shortfall is still set aside" {
@@ -324,6 +337,7 @@ test "a share is what it would be if the suspended sectors' water had been taken
   terms = "{scarce_level(thousands)} {inflow}"
   share = drafted(state, terms).share
   without = drafted(repaid, "{level} {inflow}").share
-  if share < without { expect is_skimpy(state, terms, share + 1) }
-  if share > without { expect is_skimpy(repaid, "{level} {inflow}", without + 1) }
+  expect share == without
+    or (share < without and is_skimpy(state, terms, share + 1))
+    or (without < share and is_skimpy(repaid, "{level} {inflow}", without + 1))
 }
