@@ -177,6 +177,27 @@ test "a confirmed move survives a power failure, and can't be made twice" {
   })
 }
 
+test "a turn that a move withdrew stays withdrawn after a power failure" {
+  with_server(() => {
+    post_notice()
+    expect last_line(send("operator", "OPEN Alto 2027-01-11 06:31")) == "OK turn 1"
+    expect send("operator", "MOVE Bajo 2027-01-11 13:00 TO 2027-01-13 15:00")
+      .contains("No longer posted: Mon 2027-01-11 09:00-10:12.")
+
+    power_loss()
+    start([])
+    expect last_line(send("after", "CLOSE Alto 2027-01-11 09:00")).starts_with("OK")
+    expect send("after", "PLAN").ends_with("""
+        Cerro  Mon 2027-01-11 10:15-12:55, 6000 L
+        Alto   Mon 2027-01-11 13:00-13:51, 1550 L
+        Bajo   Wed 2027-01-13 15:00-16:12, 4020 L
+      OK 3 turns
+      """)
+
+    expect send("after", "CHANGES") == "  Alto:\n    now Mon 2027-01-11 13:00-13:51\nOK 1 sector"
+  })
+}
+
 test "whatever fails, a move is planned and posted together, and a confirmed one is kept" {
   with_server(() => {
     post_notice()

@@ -172,6 +172,28 @@ test "a lost turn stays posted, and may come back ahead of one that was moved" {
   expect send(edit state, "CHANGES") == "  Bajo:\n    was Wed 2027-01-13 15:00-16:12\nOK 1 sector"
 }
 
+test "moving the turn that replaced a lost one withdraws that, so a report can't bring it back" {
+  var state = after_notice("OPEN Alto 2027-01-11 06:31")
+  owed = state.owed()
+  expect send(edit state, "MOVE Bajo 2027-01-11 13:00 TO 2027-01-13 15:00")
+    == "  No longer posted: Mon 2027-01-11 09:00-10:12.\nOK Bajo Wed 2027-01-13 15:00-16:12"
+
+  expect send(edit state, "CHANGES") == "OK 0 sectors"
+  expect state.owed() == owed
+
+  enter(edit state, "CLOSE Alto 2027-01-11 09:00")
+  expect turns_in(edit state) == [cerro, "Alto 13:00-13:51, 1550 L", bajo_on_wednesday]
+  expect send(edit state, "CHANGES") == "  Alto:\n    now Mon 2027-01-11 13:00-13:51\nOK 1 sector"
+}
+
+test "a posted turn that was only cut isn't withdrawn" {
+  var state = after_notice("OPEN Alto 2027-01-11 06:30")
+  expect send(edit state, "MOVE Bajo 2027-01-11 13:00 TO 2027-01-13 15:00")
+    == "OK Bajo Wed 2027-01-13 15:00-15:35"
+
+  expect send(edit state, "CHANGES").contains("was Mon 2027-01-11 09:00-10:12")
+}
+
 test "a turn that's moved onto hours that its sector lost leaves those posted, once" {
   (to, also_posted) = each(("06:00", ""), ("06:30", "    was Mon 2027-01-11 06:30-07:42\n"))
   var state = after_notice("""
