@@ -1,3 +1,4 @@
+import time
 import ./console { after_notice, alto_week, drafted_notice, enter, send, state_after, turns_in }
 
 const bajo_to_wednesday = "MOVE Bajo 2027-01-11 09:00 TO 2027-01-13 15:00"
@@ -207,6 +208,47 @@ test "a turn that's moved onto hours that its sector lost leaves those posted, o
 
   expect send(edit state, "CHANGES")
     == "  Bajo:\n    was Mon 2027-01-11 06:00-07:12\n{also_posted}OK 1 sector"
+}
+
+type Dozens = Int where 0 <= it <= 40
+
+fn typed(minute: Minute) -> Text {
+  calendar.text(time.Date { year: 2027, month: 1, day: 11 }, minute)[4..]
+}
+
+// The first sector's valve opens late, which costs some of the others their posted turns. A turn
+// that was only cut may grow back, so its sector agrees nothing.
+test "agreed hours are kept, though the hours that they replaced fall free again" (
+  pipes: [(Dozens, Dozens); 4],
+  longest: Dozens,
+  late: Dozens,
+  ran: Dozens?,
+) {
+  var state = state_after("TANK 60000 5000\nLONGEST {130 - 2 * longest}")
+  for at, (flow, fill) in pipes { enter(edit state, "SECTOR s{at} 20 {40 + flow} {fill}") }
+
+  enter(edit state, "DRAFT 2027-01-11 60000 0 200\nAPPROVE 1")
+  opened = 45 + late
+  enter(edit state, "OPEN s0 {typed(opened)}")
+
+  week = state.running_week()
+  unposted = week.turns.filter(turn => turn.sector != 0 and not week.posted.has(turn))
+  trimmed = unposted.filter(turn => week.posted.any(posted => {
+    posted.sector == turn.sector and posted.overlaps(turn.start, turn.end)
+  }))
+
+  var agreed = List<Turn>()
+  for at, turn in unposted.filter(turn => trimmed.all(other => other.sector != turn.sector)) {
+    start = 2 * 1440 + at * 300
+    enter(edit state, "MOVE s{turn.sector} {typed(turn.start)} TO {typed(start)}")
+    agreed.push(Turn { ..turn, start, end: start + turn.end - turn.start })
+  }
+
+  enter(
+    edit state,
+    if ran is some(minutes) { "CLOSE s0 {typed(opened + 1 + minutes)}" } else { "VOID 1" },
+  )
+  for turn in agreed { expect state.running_week().turns.has(turn) }
 }
 
 // ## Moves that would break the rules
