@@ -1,13 +1,7 @@
 # Notes
 
 ## Open questions about the spec
-- **May the committee move a turn into the last night?** The ticket for `MOVE` allows any minute up
-  to the week's end, but rule 8 spares that night while the tank can hold its inflow. The rule is
-  kept, so such a move gets `ERR bad`, as one that would break rule 1 or 2 does.
-- **Should an earlier posted turn that was lost come back ahead of a moved one?** A move replaces only
-  the posted turns that overlap its old hours. So if a sector lost its posted turn and had the
-  replacement moved, a revision that finds room for the lost one may drop the agreed hours. `CHANGES`
-  shows both. `POST` after the move prevents it, but posts everybody else's changes too.
+None.
 
 ## Rules that must always hold
 1. No planned turn draws the tank below its reserve.
@@ -19,7 +13,8 @@
    days have no room. A night turn that's posted stays, and counts toward our nights.
 6. What the console has confirmed is never lost, and sending it again doesn't count it twice.
 7. A reading is never displaced by an older one unless the operator says so.
-8. No turn is planned in the week's last night while the tank can hold that night's inflow.
+8. No turn is planned in the week's last night while the tank can hold that night's inflow. A move
+   into it is refused too.
 9. Water that's too little for a turn, held for the morning or cut from a posted turn stays owed to
    the liter.
 10. A standing turn that's still owed, and still fits in full when its sector tries it, is planned
@@ -32,13 +27,16 @@
 14. A move is made exactly as asked or not at all. The turn keeps its length, and no debt and no other
     planned turn changes.
 15. A moved turn's new hours are posted, in place of its sector's posted turns that overlap its old
-    hours. The rest of what's posted stays.
+    hours. If there are none, that sector's standing turns that none of its planned turns overlapped
+    are withdrawn. The rest of what's posted stays.
 16. A valve that opens as both posted and planned keeps its hours, if that's safe and owed, even when
     later reports come first.
 17. A drafted share skimps nobody if half of it wouldn't. A share that the operator names is never
     altered.
 18. What a suspended sector is owed isn't shared out again, as far as the tank starts the week with
     it. None of the week's inflow is held back for that debt.
+19. A withdrawn turn stays withdrawn, even after a restart. Withdrawing it changes no debt and no
+    planned turn.
 
 ## Other rules
 - There's no fixed ration. Each draft divides what the week can deliver, after old shortfalls, equally
@@ -75,6 +73,10 @@
   whole turn might have fitted later.
 - A turn may be moved into any other night, whoever has had more of them. It's agreed and posted, so
   it isn't a new turn under rule 5.
+- A move doesn't withdraw a standing turn that its sector's open valve is planned to run into. Nor
+  does it withdraw, or name, one whose very hours the turn is moved to, since those are posted again.
+- A posted turn that's over doesn't stand, so a move doesn't withdraw it. If `VOID` or `NOW` then puts
+  the time back, it may come back at the moved turn's cost.
 - A move has to keep an hour from its sector's closed turns too, even those of the week before or
   after. An open valve counts until the time that it's planned to close.
 - A new turn keeps clear of the hours of a standing turn even if there are valves enough for both. A

@@ -114,6 +114,16 @@ turn keeps its length, and no debt and no other planned turn changes.
 The new hours are posted, in place of any of that sector's posted turns that overlap the old ones. So
 `CHANGES` doesn't list the turn, and revisions and `REPLAN` treat it like any other that's posted.
 
+If the old hours overlap none, the move also withdraws each of that sector's standing turns that none
+of its planned turns overlapped, so that they can't come back in place of the agreed hours. The reply
+names them in time order. Here Bajo had lost its posted turn, and been given 13:00 instead.
+
+    > MOVE Bajo 2027-01-11 13:00 TO 2027-01-13 15:00
+      No longer posted: Mon 2027-01-11 09:00-10:12.
+    OK Bajo Wed 2027-01-13 15:00-16:12
+
+A posted turn that was only cut can still grow back, at a moved turn's cost.
+
 A move is made exactly as asked or not at all. It's refused with:
 - `ERR state` unless an approved week is running.
 - `ERR missing` if that sector has no planned turn that starts then and isn't yet open. That's also
@@ -259,9 +269,10 @@ that this one saves.
 - **Moves.** An accepted move takes the named turn, which isn't open, to just the time asked, with the
   same length. New hours are in what's left of the week, and an hour from the sector's other planned
   or open turns. No other planned turn changes. The new hours are posted, in place of just that
-  sector's posted turns that overlap the old ones. Every move is put to the safety check, and refused
-  if it fails. That a valid move is accepted, the hour from closed turns, and that a repeat changes
-  nothing are only tested. A later revision may still cut or drop the turn.
+  sector's posted turns that overlap the old ones, or if there are none, of its standing turns that
+  none of its planned turns overlapped. Every move is put to the safety check, and refused if it
+  fails. That a valid move is accepted, the hour from closed turns, and that a repeat changes nothing
+  are only tested. A later revision may still cut or drop the turn.
 - **Changes.** The list behind `CHANGES` has every standing turn that isn't planned, and every turn
   not yet open that wasn't posted. A posted turn stands at least until it's over, or its sector opens
   during its hours or in the hour before. That such an opening does end it is only tested.
@@ -300,7 +311,8 @@ of the rules above are only tested:
   sector none, and check each `CLOSE` for the warning of an empty tank. They keep their own note of
   what's posted, and compare it with `CHANGES`, `POST`, `REPLAN` and each revision's reply.
 - They move turns too, often to within a minute of a limit, and work out for themselves whether the
-  tank, the valves and the rests allow it.
+  tank, the valves and the rests allow it. A turn that replaced a lost one, and was moved, has to
+  stay when the lost hours fall free.
 - Valves are opened on time after later reports and missed turns, and have to keep their hours.
 - With valves up to ten minutes late and plenty of water, every turn runs inside its posted hours.
 - Other sessions look in the printed plan for a sector that's left short by a less needy one, or

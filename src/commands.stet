@@ -50,7 +50,7 @@ pub fn run(edit state: State, command: Command) -> Text {
     :approve(number) => weeks.approve(edit state, number)
     :post => weeks.post(edit state)
     :replan => weeks.replan(edit state, edit reply)
-    :move(name, from, to) => moving.move_turn(edit state, name, from, to)
+    :move(name, from, to) => moving.move_turn(edit state, edit reply, name, from, to)
     :open(name, when) => reports.open(edit state, edit reply, state.network.id_of(name), when)
     :close(name, when) => reports.close(edit state, edit reply, state.network.id_of(name), when)
     :dry(run, households) => reports.dry_taps(edit state, edit reply, run, households)

@@ -188,6 +188,10 @@ fn Span.is_inside(self, other: Span) -> Bool {
   @place == other.place and other.start <= @start and @end <= other.end
 }
 
+fn Span.overlaps_own(self, other: Span) -> Bool {
+  @place == other.place and @start < other.end and other.start < @end
+}
+
 fn Span.night_minutes(self) -> Int {
   var count = 0
   for minute in @start..@end {
@@ -445,6 +449,12 @@ fn Hillside.can_move(self, moved: Span, others: List<Span>) -> Bool {
     and @is_safe(others + [moved], @level())
 }
 
+fn Hillside.withdrawn_by(self, turn: Span) -> List<Span> {
+  if @week.posted.any(posted => posted.overlaps_own(turn)) { return [] }
+  own = @standing().filter(posted => posted.place == turn.place)
+  own.filter(posted => not @turns.any(planned => planned.overlaps_own(posted)))
+}
+
 fn Hillside.move(edit self, turn: Span, start: Int) {
   moved = Span { ..turn, start, end: start + turn.end - turn.start }
   others = @turns.filter(other => other != turn)
@@ -454,13 +464,14 @@ fn Hillside.move(edit self, turn: Span, start: Int) {
     return
   }
 
-  expect @reply == "OK {turn.place.name} {moved.hours()}"
+  withdrawn = @withdrawn_by(turn).filter(posted => not posted.is_at(moved))
+  lines = withdrawn.map(posted => "  No longer posted: {posted.hours()}.\n").join("")
+  expect @reply == "{lines}OK {turn.place.name} {moved.hours()}"
   @turns = (others + [moved]).sorted_by(span => (span.start, Int(span.place)))
   if @may_be_tiny.has(turn) { @may_be_tiny.push(moved) }
 
   rest = @week.posted.filter(posted => {
-    is_replaced = posted.place == turn.place and posted.start < turn.end and turn.start < posted.end
-    not is_replaced and not posted.is_at(moved)
+    not posted.overlaps_own(turn) and not withdrawn.has(posted) and not posted.is_at(moved)
   })
 
   @week.posted = (rest + [moved]).sorted_by(span => (span.start, Int(span.place)))

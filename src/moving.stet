@@ -4,13 +4,20 @@ import ./calendar { LocalTime, Minute, week_minutes }
 import ./network { Network, SectorId }
 import ./plan { Outlook, Turn }
 import ./rejection { Rejection }
+import ./reply { Reply }
 import ./state { spares_last_night, State }
 import ./timetable { deadline, rest_minutes }
 import ./units { Name }
 import ./week { Week }
 
 // Returns the words for the reply's last line.
-pub fn move_turn(edit state: State, name: Name, from: LocalTime, to: LocalTime) -> Text {
+pub fn move_turn(
+  edit state: State,
+  edit reply: Reply,
+  name: Name,
+  from: LocalTime,
+  to: LocalTime,
+) -> Text {
   // **Moves.** The turn that's named goes to just the time that's asked, and keeps its length.
   claim if succeeds {
     (old state).phase is :running(was) and state.phase is :running(week) and any turn in was.turns {
@@ -22,7 +29,7 @@ pub fn move_turn(edit state: State, name: Name, from: LocalTime, to: LocalTime) 
             and moved.end - moved.start == turn.end - turn.start
             and moved.sector == turn.sector
             and not moved.is_under_way
-            and was.becomes(week, turn, moved)
+            and was.becomes(week, turn, moved, (old state).standing(was))
         }
     }
   }
@@ -57,9 +64,20 @@ pub fn move_turn(edit state: State, name: Name, from: LocalTime, to: LocalTime) 
     fail Rejection(:bad, "it would come less than an hour from another of that sector's turns")
   }
 
-  week.move_turn(turn, moved)
+  spec before = week
+
+  // A lost turn that stayed posted could come back, and take the water of the one that's agreed.
+  withdrawn = week.move_turn(turn, moved, state.standing(week))
+  prove every other in week.turns {
+    other == moved or (before.turns.has(other) and other != turn)
+  }
+
   if not plan.is_safe(state.network, outlook, week.turns) {
     fail Rejection(:bad, why_unsafe(state.network, week, moved))
+  }
+
+  for lost in withdrawn {
+    reply.add_line("No longer posted: {calendar.span_text(week.first_day, lost.start, lost.end)}.")
   }
 
   summary = turn_text(state.network, week, moved)

@@ -165,14 +165,6 @@ test "in a reopened week, a move keeps an hour from a turn of the week after" {
 
 // ## Posted turns that were lost
 
-test "a lost turn stays posted, and may come back ahead of one that was moved" {
-  var state = after_notice("OPEN Alto 2027-01-11 06:31")
-  enter(edit state, "MOVE Bajo 2027-01-11 13:00 TO 2027-01-13 15:00")
-  expect send(edit state, "CHANGES") == "  Bajo:\n    was Mon 2027-01-11 09:00-10:12\nOK 1 sector"
-  enter(edit state, "VOID 1")
-  expect send(edit state, "CHANGES") == "  Bajo:\n    was Wed 2027-01-13 15:00-16:12\nOK 1 sector"
-}
-
 test "moving the turn that replaced a lost one withdraws that, so a report can't bring it back" {
   var state = after_notice("OPEN Alto 2027-01-11 06:31")
   owed = state.owed()
@@ -187,6 +179,55 @@ test "moving the turn that replaced a lost one withdraws that, so a report can't
   expect send(edit state, "CHANGES") == "  Alto:\n    now Mon 2027-01-11 13:00-13:51\nOK 1 sector"
 }
 
+// The tank is at its reserve, so every posted turn is lost but Alto's last, which is cut to
+// 13:50-14:20.
+fn after_low_reading() -> State {
+  var state = drafted_notice()
+  enter(edit state, """
+    LONGEST 40
+    DRAFT 2027-01-11 60000 0 200
+    APPROVE 2
+    READING 5000 3 2027-01-11 06:00
+    NOW 2027-01-11 07:00
+    """)
+
+  state
+}
+
+test "a move withdraws just its own sector's lost turns that still stand, and changes no other turn" {
+  var state = after_low_reading()
+  before = turns_in(edit state)
+  expect send(edit state, "MOVE Alto 2027-01-17 06:00 TO 2027-01-17 08:00") == """
+      No longer posted: Mon 2027-01-11 08:45-09:45.
+      No longer posted: Mon 2027-01-11 10:45-11:45.
+    OK Alto Sun 2027-01-17 08:00-08:57
+    """
+
+  expect turns_in(edit state)
+    == before[..before.size - 1] + ["Alto Sun 2027-01-17 08:00-08:57, 1850 L"]
+
+  changes = send(edit state, "CHANGES")
+  expect changes.starts_with("  Alto:\n    was Mon 2027-01-11 13:30-14:30\n    now")
+  expect changes.count("was ") == 7
+}
+
+test "moving a turn that overlaps a posted one withdraws nothing" {
+  var state = after_low_reading()
+  expect send(edit state, "MOVE Alto 2027-01-11 13:50 TO 2027-01-11 16:00")
+    == "OK Alto Mon 2027-01-11 16:00-16:30"
+
+  expect send(edit state, "CHANGES").starts_with("  Alto:\n    was Mon 2027-01-11 08:45-09:45\n")
+}
+
+test "a posted turn that's over isn't withdrawn, so it comes back if the time is put back" {
+  var state = after_notice("NOW 2027-01-11 09:00")
+  expect send(edit state, "MOVE Alto 2027-01-11 13:00 TO 2027-01-13 15:00")
+    == "OK Alto Wed 2027-01-13 15:00-18:00"
+
+  enter(edit state, "NOW 2027-01-11 06:00")
+  expect send(edit state, "CHANGES") == "  Alto:\n    was Wed 2027-01-13 15:00-18:00\nOK 1 sector"
+}
+
 test "a posted turn that was only cut isn't withdrawn" {
   var state = after_notice("OPEN Alto 2027-01-11 06:30")
   expect send(edit state, "MOVE Bajo 2027-01-11 13:00 TO 2027-01-13 15:00")
@@ -195,19 +236,22 @@ test "a posted turn that was only cut isn't withdrawn" {
   expect send(edit state, "CHANGES").contains("was Mon 2027-01-11 09:00-10:12")
 }
 
-test "a turn that's moved onto hours that its sector lost leaves those posted, once" {
-  (to, also_posted) = each(("06:00", ""), ("06:30", "    was Mon 2027-01-11 06:30-07:42\n"))
+test "a turn that's moved onto just the hours that its sector lost leaves those posted, once" {
+  (hours, withdrawn) =
+    each(("06:00-07:12", ""), ("06:30-07:42", "  No longer posted: Mon 2027-01-11 06:00-07:12.\n"))
+
   var state = after_notice("""
     SUSPEND Alto
     MOVE Bajo 2027-01-11 09:00 TO 2027-01-11 06:00
     RESUME Alto
     MOVE Alto 2027-01-11 06:00 TO 2027-01-12 06:00
-    MOVE Bajo 2027-01-11 09:00 TO 2027-01-11 {to}
-    SUSPEND Bajo
     """)
 
-  expect send(edit state, "CHANGES")
-    == "  Bajo:\n    was Mon 2027-01-11 06:00-07:12\n{also_posted}OK 1 sector"
+  expect send(edit state, "MOVE Bajo 2027-01-11 09:00 TO 2027-01-11 {hours[..5]}")
+    == "{withdrawn}OK Bajo Mon 2027-01-11 {hours}"
+
+  enter(edit state, "SUSPEND Bajo")
+  expect send(edit state, "CHANGES") == "  Bajo:\n    was Mon 2027-01-11 {hours}\nOK 1 sector"
 }
 
 type Dozens = Int where 0 <= it <= 40
@@ -230,6 +274,7 @@ test "agreed hours are kept, though the hours that they replaced fall free again
   enter(edit state, "DRAFT 2027-01-11 60000 0 200\nAPPROVE 1")
   opened = 45 + late
   enter(edit state, "OPEN s0 {typed(opened)}")
+  enter(edit state, "NOW {typed(opened)}")  // So voiding it doesn't put the time back.
 
   week = state.running_week()
   unposted = week.turns.filter(turn => turn.sector != 0 and not week.posted.has(turn))

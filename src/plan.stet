@@ -23,6 +23,11 @@ pub fn Turn.night_minutes(self) -> Int { calendar.night_minutes(@start, @end) }
 // Whether the valve is open in any of the minutes from `start` until `end`.
 pub fn Turn.overlaps(self, start: Int, end: Int) -> Bool { @start < end and start < @end }
 
+// Whether two turns are the same sector's, and overlap.
+pub fn Turn.shares_hours(self, other: Turn) -> Bool {
+  @sector == other.sector and @overlaps(other.start, other.end)
+}
+
 // Returns the turn that starts nearest to a time. In a tie it's the earlier, and then the longer.
 pub fn nearest(turns: [Turn], at: Int) -> Turn? {
   turns.min_by(turn => ((turn.start - at).abs(), turn.start, -turn.end))
