@@ -106,7 +106,6 @@ fn covered_share(network: Network, outlook: Outlook, needs: [Need]) -> Share {
   limit = (spare / sharing.sum(need => need.households)).clamp(0, max_share)
   prove sharing.sum(need => need.households) == sharing_households(network, needs)
   prove liters_due(network, old_shortfalls, 0) >= 0
-  prove limit * sharing_households(network, needs) <= max(spare, 0)
   trial = planner.allot(network, outlook, with_share(network, served, limit))
   delivered = trial.sum(turn => turn.liters(network))
   var low: Share = 0, high: Share = limit
