@@ -33,14 +33,12 @@ None.
     later reports come first.
 17. A drafted share skimps nobody if half of it wouldn't. A share that the operator names is never
     altered.
-18. What a suspended sector is owed isn't shared out again, as far as the tank starts the week with
-    it. None of the week's inflow is held back for that debt.
+18. A share that's worked out leaves aside what suspended sectors are owed, as far as the starting
+    level has it above the reserve. Those debts never come off the inflow that's still to come.
 19. A withdrawn turn stays withdrawn, even after a restart. Withdrawing it changes no debt and no
     planned turn.
 
 ## Other rules
-- There's no fixed ration. Each draft divides what the week can deliver, after old shortfalls, equally
-  among the households. The operator may name another share.
 - A shortfall is a sector's, since one valve serves all of its households. If 10 of 40 had dry taps,
   the sector is owed a quarter of that turn again.
 - A sector that gets more than it was owed is ahead, and that comes off its next share.
@@ -104,8 +102,8 @@ None.
 - A drafted share comes from the water that's left once the week has repaid all that it can of the old
   shortfalls. So it may be 0, unless the operator names one. The part of a sector that's ahead, or
   can't be served, stays in the tank.
-- The starting level, which suspended sectors' debts come off, is the one that the plan begins from. So
-  it allows for a valve of last week's that was closed after 06:00.
+- The starting level, which suspended sectors' debts come off, is the one that the plan begins from.
+  If last week's valve was closed after 06:00, that takes in what flowed in and out until then.
 - For skimping, a sector can be served if it isn't suspended and would get some water with the
   hillside to itself. What it's owed includes its old shortfall, so retired sectors count too.
 - A sector that's added midweek gets its first share in the next week. A change in its households

@@ -162,8 +162,8 @@ Nothing is known from before the reading in force. So after a `READING` that's d
 opening, the warning may give too late a time, or not come at all.
 
 ## How a share is worked out
-Unless the operator names a share, a draft divides what the week can deliver, after old shortfalls,
-equally among the households.
+There's no fixed ration. Unless the operator names a share, a draft divides what the week can deliver,
+after old shortfalls, equally among the households.
 
 First, what suspended sectors are owed comes off the starting level, but never below the reserve, and
 never from the week's inflow. Dormant sectors are left out, and so are those that are ahead. This may
@@ -244,7 +244,8 @@ that this one saves.
   draft's shares. The others change one sector's debt, by exactly the turn's liters, the difference
   that the dry taps make, or the liters canceled.
 - **Drafts.** A draft carries in each whole debt, and adds one share for each household, unless its
-  sector has retired. It isn't proved that the week can deliver the share that a draft works out.
+  sector has retired. It isn't proved that the week can deliver the share that's worked out, and it's
+  only tested that a draft uses that share.
 - **Suspended sectors.** A share that's worked out promises no more, in all, than the week's inflow
   and what the tank holds beyond its reserve and those sectors' debts. That it's no lower than it
   has to be is only tested.
@@ -327,7 +328,7 @@ of the rules above are only tested:
 - **main, talk, protocol, reply:** the listener, and the lines that come and go.
 - **commands, weeks, moving, reports:** the requests that write. **queries, notice:** those that read.
 - **planner, timetable, share:** who picks, where a turn fits, and how much to promise.
-- **posting:** which posted turns stand, and how the plan differs from them.
+- **posting:** which posted turns stand, which one a valve opened for, and how the plan differs.
 - **plan:** the safety check. **ledger:** what's owed. **debts:** what each command does to that.
 - **state:** what's saved, and its rules.
 - **network, week, run, calendar, units:** the values that these work on.
