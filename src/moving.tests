@@ -147,6 +147,20 @@ test "a move keeps an hour from a turn of the week before" {
   enter(edit state, "MOVE Alto 2027-01-18 06:30 TO 2027-01-18 06:20")
 }
 
+test "a move keeps an hour from a turn of the last week, even after a day's gap" {
+  var state = alto_week("60000 0 0")
+  enter(edit state, """
+    OPEN Alto 2027-01-18 05:00
+    CLOSE Alto 2027-01-19 05:20
+    FINISH 2027-01-11
+    DRAFT 2027-01-19 60000 0 2000
+    APPROVE 2
+    """)
+
+  expect send(edit state, "MOVE Alto 2027-01-19 06:30 TO 2027-01-19 06:19") == too_close
+  enter(edit state, "MOVE Alto 2027-01-19 06:30 TO 2027-01-19 06:20")
+}
+
 test "in a reopened week, a move keeps an hour from a turn of the week after" {
   var state = alto_week("60000 115 200")
   enter(edit state, """

@@ -105,6 +105,12 @@ test "a valve is opened within the week, and closed before the week is finished"
   expect state.owed() == [8000, 4000, 1750]
 }
 
+test "a week's first valve can't be reported as opening before 06:00" {
+  var state = after_notice("")
+  expect send(edit state, "OPEN Alto 2027-01-11 05:55")
+    == "ERR bad that isn't in the week from Mon 2027-01-11 06:00"
+}
+
 test "dry taps are owed again, once, and the count can be corrected" {
   var state = approved_week()
   enter(edit state, alto_turn)
@@ -162,6 +168,36 @@ test "voiding a turn with a mistyped date gives back its water and the days in b
          3  bajo         0    0  Mon 2027-01-11 09:00, open now
     OK 2 turns
     """
+}
+
+test "voiding a turn strikes out its dry taps too, so they have to be reported again" {
+  var state = after_notice("{alto_turn}\nDRY 1 10\nVOID 1\nOPEN Alto 2027-01-11 06:00")
+  expect send(edit state, "CLOSE Alto 2027-01-11 08:59")
+    .ends_with("OK turn 2 delivered 7950 L, owed 50 L")
+
+  expect send(edit state, "DRY 2 10").ends_with("OK Alto owed 2038 L")
+  expect send(edit state, "LEDGER Alto") == """
+      entry  change  owed  cause
+          1    8000  8000  share for the week of 2027-01-11
+          2   -8000     0  turn 1
+          3    2000  2000  dry taps in turn 1
+          4    6000  8000  turn 1 voided
+          5   -7950    50  turn 2
+          6    1988  2038  dry taps in turn 2
+    OK owed 2038 L
+    """
+}
+
+test "a turn keeps the flow and households that it opened with, unless it's reported again" {
+  var state = after_notice("{alto_turn}\nSECTOR Alto 50 80 20")
+  expect send(edit state, "TURNS").contains("1  Alto      8000")
+  expect send(edit state, "DRY 1 41") == "ERR bad the sector had 40 households in that turn"
+
+  enter(edit state, "VOID 1")
+  expect send(edit state, "OPEN Alto 2027-01-11 06:00")
+    .contains("Close Alto on Mon 2027-01-11 08:00.")
+  expect send(edit state, "CLOSE Alto 2027-01-11 08:59")
+    .ends_with("OK turn 2 delivered 12720 L, owed -4720 L")
 }
 
 test "night hours that really happened are remembered for one more week" {

@@ -1,6 +1,8 @@
 import time
 import ./calendar
-import ./console { alto_week, approved_week, drafted_notice, enter, hillside, send, state_after }
+import ./console {
+  after_notice, alto_week, approved_week, drafted_notice, enter, hillside, send, state_after,
+}
 
 test "a draft allows for pipe filling and for clashes, and promises nothing yet" {
   var state = hillside()
@@ -138,6 +140,65 @@ test "a long ledger is read a page at a time" {
   expect send(edit state, "LEDGER bajo 51").lines().size == 53
 }
 
+test "CANCEL needs what's owed now and a reason, and LEDGER stops at any entry" {
+  var state = after_notice("")
+  expect send(edit state, "CANCEL Alto 500 OF 7999 truck")
+    == "ERR stale the sector is owed 8000 L, and not 7999 L"
+  expect send(edit state, "CANCEL Alto 500 OF 8000")
+    == "ERR usage CANCEL sector liters OF owed reason"
+
+  expect send(edit state, "LEDGER Alto 0") == "  entry  change  owed  cause\nOK owed 8000 L"
+  expect send(edit state, "LEDGER Alto 7") == """
+      entry  change  owed  cause
+          1    8000  8000  share for the week of 2027-01-11
+    OK owed 8000 L
+    """
+}
+
+test "between weeks there's no plan and no draft, and only a finished week can be reopened" {
+  var state = after_notice("FINISH 2027-01-11")
+  expect send(edit state, each("PLAN", "TURNS")) == "ERR state no approved week is running"
+  expect send(edit state, "REOPEN 2027-01-12")
+    == "ERR missing no finished week starts on 2027-01-12"
+  expect send(edit state, "APPROVE 1") == "ERR stale there's no draft, so DRAFT the week"
+}
+
+test "a sector that's added midweek has no share yet, so any water puts it ahead" {
+  var state = after_notice("SECTOR Nuevo 10 30 5")
+  notice = send(edit state, "NOTICE")
+  expect notice.contains("Nuevo            0      0     0        0          0\n")
+  expect not notice.contains("Nuevo:")
+
+  reply = send(edit state, "OPEN Nuevo 2027-01-11 13:00")
+  expect reply.contains("WARNING: it isn't this sector's turn.")
+  expect reply.contains("Close Nuevo now.")
+  expect send(edit state, "CLOSE Nuevo 2027-01-11 13:25")
+    .ends_with("OK turn 1 delivered 600 L, owed -600 L")
+
+  enter(edit state, "FINISH 2027-01-11")
+  draft = send(edit state, "DRAFT 2027-01-18 60000 0 100")
+  expect draft.contains("Nuevo         -600   1000    400      420        -20\n")
+  expect draft.ends_with("Nuevo:\n    Mon 2027-01-18 16:15-16:34, 420 L\nOK draft 2")
+}
+
+test "a draft ignores the last week's reading, even one that's later than its own start" {
+  var state = after_notice("""
+    OPEN Alto 2027-01-11 06:00
+    CLOSE Alto 2027-01-11 09:00
+    READING 6000 0 2027-01-18 06:05
+    FINISH 2027-01-11
+    DRAFT 2027-01-18 60000 0 100
+    """)
+
+  expect send(edit state, "PLAN") == """
+      As of Mon 2027-01-18 06:00: about 60000 L in the tank, gaining 0 L/min.
+      Bajo   Mon 2027-01-18 06:00-07:45, 6000 L
+      Cerro  Mon 2027-01-18 07:45-11:40, 9000 L
+      Alto   Mon 2027-01-18 11:45-13:25, 4000 L
+    OK 3 turns
+    """
+}
+
 // Approves a week, reports each turn on time, and finishes it. Only one valve may be open at once.
 fn live_through(edit state: State, day: Str, terms: Str) -> List<plan.Turn> {
   enter(edit state, "DRAFT {day} {terms}")
@@ -176,6 +237,29 @@ test "suspending a retired sector gives it no share, and retiring a suspended on
   reply = send(edit state, "DRAFT 2027-01-18 40000 0 100")
   expect reply.contains("loma:\n    suspended, so its 2000 L carry forward")
   expect send(edit state, "RESUME loma").contains("both suspended and retired, and is now neither")
+}
+
+test "a draft leaves out dormant and retired sectors, and outlasts an order that changes nothing" {
+  var state = state_after("""
+    TANK 60000 5000
+    SECTOR Alto 40 50 20
+    SECTOR Bajo 20 60 5
+    SECTOR Cerro 30 40 10
+    """)
+
+  enter(edit state, "SUSPEND Alto\nRETIRE Alto\nRETIRE Bajo")
+  expect send(edit state, "SECTORS").ends_with("""
+      Alto            40     50    20  dormant
+      Bajo            20     60     5  retired
+      Cerro           30     40    10  active
+    OK
+    """)
+
+  enter(edit state, "DRAFT 2027-01-11 60000 0 200")
+  expect console.turns_in(edit state) == ["Cerro 06:00-08:40, 6000 L"]
+  expect send(edit state, "TURNS 2027-01-11").ends_with("OK 0 turns")
+  expect send(edit state, "SUSPEND Alto") == "OK"
+  enter(edit state, "APPROVE 1")
 }
 
 type Order = suspend | retire | resume
