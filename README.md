@@ -328,7 +328,8 @@ of the rules above are only tested:
 - **main, talk, protocol, reply:** the listener, and the lines that come and go.
 - **commands, weeks, moving, reports:** the requests that write. **queries, notice:** those that read.
 - **planner, timetable, share:** who picks, where a turn fits, and how much to promise.
-- **posting:** which posted turns stand, which one a valve opened for, and how the plan differs.
+- **posting:** which posted turns stand, and how the plan differs.
+- **matching:** which turn a valve was opened for.
 - **plan:** the safety check. **ledger:** what's owed. **debts:** what each command does to that.
 - **state:** what's saved, and its rules.
 - **network, week, run, calendar, units:** the values that these work on.

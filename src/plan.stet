@@ -28,11 +28,6 @@ pub fn Turn.shares_hours(self, other: Turn) -> Bool {
   @sector == other.sector and @overlaps(other.start, other.end)
 }
 
-// Returns the turn that starts nearest to a time. In a tie it's the earlier, and then the longer.
-pub fn nearest(turns: [Turn], at: Int) -> Turn? {
-  turns.min_by(turn => ((turn.start - at).abs(), turn.start, -turn.end))
-}
-
 // What's known of the tank at the moment that a plan starts from. Earlier minutes are history.
 pub data Outlook {
   now: Minute,

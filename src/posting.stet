@@ -2,7 +2,9 @@
 import ./calendar { Minute }
 import ./network { SectorId }
 import ./plan { Turn }
-import ./week { early_minutes, Week }
+import ./week { Week }
+
+pub const early_minutes = 60  // A valve that's opened earlier than this is out of turn.
 
 // When a reported turn began. That's negative if it was before the week.
 pub data Opening { sector: SectorId, at: Int }
@@ -16,7 +18,7 @@ pub fn standing(posted: [Turn], now: Minute, openings: Set<Opening>) -> List<Tur
   posted.filter(turn => turn.end > now and not was_opened(turn, openings))
 }
 
-spec fn is_replaced(turn: Turn, openings: Set<Opening>) -> Bool {
+pub spec fn is_replaced(turn: Turn, openings: Set<Opening>) -> Bool {
   any opening: Opening {
     openings.has(opening)
       and opening.sector == turn.sector
@@ -24,27 +26,12 @@ spec fn is_replaced(turn: Turn, openings: Set<Opening>) -> Bool {
   }
 }
 
-fn was_opened(turn: Turn, openings: Set<Opening>) -> Bool {
+pub fn was_opened(turn: Turn, openings: Set<Opening>) -> Bool {
   claim result == is_replaced(turn, openings)
 
   any at in turn.start - early_minutes..turn.end {
     openings.has(Opening { sector: turn.sector, at })
   }
-}
-
-// Returns the posted turn whose place an opening takes, if there's one that no other has taken.
-pub fn taken_by(posted: [Turn], opening: Opening, others: Set<Opening>) -> Turn? {
-  // One that opened to the minute gets at least the hours that were posted.
-  claim every turn in posted {
-    if turn.sector == opening.sector and turn.start == opening.at < turn.end {
-      (result is some(taken) and taken.start == turn.start and taken.end >= turn.end)
-        or is_replaced(turn, others)
-    }
-  }
-
-  own = Set.of([opening])
-  replaced = posted.filter(turn => was_opened(turn, own) and not was_opened(turn, others))
-  plan.nearest(replaced, opening.at)
 }
 
 // Each list is in the order of the turns' starts.

@@ -14,19 +14,6 @@ test "its own sector's valve takes its place, from an hour before its start unti
   expect standing(posted, 0, Set.of([Opening { sector, at }])).size == count
 }
 
-test "of two posted turns, an opening takes the nearer or else the earlier, unless another has it" {
-  (at, other, start) = each((129, 0, 100), (130, 0, 100), (131, 0, 160), (129, 40, 160))
-  posted = [Turn { sector: 1, start: 100, end: 140 }, Turn { sector: 1, start: 160, end: 200 }]
-  others = Set.of([Opening { sector: 1, at: other }, Opening { sector: 0, at }])
-  expect taken_by(posted, Opening { sector: 1, at }, others)?.start == start
-}
-
-test "of two posted turns with the same start, an opening takes the longer" {
-  (first, second) = each((140, 200), (200, 140))
-  posted = [Turn { sector: 1, start: 100, end: first }, Turn { sector: 1, start: 100, end: second }]
-  expect taken_by(posted, Opening { sector: 1, at: 100 }, Set())?.end == 200
-}
-
 test "a valve from the week before counts from when it was really opened" {
   (opened, count) = each(("04:59", 3), ("05:00", 2))
   var state = after_notice("""

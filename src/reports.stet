@@ -3,6 +3,7 @@
 // line.
 import ./calendar { LocalTime, Minute, week_minutes }
 import ./debts
+import ./matching
 import ./network { SectorId }
 import ./rejection { Rejection }
 import ./reply { Reply }
@@ -46,9 +47,9 @@ pub fn open(edit state: State, edit reply: Reply, sector: SectorId, when: LocalT
   }
 
   warn_of_clashes(edit reply, state, sector, at, runs)
-  planned = state.turn_due(week, sector, at)
-  if planned is none { reply.add_line("WARNING: it isn't this sector's turn.") }
-  length = planned.map(turn => turn.end - turn.start) else 0
+  opened_for = matching.turn_opened_for(state, week, sector, at)
+  if opened_for is none { reply.add_line("WARNING: it isn't this sector's turn.") }
+  length = opened_for.map(turn => turn.end - turn.start) else 0
 
   number = state.add_run(Run {
     week: week.first_day,

@@ -167,7 +167,7 @@ pub spec fn State.has_opened_for(self, week: Week, turn: Turn) -> Bool {
 }
 
 // The last turn of the week before may have been opened for this week's first.
-fn State.openings(self, first_day: FirstDay) -> Set<Opening> {
+pub fn State.openings(self, first_day: FirstDay) -> Set<Opening> {
   claim every opening in result {
     any number: RunNumber { @opens(number, first_day, opening) }
   }
@@ -187,25 +187,10 @@ fn State.openings(self, first_day: FirstDay) -> Set<Opening> {
   openings
 }
 
-spec fn State.opens(self, number: RunNumber, first_day: FirstDay, opening: Opening) -> Bool {
+pub spec fn State.opens(self, number: RunNumber, first_day: FirstDay, opening: Opening) -> Bool {
   @runs.row(number) is some(run)
     and run.sector == opening.sector
     and opening.at == run.opened + 1440 * time.days_between(first_day, run.week)
-}
-
-// Returns the turn that a sector's valve was opened for, if it has one. The plan has nothing from
-// before now, so an opening that's reported late is looked for among the posted turns first.
-pub fn State.turn_due(self, week: Week, sector: SectorId, at: Minute) -> Turn? {
-  claim every turn in week.posted {
-    if turn.sector == sector and turn.start == at < min(turn.end, @outlook(week).now) {
-      (result is some(due) and due.start == at and due.end >= turn.end)
-        or @has_opened_for(week, turn)
-    }
-  }
-
-  now = @outlook(week).now
-  taken = posting.taken_by(week.posted, Opening { sector, at }, @openings(week.first_day))
-  if at < now and taken is not none { taken } else { week.turn_due(sector, at, now) }
 }
 
 pub fn State.changes(self, week: Week) -> Changes { Changes(week, @standing(week)) }

@@ -8,8 +8,6 @@ import ./rejection { Rejection }
 import ./run { Run }
 import ./units { Inflow, Liters, Share }
 
-pub const early_minutes = 60  // A valve that's opened earlier than this is out of turn.
-
 // What a sector was owed from earlier weeks, and what this week added.
 pub data Grant { carried: Int = 0, added: Int = 0 }
 
@@ -261,17 +259,6 @@ pub proof fn real_tank_keeps_reserve(
   prove every minute in outlook.now..=last_minute {
     real[minute] >= plan.level_at(network, outlook, turns, minute)
   }
-}
-
-// Returns the planned turn that a sector's valve was opened for, if it has one. A turn that isn't
-// as posted may have been put off by later reports, so it only has to be due by now.
-pub fn Week.turn_due(self, sector: SectorId, opened: Minute, now: Minute) -> Turn? {
-  due = @turns.filter(turn => {
-    turn.sector == sector
-      and turn.start <= early_minutes + if @posted.has(turn) { opened } else { max(opened, now) }
-  })
-
-  plan.nearest(due, opened)
 }
 
 // Returns false, and leaves the plan alone, unless it has the valve opening at just that time.
