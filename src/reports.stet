@@ -60,7 +60,7 @@ pub fn open(edit state: State, edit reply: Reply, sector: SectorId, when: LocalT
   })
 
   was_planned = week.tick_off_opening(sector, at)
-  weeks.carry_on(edit state, edit reply, week, was_planned)
+  weeks.carry_on(edit state, edit reply, week, may_keep_turns: was_planned)
 
   // This is the claim's run.
   prove (old state).phase is :running(was)
@@ -138,7 +138,7 @@ pub fn close(edit state: State, edit reply: Reply, sector: SectorId, when: Local
   state.replace_run(number, closed, :delivery(number))
   warn_of_empty_tank(edit reply, state, week, number, run.opened, at)
   was_planned = week.tick_off_closing(sector, at)
-  weeks.carry_on(edit state, edit reply, week, was_planned)
+  weeks.carry_on(edit state, edit reply, week, may_keep_turns: was_planned)
   prove debts.closes(old state, state, sector, when, number)  // This is the claim's run.
   "turn {number} delivered {closed.delivered()} L, owed {state.ledger.owed(sector)} L"
 }
@@ -219,7 +219,7 @@ pub fn reading(
   }
 
   week.reading = entered
-  weeks.carry_on(edit state, edit reply, week, was_planned: false)
+  weeks.carry_on(edit state, edit reply, week, may_keep_turns: false)
   clock_text(state)
 }
 
@@ -229,8 +229,10 @@ pub fn move_clock(edit state: State, edit reply: Reply, when: LocalTime) -> Text
   var week = state.running_week()
   before = state.outlook(week).now
   week.clock = week.minute_in(when)
-  is_forward = state.outlook(week).now >= before
-  weeks.carry_on(edit state, edit reply, week, was_planned: is_forward)
+
+  // Putting the time back frees hours that the plan had given up.
+  was_put_back = state.outlook(week).now < before
+  weeks.carry_on(edit state, edit reply, week, may_keep_turns: not was_put_back)
   clock_text(state)
 }
 

@@ -277,11 +277,6 @@ pub fn Week.tick_off_closing(edit self, sector: SectorId, at: Minute) -> Bool {
   true
 }
 
-// Whether a valve should have been opened or closed before now, and wasn't.
-pub fn Week.is_behind(self, now: Minute) -> Bool {
-  @turns.any(turn => now > if turn.is_under_way { turn.end } else { turn.start })
-}
-
 pub fn Week.is_open(self, sector: SectorId) -> Bool {
   @turns.any(turn => turn.sector == sector and turn.is_under_way)
 }

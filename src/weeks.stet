@@ -4,7 +4,9 @@ import time
 import ./calendar { FirstDay }
 import ./debts
 import ./ledger { balance }
+import ./network { Network }
 import ./notice
+import ./plan { Outlook }
 import ./planner
 import ./posting { Changes }
 import ./rejection { Rejection }
@@ -14,7 +16,6 @@ import ./state { spares_last_night, State }
 import ./timetable { deadline }
 import ./units { Share }
 import ./week { Grant, Reading, Week }
-import ./plan
 
 // A draft changes nothing in the ledger, and replaces any earlier draft.
 pub fn draft(
@@ -167,15 +168,14 @@ pub fn revise(edit state: State, edit reply: Reply) {
       reply.add_line("Draft {state.last_draft} is out of date, and has been dropped.")
       state.phase = :between_weeks
     }
-    :running(week) => carry_on(edit state, edit reply, copy week, was_planned: false)
+    :running(week) => carry_on(edit state, edit reply, copy week, may_keep_turns: false)
   }
 }
 
-// Saves the running week. Neighbors have read the notice, so while everything goes as planned its
-// turns stay exactly as they are. Otherwise they're revised, around what's posted. So are turns
-// that have become unsafe, as an earlier version's can, since the store would refuse the report
-// along with them, and those that an earlier version put in a last night that's now spared.
-pub fn carry_on(edit state: State, edit reply: Reply, take week: Week, was_planned: Bool) {
+// Saves the running week. Neighbors have read the notice, so with `may_keep_turns` its turns stay
+// exactly as they are, unless something is wrong with them. Otherwise they're revised, around
+// what's posted.
+pub fn carry_on(edit state: State, edit reply: Reply, take week: Week, may_keep_turns: Bool) {
   claim spares_last_night(state)  // This holds even if an earlier version saved the plan.
 
   outlook = state.outlook(week)
@@ -183,12 +183,7 @@ pub fn carry_on(edit state: State, edit reply: Reply, take week: Week, was_plann
   // What overflowed a smaller tank stays lost if the tank is made bigger again.
   week.reading.capacity = outlook.capacity
 
-  can_keep = was_planned
-    and not week.is_behind(outlook.now)
-    and plan.is_safe(state.network, outlook, week.turns)
-    and week.turns.all(turn => turn.is_under_way or turn.end <= deadline(state.network, outlook))
-
-  if not can_keep {
+  if not (may_keep_turns and can_be_followed(state.network, outlook, week)) {
     standing = state.standing(week)
     turns = planner.allot(state.network, outlook, state.needs(week.first_day), standing)
     if turns != week.turns {
@@ -199,4 +194,17 @@ pub fn carry_on(edit state: State, edit reply: Reply, take week: Week, was_plann
 
   notice.write_advice(edit reply, state.network, week, outlook)
   state.phase = :running(week)
+}
+
+// Turns that an earlier version saved may be unsafe, so that the store would refuse a report along
+// with them, or be in a last night that's now spared.
+fn can_be_followed(network: Network, outlook: Outlook, week: Week) -> Bool {
+  not is_behind(week, outlook)
+    and plan.is_safe(network, outlook, week.turns)
+    and week.turns.all(turn => turn.is_under_way or turn.end <= deadline(network, outlook))
+}
+
+// Whether a valve should have been opened or closed before now, and wasn't.
+fn is_behind(week: Week, outlook: Outlook) -> Bool {
+  week.turns.any(turn => outlook.now > if turn.is_under_way { turn.end } else { turn.start })
 }
