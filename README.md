@@ -330,6 +330,7 @@ of the rules above are only tested:
 - **planner, timetable, share:** who picks, where a turn fits, and how much to promise.
 - **posting:** which posted turns stand, and how the plan differs.
 - **matching:** which turn a valve was opened for.
+- **estimate:** the tank's level now, and when it may have been empty.
 - **plan:** the safety check. **ledger:** what's owed. **debts:** what each command does to that.
 - **state:** what's saved, and its rules.
 - **network, week, run, calendar, units:** the values that these work on.

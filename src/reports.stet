@@ -3,6 +3,7 @@
 // line.
 import ./calendar { LocalTime, Minute, week_minutes }
 import ./debts
+import ./estimate
 import ./matching
 import ./network { SectorId }
 import ./rejection { Rejection }
@@ -153,7 +154,7 @@ fn warn_of_empty_tank(
   closed: Minute,
 ) {
   runs = state.runs_during(week.first_day).map(((_, run)) => run)
-  at = week.first_empty(state.network.tank, runs, opened, closed) else return
+  at = estimate.first_empty(week.reading, state.network.tank, runs, opened, closed) else return
   reply.add_line("WARNING: the tank may have been empty from {calendar.text(week.first_day, at)}.")
   reply.add_line(
     "If so, VOID {number}, report the turn as ending when the water did, and give a READING."

@@ -3,6 +3,7 @@ import time
 import server/saved_state
 import server/store
 import ./calendar { FirstDay, Minute }
+import ./estimate
 import ./ledger { Cause, Ledger }
 import ./network { Network, SectorId }
 import ./plan { Outlook, Turn }
@@ -92,11 +93,12 @@ pub fn State.owed(self) -> List<Int> {
 }
 
 pub fn State.outlook(self, week: Week) -> Outlook {
-  // This repeats the code, so that what's proved of `Week.outlook` and `runs_during` goes on
+  // This repeats the code, so that what's proved of `outlook_of` and `runs_during` goes on
   // applying to the estimate that plans are checked against.
-  claim result == week.outlook(@network.tank, @runs_during(week.first_day).map(((_, run)) => run))
+  claim result
+    == estimate.outlook_of(week, @network.tank, @runs_during(week.first_day).map(((_, run)) => run))
 
-  week.outlook(@network.tank, @runs_during(week.first_day).map(((_, run)) => run))
+  estimate.outlook_of(week, @network.tank, @runs_during(week.first_day).map(((_, run)) => run))
 }
 
 // Night hours are counted over this week and the one before it, so that a new sector isn't given
