@@ -29,7 +29,7 @@ pub fn move_turn(
             and moved.end - moved.start == turn.end - turn.start
             and moved.sector == turn.sector
             and not moved.is_under_way
-            and was.becomes(week, turn, moved, (old state).standing(was))
+            and becomes(was, week, turn, moved, (old state).standing(was))
         }
     }
   }
@@ -65,9 +65,7 @@ pub fn move_turn(
   }
 
   spec before = week
-
-  // A lost turn that stayed posted could come back, and take the water of the one that's agreed.
-  withdrawn = week.move_turn(turn, moved, state.standing(week))
+  withdrawn = replace_turn(edit week, turn, moved, state.standing(week))
   prove every other in week.turns {
     other == moved or (before.turns.has(other) and other != turn)
   }
@@ -83,6 +81,27 @@ pub fn move_turn(
   summary = turn_text(state.network, week, moved)
   state.phase = :running(week)
   summary
+}
+
+// No other planned turn comes or goes, and no other posted one, unless it's that sector's and
+// either overlaps the old hours or is withdrawn.
+spec fn becomes(before: Week, after: Week, turn: Turn, moved: Turn, standing: [Turn]) -> Bool {
+  every other: Turn {
+    is_gone = coincide(other, turn) or withdraws(before, other, turn, standing)
+    after.turns.has(other) == (other == moved or (before.turns.has(other) and other != turn))
+      and after.posted.has(other) == (other == moved or (before.posted.has(other) and not is_gone))
+  }
+}
+
+spec fn withdraws(week: Week, other: Turn, turn: Turn, standing: [Turn]) -> Bool {
+  standing.has(other)
+    and other.sector == turn.sector
+    and (every posted in week.posted { not coincide(posted, turn) })
+    and (every planned in week.turns { not coincide(planned, other) })
+}
+
+spec fn coincide(a: Turn, b: Turn) -> Bool {
+  a.sector == b.sector and a.start < b.end and b.start < a.end
 }
 
 spec fn is_usable(turn: Turn, now: Int, turns: [Turn]) -> Bool {
@@ -129,6 +148,36 @@ fn is_rested(state: State, week: Week, turn: Turn, moved: Turn) -> Bool {
     and not next_week.any(
       ((_, run)) => run.sector == turn.sector and week_minutes + run.opened < until
     )
+}
+
+// Plans `moved` in place of `turn`, and posts it in place of whatever its sector had posted in the
+// old hours. Returns the other posted turns that this withdraws.
+fn replace_turn(edit week: Week, turn: Turn, moved: Turn, standing: [Turn]) -> List<Turn> {
+  claim becomes(old week, week, turn, moved, standing)
+  claim every other: Turn {
+    result.has(other) == (other != moved and withdraws(old week, other, turn, standing))
+  }
+
+  // The new hours may be those of a turn that the sector lost, which then stays posted.
+  withdrawn = turns_to_withdraw(week, turn, standing).filter(other => other != moved)
+
+  week.turns.retain(other => other != turn)
+  week.turns.push(moved)
+  week.turns.sort_by(other => (other.start, other.sector))
+
+  week.posted.retain(other => not other.shares_hours(turn) and not withdrawn.has(other))
+  week.posted.push_unique(moved)
+  week.posted.sort_by(other => (other.start, other.sector))
+  withdrawn
+}
+
+// Moving a turn that overlaps no posted one withdraws the standing turns that its sector has lost.
+// If they stayed posted they could come back, and take the water of the one that's agreed.
+fn turns_to_withdraw(week: Week, turn: Turn, standing: [Turn]) -> List<Turn> {
+  if week.posted.any(posted => posted.shares_hours(turn)) { return [] }
+  standing.filter(other => {
+    other.sector == turn.sector and not week.turns.any(planned => planned.shares_hours(other))
+  })
 }
 
 // Explains why a plan with `moved` in it has failed the safety check.

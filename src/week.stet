@@ -68,53 +68,6 @@ fn yet_to_open(turns: [Turn]) -> List<Turn> { turns.filter(turn => not turn.is_u
 
 pub fn Week.post(edit self) { @posted = yet_to_open(@turns) }
 
-// Plans `moved` in place of `turn`, and posts it in place of whatever its sector had posted in the
-// old hours. If that's nothing, the sector's lost turns are withdrawn instead, and returned. The
-// new hours may be those of a turn that it lost, which then stays posted.
-pub fn Week.move_turn(edit self, turn: Turn, moved: Turn, standing: [Turn]) -> List<Turn> {
-  claim (old self).becomes(self, turn, moved, standing)
-  claim every other: Turn {
-    result.has(other) == (other != moved and (old self).withdraws(other, turn, standing))
-  }
-
-  was_posted = @posted.any(other => other.shares_hours(turn))
-  lost = standing.filter(other => {
-    other.sector == turn.sector and not @turns.any(planned => planned.shares_hours(other))
-  })
-
-  withdrawn = lost.filter(other => not was_posted and other != moved)
-
-  @turns.retain(other => other != turn)
-  @turns.push(moved)
-  @turns.sort_by(other => (other.start, other.sector))
-
-  @posted.retain(other => not other.shares_hours(turn) and not withdrawn.has(other))
-  @posted.push_unique(moved)
-  @posted.sort_by(other => (other.start, other.sector))
-  withdrawn
-}
-
-// No other planned turn comes or goes, and no other posted one, unless it's that sector's and
-// either overlaps the old hours or is withdrawn.
-pub spec fn Week.becomes(self, after: Week, turn: Turn, moved: Turn, standing: [Turn]) -> Bool {
-  every other: Turn {
-    is_gone = coincide(other, turn) or @withdraws(other, turn, standing)
-    after.turns.has(other) == (other == moved or (@turns.has(other) and other != turn))
-      and after.posted.has(other) == (other == moved or (@posted.has(other) and not is_gone))
-  }
-}
-
-spec fn Week.withdraws(self, other: Turn, turn: Turn, standing: [Turn]) -> Bool {
-  standing.has(other)
-    and other.sector == turn.sector
-    and (every posted in @posted { not coincide(posted, turn) })
-    and (every planned in @turns { not coincide(planned, other) })
-}
-
-spec fn coincide(a: Turn, b: Turn) -> Bool {
-  a.sector == b.sector and a.start < b.end and b.start < a.end
-}
-
 // A draft's shares aren't in the ledger yet, so this adds them to the needs that it carries in.
 pub fn Week.with_shares(self, carried: [Need]) -> List<Need> {
   carried.map(need => Need { ..need, owed: @grants[need.sector].total() })
