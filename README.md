@@ -329,7 +329,7 @@ of the rules above are only tested:
 - **commands, weeks, moving, reports:** the requests that write. **queries, notice:** those that read.
 - **planner, timetable, share:** who picks, where a turn fits, and how much to promise.
 - **posting:** which posted turns stand, and how the plan differs.
-- **matching:** which turn a valve was opened for.
+- **matching:** which turn a valve was opened for, and whether a report is just as planned.
 - **estimate:** the tank's level now, and when it may have been empty.
 - **plan:** the safety check. **ledger:** what's owed. **debts:** what each command does to that.
 - **state:** what's saved, and its rules.

@@ -59,3 +59,23 @@ fn is_too_early(week: Week, opening: Opening, turn: Turn, now: Minute) -> Bool {
 fn nearest(turns: [Turn], at: Int) -> Turn? {
   turns.min_by(turn => ((turn.start - at).abs(), turn.start, -turn.end))
 }
+
+// ## Reports that match the plan to the minute
+
+// Returns false, and leaves the plan alone, unless it has the valve opening at just that time.
+pub fn tick_off_opening(edit week: Week, sector: SectorId, at: Minute) -> Bool {
+  index =
+    week.turns.find_where(turn => turn.sector == sector and turn.start == at) else return false
+  week.turns[index].is_under_way = true
+  true
+}
+
+// Returns false, and leaves the plan alone, unless it has the valve closing at just that time.
+pub fn tick_off_closing(edit week: Week, sector: SectorId, at: Minute) -> Bool {
+  index = week.turns.find_where(
+    turn => turn.sector == sector and turn.is_under_way and turn.end == at
+  ) else return false
+
+  _ = week.turns.remove(index)
+  true
+}

@@ -60,7 +60,7 @@ pub fn open(edit state: State, edit reply: Reply, sector: SectorId, when: LocalT
     valve: :open(min(at + length, week_minutes)),
   })
 
-  was_planned = week.tick_off_opening(sector, at)
+  was_planned = matching.tick_off_opening(edit week, sector, at)
   weeks.carry_on(edit state, edit reply, week, may_keep_turns: was_planned)
 
   // This is the claim's run.
@@ -138,7 +138,7 @@ pub fn close(edit state: State, edit reply: Reply, sector: SectorId, when: Local
   closed = Run { ..run, valve: :closed(at) }
   state.replace_run(number, closed, :delivery(number))
   warn_of_empty_tank(edit reply, state, week, number, run.opened, at)
-  was_planned = week.tick_off_closing(sector, at)
+  was_planned = matching.tick_off_closing(edit week, sector, at)
   weeks.carry_on(edit state, edit reply, week, may_keep_turns: was_planned)
   prove debts.closes(old state, state, sector, when, number)  // This is the claim's run.
   "turn {number} delivered {closed.delivered()} L, owed {state.ledger.owed(sector)} L"

@@ -1,4 +1,4 @@
-// One week of turns.
+// A week as it's saved: its shares, its reading, and its planned and posted turns.
 import bytes { Bytes }
 import ./calendar { FirstDay, LocalTime, Minute }
 import ./network { SectorId, Tank }
@@ -71,22 +71,6 @@ pub fn Week.post(edit self) { @posted = yet_to_open(@turns) }
 // A draft's shares aren't in the ledger yet, so this adds them to the needs that it carries in.
 pub fn Week.with_shares(self, carried: [Need]) -> List<Need> {
   carried.map(need => Need { ..need, owed: @grants[need.sector].total() })
-}
-
-// Returns false, and leaves the plan alone, unless it has the valve opening at just that time.
-pub fn Week.tick_off_opening(edit self, sector: SectorId, at: Minute) -> Bool {
-  index = @turns.find_where(turn => turn.sector == sector and turn.start == at) else return false
-  @turns[index].is_under_way = true
-  true
-}
-
-// Returns false, and leaves the plan alone, unless it has the valve closing at just that time.
-pub fn Week.tick_off_closing(edit self, sector: SectorId, at: Minute) -> Bool {
-  index = @turns.find_where(turn => turn.sector == sector and turn.is_under_way and turn.end == at)
-    else return false
-
-  _ = @turns.remove(index)
-  true
 }
 
 pub fn Week.is_open(self, sector: SectorId) -> Bool {
