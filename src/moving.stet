@@ -135,19 +135,23 @@ fn starting_at(week: Week, outlook: Outlook, turn: Turn, when: LocalTime) -> Tur
   Turn { ..turn, start, end }
 }
 
-// Whether the sector's pipes can drain between `moved` and each of its other turns. A week that was
-// reopened may already have one after it.
+// Whether the sector's pipes can drain between `moved` and each of its other turns.
 fn is_rested(state: State, week: Week, turn: Turn, moved: Turn) -> Bool {
   from = moved.start - rest_minutes
   until = moved.end + rest_minutes
-  others = week.turns.filter(other => other.sector == turn.sector and other != turn)
-  next_week = state.runs_in(calendar.plus_weeks(week.first_day, 1))
+  is_near_planned = week.turns.any(other => {
+    other.sector == turn.sector and other != turn and other.overlaps(from, until)
+  })
 
-  not others.any(other => other.overlaps(from, until))
-    and not (state.needs(week.first_day)[turn.sector].last_closed is some(closed) and closed > from)
-    and not next_week.any(
-      ((_, run)) => run.sector == turn.sector and week_minutes + run.opened < until
-    )
+  is_near_earlier = state.recent_runs(week.first_day).any(((_, run)) => {
+    run.sector == turn.sector and run.closed_in(week.first_day) is some(closed) and closed > from
+  })
+
+  is_near_later = state.next_weeks_runs(week.first_day).any(((_, run)) => {
+    run.sector == turn.sector and run.opened_in(week.first_day) < until
+  })
+
+  not (is_near_planned or is_near_earlier or is_near_later)
 }
 
 // Plans `moved` in place of `turn`, and posts it in place of whatever its sector had posted in the

@@ -122,15 +122,8 @@ pub fn close(edit state: State, edit reply: Reply, sector: SectorId, when: Local
     fail Rejection(:bad, "its valve was opened on {calendar.text(week.first_day, run.opened)}")
   }
 
-  for (other_number, other) in own {
-    if run.opened < other.opened < at {
-      fail Rejection(:state, "that runs into its turn {other_number}")
-    }
-  }
-
-  // A week that was reopened may already have one after it.
-  for (other_number, other) in state.runs_in(calendar.plus_weeks(week.first_day, 1)) {
-    if other.sector == sector and week_minutes + other.opened < at {
+  for (other_number, other) in own + state.next_weeks_runs(week.first_day) {
+    if other.sector == sector and run.opened < other.opened_in(week.first_day) < at {
       fail Rejection(:state, "that runs into its turn {other_number}")
     }
   }

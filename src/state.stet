@@ -2,7 +2,7 @@
 import time
 import server/saved_state
 import server/store
-import ./calendar { FirstDay, Minute }
+import ./calendar { FirstDay }
 import ./estimate
 import ./ledger { Cause, Ledger }
 import ./network { Network, SectorId }
@@ -118,22 +118,15 @@ pub fn State.needs(self, first_day: time.Date) -> List<Need> {
     owed: @ledger.owed(sector),
   })
 
-  for earlier in @finished.all().before(first_day).reversed().limit(1).keys() {
-    began = time.days_between(first_day, earlier) * calendar.day_minutes
-    for (_, run) in @runs_in(earlier) {
-      edit need = needs[run.sector]
-      need.night_minutes += run.night_minutes()
-      if run.closed() is some(at) { need.note_closing(began + at) }
-    }
-  }
-
-  for (_, run) in @runs_in(first_day) {
+  for (_, run) in @recent_runs(first_day) {
     edit need = needs[run.sector]
     need.night_minutes += run.night_minutes()
+    if run.closed_in(first_day) is some(at) { need.note_closing(at) }
+    if run.week != first_day { continue }
+
     if run.delivered() > 0 { need.is_watered = true }
-    match run.valve {
-      :closed(at) => need.note_closing(at)
-      :open(due) => need.under_way = Turn {
+    if run.valve is :open(due) {
+      need.under_way = Turn {
         sector: run.sector,
         start: run.opened,
         end: due,
@@ -181,8 +174,7 @@ pub fn State.openings(self, first_day: FirstDay) -> Set<Opening> {
     }
 
     for (_, run) in @runs_in(calendar.plus_weeks(first_day, weeks)) {
-      opening = Opening { sector: run.sector, at: run.opened + Int(weeks) * calendar.week_minutes }
-      openings.add(opening)
+      openings.add(Opening { sector: run.sector, at: run.opened_in(first_day) })
     }
   }
 
@@ -211,6 +203,21 @@ pub fn State.runs_in(self, first_day: time.Date) -> List<(RunNumber, Run)> {
   @runs.all_with_key(it => it.week, first_day).to_list()
 }
 
+// A week's runs, and those of the last week before it, even if there's a gap between them.
+pub fn State.recent_runs(self, first_day: time.Date) -> List<(RunNumber, Run)> {
+  var runs = @runs_in(first_day)
+  for earlier in @finished.all().before(first_day).reversed().limit(1).keys() {
+    runs.append(@runs_in(earlier))
+  }
+
+  runs
+}
+
+// A week that was reopened may already have one after it.
+pub fn State.next_weeks_runs(self, first_day: FirstDay) -> List<(RunNumber, Run)> {
+  @runs_in(calendar.plus_weeks(first_day, 1))
+}
+
 // Everything that was open during a week: its own runs, and any that the week before closed late.
 pub fn State.runs_during(self, first_day: FirstDay) -> List<(RunNumber, Run)> {
   // No run that drew on this week's tank is left out.
@@ -221,7 +228,7 @@ pub fn State.runs_during(self, first_day: FirstDay) -> List<(RunNumber, Run)> {
   claim every number: RunNumber {
     if @runs.row(number) is some(run)
         and run.week == calendar.plus_weeks(first_day, -1)
-        and run.overrun() is some(overrun) {
+        and run.overrun(first_day) is some(overrun) {
       result.has((number, overrun))
     }
   }
@@ -232,7 +239,7 @@ pub fn State.runs_during(self, first_day: FirstDay) -> List<(RunNumber, Run)> {
       and if saved.week == first_day {
         saved == run
       } else {
-        saved.week == calendar.plus_weeks(first_day, -1) and saved.overrun() == run
+        saved.week == calendar.plus_weeks(first_day, -1) and saved.overrun(first_day) == run
       }
   }
 
@@ -244,7 +251,7 @@ pub fn State.runs_during(self, first_day: FirstDay) -> List<(RunNumber, Run)> {
   for done, (number, run) in earlier {
     invariant every i in 0..runs.size, j in done..earlier.size { runs[i].0 != earlier[j].0 }
 
-    if run.overrun() is some(overrun) { runs.push((number, overrun)) }
+    if run.overrun(first_day) is some(overrun) { runs.push((number, overrun)) }
   }
 
   runs
