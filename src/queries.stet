@@ -5,6 +5,7 @@ import ./notice
 import ./protocol { Query, Verb }
 import ./rejection { Rejection }
 import ./reply { count_text, Reply }
+import ./share
 import ./state { State }
 import ./units { Name }
 
@@ -66,7 +67,9 @@ fn current_notice(state: State) -> Text {
       reply.ok("between weeks")
     }
     :drafted(week) => {
-      notice.write(edit reply, state.network, week, week.with_shares(state.needs(week.first_day)))
+      // A draft is dropped if a debt or a sector changes, so these are the needs that it was for.
+      needs = share.with_share(state.network, state.needs(week.first_day), week.share)
+      notice.write(edit reply, state.network, week, needs)
       reply.ok("draft {state.last_draft}")
     }
     :running(week) => {

@@ -1,10 +1,25 @@
-// Works out how much each household can be promised for a week.
+// Works out how much each household can be promised for a week, and the draft that comes of it.
 import ./calendar { week_minutes }
 import ./network { Network }
-import ./plan { Outlook }
+import ./plan { Outlook, Turn }
 import ./planner { Need }
 import ./timetable { deadline }
 import ./units { Liters, max_share, Share }
+
+// What each sector would be owed if a share were approved, and the turns that are planned for that.
+pub data Draft { needs: List<Need>, turns: List<Turn> }
+
+// `carried` has what each sector is owed from earlier weeks.
+pub fn draft(network: Network, outlook: Outlook, carried: [Need], share: Share) -> Draft {
+  needs = with_share(network, carried, share)
+  turns = planner.allot(network, outlook, needs)
+  Draft { needs, turns }
+}
+
+// A draft's shares aren't in the ledger yet, so this adds them to the needs that it carries in.
+pub fn with_share(network: Network, carried: [Need], share: Share) -> List<Need> {
+  carried.map(need => Need { ..need, owed: need.owed + network.sectors[need.sector].grant(share) })
+}
 
 // Each need is what a sector is owed from earlier weeks.
 pub fn fair_share(network: Network, outlook: Outlook, needs: [Need]) -> Share {
@@ -74,18 +89,13 @@ fn lowered(network: Network, outlook: Outlook, needs: [Need], share: Share) -> S
 // Whether a draft with this share gives some sector that can be served at most one turn, and less
 // than nine tenths of what it's owed.
 fn skimps(network: Network, outlook: Outlook, needs: [Need], share: Share) -> Bool {
-  drafted = with_share(network, needs, share)
-  turns = planner.allot(network, outlook, drafted)
-  short = drafted.filter(need => {
-    turns.count(turn => turn.sector == need.sector) <= 1
-      and 10 * plan.liters_for(network, turns, need.sector) < 9 * need.owed
+  trial = draft(network, outlook, needs, share)
+  short = trial.needs.filter(need => {
+    trial.turns.count(turn => turn.sector == need.sector) <= 1
+      and 10 * plan.liters_for(network, trial.turns, need.sector) < 9 * need.owed
   })
 
   not planner.servable(network, outlook, short).is_empty()
-}
-
-fn with_share(network: Network, needs: [Need], share: Share) -> List<Need> {
-  needs.map(need => Need { ..need, owed: need.owed + network.sectors[need.sector].grant(share) })
 }
 
 // The tank and the inflow give only an upper limit, since some water fills pipes, overflows or
@@ -106,8 +116,8 @@ fn covered_share(network: Network, outlook: Outlook, needs: [Need]) -> Share {
   limit = (spare / sharing.sum(need => need.households)).clamp(0, max_share)
   prove sharing.sum(need => need.households) == sharing_households(network, needs)
   prove liters_due(network, old_shortfalls, 0) >= 0
-  trial = planner.allot(network, outlook, with_share(network, served, limit))
-  delivered = trial.sum(turn => turn.liters(network))
+  trial = draft(network, outlook, served, limit)
+  delivered = trial.turns.sum(turn => turn.liters(network))
   var low: Share = 0, high: Share = limit
   while low < high {
     invariant low <= limit and high <= limit

@@ -242,13 +242,13 @@ fn after_a_week(slopes: [Slope], valves: Few, old_share: Dozens) -> State {
 fn scarce_level(thousands: Dozens) -> Liters { (thousands + 15) % 41 * 1_000 + 4_000 }
 
 data Row { owed: Int, planned: Int, turns: Size }
-data Draft { share: Int, rows: List<Row> }
+data Notice { share: Int, rows: List<Row> }
 
 fn number_in(line: Str, position: Size) -> Int {
   line.words().get(position)?.to_int() else panic("the notice has a number there")
 }
 
-fn drafted(before: State, terms: Str) -> Draft {
+fn drafted(before: State, terms: Str) -> Notice {
   var state = copy before
   lines = send(edit state, "DRAFT 2027-01-11 {terms}").lines()
   var rows = List.filled_by(state.network.sectors.size, at => Row {
@@ -263,7 +263,7 @@ fn drafted(before: State, terms: Str) -> Draft {
     if line.contains(" 2027-01-") { rows[sector].turns += 1 }
   }
 
-  Draft { share: number_in(lines[0], 7), rows }
+  Notice { share: number_in(lines[0], 7), rows }
 }
 
 // Whether a sector would get a turn if it had the hillside to itself.

@@ -3,14 +3,11 @@ import bytes { Bytes }
 import ./calendar { FirstDay, LocalTime, Minute }
 import ./network { SectorId, Tank }
 import ./plan { Turn }
-import ./planner { Need }
 import ./rejection { Rejection }
 import ./units { Inflow, Liters, Share }
 
 // What a sector was owed from earlier weeks, and what this week added.
 pub data Grant { carried: Int = 0, added: Int = 0 }
-
-pub fn Grant.total(self) -> Int { @carried + @added }
 
 // The level on the tank's gauge, and the inflow that was expected from then on.
 pub data Reading {
@@ -67,11 +64,6 @@ pub fn Week.minute_in(self, when: LocalTime) -> Minute {
 fn yet_to_open(turns: [Turn]) -> List<Turn> { turns.filter(turn => not turn.is_under_way) }
 
 pub fn Week.post(edit self) { @posted = yet_to_open(@turns) }
-
-// A draft's shares aren't in the ledger yet, so this adds them to the needs that it carries in.
-pub fn Week.with_shares(self, carried: [Need]) -> List<Need> {
-  carried.map(need => Need { ..need, owed: @grants[need.sector].total() })
-}
 
 pub fn Week.is_open(self, sector: SectorId) -> Bool {
   @turns.any(turn => turn.sector == sector and turn.is_under_way)

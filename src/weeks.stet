@@ -11,7 +11,7 @@ import ./planner
 import ./posting { Changes }
 import ./rejection { Rejection }
 import ./reply { count_text, Reply }
-import ./share
+import ./share { Draft }
 import ./state { spares_last_night, State }
 import ./timetable { deadline }
 import ./units { Share }
@@ -55,8 +55,8 @@ pub fn draft(
     added: network.sectors[need.sector].grant(week.share),
   })
 
-  needs = week.with_shares(carried)
-  week.turns = planner.allot(network, outlook, needs)
+  Draft { needs, turns } = share.draft(network, outlook, carried, week.share)
+  week.turns = turns
 
   notice.write(edit reply, network, week, needs)
   state.phase = :drafted(week)
