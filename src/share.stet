@@ -55,7 +55,7 @@ spec fn unclaimed(network: Network, outlook: Outlook, needs: [Need]) -> Int {
 fn level_to_share(network: Network, outlook: Outlook, needs: [Need]) -> Liters {
   suspended = needs.filter(need => network.sectors[need.sector].status is :suspended)
   spare = max(outlook.level - network.tank.reserve, 0)
-  outlook.level - min(liters_due(network, suspended, 0), spare)
+  outlook.level - min(total_owed(suspended), spare)
 }
 
 // The trial behind a share may fill fewer pipes than the draft has to, which leaves the last
@@ -106,31 +106,13 @@ fn covered_share(network: Network, outlook: Outlook, needs: [Need]) -> Share {
     <= max(outlook.level - network.tank.reserve, 0) + outlook.inflow * week_minutes
 
   // The part of a sector that can't be served is set aside, and left out of the trial.
-  sharing = needs.filter(need => network.sectors[need.sector].status.gets_share)
-  served = planner.servable(network, outlook, needs)
-  if not served.any(need => network.sectors[need.sector].status.gets_share) { return 0 }
+  servable = planner.servable(network, outlook, needs)
+  if not servable.any(need => network.sectors[need.sector].status.gets_share) { return 0 }
 
-  old_shortfalls = repayable(network, outlook, served)
-  water = outlook.level + outlook.inflow * deadline(network, outlook) - network.tank.reserve
-  spare = water - liters_due(network, old_shortfalls, 0)
-  limit = (spare / sharing.sum(need => need.households)).clamp(0, max_share)
-  prove sharing.sum(need => need.households) == sharing_households(network, needs)
-  prove liters_due(network, old_shortfalls, 0) >= 0
-  trial = draft(network, outlook, served, limit)
-  delivered = trial.turns.sum(turn => turn.liters(network))
-  var low: Share = 0, high: Share = limit
-  while low < high {
-    invariant low <= limit and high <= limit
-
-    middle = (low + high + 1) / 2
-    if liters_due(network, old_shortfalls, middle) <= delivered {
-      low = middle
-    } else {
-      high = middle - 1
-    }
-  }
-
-  low
+  shortfalls = repayable(network, outlook, servable)
+  limit = upper_limit(network, outlook, needs, total_owed(shortfalls))
+  delivered = draft(network, outlook, servable, limit).turns.sum(turn => turn.liters(network))
+  largest_within(network, shortfalls, delivered, limit)
 }
 
 // Cuts each shortfall down to what a week with no share would repay. One that's more than its pipe
@@ -146,7 +128,35 @@ fn repayable(network: Network, outlook: Outlook, needs: [Need]) -> List<Need> {
   })
 }
 
-// The liters that these sectors would be waiting for. One that's ahead gives no water back.
-fn liters_due(network: Network, needs: [Need], share: Share) -> Int {
-  needs.sum(need => max(need.owed + network.sectors[need.sector].grant(share), 0))
+// What the share would be if all the water reached the taps, and `repaid` liters of it went to old
+// shortfalls. Some sector has to get a share.
+fn upper_limit(network: Network, outlook: Outlook, needs: [Need], repaid: Int) -> Share {
+  water = outlook.level + outlook.inflow * deadline(network, outlook) - network.tank.reserve
+  households = needs
+    .filter(need => network.sectors[need.sector].status.gets_share)
+    .sum(need => need.households)
+
+  prove households == sharing_households(network, needs)
+  ((water - repaid) / households).clamp(0, max_share)
 }
+
+// Returns the largest share, up to `limit`, that leaves these sectors owed no more than `liters` in
+// all. If none does, it's 0.
+fn largest_within(network: Network, needs: [Need], liters: Int, limit: Share) -> Share {
+  var low: Share = 0, high = limit
+  while low < high {
+    invariant low <= limit and high <= limit
+
+    middle = (low + high + 1) / 2
+    if total_owed(with_share(network, needs, middle)) <= liters {
+      low = middle
+    } else {
+      high = middle - 1
+    }
+  }
+
+  low
+}
+
+// A sector that's ahead gives no water back.
+fn total_owed(needs: [Need]) -> Int { needs.sum(need => max(need.owed, 0)) }
