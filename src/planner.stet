@@ -26,14 +26,47 @@ pub data Need {
 // Reports may come in any order, and the latest closing is the one that counts.
 pub fn Need.note_closing(edit self, at: Int) { @last_closed = max(at, @last_closed else at) }
 
-// Takes a turn off what its sector is owed, and adds it to that sector's nights.
-fn count_in(edit needs: List<Need>, network: Network, turn: Turn) {
-  for edit need in needs {
-    if need.sector != turn.sector { continue }
-    need.owed -= turn.liters(network)
-    if turn.liters(network) > 0 { need.is_watered = true }
-    need.night_minutes += turn.night_minutes()
+// Takes one of the sector's turns off what it's owed, and adds it to its nights.
+fn Need.count_in(edit self, network: Network, turn: Turn) {
+  @owed -= turn.liters(network)
+  if turn.liters(network) > 0 { @is_watered = true }
+  @night_minutes += turn.night_minutes()
+}
+
+// The sectors that nights rotate among, which are all those that take turns, even once they've had
+// this week's. Each is in just one of the lists.
+data Rota {
+  waiting: List<Need> = [],  // In the order that they were entered, which settles a tie.
+  done: List<Need> = [],
+}
+
+// `booked` has the turns of the valves that are open.
+fn Rota.new(network: Network, needs: [Need], booked: [Turn]) -> Rota {
+  var rota = Rota {}
+  for before in needs {
+    takes_turns = network.sectors[before.sector].status is :active or is_waiting(network, before)
+    if not takes_turns { continue }
+
+    var need = before
+    if booked.first_where(turn => turn.sector == before.sector) is some(turn) {
+      need.count_in(network, turn)
+    }
+
+    if is_waiting(network, need) { rota.waiting.push(need) } else { rota.done.push(need) }
   }
+
+  rota
+}
+
+fn Rota.has_fewer_nights_than(self, need: Need) -> Bool {
+  @waiting.any(other => other.night_minutes < need.night_minutes)
+    or @done.any(other => other.night_minutes < need.night_minutes)
+}
+
+fn Rota.stop_waiting(edit self, at: Size, edit timetable: Timetable) {
+  need = @waiting.remove(at)
+  timetable.drop_untried(need.sector)
+  @done.push(need)
 }
 
 // A turn isn't new if it was kept from what's posted.
@@ -78,50 +111,55 @@ fn pick_turns(
 ) -> Round {
   claim every turn in result.turns { turn.is_under_way or turn.end <= deadline(network, outlook) }
 
-  // Nights rotate among all the sectors that take turns, even once they've had this week's.
-  var rota = needs.filter(need => {
-    network.sectors[need.sector].status is :active or is_waiting(network, need)
-  })
+  var timetable = timetable_so_far(network, outlook, needs)
+  var rota = Rota(network, needs, timetable.turns), has_new_night = false
+  pencil_in_standing(edit timetable, standing, rota.waiting)
 
-  var timetable = Timetable(network, outlook)
-  var open = needs.filter(need => need.under_way is not none)
-  while neediest(open) is some(at) {
-    need = open.remove(at)
-    turn = rest_of_turn(network, timetable, outlook.now, need)
-    timetable.book(turn)
-    count_in(edit rota, network, turn)
-  }
-
-  for need in needs {
-    if need.last_closed is some(closed) { timetable.rest(need.sector, closed) }
-  }
-
-  var waiting = rota.filter(need => is_waiting(network, need)), has_new_night = false
-  sectors_waiting = Set.of(waiting.map(need => need.sector))
-  for turn in standing {
-    if sectors_waiting.has(turn.sector) { timetable.pencil_in(turn) }
-  }
-
-  while neediest(waiting) is some(at) {
+  while neediest(rota.waiting) is some(at) {
     invariant every turn in timetable.turns { turn.is_under_way or turn.end <= timetable.last_end }
 
-    avoids_night = spares_all or rota.any(other => other.night_minutes < waiting[at].night_minutes)
+    need = rota.waiting[at]
+    avoids_night = spares_all or rota.has_fewer_nights_than(need)
 
     // Bookings only ever take room away, so a sector that doesn't fit now never will.
-    pick = choose_turn(network, edit timetable, waiting[at], waiting, avoids_night) else {
-      timetable.drop_untried(waiting.remove(at).sector)
+    pick = choose_turn(network, edit timetable, need, rota.waiting, avoids_night) else {
+      rota.stop_waiting(at, edit timetable)
       continue
     }
 
     if pick.is_new and pick.turn.night_minutes() > 0 { has_new_night = true }
     timetable.book(pick.turn)
     if spares_all and has_new_night { break }
-    count_in(edit rota, network, pick.turn)
-    count_in(edit waiting, network, pick.turn)
-    if not is_waiting(network, waiting[at]) { timetable.drop_untried(waiting.remove(at).sector) }
+
+    rota.waiting[at].count_in(network, pick.turn)
+    if not is_waiting(network, rota.waiting[at]) { rota.stop_waiting(at, edit timetable) }
   }
 
   Round { turns: timetable.turns.sorted_by(turn => (turn.start, turn.sector)), has_new_night }
+}
+
+// What's settled before anybody picks: open valves go on, the neediest first, and a sector whose
+// valve has closed gets its rest.
+fn timetable_so_far(network: Network, outlook: Outlook, needs: [Need]) -> Timetable {
+  var timetable = Timetable(network, outlook)
+  var open = needs.filter(need => need.under_way is not none)
+  while neediest(open) is some(at) {
+    timetable.book(rest_of_turn(network, timetable, outlook.now, open.remove(at)))
+  }
+
+  for need in needs {
+    if need.last_closed is some(closed) { timetable.rest(need.sector, closed) }
+  }
+
+  timetable
+}
+
+// Only a sector that's waiting will try its standing turns.
+fn pencil_in_standing(edit timetable: Timetable, standing: [Turn], waiting: [Need]) {
+  sectors = Set.of(waiting.map(need => need.sector))
+  for turn in standing {
+    if sectors.has(turn.sector) { timetable.pencil_in(turn) }
+  }
 }
 
 // Returns the sectors that could get some water this week, if they had the hillside to themselves.
