@@ -74,6 +74,11 @@ pub fn run(edit state: State, command: Command) -> Text {
     spares_last_night(state)
   }
 
+  // Likewise, it's quicker to show that the other commands leave the reading's time alone.
+  prove if (old state).phase is :running(was) and state.phase is :running(week) {
+    week.reading.at == was.reading.at or command is :reading(_, _, _, _)
+  }
+
   reply.ok(summary)
 }
 

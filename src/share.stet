@@ -131,6 +131,11 @@ fn repayable(network: Network, outlook: Outlook, needs: [Need]) -> List<Need> {
 // What the share would be if all the water reached the taps, and `repaid` liters of it went to old
 // shortfalls. Some sector has to get a share.
 fn upper_limit(network: Network, outlook: Outlook, needs: [Need], repaid: Int) -> Share {
+  claim if repaid >= 0 {
+    result * sharing_households(network, needs)
+      <= max(outlook.level - network.tank.reserve, 0) + outlook.inflow * week_minutes
+  }
+
   water = outlook.level + outlook.inflow * deadline(network, outlook) - network.tank.reserve
   households = needs
     .filter(need => network.sectors[need.sector].status.gets_share)
