@@ -3,6 +3,7 @@
 // except in `plan_around` and `begin_week`, which hand that account to the planner.
 import time
 import ./console { send, state_after }
+import ./hillsides { two_valve_week }
 import ./ledger { Entry }
 import ./network { Sector, Tank }
 import ./plan { Outlook, Turn }
@@ -1056,7 +1057,7 @@ test "no line that begins with a command can crash the console" (
   junk: Text,
 ) {
   samples = ["alto", "1", "0", "2027-01-11", "06:00", "OF", "9223372036854775807", "1000000000"]
-  var state = console.approved_week(), line = verb.name + " "
+  var state = two_valve_week(), line = verb.name + " "
   for word in words.first_items(5) { line.add("{samples.get(word) else junk[..]} ") }
 
   last = send(edit state, line).lines().last() else ""

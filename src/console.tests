@@ -46,46 +46,3 @@ pub fn turns_in(edit state: State) -> List<Text> {
   turns = rows.filter(words => words.get(3) is some(hours) and hours.ends_with(","))
   turns.map(words => words.join(" ").replace("Mon 2027-01-11 ", ""))
 }
-
-// Three sectors, of which two can run at once, unless they're alto and bajo.
-pub fn hillside() -> State {
-  state_after("""
-    TANK 60000 5000
-    VALVES 2
-    SECTOR alto 40 50 20
-    SECTOR bajo 20 60 5
-    SECTOR loma 10 25 10
-    CLASH alto bajo
-    """)
-}
-
-// The plan is alto 06:00-09:00, loma 06:00-07:30 and bajo 09:00-10:12, all on Monday the 11th.
-pub fn approved_week() -> State {
-  var state = hillside()
-  enter(edit state, "DRAFT 2027-01-11 40000 0 200\nAPPROVE 1")
-  state
-}
-
-// A week with one sector. `terms` are the draft's level, its inflow and any share.
-pub fn alto_week(terms: Str) -> State {
-  state_after("TANK 60000 5000\nSECTOR Alto 40 50 20\nDRAFT 2027-01-11 {terms}\nAPPROVE 1")
-}
-
-// Three sectors on one valve. The draft has Alto 06:00-09:00, Bajo 09:00-10:12 and Cerro
-// 10:15-12:55, all on Monday the 11th.
-pub fn drafted_notice() -> State {
-  state_after("""
-    TANK 60000 5000
-    SECTOR Alto 40 50 20
-    SECTOR Bajo 20 60 5
-    SECTOR Cerro 30 40 10
-    DRAFT 2027-01-11 60000 0 200
-    """)
-}
-
-// Approves that draft, and then enters a script.
-pub fn after_notice(script: Str) -> State {
-  var state = drafted_notice()
-  enter(edit state, "APPROVE 1\n{script}")
-  state
-}

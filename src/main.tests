@@ -1,6 +1,7 @@
 // These tests run the real main on a simulated network, disk and clock.
 import tasks
 import server/scenarios { power_loss, set_disk_fault, start, write_bytes }
+import ./hillsides { one_valve_week_script }
 
 with scenarios
 
@@ -60,7 +61,7 @@ test "a write that can't be saved isn't confirmed or shown" {
 }
 
 // Alto is owed 8,000 L, and its valve has been opened for the turn that delivers them.
-fn begin_week() {
+fn begin_altos_turn() {
   script = """
     TANK 60000 5000
     SECTOR alto 40 50 20
@@ -79,7 +80,7 @@ test "when two operators send the same thing at once, it counts once" {
     each(("CLOSE alto 2027-01-11 07:00", 6000), ("CANCEL alto 500 OF 8000 by truck", 7500))
 
   with_server(() => {
-    begin_week()
+    begin_altos_turn()
     replies = simulate(only: [], () => tasks.map_index(2, i => send("operator-{i}", request)))
     expect replies.count(reply => reply.starts_with("ERR")) == 1
     expect last_line(send("reader", "LEDGER alto")) == "OK owed {owed} L"
@@ -110,7 +111,7 @@ test "when one operator approves a draft as another replaces it, nothing unseen 
 // full disk or a failed sync.
 test "whatever fails, a report is saved whole or not at all, and a confirmed one is kept" {
   with_server(() => {
-    begin_week()
+    begin_altos_turn()
     reply = simulate(() => send("operator", "CLOSE alto 2027-01-11 07:00"))
 
     // An unconfirmed write may still be on its way to the disk, so read both facts in one reply.
@@ -123,23 +124,15 @@ test "whatever fails, a report is saved whole or not at all, and a confirmed one
   })
 }
 
-// This posts Alto 06:00-09:00, Bajo 09:00-10:12 and Cerro 10:15-12:55, on one valve.
-fn post_notice() {
-  script = """
-    TANK 60000 5000
-    SECTOR Alto 40 50 20
-    SECTOR Bajo 20 60 5
-    SECTOR Cerro 30 40 10
-    DRAFT 2027-01-11 60000 0 200
-    APPROVE 1
-    """
-
-  for line in script.lines() { expect last_line(send("operator", line)).starts_with("OK") }
+fn begin_one_valve_week() {
+  for line in one_valve_week_script.lines() {
+    expect last_line(send("operator", line)).starts_with("OK")
+  }
 }
 
 test "what's posted survives a power failure, even in a finished week" {
   with_server(() => {
-    post_notice()
+    begin_one_valve_week()
     expect last_line(send("operator", "NOW 2027-01-11 09:00")).starts_with("OK")
 
     plan = send("operator", "PLAN")
@@ -163,7 +156,7 @@ const move_bajo = "MOVE Bajo 2027-01-11 09:00 TO 2027-01-13 15:00"
 
 test "a confirmed move survives a power failure, and can't be made twice" {
   with_server(() => {
-    post_notice()
+    begin_one_valve_week()
     ledger = send("operator", "LEDGER Bajo")
     expect send("operator", move_bajo) == "OK Bajo Wed 2027-01-13 15:00-16:12"
     plan = send("operator", "PLAN")
@@ -179,7 +172,7 @@ test "a confirmed move survives a power failure, and can't be made twice" {
 
 test "a turn that a move withdrew stays withdrawn after a power failure" {
   with_server(() => {
-    post_notice()
+    begin_one_valve_week()
     expect last_line(send("operator", "OPEN Alto 2027-01-11 06:31")) == "OK turn 1"
     expect send("operator", "MOVE Bajo 2027-01-11 13:00 TO 2027-01-13 15:00")
       .contains("No longer posted: Mon 2027-01-11 09:00-10:12.")
@@ -200,7 +193,7 @@ test "a turn that a move withdrew stays withdrawn after a power failure" {
 
 test "whatever fails, a move is planned and posted together, and a confirmed one is kept" {
   with_server(() => {
-    post_notice()
+    begin_one_valve_week()
     reply = simulate(() => send("operator", move_bajo))
 
     plan = send("reader", "PLAN")
@@ -215,7 +208,7 @@ test "when two operators move turns to the same hours at once, only one of them 
   (other, code) =
     each((move_bajo, "missing"), ("MOVE Cerro 2027-01-11 10:15 TO 2027-01-13 15:00", "bad"))
   with_server(() => {
-    post_notice()
+    begin_one_valve_week()
     (ana, beto) =
       simulate(only: [], () => tasks.all(() => send("ana", move_bajo), () => send("beto", other)))
 
@@ -228,7 +221,7 @@ test "when two operators move turns to the same hours at once, only one of them 
 
 test "a shortfall survives a power failure, and is in the next week's notice" {
   with_server(() => {
-    begin_week()
+    begin_altos_turn()
     for line in ["CLOSE alto 2027-01-11 09:00", "DRY 1 3", "FINISH 2027-01-11"] {
       expect last_line(send("operator", line)).starts_with("OK")
     }

@@ -1,6 +1,6 @@
-import ./console { after_notice, alto_week, drafted_notice, enter, send, state_after }
+import ./console { enter, send, state_after, turns_in }
+import ./hillsides { alto_only_week, alto_turn, one_valve_hillside, one_valve_week }
 
-const alto_turn = "OPEN alto 2027-01-11 06:00\nCLOSE alto 2027-01-11 09:00"
 const out_of_turn = "WARNING: it isn't this sector's turn."
 
 test "of two posted turns, an opening takes the nearer or else the earlier, unless another has it" {
@@ -18,11 +18,10 @@ test "of two posted turns with the same start, an opening takes the longer" {
 
 test "a valve keeps its posted length if another valve's later report is entered first" {
   (opened, due) = each(("06:00", "09:00"), ("06:05", "09:05"))
-  var state = drafted_notice()
-  enter(edit state, """
+  var state = one_valve_hillside("""
     VALVES 2
     DRAFT 2027-01-11 60000 0 200
-    APPROVE 2
+    APPROVE 1
     OPEN Bajo 2027-01-11 06:00
     CLOSE Bajo 2027-01-11 07:12
     """)
@@ -40,7 +39,7 @@ test "a valve keeps its posted hours if a later reading or time is entered first
     ("NOW 2027-01-11 06:20", "06:20", "on Mon 2027-01-11 09:00"),
   )
 
-  var state = after_notice(report)
+  var state = one_valve_week(report)
   reply = send(edit state, "OPEN Alto 2027-01-11 {opened}")
   expect reply.contains("Close Alto {when}.") and not reply.contains("WARNING")
 }
@@ -49,7 +48,7 @@ const alto_and_bajo = alto_turn + "\nOPEN Bajo 2027-01-11 09:00\nCLOSE Bajo 2027
 
 test "a valve that opened over an hour before its posted turn is out of turn, however late that's told" {
   (opened, when) = each(("13:00", "now"), ("13:59", "now"), ("14:00", "on Mon 2027-01-11 16:40"))
-  var state = after_notice("MOVE Cerro 2027-01-11 10:15 TO 2027-01-11 15:00\n{alto_and_bajo}")
+  var state = one_valve_week("MOVE Cerro 2027-01-11 10:15 TO 2027-01-11 15:00\n{alto_and_bajo}")
   enter(edit state, "NOW 2027-01-11 14:00")
   reply = send(edit state, "OPEN Cerro 2027-01-11 {opened}")
   expect reply.contains("Close Cerro {when}.")
@@ -57,7 +56,7 @@ test "a valve that opened over an hour before its posted turn is out of turn, ho
 }
 
 test "a turn that isn't posted keeps its length if it's reported late" {
-  var state = after_notice("""
+  var state = one_valve_week("""
     {alto_and_bajo}
     OPEN Cerro 2027-01-11 10:15
     CLOSE Cerro 2027-01-11 12:55
@@ -75,14 +74,14 @@ test "a valve that's reported late still runs only while that's safe and owed" {
     ("NOW 2027-01-11 06:45\nCANCEL Alto 4000 OF 8000 agreed", "07:40"),
   )
 
-  var state = after_notice(report)
+  var state = one_valve_week(report)
   expect send(edit state, "OPEN Alto 2027-01-11 06:00")
     .contains("Close Alto on Mon 2027-01-11 {due}.")
 }
 
 // Alto's second turn is agreed for Wednesday, and dry taps earn it another 40 minutes on Monday.
 fn with_make_up_turn() -> State {
-  var state = alto_week("60000 0 500")
+  var state = alto_only_week("60000 0 500")
   enter(edit state, """
     MOVE Alto 2027-01-11 10:45 TO 2027-01-13 08:00
     OPEN Alto 2027-01-11 06:00
@@ -90,7 +89,7 @@ fn with_make_up_turn() -> State {
     DRY 1 4
     """)
 
-  expect console.turns_in(edit state)
+  expect turns_in(edit state)
     == ["Alto 10:45-11:25, 1000 L", "Alto Wed 2027-01-13 08:00-11:40, 10000 L"]
 
   state

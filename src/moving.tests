@@ -1,28 +1,30 @@
 import time
-import ./console { after_notice, alto_week, drafted_notice, enter, send, state_after, turns_in }
+import ./console { enter, send, state_after, turns_in }
+import ./hillsides {
+  alto_as_posted, alto_only_week, alto_turn, cerro_as_posted, one_valve_draft, one_valve_hillside,
+  one_valve_week,
+}
 
 const bajo_to_wednesday = "MOVE Bajo 2027-01-11 09:00 TO 2027-01-13 15:00"
 
-const alto = "Alto 06:00-09:00, 8000 L"
-const cerro = "Cerro 10:15-12:55, 6000 L"
 const bajo_on_wednesday = "Bajo Wed 2027-01-13 15:00-16:12, 4020 L"
 
 test "a moved turn keeps its length and is posted, and nothing else changes" {
-  var state = after_notice("")
+  var state = one_valve_week()
   ledger = send(edit state, "LEDGER Bajo")
   expect ledger.lines().size == 3 and ledger.ends_with("OK owed 4000 L")
 
   expect send(edit state, bajo_to_wednesday) == "OK Bajo Wed 2027-01-13 15:00-16:12"
   expect send(edit state, bajo_to_wednesday).starts_with("ERR missing")
-  expect turns_in(edit state) == [alto, cerro, bajo_on_wednesday]
+  expect turns_in(edit state) == [alto_as_posted, cerro_as_posted, bajo_on_wednesday]
   expect send(edit state, "CHANGES") == "OK 0 sectors"
   expect send(edit state, "LEDGER Bajo") == ledger
 }
 
 test "a revision keeps a moved turn, and REPLAN doesn't" {
-  var state = after_notice(bajo_to_wednesday)
+  var state = one_valve_week(bajo_to_wednesday)
   expect not send(edit state, "OPEN Alto 2027-01-11 06:10").contains("Changed")
-  expect turns_in(edit state)[1..] == [cerro, bajo_on_wednesday]
+  expect turns_in(edit state)[1..] == [cerro_as_posted, bajo_on_wednesday]
 
   enter(edit state, "VOID 1")
   expect send(edit state, "REPLAN") == """
@@ -34,7 +36,7 @@ test "a revision keeps a moved turn, and REPLAN doesn't" {
 }
 
 test "a turn can move to any minute, even within its own hours" {
-  var state = after_notice("")
+  var state = one_valve_week()
   for (from, to, end) in [
     ("10:15", "10:47", "13:27"),
     ("10:47", "10:15", "12:55"),
@@ -47,27 +49,27 @@ test "a turn can move to any minute, even within its own hours" {
 }
 
 test "a turn that was cut moves as it's planned, and its posted hours don't come back" {
-  var state = after_notice("OPEN Alto 2027-01-11 06:10")
+  var state = one_valve_week("OPEN Alto 2027-01-11 06:10")
   for turn in ["Alto 2027-01-11 06:10", "Bajo 2027-01-11 09:00", "Bajo 2026-01-11 09:10"] {
     expect send(edit state, "MOVE {turn} TO 2027-01-11 14:05").starts_with("ERR missing")
   }
 
   enter(edit state, "MOVE Bajo 2027-01-11 09:10 TO 2027-01-11 14:05")
-  expect turns_in(edit state)[1..] == [cerro, "Bajo 14:05-15:07, 3420 L"]
+  expect turns_in(edit state)[1..] == [cerro_as_posted, "Bajo 14:05-15:07, 3420 L"]
   expect send(edit state, "CHANGES") == "OK 0 sectors"
   enter(edit state, "VOID 1")
-  expect turns_in(edit state) == [alto, cerro, "Bajo 14:05-15:07, 3420 L"]
+  expect turns_in(edit state) == [alto_as_posted, cerro_as_posted, "Bajo 14:05-15:07, 3420 L"]
 }
 
 test "a turn that was never posted is posted when it's moved" {
-  var state = after_notice("OPEN Alto 2027-01-11 06:00\nCLOSE Alto 2027-01-11 09:00\nDRY 1 40")
+  var state = one_valve_week("{alto_turn}\nDRY 1 40")
   expect send(edit state, "MOVE Alto 2027-01-11 13:00 TO 2027-01-12 07:00")
     == "OK Alto Tue 2027-01-12 07:00-10:00"
   expect send(edit state, "CHANGES") == "OK 0 sectors"
 }
 
 test "a move keeps an hour from its sector's other turn, which it doesn't post" {
-  var state = after_notice("OPEN Alto 2027-01-11 06:30")
+  var state = one_valve_week("OPEN Alto 2027-01-11 06:30")
   expect send(edit state, "MOVE Bajo 2027-01-11 09:30 TO 2027-01-11 14:34").starts_with("ERR bad")
   enter(edit state, "MOVE Bajo 2027-01-11 09:30 TO 2027-01-11 14:35")
   expect turns_in(edit state)[2..] == ["Bajo 13:00-13:35, 1800 L", "Bajo 14:35-15:17, 2220 L"]
@@ -75,7 +77,7 @@ test "a move keeps an hour from its sector's other turn, which it doesn't post" 
 }
 
 test "a turn moves only within what's left of the week, and posts nobody else's changes" {
-  var state = after_notice("{bajo_to_wednesday}\nNOW 2027-01-12 12:00")
+  var state = one_valve_week("{bajo_to_wednesday}\nNOW 2027-01-12 12:00")
   for to in ["2027-01-12 08:00", "2027-01-18 09:00", "2027-01-11 05:59", "2027-01-19 06:00"] {
     expect send(edit state, "MOVE Bajo 2027-01-13 15:00 TO {to}").starts_with("ERR bad")
   }
@@ -96,7 +98,7 @@ test "a turn moves only within what's left of the week, and posts nobody else's 
 }
 
 test "a move needs a running week, a known sector and its TO, and HELP lists it" {
-  var state = drafted_notice()
+  var state = one_valve_hillside(one_valve_draft)
   to_nobody = bajo_to_wednesday.replace("Bajo", "Nadie")
   expect send(edit state, bajo_to_wednesday).starts_with("ERR state")
   expect send(edit state, to_nobody).starts_with("ERR state")
@@ -119,7 +121,7 @@ const too_close = "ERR bad it would come less than an hour from another of that 
 
 test "a move keeps an hour from a turn that's open or closed" {
   report = each("", "CLOSE Alto 2027-01-11 07:40")
-  var state = alto_week("60000 0 200")
+  var state = alto_only_week("60000 0 200")
   enter(edit state, "LONGEST 80\nMOVE Alto 2027-01-11 08:45 TO 2027-01-11 13:00")
   enter(edit state, "OPEN Alto 2027-01-11 06:00\n{report}")
   expect send(edit state, "MOVE Alto 2027-01-11 13:00 TO 2027-01-11 08:39") == too_close
@@ -127,14 +129,14 @@ test "a move keeps an hour from a turn that's open or closed" {
 }
 
 test "a move keeps an hour before a later turn" {
-  var state = alto_week("60000 0 200")
+  var state = alto_only_week("60000 0 200")
   enter(edit state, "LONGEST 80")
   expect send(edit state, "MOVE Alto 2027-01-11 06:00 TO 2027-01-11 06:06") == too_close
   enter(edit state, "MOVE Alto 2027-01-11 06:00 TO 2027-01-11 06:05")
 }
 
 test "a move keeps an hour from a turn of the week before" {
-  var state = alto_week("60000 0 0")
+  var state = alto_only_week("60000 0 0")
   enter(edit state, """
     OPEN Alto 2027-01-18 05:00
     CLOSE Alto 2027-01-18 05:20
@@ -148,7 +150,7 @@ test "a move keeps an hour from a turn of the week before" {
 }
 
 test "a move keeps an hour from a turn of the last week, even after a day's gap" {
-  var state = alto_week("60000 0 0")
+  var state = alto_only_week("60000 0 0")
   enter(edit state, """
     OPEN Alto 2027-01-18 05:00
     CLOSE Alto 2027-01-19 05:20
@@ -162,7 +164,7 @@ test "a move keeps an hour from a turn of the last week, even after a day's gap"
 }
 
 test "in a reopened week, a move keeps an hour from a turn of the week after" {
-  var state = alto_week("60000 115 200")
+  var state = alto_only_week("60000 115 200")
   enter(edit state, """
     FINISH 2027-01-11
     DRAFT 2027-01-18 60000 0 0
@@ -180,7 +182,7 @@ test "in a reopened week, a move keeps an hour from a turn of the week after" {
 // ## Posted turns that were lost
 
 test "moving the turn that replaced a lost one withdraws that, so a report can't bring it back" {
-  var state = after_notice("OPEN Alto 2027-01-11 06:31")
+  var state = one_valve_week("OPEN Alto 2027-01-11 06:31")
   owed = state.owed()
   expect send(edit state, "MOVE Bajo 2027-01-11 13:00 TO 2027-01-13 15:00")
     == "  No longer posted: Mon 2027-01-11 09:00-10:12.\nOK Bajo Wed 2027-01-13 15:00-16:12"
@@ -189,23 +191,20 @@ test "moving the turn that replaced a lost one withdraws that, so a report can't
   expect state.owed() == owed
 
   enter(edit state, "CLOSE Alto 2027-01-11 09:00")
-  expect turns_in(edit state) == [cerro, "Alto 13:00-13:51, 1550 L", bajo_on_wednesday]
+  expect turns_in(edit state) == [cerro_as_posted, "Alto 13:00-13:51, 1550 L", bajo_on_wednesday]
   expect send(edit state, "CHANGES") == "  Alto:\n    now Mon 2027-01-11 13:00-13:51\nOK 1 sector"
 }
 
 // The tank is at its reserve, so every posted turn is lost but Alto's last, which is cut to
 // 13:50-14:20.
 fn after_low_reading() -> State {
-  var state = drafted_notice()
-  enter(edit state, """
+  one_valve_hillside("""
     LONGEST 40
     DRAFT 2027-01-11 60000 0 200
-    APPROVE 2
+    APPROVE 1
     READING 5000 3 2027-01-11 06:00
     NOW 2027-01-11 07:00
     """)
-
-  state
 }
 
 test "a move withdraws just its own sector's lost turns that still stand, and changes no other turn" {
@@ -234,7 +233,7 @@ test "moving a turn that overlaps a posted one withdraws nothing" {
 }
 
 test "a posted turn that's over isn't withdrawn, so it comes back if the time is put back" {
-  var state = after_notice("NOW 2027-01-11 09:00")
+  var state = one_valve_week("NOW 2027-01-11 09:00")
   expect send(edit state, "MOVE Alto 2027-01-11 13:00 TO 2027-01-13 15:00")
     == "OK Alto Wed 2027-01-13 15:00-18:00"
 
@@ -243,7 +242,7 @@ test "a posted turn that's over isn't withdrawn, so it comes back if the time is
 }
 
 test "a posted turn that was only cut isn't withdrawn" {
-  var state = after_notice("OPEN Alto 2027-01-11 06:30")
+  var state = one_valve_week("OPEN Alto 2027-01-11 06:30")
   expect send(edit state, "MOVE Bajo 2027-01-11 13:00 TO 2027-01-13 15:00")
     == "OK Bajo Wed 2027-01-13 15:00-15:35"
 
@@ -254,7 +253,7 @@ test "a turn that's moved onto just the hours that its sector lost leaves those 
   (hours, withdrawn) =
     each(("06:00-07:12", ""), ("06:30-07:42", "  No longer posted: Mon 2027-01-11 06:00-07:12.\n"))
 
-  var state = after_notice("""
+  var state = one_valve_week("""
     SUSPEND Alto
     MOVE Bajo 2027-01-11 09:00 TO 2027-01-11 06:00
     RESUME Alto
@@ -313,14 +312,14 @@ test "agreed hours are kept, though the hours that they replaced fall free again
 // ## Moves that would break the rules
 
 test "a turn isn't moved to a time when the valve is taken" {
-  var state = after_notice("")
+  var state = one_valve_week()
   expect send(edit state, "MOVE Bajo 2027-01-11 09:00 TO 2027-01-11 09:04")
     == "ERR bad no valve is free beside Cerro Mon 2027-01-11 10:15-12:55"
   enter(edit state, "MOVE Bajo 2027-01-11 09:00 TO 2027-01-11 09:03")
 }
 
 test "a turn may run beside others while there are valves, unless they're incompatible" {
-  var state = after_notice("VALVES 2\nMOVE Cerro 2027-01-11 10:15 TO 2027-01-11 08:00")
+  var state = one_valve_week("VALVES 2\nMOVE Cerro 2027-01-11 10:15 TO 2027-01-11 08:00")
   expect send(edit state, "MOVE Bajo 2027-01-11 09:00 TO 2027-01-11 07:00")
     == "ERR bad no valve is free beside Alto Mon 2027-01-11 06:00-09:00, "
       + "Cerro Mon 2027-01-11 08:00-10:40"
@@ -333,7 +332,7 @@ test "a turn may run beside others while there are valves, unless they're incomp
 const below_reserve = "ERR bad the tank would fall below its reserve, in that turn or a later one"
 
 test "a turn isn't moved ahead of its water" {
-  var state = alto_week("5000 10 200")
+  var state = alto_only_week("5000 10 200")
   expect turns_in(edit state) == ["Alto 18:00-21:00, 8000 L"]
   expect send(edit state, "MOVE Alto 2027-01-11 18:00 TO 2027-01-11 17:59") == below_reserve
 }
@@ -348,7 +347,7 @@ test "a turn isn't put off until water that a later turn needs has overflowed" {
     MOVE Bajo 2027-01-12 06:00 TO 2027-01-11 21:00
     """)
 
-  expect turns_in(edit state) == [alto, "Bajo 21:00-00:00, 8000 L, night"]
+  expect turns_in(edit state) == [alto_as_posted, "Bajo 21:00-00:00, 8000 L, night"]
   expect send(edit state, "MOVE Alto 2027-01-11 06:00 TO 2027-01-11 06:01") == below_reserve
 }
 
@@ -368,7 +367,7 @@ test "a turn may end with the week, unless the tank can hold the last night's in
     ),
   )
 
-  var state = alto_week("60000 {inflow} 200")
+  var state = alto_only_week("60000 {inflow} 200")
   expect send(edit state, "MOVE Alto 2027-01-11 06:00 TO {too_late}") == "ERR bad it would {why}"
   enter(edit state, "MOVE Alto 2027-01-11 06:00 TO {latest}")
 }

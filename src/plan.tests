@@ -1,7 +1,7 @@
 import ./console { state_after }
 
 // The first two sectors clash, and each sector draws 10 L a minute.
-fn hillside() -> Network {
+fn four_sectors() -> Network {
   state_after("""
     TANK 1000 100
     VALVES 2
@@ -16,7 +16,7 @@ fn hillside() -> Network {
 fn turn(sector: SectorId, start: Minute, end: Minute) -> Turn { Turn { sector, start, end } }
 
 fn allows(level: Liters, inflow: Inflow, turns: [Turn], now: Minute = 0) -> Bool {
-  is_safe(hillside(), Outlook { now, level, inflow, capacity: 1000 }, turns)
+  is_safe(four_sectors(), Outlook { now, level, inflow, capacity: 1000 }, turns)
 }
 
 test "the tank may be drawn down to its reserve, and not a liter further" {

@@ -1,13 +1,10 @@
 import time
-import ./console {
-  after_notice, alto_week, approved_week, drafted_notice, enter, send, state_after,
-}
+import ./console { enter, send, state_after }
+import ./hillsides { alto_only_week, alto_turn, one_valve_week, two_valve_week }
 import ./plan
 
-const alto_turn = "OPEN alto 2027-01-11 06:00\nCLOSE alto 2027-01-11 09:00"
-
 test "turns that go as planned leave the others alone, and clear the debt" {
-  var state = approved_week()
+  var state = two_valve_week()
   expect send(edit state, "OPEN alto 2027-01-11 06:00")
     == "  Close alto on Mon 2027-01-11 09:00.\nOK turn 1"
 
@@ -27,7 +24,7 @@ test "turns that go as planned leave the others alone, and clear the debt" {
 }
 
 test "a late valve keeps its whole turn, and an incompatible sector waits for it" {
-  var state = approved_week()
+  var state = two_valve_week()
   enter(edit state, "OPEN alto 2027-01-11 06:40")
   expect send(edit state, "PLAN") == """
       As of Mon 2027-01-11 06:40: about 40000 L in the tank, gaining 0 L/min.
@@ -40,7 +37,7 @@ test "a late valve keeps its whole turn, and an incompatible sector waits for it
 }
 
 test "a turn that's cut short is made up, and filling the pipes counts for nothing" {
-  var state = approved_week()
+  var state = two_valve_week()
   enter(edit state, "OPEN alto 2027-01-11 06:00")
   expect send(edit state, "CLOSE alto 2027-01-11 06:21").ends_with("delivered 50 L, owed 7950 L")
   expect send(edit state, "PLAN").contains("alto  Mon 2027-01-11 10:15-13:14, 7950 L")
@@ -49,7 +46,7 @@ test "a turn that's cut short is made up, and filling the pipes counts for nothi
 }
 
 test "a valve that's opened out of turn is recorded, and has to be closed" {
-  var state = approved_week()
+  var state = two_valve_week()
   enter(edit state, "OPEN alto 2027-01-11 06:00\nOPEN loma 2027-01-11 06:00")
   expect send(edit state, "OPEN bajo 2027-01-11 06:30") == """
       WARNING: it can't run together with alto, which was open.
@@ -63,7 +60,7 @@ test "a valve that's opened out of turn is recorded, and has to be closed" {
 }
 
 test "a valve that's left open puts its sector ahead, and may leave nothing for the others" {
-  var state = approved_week()
+  var state = two_valve_week()
   enter(edit state, "OPEN alto 2027-01-11 06:00")
   reply = send(edit state, "CLOSE alto 2027-01-11 18:00")
   expect reply.contains("WARNING: the tank is below its reserve, at about 4000 L.")
@@ -72,7 +69,7 @@ test "a valve that's left open puts its sector ahead, and may leave nothing for 
 }
 
 test "reports may come in any order, but no minute is counted twice" {
-  var state = approved_week()
+  var state = two_valve_week()
   enter(edit state, "OPEN loma 2027-01-12 10:00\nCLOSE loma 2027-01-12 10:30")
   expect send(edit state, "CLOSE loma 2027-01-12 10:30") == "ERR state its valve isn't open"
   expect send(edit state, "OPEN loma 2027-01-12 10:00") == "ERR state that's during its turn 1"
@@ -86,14 +83,14 @@ test "reports may come in any order, but no minute is counted twice" {
 }
 
 test "a sector rests after its latest turn, and not after the last one to be reported" {
-  var state = approved_week()
+  var state = two_valve_week()
   enter(edit state, "OPEN alto 2027-01-11 08:00\nCLOSE alto 2027-01-11 08:30")
   enter(edit state, "OPEN alto 2027-01-11 06:00\nCLOSE alto 2027-01-11 06:30\nREPLAN")
   expect send(edit state, "PLAN").contains("alto  Mon 2027-01-11 09:45")
 }
 
 test "a valve is opened within the week, and closed before the week is finished" {
-  var state = approved_week()
+  var state = two_valve_week()
   for when in ["2027-01-11 05:59", "2027-01-18 06:00", "9999-12-31 23:59", "2027-01-11 24:00"] {
     expect send(edit state, "OPEN loma {when}").starts_with("ERR bad")
   }
@@ -106,13 +103,13 @@ test "a valve is opened within the week, and closed before the week is finished"
 }
 
 test "a week's first valve can't be reported as opening before 06:00" {
-  var state = after_notice("")
+  var state = one_valve_week()
   expect send(edit state, "OPEN Alto 2027-01-11 05:55")
     == "ERR bad that isn't in the week from Mon 2027-01-11 06:00"
 }
 
 test "dry taps are owed again, once, and the count can be corrected" {
-  var state = approved_week()
+  var state = two_valve_week()
   enter(edit state, alto_turn)
   expect send(edit state, "DRY 1 10").ends_with("OK alto owed 2000 L")
   expect send(edit state, "DRY 1 10") == "OK alto owed 2000 L"
@@ -125,7 +122,7 @@ test "dry taps are owed again, once, and the count can be corrected" {
 }
 
 test "dry taps can be reported while the valve is open, and a part of a liter stays owed" {
-  var state = approved_week()
+  var state = two_valve_week()
   enter(edit state, "OPEN loma 2027-01-11 06:00\nDRY 1 3")
   expect send(edit state, "PLAN").contains("06:00-07:30, 1400 L, open now")
 
@@ -134,7 +131,7 @@ test "dry taps can be reported while the valve is open, and a part of a liter st
 }
 
 test "a sector whose turn failed comes first in the next week, however late that's reported" {
-  var state = approved_week()
+  var state = two_valve_week()
   enter(edit state, alto_turn)
   enter(edit state, """
     OPEN bajo 2027-01-11 09:00
@@ -154,7 +151,7 @@ test "a sector whose turn failed comes first in the next week, however late that
 }
 
 test "voiding a turn with a mistyped date gives back its water and the days in between" {
-  var state = approved_week()
+  var state = two_valve_week()
   before = send(edit state, "NOTICE")
   enter(edit state, "OPEN alto 2027-01-11 06:00\nCLOSE alto 2027-01-17 09:00")
   expect send(edit state, "VOID 1").ends_with("OK alto owed 8000 L")
@@ -171,7 +168,7 @@ test "voiding a turn with a mistyped date gives back its water and the days in b
 }
 
 test "voiding a turn strikes out its dry taps too, so they have to be reported again" {
-  var state = after_notice("{alto_turn}\nDRY 1 10\nVOID 1\nOPEN Alto 2027-01-11 06:00")
+  var state = one_valve_week("{alto_turn}\nDRY 1 10\nVOID 1\nOPEN Alto 2027-01-11 06:00")
   expect send(edit state, "CLOSE Alto 2027-01-11 08:59")
     .ends_with("OK turn 2 delivered 7950 L, owed 50 L")
 
@@ -189,7 +186,7 @@ test "voiding a turn strikes out its dry taps too, so they have to be reported a
 }
 
 test "a turn keeps the flow and households that it opened with, unless it's reported again" {
-  var state = after_notice("{alto_turn}\nSECTOR Alto 50 80 20")
+  var state = one_valve_week("{alto_turn}\nSECTOR Alto 50 80 20")
   expect send(edit state, "TURNS").contains("1  Alto      8000")
   expect send(edit state, "DRY 1 41") == "ERR bad the sector had 40 households in that turn"
 
@@ -201,7 +198,7 @@ test "a turn keeps the flow and households that it opened with, unless it's repo
 }
 
 test "night hours that really happened are remembered for one more week" {
-  var state = approved_week()
+  var state = two_valve_week()
   enter(edit state, "OPEN loma 2027-01-11 21:30\nCLOSE loma 2027-01-11 23:00\nFINISH 2027-01-11")
   for (day, minutes) in [(18, 60), (25, 0)] {
     first_day = time.Date { year: 2027, month: 1, day }
@@ -212,7 +209,7 @@ test "night hours that really happened are remembered for one more week" {
 }
 
 test "a low reading cuts an open valve's turn short at the reserve" {
-  var state = approved_week()
+  var state = two_valve_week()
   enter(edit state, "OPEN alto 2027-01-11 06:00")
   expect send(edit state, "READING 6049 0 2027-01-11 07:00") == """
       The remaining turns have been revised.
@@ -228,7 +225,7 @@ test "a low reading cuts an open valve's turn short at the reserve" {
 }
 
 test "the level counts inflow, overflow and only what was drawn since the reading" {
-  var state = approved_week()
+  var state = two_valve_week()
   enter(edit state, "READING 30000 10 2027-01-11 08:00\n{alto_turn}")
   expect send(edit state, "PLAN").contains("about 27600 L")
   enter(edit state, "OPEN bajo 2027-01-17 09:00\nCLOSE bajo 2027-01-17 09:10")
@@ -236,7 +233,7 @@ test "the level counts inflow, overflow and only what was drawn since the readin
 }
 
 test "a turn that was missed is planned again, and the clock can be put back" {
-  var state = approved_week()
+  var state = two_valve_week()
   before = send(edit state, "PLAN")
   enter(edit state, "NOW 2027-01-13 10:01")
   expect send(edit state, "PLAN").contains("alto  Wed 2027-01-13 10:15-13:15, 8000 L")
@@ -248,14 +245,14 @@ test "a turn that was missed is planned again, and the clock can be put back" {
 }
 
 test "the plan says to close an overdue valve, before an incompatible one opens" {
-  var state = approved_week()
+  var state = two_valve_week()
   enter(edit state, "OPEN alto 2027-01-11 06:00\nNOW 2027-01-11 09:10")
   reply = send(edit state, "PLAN")
   expect reply.contains("bajo  Mon 2027-01-11 09:10-10:12") and reply.contains("Close alto now.")
 }
 
 test "a bigger tank doesn't bring back the water that overflowed the old one" {
-  var state = approved_week()
+  var state = two_valve_week()
   enter(edit state, "READING 60000 10 2027-01-11 06:00\nNOW 2027-01-12 06:00\nTANK 90000 5000")
   expect send(edit state, "PLAN").contains("about 60000 L")
   enter(edit state, "READING 60000 10 2027-01-12 06:00\nNOW 2027-01-13 06:00")
@@ -263,7 +260,7 @@ test "a bigger tank doesn't bring back the water that overflowed the old one" {
 }
 
 test "a tank that's made smaller and then bigger again doesn't get its water back" {
-  var state = approved_week()
+  var state = two_valve_week()
   enter(edit state, "TANK 7000 5000\nNOW 2027-01-12 06:00\nTANK 60000 5000")
   expect send(edit state, "PLAN").contains("about 7000 L")
   enter(edit state, "READING 40000 0 2027-01-12 06:00")
@@ -329,7 +326,7 @@ test "a report that matches an unsafe plan is recorded, and the plan gives way" 
 const late_turn = "OPEN loma 2027-01-18 05:00\nCLOSE loma 2027-01-18 07:00"
 
 test "a valve that was left open into the next week draws on that week's tank" {
-  var state = approved_week()
+  var state = two_valve_week()
   enter(edit state, "{late_turn}\nFINISH 2027-01-11\nDRAFT 2027-01-18 9000 0 0\nAPPROVE 2")
   expect send(edit state, "PLAN") == """
       As of Mon 2027-01-18 07:00: about 7500 L in the tank, gaining 0 L/min.
@@ -342,7 +339,7 @@ test "a valve that was left open into the next week draws on that week's tank" {
 }
 
 test "no minute is counted in two weeks, whichever is reported first" {
-  var state = approved_week()
+  var state = two_valve_week()
   enter(edit state, "{late_turn}\nFINISH 2027-01-11\nDRAFT 2027-01-18 9000 0 0\nAPPROVE 2")
   expect send(edit state, "OPEN loma 2027-01-18 06:59") == "ERR state that's during its turn 1"
 
@@ -360,7 +357,7 @@ test "no minute is counted in two weeks, whichever is reported first" {
 }
 
 test "a week's quota of turns doesn't count those of the week before" {
-  var state = approved_week()
+  var state = two_valve_week()
   enter(edit state, late_turn)
   run = Run { ..state.run(1), opened: 0, valve: :closed(1) }
   for _ in 2..max_runs_per_week { _ = state.add_run(run) }
@@ -373,26 +370,26 @@ test "a week's quota of turns doesn't count those of the week before" {
 
 test "a sector rests after its last turn of the week before" {
   (closed, next) = each(("05:30", "06:30"), ("07:00", "08:00"))
-  var state = approved_week()
+  var state = two_valve_week()
   enter(edit state, "OPEN loma 2027-01-18 05:00\nCLOSE loma 2027-01-18 {closed}\nFINISH 2027-01-11")
   reply = send(edit state, "DRAFT 2027-01-18 40000 0 200")
   expect reply.contains("loma:\n    Mon 2027-01-18 {next}")
 }
 
 test "a turn that ran for more than a day is shown with the day that it ended" {
-  var state = approved_week()
+  var state = two_valve_week()
   enter(edit state, "OPEN alto 2027-01-11 06:00\nCLOSE alto 2027-01-12 09:00")
   expect send(edit state, "TURNS").contains("Mon 2027-01-11 06:00 to Tue 2027-01-12 09:00")
 }
 
 test "TURNS doesn't say that a day had no turns when it only isn't a week's first" {
-  var state = approved_week()
+  var state = two_valve_week()
   enter(edit state, "OPEN alto 2027-01-12 06:00\nCLOSE alto 2027-01-12 09:00")
   expect send(edit state, "TURNS 2027-01-12") == "ERR missing no week starts on 2027-01-12"
 }
 
 test "an older reading is refused, and one for the same time replaces it" {
-  var state = alto_week("50000 0 500")
+  var state = alto_only_week("50000 0 500")
   enter(edit state, "READING 6000 0 2027-01-12 12:00")
   expect send(edit state, "READING 45000 0 2027-01-11 18:00")
     == "ERR state the reading in force is from Tue 2027-01-12 12:00, so add INSTEAD to replace it"
@@ -405,7 +402,7 @@ test "an older reading is refused, and one for the same time replaces it" {
 }
 
 test "INSTEAD replaces a reading whatever its time, and no other word does" {
-  var state = alto_week("50000 0 500")
+  var state = alto_only_week("50000 0 500")
   enter(edit state, "READING 6000 0 2027-01-12 12:00")
   for words in ["AGAIN", "INSTEAD OF"] {
     expect send(edit state, "READING 45000 0 2027-01-11 18:00 {words}")
@@ -427,7 +424,7 @@ test "INSTEAD replaces a reading whatever its time, and no other word does" {
 
 // Alto's turn is planned for 06:00-09:00, and delivers the 8,000 L that it's owed.
 fn closed_at(clock: Str) -> State {
-  var state = alto_week("30000 0 200")
+  var state = alto_only_week("30000 0 200")
   enter(edit state, "OPEN Alto 2027-01-11 06:00\nCLOSE Alto 2027-01-11 {clock}")
   state
 }
@@ -469,7 +466,7 @@ test "a turn is cut very short only for a sector that has had no water" {
 
 // By the estimate, Alto's valve empties the tank at 19:20 on Monday.
 fn left_open() -> State {
-  var state = alto_week("40000 0 500")
+  var state = alto_only_week("40000 0 500")
   enter(edit state, "OPEN Alto 2027-01-11 06:00")
   state
 }
@@ -512,14 +509,14 @@ test "nothing is known of the tank from before the reading in force" {
 }
 
 test "a tank that was already empty is warned of from the opening, even if it filled later" {
-  var state = alto_week("0 60 500")
+  var state = alto_only_week("0 60 500")
   enter(edit state, "READING 0 60 2027-01-11 07:00\nOPEN Alto 2027-01-11 07:00")
   expect send(edit state, "CLOSE Alto 2027-01-11 09:00")
     .contains("empty from Mon 2027-01-11 07:00.")
 }
 
 test "a tank that another valve emptied is warned of too" {
-  var state = approved_week()
+  var state = two_valve_week()
   enter(edit state, "OPEN alto 2027-01-11 06:00\nOPEN loma 2027-01-11 20:00")
   expect send(edit state, "CLOSE loma 2027-01-11 20:30")
     .contains("empty from Mon 2027-01-11 20:00.")

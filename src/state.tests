@@ -1,8 +1,8 @@
 // These tests break each rule in `State.rules` on purpose, which the commands never do.
-import ./console { approved_week }
+import ./hillsides { two_valve_week }
 
 fn broken_rule(make_edit: fn(edit State)) -> Text {
-  before = approved_week()
+  before = two_valve_week()
   var after = copy before, tx = saved_state.fake_tx("", Moment.epoch())
   make_edit(edit after)
   saved_state.run_rules(before, after, edit tx)

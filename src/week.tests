@@ -1,7 +1,8 @@
-import ./console { approved_week, enter }
+import ./console { enter }
+import ./hillsides { two_valve_week }
 
 test "a week that an earlier version saved has its planned turns as posted" {
-  var state = approved_week()
+  var state = two_valve_week()
   enter(edit state, "OPEN alto 2027-01-11 06:40\nNOW 2027-01-11 06:41")
   week = state.running_week()
   earlier = WeekV1 {

@@ -1,11 +1,12 @@
 import time
 import ./calendar
-import ./console {
-  after_notice, alto_week, approved_week, drafted_notice, enter, hillside, send, state_after,
+import ./console { enter, send, state_after, turns_in }
+import ./hillsides {
+  alto_only_week, alto_turn, one_valve_hillside, one_valve_week, two_valve_hillside, two_valve_week,
 }
 
 test "a draft allows for pipe filling and for clashes, and promises nothing yet" {
-  var state = hillside()
+  var state = two_valve_hillside()
   expect send(edit state, "DRAFT 2027-01-11 40000 0 200") == """
       Water turns for the week of 2027-01-11: 200 L per household.
       sector  carried in  share  owed  planned  left over
@@ -25,7 +26,7 @@ test "a draft allows for pipe filling and for clashes, and promises nothing yet"
 }
 
 test "with no share named, a draft divides what the tank can spare" {
-  var state = hillside()
+  var state = two_valve_hillside()
   reply = send(edit state, "DRAFT 2027-01-11 20550 0")
 
   // That's 15,550 L above the reserve, less 1,550 L to fill the pipes, for 70 households.
@@ -34,7 +35,7 @@ test "with no share named, a draft divides what the tank can spare" {
 }
 
 test "a sector that gets no turn is told why" {
-  var state = hillside()
+  var state = two_valve_hillside()
   enter(edit state, "SUSPEND loma")
   reply = send(edit state, "DRAFT 2027-01-11 5000 0 10")
   expect reply.contains("alto:\n    no turn fits, so its 400 L carry forward")
@@ -42,7 +43,7 @@ test "a sector that gets no turn is told why" {
 }
 
 test "a draft is dropped when the network changes" {
-  var state = hillside()
+  var state = two_valve_hillside()
   enter(edit state, "DRAFT 2027-01-11 40000 0")
   expect send(edit state, "CLASH alto loma")
     == "  Draft 1 is out of date, and has been dropped.\nOK"
@@ -50,21 +51,21 @@ test "a draft is dropped when the network changes" {
 }
 
 test "a clash that's entered again, either way round, leaves the draft alone" {
-  var state = hillside()
+  var state = two_valve_hillside()
   enter(edit state, "DRAFT 2027-01-11 40000 0")
   expect send(edit state, each("CLASH alto bajo", "CLASH bajo alto")) == "OK"
   enter(edit state, "APPROVE 1")
 }
 
 test "a draft needs a real date, and a level that the tank can hold" {
-  var state = hillside()
+  var state = two_valve_hillside()
   for line in ["DRAFT 2027-02-30 1 1", "DRAFT 9999-12-31 1 1", "DRAFT 2027-01-11 60001 1"] {
     expect send(edit state, line).starts_with("ERR bad")
   }
 }
 
 test "only the draft that was last shown can be approved, and only once" {
-  var state = hillside()
+  var state = two_valve_hillside()
   enter(edit state, "DRAFT 2027-01-11 40000 0 100\nDRAFT 2027-01-11 40000 0 200")
   expect send(edit state, "APPROVE 1") == "ERR stale the draft is now number 2, which NOTICE shows"
   expect send(edit state, "APPROVE 2") == "OK week of 2027-01-11"
@@ -80,7 +81,7 @@ test "only the draft that was last shown can be approved, and only once" {
 }
 
 test "a new clash or a higher reserve revises an approved plan" {
-  var state = approved_week()
+  var state = two_valve_week()
   expect send(edit state, "CLASH loma alto")
     == "  The remaining turns have been revised.\n  Changed from the notice: loma.\nOK"
   expect send(edit state, "PLAN").contains("loma  Mon 2027-01-11 09:00-10:30")
@@ -89,7 +90,7 @@ test "a new clash or a higher reserve revises an approved plan" {
 }
 
 test "what isn't delivered or canceled is in the next week's notice" {
-  var state = approved_week()
+  var state = two_valve_week()
   expect send(edit state, "CANCEL alto 7999 OF 8000 sent by truck").ends_with("OK owed 1 L")
   expect send(edit state, "FINISH 2027-01-11") == """
       Liters carried into the next week:
@@ -111,7 +112,7 @@ test "what isn't delivered or canceled is in the next week's notice" {
 }
 
 test "no day gets two shares" {
-  var state = approved_week()
+  var state = two_valve_week()
   expect send(edit state, "DRAFT 2027-01-18 1 1").starts_with("ERR state")
   expect send(edit state, "FINISH 2027-01-18").starts_with("ERR stale")
   enter(edit state, "FINISH 2027-01-11")
@@ -124,14 +125,14 @@ test "no day gets two shares" {
 }
 
 test "a week that was finished by mistake can be reopened" {
-  var state = approved_week()
+  var state = two_valve_week()
   before = send(edit state, "NOTICE")
   enter(edit state, "FINISH 2027-01-11\nDRAFT 2027-01-18 1 1\nREOPEN 2027-01-11")
   expect send(edit state, "NOTICE") == before
 }
 
 test "a long ledger is read a page at a time" {
-  var state = approved_week()
+  var state = two_valve_week()
   enter(edit state, "FINISH 2027-01-11")
   for count in 0..150 { enter(edit state, "CANCEL bajo 1 of {4000 - count} test") }
 
@@ -141,7 +142,7 @@ test "a long ledger is read a page at a time" {
 }
 
 test "CANCEL needs what's owed now and a reason, and LEDGER stops at any entry" {
-  var state = after_notice("")
+  var state = one_valve_week()
   expect send(edit state, "CANCEL Alto 500 OF 7999 truck")
     == "ERR stale the sector is owed 8000 L, and not 7999 L"
   expect send(edit state, "CANCEL Alto 500 OF 8000")
@@ -156,7 +157,7 @@ test "CANCEL needs what's owed now and a reason, and LEDGER stops at any entry" 
 }
 
 test "between weeks there's no plan and no draft, and only a finished week can be reopened" {
-  var state = after_notice("FINISH 2027-01-11")
+  var state = one_valve_week("FINISH 2027-01-11")
   expect send(edit state, each("PLAN", "TURNS")) == "ERR state no approved week is running"
   expect send(edit state, "REOPEN 2027-01-12")
     == "ERR missing no finished week starts on 2027-01-12"
@@ -164,7 +165,7 @@ test "between weeks there's no plan and no draft, and only a finished week can b
 }
 
 test "a sector that's added midweek has no share yet, so any water puts it ahead" {
-  var state = after_notice("SECTOR Nuevo 10 30 5")
+  var state = one_valve_week("SECTOR Nuevo 10 30 5")
   notice = send(edit state, "NOTICE")
   expect notice.contains("Nuevo            0      0     0        0          0\n")
   expect not notice.contains("Nuevo:")
@@ -182,9 +183,8 @@ test "a sector that's added midweek has no share yet, so any water puts it ahead
 }
 
 test "a draft ignores the last week's reading, even one that's later than its own start" {
-  var state = after_notice("""
-    OPEN Alto 2027-01-11 06:00
-    CLOSE Alto 2027-01-11 09:00
+  var state = one_valve_week("""
+    {alto_turn}
     READING 6000 0 2027-01-18 06:05
     FINISH 2027-01-11
     DRAFT 2027-01-18 60000 0 100
@@ -231,7 +231,7 @@ test "the sector that always picks last doesn't get the night every week" {
 }
 
 test "suspending a retired sector gives it no share, and retiring a suspended one gives it no turn" {
-  var state = approved_week()
+  var state = two_valve_week()
   enter(edit state, "FINISH 2027-01-11")
   enter(edit state, each("RETIRE loma\nSUSPEND loma", "SUSPEND loma\nRETIRE loma"))
   reply = send(edit state, "DRAFT 2027-01-18 40000 0 100")
@@ -240,14 +240,7 @@ test "suspending a retired sector gives it no share, and retiring a suspended on
 }
 
 test "a draft leaves out dormant and retired sectors, and outlasts an order that changes nothing" {
-  var state = state_after("""
-    TANK 60000 5000
-    SECTOR Alto 40 50 20
-    SECTOR Bajo 20 60 5
-    SECTOR Cerro 30 40 10
-    """)
-
-  enter(edit state, "SUSPEND Alto\nRETIRE Alto\nRETIRE Bajo")
+  var state = one_valve_hillside("SUSPEND Alto\nRETIRE Alto\nRETIRE Bajo")
   expect send(edit state, "SECTORS").ends_with("""
       Alto            40     50    20  dormant
       Bajo            20     60     5  retired
@@ -256,7 +249,7 @@ test "a draft leaves out dormant and retired sectors, and outlasts an order that
     """)
 
   enter(edit state, "DRAFT 2027-01-11 60000 0 200")
-  expect console.turns_in(edit state) == ["Cerro 06:00-08:40, 6000 L"]
+  expect turns_in(edit state) == ["Cerro 06:00-08:40, 6000 L"]
   expect send(edit state, "TURNS 2027-01-11").ends_with("OK 0 turns")
   expect send(edit state, "SUSPEND Alto") == "OK"
   enter(edit state, "APPROVE 1")
@@ -265,7 +258,7 @@ test "a draft leaves out dormant and retired sectors, and outlasts an order that
 type Order = suspend | retire | resume
 
 test "only RESUME gives a sector back its shares or its turns" (orders: [Order; 4]) {
-  var state = approved_week(), has_shares = true, has_turns = true
+  var state = two_valve_week(), has_shares = true, has_turns = true
   enter(edit state, "FINISH 2027-01-11")
   for order in orders {
     enter(edit state, "{order.name} loma\nDRAFT 2027-01-18 40000 0 100")
@@ -282,7 +275,7 @@ test "only RESUME gives a sector back its shares or its turns" (orders: [Order; 
 
 test "water that the tank can hold overnight waits for the next week, and stays owed" {
   (terms, share, left_over) = each(("5000 1 225", 225, 450), ("5000 1", 213, -30))
-  var state = alto_week(terms)
+  var state = alto_only_week(terms)
   notice = send(edit state, "NOTICE")
   expect notice.contains(": {share} L per household")
   expect notice.ends_with(
@@ -295,13 +288,13 @@ test "water that the tank can hold overnight waits for the next week, and stays 
 
 test "a revised plan uses the last night only if the tank can't hold its inflow" {
   (inflow, turn) = each((114, "21:00-22:00, 2000 L"), (115, "21:00-22:40, 4000 L, night"))
-  var state = alto_week("5000 0 100")
+  var state = alto_only_week("5000 0 100")
   enter(edit state, "READING 5000 {inflow} 2027-01-17 21:00")
   expect send(edit state, "PLAN").ends_with("Alto  Sun 2027-01-17 {turn}\nOK 1 turn")
 }
 
 test "a valve that's opened late finishes its turn in the last night" {
-  var state = alto_week("5000 0 100")
+  var state = alto_only_week("5000 0 100")
   enter(edit state, "READING 5000 114 2027-01-17 20:15")
   expect send(edit state, "PLAN").contains("Sun 2027-01-17 20:15-21:55")
   expect send(edit state, "OPEN Alto 2027-01-17 20:25")
@@ -310,7 +303,7 @@ test "a valve that's opened late finishes its turn in the last night" {
 }
 
 test "a plan that an earlier version saved gives up the last night at the next report" {
-  var state = alto_week("5000 1 225")
+  var state = alto_only_week("5000 1 225")
   turns: List<plan.Turn> = [plan.Turn { sector: 0, start: 9_810, end: 10_010 }]
   state.phase = :running(Week { ..state.running_week(), turns })
   expect send(edit state, "PLAN").contains("Mon 2027-01-18 01:30-04:50")
@@ -338,7 +331,7 @@ test "on README's hillside, nobody gets the last night in twelve weeks" {
 // ## Posted turns
 
 test "the approved turns stay posted through a revision, and a finished week keeps them" {
-  var state = approved_week()
+  var state = two_valve_week()
   approved = state.running_week().turns
   enter(edit state, "OPEN alto 2027-01-11 06:40\nCLOSE alto 2027-01-11 09:40")
   expect state.running_week().posted == approved
@@ -348,16 +341,10 @@ test "the approved turns stay posted through a revision, and a finished week kee
 
 // ## Suspended sectors
 
-fn with_alto_suspended() -> State {
-  var state = drafted_notice()
-  enter(edit state, "SUSPEND Alto")
-  state
-}
-
 // No turn has run, so Alto is owed 8,000 L, Bajo 4,000 L and Cerro 6,000 L.
 fn after_unpaid_week() -> State {
-  var state = with_alto_suspended()
-  enter(edit state, "DRAFT 2027-01-11 60000 0 200\nAPPROVE 2\nFINISH 2027-01-11")
+  var state = one_valve_hillside("SUSPEND Alto")
+  enter(edit state, "DRAFT 2027-01-11 60000 0 200\nAPPROVE 1\nFINISH 2027-01-11")
   expect state.owed() == [8_000, 4_000, 6_000]
   state
 }
@@ -386,7 +373,7 @@ test "turns may still use the water that a suspended sector is owed" {
 }
 
 test "after six weeks' suspension the tank has the sector's water, and nobody goes without" {
-  var state = with_alto_suspended(), level = 5_000
+  var state = one_valve_hillside("SUSPEND Alto"), level = 5_000
   first_day = time.Date { year: 2027, month: 1, day: 11 }
   for weeks in i8(0)..6 {
     day = calendar.plus_weeks(first_day, weeks)
