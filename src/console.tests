@@ -1,5 +1,6 @@
 // Helpers for tests that type at the console, without a network or a disk.
 import server/saved_state
+import ./calendar { FirstDay, Minute }
 import ./commands
 import ./protocol
 import ./queries
@@ -45,4 +46,9 @@ pub fn turns_in(edit state: State) -> List<Text> {
   rows = send(edit state, "PLAN").lines().map(line => line.words().list())
   turns = rows.filter(words => words.get(3) is some(hours) and hours.ends_with(","))
   turns.map(words => words.join(" ").replace("Mon 2027-01-11 ", ""))
+}
+
+// Writes a time as the operator types it, which is without the "Mon " that replies begin it with.
+pub fn typed_time(first_day: FirstDay, minute: Minute) -> Text {
+  calendar.text(first_day, minute)["Mon ".size..]
 }

@@ -1,5 +1,5 @@
 import time
-import ./console { enter, send, state_after, turns_in }
+import ./console { enter, send, state_after, turns_in, typed_time }
 import ./hillsides {
   alto_as_posted, alto_only_week, alto_turn, cerro_as_posted, one_valve_draft, one_valve_hillside,
   one_valve_week,
@@ -269,9 +269,7 @@ test "a turn that's moved onto just the hours that its sector lost leaves those 
 
 type Dozens = Int where 0 <= it <= 40
 
-fn typed(minute: Minute) -> Text {
-  calendar.text(time.Date { year: 2027, month: 1, day: 11 }, minute)[4..]
-}
+const monday = time.Date { year: 2027, month: 1, day: 11 }
 
 // The first sector's valve opens late, which costs some of the others their posted turns. A turn
 // that was only cut may grow back, so its sector agrees nothing.
@@ -286,8 +284,8 @@ test "agreed hours are kept, though the hours that they replaced fall free again
 
   enter(edit state, "DRAFT 2027-01-11 60000 0 200\nAPPROVE 1")
   opened = 45 + late
-  enter(edit state, "OPEN s0 {typed(opened)}")
-  enter(edit state, "NOW {typed(opened)}")  // So voiding it doesn't put the time back.
+  enter(edit state, "OPEN s0 {typed_time(monday, opened)}")
+  enter(edit state, "NOW {typed_time(monday, opened)}")  // So voiding it doesn't put the time back.
 
   week = state.running_week()
   unposted = week.turns.filter(turn => turn.sector != 0 and not week.posted.has(turn))
@@ -298,14 +296,16 @@ test "agreed hours are kept, though the hours that they replaced fall free again
   var agreed = List<Turn>()
   for at, turn in unposted.filter(turn => trimmed.all(other => other.sector != turn.sector)) {
     start = 2 * 1440 + at * 300
-    enter(edit state, "MOVE s{turn.sector} {typed(turn.start)} TO {typed(start)}")
+    from = typed_time(monday, turn.start)
+    enter(edit state, "MOVE s{turn.sector} {from} TO {typed_time(monday, start)}")
     agreed.push(Turn { ..turn, start, end: start + turn.end - turn.start })
   }
 
-  enter(
-    edit state,
-    if ran is some(minutes) { "CLOSE s0 {typed(opened + 1 + minutes)}" } else { "VOID 1" },
-  )
+  enter(edit state, match ran {
+    some(minutes) => "CLOSE s0 {typed_time(monday, opened + 1 + minutes)}"
+    none => "VOID 1"
+  })
+
   for turn in agreed { expect state.running_week().turns.has(turn) }
 }
 

@@ -13,7 +13,8 @@ fn four_sectors() -> Network {
     """).network
 }
 
-fn turn(sector: SectorId, start: Minute, end: Minute) -> Turn { Turn { sector, start, end } }
+// The planner's and the timetable's tests use this too.
+pub fn turn(sector: SectorId, start: Minute, end: Minute) -> Turn { Turn { sector, start, end } }
 
 fn allows(level: Liters, inflow: Inflow, turns: [Turn], now: Minute = 0) -> Bool {
   is_safe(four_sectors(), Outlook { now, level, inflow, capacity: 1000 }, turns)

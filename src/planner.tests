@@ -1,6 +1,7 @@
 import ./calendar { week_minutes }
 import ./console { state_after }
 import ./network { Sector, Tank }
+import ./plan { turn }
 import ./units { Inflow, Liters }
 
 const capacity = 1_000_000
@@ -18,8 +19,6 @@ fn needs_of(network: Network, owed: [Int]) -> List<Need> {
 fn turns_for(network: Network, level: Liters, inflow: Inflow, owed: [Int]) -> List<Turn> {
   allot(network, Outlook { now: 0, level, inflow, capacity }, needs_of(network, owed))
 }
-
-fn turn(sector: SectorId, start: Minute, end: Minute) -> Turn { Turn { sector, start, end } }
 
 test "the shortfall per household decides, and not the total" {
   network = network_of("SECTOR big 100 100 10\nSECTOR small 10 100 5")

@@ -1,4 +1,5 @@
 import ./console { state_after }
+import ./plan { turn }
 import ./units { Inflow, Liters }
 
 // The first two sectors clash.
@@ -15,8 +16,6 @@ fn empty(level: Liters, inflow: Inflow, now: Minute = 0) -> Timetable {
 
   Timetable(state.network, Outlook { now, level, inflow, capacity: 3000 })
 }
-
-fn turn(sector: SectorId, start: Minute, end: Minute) -> Turn { Turn { sector, start, end } }
 
 test "a turn waits for its water, and is shortened only if the water never comes" {
   expect empty(100, 1).offer(0, 60, false) == turn(0, 540, 600)

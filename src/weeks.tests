@@ -1,6 +1,6 @@
 import time
 import ./calendar
-import ./console { enter, send, state_after, turns_in }
+import ./console { enter, send, state_after, turns_in, typed_time }
 import ./hillsides {
   alto_only_week, alto_turn, one_valve_hillside, one_valve_week, two_valve_hillside, two_valve_week,
 }
@@ -206,8 +206,8 @@ fn live_through(edit state: State, day: Str, terms: Str) -> List<plan.Turn> {
   week = state.running_week()
   for turn in week.turns {
     name = state.network.sectors[turn.sector].name
-    enter(edit state, "OPEN {name} {calendar.text(week.first_day, turn.start)[4..]}")
-    enter(edit state, "CLOSE {name} {calendar.text(week.first_day, turn.end)[4..]}")
+    enter(edit state, "OPEN {name} {typed_time(week.first_day, turn.start)}")
+    enter(edit state, "CLOSE {name} {typed_time(week.first_day, turn.end)}")
   }
 
   enter(edit state, "FINISH {day}")
