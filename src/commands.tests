@@ -1,10 +1,9 @@
 // Generated sessions, checked against the account in logbook.tests.
+import ./checks
 import ./console { send, state_after }
 import ./hillsides { two_valve_week }
 import ./ledger { Entry }
-import ./logbook {
-  date_of, Gauge, Logbook, minute_from, Pipes, Place, Span, typed, week_length, WeekNotes,
-}
+import ./logbook { date_of, Gauge, Logbook, Pipes, Place, Span, typed, week_length, WeekNotes }
 import ./run { Run }
 import ./state { Phase }
 import ./share
@@ -74,25 +73,9 @@ fn Operator.records(self) -> (Phase, List<Entry>, List<Run>) {
   (@state.phase, @state.ledger.entries.all().values(), @state.runs.all().values())
 }
 
-fn Operator.planned(edit self) -> List<Span> {
-  var turns = List<Span>()
-  for line in send(edit @state, "PLAN").lines() {
-    words = line.words().list()
-    [name, _, day, clocks, ..] = words else continue
-    place = Place.from_name(name) else continue
-    start = minute_from(day, clocks[..5])
-    is_open = line.ends_with("open now")
-    end = if words[4] == "to" {
-      minute_from(words[6], words[7][..5])
-    } else {
-      start + (minute_from(day, clocks[6..11]) - start).floor_mod(1440)
-    }
+fn Operator.planned(edit self) -> List<Span> { checks.printed_turns(edit @state, @book) }
 
-    turns.push(Span { ..@book.span(place, start, end), is_open })
-  }
-
-  turns
-}
+fn Operator.check(edit self) { checks.check_console(edit @state, @book, @reply) }
 
 // ## The operator
 
@@ -126,7 +109,7 @@ fn Operator.close(edit self, place: Place, at: Int) {
   is_valid = @book.can_report(at) and at > start and not @book.has_counted(place, start, at)
   if not @tell(line, is_valid) { return }
   @book.spans[index] = Span { ..@book.spans[index], end: at, is_open: false }
-  @check_empty_tank(start, at)
+  checks.check_empty_tank(@book, @reply, start, at)
 
   planned = @book.turns.find_where(turn => turn.place == place and turn.is_open and turn.end == at)
     else return @book.revise()
@@ -384,158 +367,6 @@ fn Operator.take_step(edit self, step: Step) {
   if @book.network() != settings { @book.revise() }
 }
 
-// ## The checks
-
-// A CLOSE never charges for minutes at an empty tank without saying when they began.
-fn Operator.check_empty_tank(self, opened: Int, closed: Int) {
-  empty = @book.levels().first_where(((at, level)) => {
-    level == 0 and (opened <= at < closed or (at == closed and at == @book.week.gauge.at))
-  })
-
-  warning = @reply.lines().first_where(line => line.contains("may have been empty"))
-  expect (warning is none) == (empty is none)
-  if empty is some((at, _)) { expect (warning else "").ends_with(" {typed(at)}.") }
-}
-
-fn Operator.check(edit self) {
-  expect @state.owed() == @book.places().map(place => @book.owed(place))
-
-  now = @book.now()
-  level = @book.level()
-  expect send(edit @state, "PLAN").contains("{typed(now)}: about {level} L")
-
-  planned = @planned()
-  expect planned == @book.turns
-  expect planned.count(turn => turn.is_open) == @book.this_week().count(span => span.is_open)
-  expect planned.all(turn => turn.is_open or turn.start >= now)
-  expect planned.all(turn => not turn.pipes.is_suspended or turn.end <= now)
-  expect @book.is_safe(planned, level)
-  @check_trickles(planned)
-  @check_notice(planned)
-  @check_changes()
-
-  // Nobody is sent out in the last night for water that could wait in the tank.
-  expect planned.all(turn => turn.is_open or turn.end <= @book.last_end())
-
-  // The pipes have an hour to drain after any turn that's over, whichever week it was in.
-  ended = @book.spans.filter(
-    span => not span.is_void and not span.is_open and span.week <= @book.week.start
-  )
-  for turn in planned.filter(turn => not turn.is_open) {
-    expect ended.all(span => span.place != turn.place or span.end + 60 <= turn.start)
-  }
-}
-
-// No pipes are filled for a trickle, unless that's all the water that their sector gets this week,
-// or its neighbors are staying home for it.
-fn Operator.check_trickles(self, planned: [Span]) {
-  for turn in planned.filter(turn => not turn.is_open and not @book.may_be_tiny.has(turn)) {
-    if not @book.is_watered(turn.place, planned.filter(other => other != turn)) { continue }
-    expect @book.is_worth_a_turn(turn.place, turn.end - turn.start - turn.pipes.fill)
-  }
-}
-
-// A sector that's owed water and has no turn is told why, and that all of it carries forward.
-fn Operator.check_notice(edit self, planned: [Span]) {
-  notice = send(edit @state, "NOTICE")
-  for place in @book.places() {
-    owed = @book.owed(place)
-    if owed <= 0 or planned.any(turn => turn.place == place) { continue }
-
-    pipes = @book.pipes[Int(place)]
-    why = if pipes.is_suspended {
-      "suspended"
-    } else if @book.is_watered(place, [])
-        and not @book.is_worth_a_turn(place, owed.ceil_div(pipes.flow)) {
-      "too little for a turn"
-    } else {
-      "no turn fits"
-    }
-
-    expect notice.contains("{place.name}:\n    {why}, so its {owed} L carry forward")
-  }
-}
-
-// CHANGES has every difference from what's posted, and a revision names the same sectors.
-fn Operator.check_changes(edit self) {
-  count = @book.changed().size.with_noun("sector", "sectors")
-  expect send(edit @state, "CHANGES") == "{@book.changes_text()}OK {count}"
-
-  names = @book.changed().map(place => place.name).join(", ")
-  if @reply.contains("revised") and names != "" {
-    expect @reply.contains("revised.\n  Changed from the notice: {names}.\n")
-  } else {
-    expect not @reply.contains("Changed")
-  }
-}
-
-// Whether a turn of this length could begin on some hour, beside the others.
-fn Operator.has_room(self, others: List<Span>, place: Place, length: Int, by_day: Bool) -> Bool {
-  level = @book.level()
-  reported = @book.spans.filter(span => not span.is_void and span.week <= @book.week.start)
-  own = (others + reported).filter(turn => turn.place == place)
-  for start in @book.now().round_up(60)..=@book.last_end() - length by 60 {
-    turn = @book.span(place, start, start + length)
-    if by_day and turn.night_minutes() > 0 { continue }
-    if own.any(other => turn.start < other.end + 60 and other.start < turn.end + 60) { continue }
-    if @book.is_safe(others + [turn], level) { return true }
-  }
-
-  false
-}
-
-// The sectors that could use a turn, and whose valves aren't open already.
-fn Operator.waiting(self) -> List<Place> {
-  @book.places().filter(place => {
-    @book.owed(place) > 0
-      and not @book.pipes[Int(place)].is_suspended
-      and @book.open_turn(place) is none
-  })
-}
-
-// Whether a sector is owed less per household than another would be, if that were owed `liters`.
-fn Operator.needs_less(self, place: Place, other: Place, liters: Int) -> Bool {
-  @book.owed(place) * @book.pipes[Int(other)].households
-    < liters * @book.pipes[Int(place)].households
-}
-
-// Rule 3, from a neighbor's side: if we're left short, it isn't because of a less needy sector's
-// turns.
-fn Operator.check_priority(self, planned: [Span]) {
-  for place in @waiting() {
-    own = planned.filter(turn => turn.place == place)
-    short = @book.owed(place) - own.sum(turn => turn.liters())
-    if short <= 0 { continue }
-
-    pipes = @book.pipes[Int(place)]
-    is_watered = @book.is_watered(place, planned)
-    if is_watered and not @book.is_worth_a_turn(place, short.ceil_div(pipes.flow)) { continue }
-
-    worthwhile = pipes.fill + if is_watered { max(pipes.fill, 15) } else { 1 }
-    others = planned.filter(turn => turn.is_open or not @needs_less(turn.place, place, short))
-    expect not @has_room(others, place, worthwhile, by_day: false)
-  }
-}
-
-// Rule 5, from a neighbor's side: if somebody who's had fewer nights is waiting behind us, none of
-// our new night turns could be by day.
-fn Operator.check_nights(self, planned: [Span], standing: [Span]) {
-  for place in @waiting() {
-    own = planned.filter(turn => turn.place == place)
-    smallest = own.map(turn => turn.liters()).min() else continue
-    owed_at_last_pick = @book.owed(place) - own.sum(turn => turn.liters()) + smallest
-    is_spared = @waiting().any(other => {
-      @book.nights(other) < @book.nights(place) and @needs_less(other, place, owed_at_last_pick)
-    })
-
-    for night in own.filter(turn => is_spared and turn.night_minutes() > 0) {
-      if standing.any(posted => night.is_inside(posted)) { continue }
-      others = planned.filter(turn => turn != night)
-      expect not @has_room(others, place, night.end - night.start, by_day: true)
-    }
-  }
-}
-
 // From a neighbor's side: our valve opened when we were told that it would, so it runs until we
 // were told that it would, unless that's unsafe or more than we're owed.
 fn Operator.open_on_time(edit self, turn: Span) {
@@ -556,17 +387,6 @@ fn Operator.open_on_time(edit self, turn: Span) {
 // The planned turns whose valves could be opened for them.
 fn Operator.ready(self) -> List<Span> {
   @book.turns.filter(turn => @book.open_turn(turn.place) is none)
-}
-
-// TURNS lists a week's turns if it's given the week's first day, and refuses any other.
-fn Operator.check_turns_listed(edit self, start: Int) {
-  reply = send(edit @state, "TURNS {date_of(start)}")
-  if start == @book.week.start or @book.finished.any(week => week.start == start) {
-    count = @book.spans.count(span => not span.is_void and span.week == start)
-    expect reply.contains("OK {count} turn")
-  } else {
-    expect reply.starts_with("ERR missing")
-  }
 }
 
 fn begin(level: Few, inflow: Few) -> Operator {
@@ -592,7 +412,9 @@ test "whatever is reported, the printed plan is safe and fair, and not a liter i
     operator.check()
   }
 
-  for day in -1..60 { operator.check_turns_listed(day * 1440) }
+  for day in -1..60 {
+    checks.check_turns_listed(edit operator.state, operator.book, day * 1440)
+  }
 }
 
 test "a move is made exactly when the hillside can take it, whatever is reported in between" (
@@ -628,13 +450,13 @@ test "whatever is reported, the neediest aren't left short, and those who had ni
 
   operator.take_step(:reading(level, inflow, :soon(1), false))
   revised = operator.planned()
-  operator.check_priority(revised)
-  operator.check_nights(revised, operator.book.standing())
+  checks.check_priority(operator.book, revised)
+  checks.check_nights(operator.book, revised, operator.book.standing())
 
   operator.replan()
   planned = operator.planned()
-  operator.check_priority(planned)
-  operator.check_nights(planned, [])
+  checks.check_priority(operator.book, planned)
+  checks.check_nights(operator.book, planned, [])
 }
 
 // This doesn't ask the planner what's right, or use the account's rule for a valve's length.
