@@ -103,22 +103,59 @@ has undone it in between (NOTES.md).
 | `HELP`, `QUIT` | List the commands, or hang up. |
 
 ### Moving a turn
+This example starts on empty records, with three sectors that share one valve.
+
+    > TANK 60000 5000
+    OK
+    > SECTOR Alto 40 50 20
+    OK
+    > SECTOR Bajo 20 60 5
+    OK
+    > SECTOR Cerro 30 40 10
+    OK
+    > DRAFT 2027-01-11 60000 0 200
+      Water turns for the week of 2027-01-11: 200 L per household.
+      sector  carried in  share  owed  planned  left over
+      Alto             0   8000  8000     8000          0
+      Bajo             0   4000  4000     4020        -20
+      Cerro            0   6000  6000     6000          0
+      Alto:
+        Mon 2027-01-11 06:00-09:00, 8000 L
+      Bajo:
+        Mon 2027-01-11 09:00-10:12, 4020 L
+      Cerro:
+        Mon 2027-01-11 10:15-12:55, 6000 L
+    OK draft 1
+    > APPROVE 1
+    OK week of 2027-01-11
+
 Name the turn by its start, as `PLAN` shows it. The new start may be any minute, earlier or later. The
 turn keeps its length, and no debt and no other planned turn changes.
 
-    > MOVE Bajo 2027-01-11 09:00 TO 2027-01-11 11:00
-    ERR bad no valve is free beside Cerro Mon 2027-01-11 10:15-12:55
-    > MOVE Bajo 2027-01-11 09:00 TO 2027-01-13 15:00
-    OK Bajo Wed 2027-01-13 15:00-16:12
+    > MOVE Cerro 2027-01-11 10:15 TO 2027-01-11 10:00
+    ERR bad no valve is free beside Bajo Mon 2027-01-11 09:00-10:12
+    > MOVE Cerro 2027-01-11 10:15 TO 2027-01-11 10:30
+    OK Cerro Mon 2027-01-11 10:30-13:10
 
 The new hours are posted, in place of any of that sector's posted turns that overlap the old ones. So
 `CHANGES` doesn't list the turn, and revisions and `REPLAN` treat it like any other that's posted.
 
 If the old hours overlap none, the move also withdraws each of that sector's standing turns that none
 of its planned turns overlapped, so that they can't come back in place of the agreed hours. The reply
-names them in time order. Here Bajo had lost its posted turn, and been given 13:00 instead.
+names them in time order. Here Alto opens so late that Bajo loses its posted turn, and is given 13:15
+instead.
 
-    > MOVE Bajo 2027-01-11 13:00 TO 2027-01-13 15:00
+    > OPEN Alto 2027-01-11 06:31
+      The remaining turns have been revised.
+      Changed from the notice: Bajo.
+      Close Alto on Mon 2027-01-11 09:31.
+    OK turn 1
+    > CHANGES
+      Bajo:
+        was Mon 2027-01-11 09:00-10:12
+        now Mon 2027-01-11 13:15-14:27
+    OK 1 sector
+    > MOVE Bajo 2027-01-11 13:15 TO 2027-01-13 15:00
       No longer posted: Mon 2027-01-11 09:00-10:12.
     OK Bajo Wed 2027-01-13 15:00-16:12
 
@@ -152,10 +189,30 @@ A turn counts in full, since the estimate may be wrong. But `CLOSE` warns if the
 at 0 L at any time from the opening until before the closing, or if the reading in force is 0 L at the
 very time of closing. It gives the first such time.
 
+This example starts on empty records too. Alto's valve is left open overnight.
+
+    > TANK 60000 5000
+    OK
+    > SECTOR Alto 40 50 20
+    OK
+    > DRAFT 2027-01-11 40000 0 500
+      Water turns for the week of 2027-01-11: 500 L per household.
+      sector  carried in  share   owed  planned  left over
+      Alto             0  20000  20000    20000          0
+      Alto:
+        Mon 2027-01-11 06:00-09:40, 10000 L
+        Mon 2027-01-11 10:45-14:25, 10000 L
+    OK draft 1
+    > APPROVE 1
+    OK week of 2027-01-11
+    > OPEN Alto 2027-01-11 06:00
+      Close Alto on Mon 2027-01-11 09:40.
+    OK turn 1
     > CLOSE Alto 2027-01-12 09:00
       WARNING: the tank may have been empty from Mon 2027-01-11 19:20.
       If so, VOID 1, report the turn as ending when the water did, and give a READING.
-      …
+      The remaining turns have been revised.
+      WARNING: the tank is below its reserve, at about 0 L.
     OK turn 1 delivered 80000 L, owed -60000 L
 
 Nothing is known from before the reading in force. So after a `READING` that's dated later than the
