@@ -1,16 +1,24 @@
 # Neighborhood Water Turns
-A TCP console that divides a scarce tank of water into valve turns. It drafts a week, takes reports
-of what really happened, revises the remaining turns around those that are posted, and carries each
-shortfall into the next week's notice.
+This program helps a neighborhood's water committee to share a tank that can supply only a few
+hillside sectors at a time. It drafts a week of turns at the valves, for the committee to approve and
+post. An operator then reports what really happens, and it revises the turns that remain, keeping to
+the posted hours where it can. Water that a sector doesn't get stays owed, and carries into the next
+week's notice.
+
+## Running a week
+The program is a server, and the operator types at it over TCP. Build it and start it like this. It
+keeps its records in the folder that `--data` names.
 
     stet build
     tmp/main --port 7000 --data data
 
-Connect from the same machine, as with `nc 127.0.0.1 7000`. The records are kept in the data folder.
+Then connect to it, as with `nc 127.0.0.1 7000`. There's no sign-in, so anyone who can reach the port
+is an operator, and the server listens only on its own machine. In the examples, you type what comes
+after `>`.
 
-## A week
-Describe the hillside once. Alto has 40 households and draws 50 L a minute, and its pipes take 20
-minutes to fill.
+**Describe the hillside,** which you only have to do once. This tank holds 60,000 L, of which 5,000 L
+are a reserve that no planned turn may use. Two valves can be open at once, but Alto and Peñas can't
+run together. Alto has 40 households and draws 50 L a minute, and its pipes take 20 minutes to fill.
 
     > TANK 60000 5000
     OK
@@ -23,7 +31,10 @@ minutes to fill.
     > CLASH Alto Peñas
     OK
 
-Draft a week from the tank's level and its inflow in liters a minute, and approve it.
+**Draft the week, and approve it.** A week begins at 06:00 on the day that you name. Give the tank's
+level at that time, and the inflow that you expect in liters a minute. The draft works out a *share*,
+which is what each household is promised for the week, and prints the notice for the neighbors.
+Approving it adds the shares to what the sectors are owed, and the notice's turns are then *posted*.
 
     > DRAFT 2027-01-11 25000 1
       Water turns for the week of 2027-01-11: 454 L per household.
@@ -39,8 +50,8 @@ Draft a week from the tank's level and its inflow in liters a minute, and approv
     > APPROVE 1
     OK week of 2027-01-11
 
-Report what happens, and finish the week. The plan runs from the latest time that has been reported,
-so use `NOW` if it has been quiet for a while.
+**Report what happens, and finish the week.** Here Alto's valve opens ten minutes late and closes
+early, and ten of its households have dry taps in that turn.
 
     > OPEN Alto 2027-01-11 06:10
       The remaining turns have been revised.
@@ -68,11 +79,35 @@ so use `NOW` if it has been quiet for a while.
       Peñas   9080
     OK between weeks
 
+While reports match the plan to the minute, the remaining turns stay as they are. Any other report is
+recorded too, and the turns are revised, as they are after a change to the settings or to a debt.
+`CHANGES` shows who has to be told, and `POST` records that they have been.
+
+The server never reads the clock. To it, "now" is the latest time that has been reported for the week,
+so send `NOW` if it has been quiet for a while. A turn that hasn't been reported hasn't happened: it
+has drawn no water, and is planned again once it's past.
+
+## What's proved and what's only tested
+A rule is *proved* if a computer has checked that it holds for every possible input. One that's only
+*tested* has been tried on many examples, which could have missed a case.
+
+- Every plan is put to a safety check before it's saved. It's proved that a plan that passes never
+  opens incompatible sectors together, and never takes the tank below its reserve, so long as the
+  plan is followed and what was entered is true.
+- It's proved that what a sector is owed changes only when a share is approved, a turn is reported or
+  corrected, or the committee cancels water, and then by exactly those liters.
+- It's proved that of the sectors that are waiting for a turn, the one that's owed the most per
+  household picks first. Keeping track of who is waiting, and for how much, is only tested.
+- It's only tested that a sector gets a turn whenever one would fit, that night hours rotate, that the
+  console reads and prints correctly, and that the records survive a power failure.
+
+"The proofs and tests in full", near the end, has the whole list, and says where each proof stops.
+
 ## Commands
-A request is one line, in either case. A reply is any number of indented lines, and then one that
-begins with `OK`, or with `ERR` and a code (src/rejection.stet). A refused request changes nothing.
-After `ERR down` or no reply, send the request again: nothing is counted twice, unless somebody
-has undone it in between (NOTES.md).
+A request is one line, in upper or lower case. A reply is any number of indented lines, and then one
+that begins with `OK`, or with `ERR` and a code (src/rejection.stet). A refused request changes
+nothing. After `ERR down` or no reply, send the request again: nothing is counted twice, unless
+somebody has undone it in between (NOTES.md).
 
 | Command | What it does |
 |-|-|
@@ -101,6 +136,19 @@ has undone it in between (NOTES.md).
 | `SECTORS`, `TURNS [date]` | Show the settings, or the reported turns of the week that began that day. |
 | `LEDGER sector [entry]` | Shows a sector's last 100 entries, up to that one. |
 | `HELP`, `QUIT` | List the commands, or hang up. |
+
+### Correcting a mistake
+To correct a turn's times, `VOID` it, and report it again with `OPEN` and `CLOSE`.
+- `VOID` also strikes out the turn's dry taps, so `DRY` has to be sent again, with the new number.
+- A turn that's reported again is charged at the sector's flow of today, even if `SECTOR` has changed
+  that since the turn ran.
+- A week's first valve can't be reported as opening before 06:00, since that's when the week begins.
+
+To correct a count of dry taps, send `DRY` again with the turn's whole count. Reports don't add up, so
+`DRY 1 1` after `DRY 1 10` lowers the debt.
+
+An approval can't be undone. A share that was mistyped can be canceled, but a week that was approved
+for the wrong date keeps its days, and no other week can overlap them.
 
 ### Moving a turn
 This example starts on empty records, with three sectors that share one valve.
@@ -174,13 +222,14 @@ A move is made exactly as asked or not at all. It's refused with:
 ### How long a valve stays open
 An `OPEN` gets the length of a turn, and the valve runs for as much of that as is safe and owed.
 
-1. One that's dated before now, and takes the place of a posted turn that no other opening has (see
-   "Posted turns"), gets that turn's posted length. Of two, it takes the nearer start, and the earlier
-   in a tie.
-2. Any other gets the length of its sector's planned turn that starts nearest to it, the earlier in a
-   tie. Only turns that start no later than an hour after now count, where now includes this opening.
-   One that's planned exactly as posted has to start no later than an hour after the opening itself.
-3. With none, it's out of turn, and the operator is told to close it.
+1. If it's dated before now, and takes the place of a posted turn that no other opening has taken (see
+   "Posted turns"), it gets that turn's posted length. Of two such turns, it takes the one that starts
+   nearer to it, and the earlier in a tie.
+2. Otherwise it gets the length of its sector's planned turn that starts nearest to it, and the earlier
+   in a tie. A turn counts only if it starts no later than an hour after now, where now includes this
+   opening. One that's planned exactly as posted has to start no later than an hour after the opening
+   itself.
+3. If there's no such turn, the valve is out of turn, and the operator is told to close it.
 
 A late `OPEN` can't tell whether its posted turn had been lost.
 
@@ -285,8 +334,8 @@ would list.
 Records from before turns were posted still open (NOTES.md), but that version can't read the ones
 that this one saves.
 
-## What's proved, checked and tested
-**Proved**
+## The proofs and tests in full
+### Proved
 - **The reserve and the valves.** A plan that passes the safety check never has too many valves open,
   or incompatible sectors open together. Nor does it draw the real tank below its reserve, if the
   plan is followed and what was entered is true: the tank's size, the sectors' flows, the reading,
@@ -335,30 +384,33 @@ that this one saves.
   not yet open that wasn't posted. A posted turn stands at least until it's over, or its sector opens
   during its hours or in the hour before. That such an opening does end it is only tested.
 - **The last night.** While the tank can hold that night's inflow, no command plans a turn that ends
-  after 22:00 on the seventh day, unless its valve is already open. A plan that an earlier version
-  saved may have such a turn until the next report.
+  after 22:00 on the seventh day, unless its valve is already open. A plan or a draft that an
+  earlier version saved may have such a turn until the next report.
 - **Refusals.** `DRY`, `VOID`, `READING`, `NOW` and `FINISH` are refused exactly when they're invalid.
   `CANCEL` is accepted exactly when it names what's owed now, and cancels from 1 L up to that much.
   That the checks below then let them be saved is only tested.
 
-**Where the proofs stop.** They're about commands that finish, and they trust the store. These parts
-of the rules above are only tested:
-- **The console:** reading a line, finding the sector and the time that it names, passing them to the
-  command, and printing the reply.
-- **The rest of the planner:** which posted turns a sector tries, where there's room, how a turn is
-  cut, and that every picked turn reaches the plan. So it isn't proved that a sector gets a turn
+### Where the proofs stop
+The proofs are about commands that finish, and they trust the store. These parts of the rules above
+are only tested.
+- **The console** reads a line, finds the sector and the time that it names, passes them to the
+  command, and prints the reply.
+- **The rest of the planner** decides which posted turns a sector tries, where there's room and how a
+  turn is cut, and puts every picked turn in the plan. So it isn't proved that a sector gets a turn
   whenever one would fit.
-- **Open valves:** that one runs until it's due while that's safe and owed, and that the plan shows
-  them all, which the safety check and `FINISH` rely on.
-- **Saving** a draft's level, an opened valve's flow, the time from `NOW`, a change in the tank's size, and
-  what a finished week had posted.
+- **An open valve** runs until it's due while that's safe and owed. The plan shows every open valve,
+  which the safety check and `FINISH` rely on.
+- **The records** keep a draft's level, an opened valve's flow, the time from `NOW`, a change in the
+  tank's size, and what a finished week had posted.
 
-**Checked on every change,** which isn't saved if a check fails
+### Checked on every change
+A change isn't saved if one of these checks fails.
 - The plan passes the safety check. That the planner's plans always do is only tested.
 - What a sector is owed is the sum of its ledger entries, which are never changed or removed. No
   share is taken back, and what counts as delivered is the sum of the reported turns.
 
-**Only tested:** the rest, including how nights rotate.
+### Only tested
+Everything else is only tested, including how nights rotate.
 - The planner is compared with a slow model, also when valves are open or resting, and when turns are
   posted.
 - Generated sessions change settings midweek, report out of order and reopen weeks. They keep their
@@ -378,16 +430,32 @@ of the rules above are only tested:
 - Generated plans are searched for a night that could have been by day, and drafted shares are
   compared with the water in the tank, and with what the notice then gives each sector.
 - Simulations try crashes, disk faults and operators who race.
+- The examples on this page are run, and have to get the replies that are shown.
 - The largest week, of 10,752 turns, is drafted in about two seconds, or about ten if its share has
   to be lowered. A revision or a move takes under a second.
 
 ## The code
-- **main, talk, protocol, reply:** the listener, and the lines that come and go.
-- **commands, weeks, moving, reports:** the requests that write. **queries, notice:** those that read.
-- **planner, timetable, share:** who picks, where a turn fits, and how much to promise.
-- **posting:** which posted turns stand, and how the plan differs.
-- **matching:** which turn a valve was opened for, and whether a report is just as planned.
-- **estimate:** the tank's level now, and when it may have been empty.
-- **plan:** the safety check. **ledger:** what's owed. **debts:** what each command does to that.
-- **state:** what's saved, and its rules.
-- **network, week, run, calendar, units:** the values that these work on.
+Each of these is a .stet file in src/.
+
+| Modules | What they do |
+|-|-|
+| main, talk, protocol, reply, rejection | They listen, read each line, and send its reply or its refusal. |
+| commands, weeks, reports, moving | They carry out the requests that write. All of a move is in moving. |
+| queries, notice | They answer the requests that read, and word the notice. |
+| share | It works out how much to promise, and the draft that comes of a share. |
+| planner, timetable | The planner decides who picks, and the timetable finds where a turn fits. |
+| posting | It says which posted turns stand, and how the plan differs from them. |
+| matching | It finds the turn that a valve was opened for, and ticks off reports that go as planned. |
+| estimate | It works out the tank's level, and when it may have been empty. |
+| plan | It has the safety check. |
+| ledger, debts | The ledger keeps what's owed, and debts states what each command may do to that. |
+| state | It has everything that's saved, and the rules that each change is checked against. |
+| network, week, run, calendar, units | They define the values that the rest work on. A *run* is a turn as it really happened, and can give its times in another week's minutes. |
+
+Most tests are beside their module, in a .tests file of the same name. They type requests with the
+helpers in console.tests, and many start from a hillside in hillsides.tests. The generated sessions are
+in commands.tests: operator.tests types their steps, logbook.tests keeps their own account, and
+checks.tests compares the replies with it. readme.tests runs this page's examples, and test/run.py runs
+the built server on the largest weeks.
+
+A change has to pass `stet prove --thorough`, and then `stet test --thorough --scripts`.
