@@ -142,7 +142,9 @@ To correct a turn's times, `VOID` it, and report it again with `OPEN` and `CLOSE
 - `VOID` also strikes out the turn's dry taps, so `DRY` has to be sent again, with the new number.
 - A turn that's reported again is charged at the sector's flow of today, even if `SECTOR` has changed
   that since the turn ran.
-- A week's first valve can't be reported as opening before 06:00, since that's when the week begins.
+
+A week's first valve can't be reported as opening before 06:00, even if it really did, since that's
+when the week begins.
 
 To correct a count of dry taps, send `DRY` again with the turn's whole count. Reports don't add up, so
 `DRY 1 1` after `DRY 1 10` lowers the debt.
